@@ -1,0 +1,78 @@
+fn estimate(shortest: u32, likeliest: u32, longest: u32) -> Estimate {
+  Estimate { shortest, likeliest, longest }
+}
+
+fn batch(estimates: [Estimate], seed: u64, first_trial: Size) -> List<Row> {
+  var durations = List.filled(estimates.size, [u32(0); lanes])
+  draw(estimates, seed, first_trial, edit durations)
+  durations
+}
+
+test "the generator is xoshiro128++" {
+  var generators = Generators { a: [1; lanes], b: [2; lanes], c: [3; lanes], d: [4; lanes] }
+  for expected in [641, 1_573_767, 3_222_811_527, 3_517_856_514, 836_907_274] {
+    expect generators.next() == [u32(expected); lanes]
+  }
+}
+
+test "every duration is within its estimate" (estimates: List<Estimate>, seed: u64, trial: u32) {
+  for job, row in batch(estimates, seed, trial) {
+    expect row.all(minutes => estimates[job].shortest <= minutes <= estimates[job].longest)
+  }
+}
+
+test "the extreme draws reach both ends of the widest narrow estimate" {
+  widest = estimate(10, each(10, 30_000, 65_545), 65_545)
+  expect widest.is_narrow()
+  expect widest.narrow_duration(0) == 10
+  expect widest.narrow_duration(0xffff_ffff) == 65_545
+}
+
+test "a trial's durations don't depend on its lane" (seed: u64, trial: u32) {
+  estimates = [estimate(0, 500, 9000), estimate(5, 70_000, 4_000_000)]
+  (first, shifted) = (batch(estimates, seed, trial), batch(estimates, seed, Int(trial) + 7))
+  for job in 0..2 { expect first[job][7..] == shifted[job][..lanes - 7] }
+}
+
+// The chance that a triangular variable is at most x, from the textbook.
+fn chance_up_to(x: F64, range: Estimate) -> F64 {
+  (low, peak, high) = (F64(range.shortest), F64(range.likeliest), F64(range.longest))
+  if x <= peak { return (x - low) * (x - low) / ((high - low) * (peak - low)) }
+  1.0 - (high - x) * (high - x) / ((high - low) * (high - peak))
+}
+
+test "durations follow the triangular distribution, rounded to the nearest minute" {
+  range = each(
+    estimate(0, 3, 10),
+    estimate(60, 60, 960),
+    estimate(60, 960, 960),
+    estimate(1000, 200_000, 1_000_000),
+  )
+
+  var drawn = List<u32>()
+  for first_trial in 0..16_000 by lanes { drawn.extend(batch([range], 1, first_trial)[0]) }
+  for tenth in 0..10 {
+    minutes = range.shortest + (range.longest - range.shortest) * u32(tenth) / 10
+    share = F64(drawn.count(other => other <= minutes)) / F64(drawn.size)
+
+    // This is three standard errors.
+    expect share.is_near(chance_up_to(F64(minutes) + 0.5, range), 0.012)
+  }
+}
+
+test "jobs, neighboring trials and neighboring seeds are drawn independently" {
+  estimates = [estimate(0, 5000, 10_000); 2]
+  var alike = [0; 3]
+  for first_trial in 0..16_000 by lanes {
+    rows = batch(estimates, 1, first_trial)
+    others = [rows[1], batch(estimates, 1, first_trial + 1)[0], batch(estimates, 2, first_trial)[0]]
+    for which, other in others {
+      for k in 0..lanes {
+        alike[which] += Int((rows[0][k] < 5000) == (other[k] < 5000))
+      }
+    }
+  }
+
+  // Half should fall on the same side of the middle, give or take three standard errors.
+  expect alike.all(count => (count - 8000).abs() < 190)
+}
