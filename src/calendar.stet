@@ -1,0 +1,61 @@
+// The company's working time. The simulation counts only working minutes, and this module converts
+// between those and dates.
+import time { Date }
+
+pub table Weekday | short_name: Str {
+  monday          | "Mon"
+  tuesday         | "Tue"
+  wednesday       | "Wed"
+  thursday        | "Thu"
+  friday          | "Fri"
+  saturday        | "Sat"
+  sunday          | "Sun"
+}
+
+pub fn weekday_of(date: Date) -> Weekday { Weekday.all[date.weekday() - 1] }
+
+// Minutes since midnight, up to 24:00.
+pub type ClockTime = Int where 0 <= it <= 24 * 60
+
+pub data Hours { start: ClockTime, end: ClockTime } where start < end
+
+pub fn Hours.minutes(self) -> Int { @end - @start }
+
+// Working days are numbered from 0. A job that ends as the day does is finished on that day.
+pub fn Hours.day_of(self, finish: u32) -> Size {
+  claim finish <= (result + 1) * @minutes()
+  claim result == 0 or finish > result * @minutes()
+
+  max(Int(finish) - 1, 0) / @minutes()
+}
+
+pub data Calendar { first_day: Date, weekdays: Set<Weekday>, hours: Hours, closed: Set<Date> }
+
+fn Calendar.is_working_day(self, date: Date) -> Bool {
+  @weekdays.has(weekday_of(date)) and not @closed.has(date)
+}
+
+// How many minutes can be worked before this time on this date.
+pub fn Calendar.minutes_before(self, date: Date, clock: ClockTime) -> Size {
+  var minutes = 0
+  for number in @first_day.day_number()..=date.day_number() {
+    day = Date.from_day_number(number)
+    if not @is_working_day(day) { continue }
+    end = if day == date { clock.clamp(@hours.start, @hours.end) } else { @hours.end }
+    minutes += end - @hours.start
+  }
+
+  minutes
+}
+
+// The dates of the first `count` working days, or none if they go past the year 9999.
+pub fn Calendar.working_days(self, count: Size) -> List<Date>? {
+  var days = List<Date>(), offset = 0
+  while days.size < count {
+    day = try @first_day.plus_days(offset)
+    if @is_working_day(day) { days.push(day) }
+    offset += 1
+  }
+
+  days
+}
