@@ -1,0 +1,87 @@
+// Runs the trials on all cores, and counts what happens in them.
+import masks
+import parallel
+import ./calendar { Hours }
+import ./draws { Estimate }
+import ./passes { LaneSet, Passes, lanes }
+import ./plan { Plan }
+
+pub data Model {
+  plan: Plan,
+  estimates: List<Estimate>,
+  // The working minutes before opening.
+  deadline: Size,
+  hours: Hours,
+} where estimates.size == plan.job_count()
+
+// The largest counts that a float holds exactly, as the margins of error need.
+pub type TrialCount = Int where 1 <= it <= 1 << 53
+
+// In how many trials a job was on the critical path.
+pub data Criticality { when_late: Size = 0, when_on_time: Size = 0 }
+
+pub data Tally {
+  on_time: Size = 0,
+  late: Size = 0,
+  // How many trials finished on each working day.
+  finishes: Map<Int, Int> = Map(),
+  jobs: List<Criticality>,
+}
+
+pub fn Tally.trials(self) -> Size { @on_time + @late }
+
+// Enough pieces of work to keep the cores evenly busy. The result doesn't depend on it.
+const max_parts = 32
+
+// The model's longest possible schedule has to fit in a u32.
+pub fn simulate(model: Model, seed: u64, trials: TrialCount) -> Tally {
+  part_size = trials.ceil_div(max_parts).round_up(lanes)
+  parts = parallel.filled_by(trials.ceil_div(part_size), part => {
+    run_trials(model, seed, part * part_size, min((part + 1) * part_size, trials))
+  })
+
+  var total = Tally.new(model.estimates.size)
+  for part in parts { total.add_tally(part) }
+  total
+}
+
+fn run_trials(model: Model, seed: u64, first: Size, end: Size) -> Tally {
+  job_count = model.estimates.size
+  var tally = Tally.new(job_count), batch = Passes.new(job_count)
+  var durations = List.filled(job_count, [u32(0); lanes])
+  for first_trial in first..end by lanes {
+    draws.draw(model.estimates, seed, first_trial, edit durations)
+    batch.run(model.plan, durations)
+    tally.add_batch(model, batch, min(end - first_trial, lanes))
+  }
+
+  tally
+}
+
+fn Tally.new(job_count: Size) -> Tally { Tally { jobs: List.filled(job_count, Criticality {}) } }
+
+// Counts the batch's first `count` lanes. In the last batch, the rest are trials nobody asked for.
+simd fn Tally.add_batch(edit self, model: Model, batch: Passes, count: Size) {
+  require count <= lanes, batch.critical.size == @jobs.size
+
+  counted: LaneSet = masks.bitmask_x32(k => k < count)
+  late = counted & masks.bitmask_x32(k => batch.finish[k] > model.deadline)
+  on_time = counted & ~late
+  @late += late.count_ones()
+  @on_time += on_time.count_ones()
+  for finish in batch.finish[..count] { @finishes.increment(model.hours.day_of(finish)) }
+  for job, critical in batch.critical {
+    @jobs[job].when_late += (critical & late).count_ones()
+    @jobs[job].when_on_time += (critical & on_time).count_ones()
+  }
+}
+
+fn Tally.add_tally(edit self, other: Tally) {
+  @on_time += other.on_time
+  @late += other.late
+  for day, count in other.finishes { @finishes.get_or_insert(day, 0) += count }
+  for job, counts in other.jobs {
+    @jobs[job].when_late += counts.when_late
+    @jobs[job].when_on_time += counts.when_on_time
+  }
+}

@@ -1,0 +1,70 @@
+import random
+import ./helpers
+import ./plain
+
+const short_days = Hours { start: 0, end: 10 }
+
+// One trial at a time, with no batches or parts.
+fn plain_tally(model: Model, seed: u64, trials: Size) -> Tally {
+  var tally = Tally { jobs: model.estimates.map(_ => Criticality {}) }
+  var rows = List.filled(model.estimates.size, [u32(0); lanes])
+  for trial in 0..trials {
+    draws.draw(model.estimates, seed, trial, edit rows)
+    done = plain.schedule(model.plan, rows.map(row => row[0]))
+    is_late = done.finish > model.deadline
+    if is_late { tally.late += 1 } else { tally.on_time += 1 }
+
+    var day = 0
+    while (day + 1) * model.hours.minutes() < done.finish { day += 1 }
+    tally.finishes.increment(day)
+
+    for job in 0..rows.size {
+      if not done.is_critical(job) { continue }
+      if is_late { tally.jobs[job].when_late += 1 } else { tally.jobs[job].when_on_time += 1 }
+    }
+  }
+
+  tally
+}
+
+fn any_model(seed: u64) -> Model {
+  var rng = random.new(seed)
+  job_count = 1 + rng.below(8)
+  estimates = List.filled_by(job_count, _ => {
+    minutes = List.filled_by(3, _ => u32(rng.below(20))).sorted()
+    Estimate { shortest: minutes[0], likeliest: minutes[1], longest: minutes[2] }
+  })
+
+  plan = Plan.new(helpers.any_waits(edit rng, job_count))
+  likely = plain.schedule(plan, estimates.map(estimate => estimate.likeliest))
+  Model { plan, estimates, deadline: likely.finish, hours: short_days }
+}
+
+test "the tally is that of the trials taken one at a time" (seed: u64, extra_trials: u8) {
+  (model, trials) = (any_model(seed), 1 + Int(extra_trials))
+  expect simulate(model, seed, trials) == plain_tally(model, seed, trials)
+}
+
+test "no trial is lost or repeated at the edge of a batch or a part" {
+  (model, trials) = (any_model(5), each(1, 31, 32, 33, 1023, 1024, 1025, 2049))
+  expect simulate(model, 5, trials) == plain_tally(model, 5, trials)
+}
+
+test "finishing on the last minute is on time, and a minute later is late" {
+  estimates = [Estimate { shortest: 20, likeliest: 20, longest: 20 }]
+  model = Model { plan: Plan.new([[]]), estimates, deadline: 20, hours: short_days }
+  expect simulate(model, 1, 50).on_time == 50
+  expect simulate(Model { ..model, deadline: 19 }, 1, 50).late == 50
+  expect simulate(Model { ..model, deadline: 1 << 32 }, 1, 50).on_time == 50
+}
+
+test "two jobs side by side have the odds that probability gives" {
+  estimates = [Estimate { shortest: 0, likeliest: 5000, longest: 10_000 }; 2]
+  model = Model { plan: Plan.new([[], []]), estimates, deadline: 5000, hours: short_days }
+  tally = simulate(model, 1, 20_000)
+
+  // Each is done in time in half of the trials, and is the later one in half of the rest. The
+  // margins are three standard errors.
+  expect (tally.on_time - 5000).abs() < 185
+  expect tally.jobs.all(job => (job.when_late - 7500).abs() < 205)
+}
