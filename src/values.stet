@@ -1,0 +1,69 @@
+// Reads the values in a production file. Each function returns none for text that it can't read.
+import time { Date }
+import ./calendar { ClockTime, Hours, Weekday }
+
+type Amount = Decimal(6)
+
+const number_chars = ascii_set("0123456789.")
+
+// Reads a duration such as 45m, 1.5d or 2h 30m, as minutes. A day is a working day. The units have
+// to go from large to small, and each part is rounded to the nearest minute.
+pub fn duration(text: Str, hours: Hours) -> u32? {
+  if text == "0" { return 0 }
+  if text.is_empty() { return none }
+
+  var rest = text, total: u32 = 0
+  for (unit, unit_minutes) in [("d", hours.minutes()), ("h", 60), ("m", 1)] {
+    number_end = rest.skip(0, number_chars)
+    after_unit = rest[number_end..].strip_prefix(unit) else continue
+    amount = try Amount.read(rest[..number_end])
+    minutes = try amount.mul_div(unit_minutes, 1, :half_up)
+    total = try u32.of(Int(total) + minutes.to_int(:half_up))
+    rest = after_unit.trim_start()
+  }
+
+  if rest.is_empty() { total } else { none }
+}
+
+// Reads HH:MM, from 00:00 to 24:00.
+fn clock_time(text: Str) -> ClockTime? {
+  if text == "24:00" { return 24 * 60 }
+  if text.size != 5 { return none }
+  clock = try time.TimeOfDay.parse(text)
+  clock.hour * 60 + clock.minute
+}
+
+// Reads a range within one day, such as 09:00-17:00.
+pub fn hours(text: Str) -> Hours? {
+  (from, some(to)) = text.cut('-') else return none
+  (start, end) = (try clock_time(from.trim()), try clock_time(to.trim()))
+  if start < end { Hours { start, end } } else { none }
+}
+
+// Reads a date and a time, such as 2027-03-19 19:30.
+pub fn date_and_time(text: Str) -> (Date, ClockTime)? {
+  [date, clock] = text.words().list() else return none
+  (try Date.parse(date), try clock_time(clock))
+}
+
+// Reads one or more days, such as Mon Tue Sat.
+pub fn weekdays(text: Str) -> Set<Weekday>? {
+  var days = Set<Weekday>()
+  for word in list_items(text) {
+    days.add(try Weekday.all.first_where(day => day.short_name.equals_no_case_ascii(word)))
+  }
+
+  if days.is_empty() { none } else { days }
+}
+
+// Reads any number of dates, such as 2027-02-15 2027-03-26.
+pub fn dates(text: Str) -> Set<Date>? {
+  var all = Set<Date>()
+  for word in list_items(text) { all.add(try Date.parse(word)) }
+  all
+}
+
+// Items are separated by spaces, commas or both.
+fn list_items(text: Str) -> List<Str> {
+  text.split(',').list().flat_map(part => part.words().list())
+}
