@@ -1,0 +1,91 @@
+// Divides a production file into its settings and its jobs, whose values are still text.
+
+// Why a file can't be used. Each problem is one line for the user.
+pub data Refusal { problems: List<Text> }
+
+pub fn mistake(line: Int, message: Str) -> Refusal {
+  Refusal { problems: ["line {line}: {message}"] }
+}
+
+// A setting that has no default is required.
+pub table Key | default: Str?         | example: Str {
+  show        | "The show"            | "The Tempest"
+  starts      | none                  | "2027-02-01"
+  opens       | none                  | "2027-03-19 19:30"
+  days        | "Mon Tue Wed Thu Fri" | "Mon Tue Wed Thu Fri Sat"
+  hours       | "09:00-17:00"         | "10:00-18:00"
+  closed      | ""                    | "2027-02-15 2027-03-26"
+}
+
+data SettingLine { line: Int, value: Str }
+
+pub data JobLine {
+  line: Int,
+  name: Str,
+  shortest: Str,
+  likeliest: Str,
+  longest: Str,
+  waits_for: List<Str>,
+}
+
+pub type Outline { settings: Map<Key, SettingLine>, pub readonly jobs: List<JobLine> }
+
+// Comments begin with // and not #, since "#2 electric" is a good name for a job.
+pub fn Outline.parse(text: Str) -> Outline {
+  var settings = Map<Key, SettingLine>(), jobs = List<JobLine>()
+  for index, written in text.trim_prefix("\u{feff}").lines() {
+    (line, content) = (index + 1, written.trim())
+    if content.is_empty() or content.starts_with("//") { continue }
+    if content.has('|') {
+      jobs.push(parse_job(line, content))
+      continue
+    }
+
+    (name, some(value)) = content.cut(':') else fail mistake(
+      line,
+      "expected a setting, as in \"starts: 2027-02-01\", or a job, as in \"Paint | 1d | 2d | 4d\"",
+    )
+    key = Key.from_name(name.trim().lower_ascii()) else fail mistake(
+      line,
+      "\"{name.trim()}\" isn't a setting. They are {Key.all.map(known => known.name).join(", ")}",
+    )
+    if settings.get(key) is some(first) {
+      fail mistake(line, "\"{key.name}\" is already set on line {first.line}")
+    }
+
+    settings[key] = SettingLine { line, value: value.trim() }
+  }
+
+  Outline { settings, jobs }
+}
+
+fn parse_job(line: Int, content: Str) -> JobLine {
+  var cells = content.split('|').map(cell => cell.trim())
+  if cells.size == 4 { cells.push("") }
+  [name, shortest, likeliest, longest, waits] = cells else fail mistake(
+    line,
+    "a job is written as: name | shortest | likeliest | longest | jobs that it waits for",
+  )
+  if name.is_empty() { fail mistake(line, "the job has no name") }
+  if name.has(',') { fail mistake(line, "a job's name can't have a comma in it") }
+
+  waits_for = if waits.is_empty() {
+    List<Str>()
+  } else {
+    waits.split(',').map(other => other.trim())
+  }
+
+  JobLine { line, name, shortest, likeliest, longest, waits_for }
+}
+
+// Returns a setting's value, or its default, as `read` reads it.
+pub fn Outline.setting<T: Owned>(self, key: Key, read: fn(Str) -> T?) -> T {
+  example = "as in \"{key.name}: {key.example}\""
+  if @settings.get(key) is some(given) {
+    return read(given.value)
+      else fail mistake(given.line, "can't read this setting. Write it {example}")
+  }
+
+  default = key.default else fail Refusal { problems: ["\"{key.name}\" has to be set, {example}"] }
+  read(default) else panic("every default can be read")
+}

@@ -1,0 +1,55 @@
+import time { Date }
+
+fn problems(text: Str) -> List<Text> {
+  _ = Outline.parse(text).setting(:starts, value => Date.parse(value)) catch refusal {
+    return refusal.problems
+  }
+
+  []
+}
+
+test "settings and jobs are found among comments, blank lines and Windows line endings" {
+  outline = Outline.parse(
+    "\u{feff}// A | B\r\n\r\n Show : Act 1: Storm\r\n#2 boom|1h|2h|3h\r\nFocus | 1m | 2m | 3m | a, b c\r\n"
+  )
+  expect outline.setting(:show, value => some("{value}")) == "Act 1: Storm"
+  expect outline.setting(:hours, value => some("{value}")) == "09:00-17:00"
+  expect outline.jobs == [
+    JobLine {
+      line: 4,
+      name: "#2 boom",
+      shortest: "1h",
+      likeliest: "2h",
+      longest: "3h",
+      waits_for: [],
+    },
+    JobLine {
+      line: 5,
+      name: "Focus",
+      shortest: "1m",
+      likeliest: "2m",
+      longest: "3m",
+      waits_for: ["a", "b c"],
+    },
+  ]
+}
+
+test "a setting can't be missing, unreadable, unknown or repeated" {
+  expect problems("") == [`"starts" has to be set, as in "starts: 2027-02-01"`]
+  expect problems("\nstarts: soon")
+    == [`line 2: can't read this setting. Write it as in "starts: 2027-02-01"`]
+  expect problems("start: 2027-02-01")
+    == [`line 1: "start" isn't a setting. They are show, starts, opens, days, hours, closed`]
+  expect problems("show: A\nshow: B") == [`line 2: "show" is already set on line 1`]
+}
+
+test "a line that isn't a whole job is refused" {
+  expect problems("Paint 1d 2d 4d") == [
+    `line 1: expected a setting, as in "starts: 2027-02-01", or a job, as in "Paint | 1d | 2d | 4d"`,
+  ]
+  expect problems(each("Paint | 1d | 2d", "Paint | 1d | 2d | 4d | Build | Buy")) == [
+    "line 1: a job is written as: name | shortest | likeliest | longest | jobs that it waits for",
+  ]
+  expect problems(" | 1d | 2d | 4d") == ["line 1: the job has no name"]
+  expect problems("Cut, sew | 1d | 2d | 4d") == ["line 1: a job's name can't have a comma in it"]
+}
