@@ -1,0 +1,113 @@
+// Reads a production file, and checks that it can be simulated.
+import time { Date }
+import unicode
+import ./calendar { Calendar, ClockTime, Hours }
+import ./draws { Estimate }
+import ./outline { JobLine, Outline, Refusal, mistake }
+import ./plain
+import ./plan { Circle, Plan }
+import ./simulation { Model }
+import ./values
+
+pub data Production {
+  title: Text,
+  opens_on: Date,
+  opens_at: ClockTime,
+  job_names: List<Text>,
+  model: Model,
+  // The date of each working day, up to the last on which a trial could finish.
+  dates: List<Date>,
+} where job_names.size == model.estimates.size
+
+pub fn Production.parse(text: Str) -> Production {
+  file = Outline.parse(text)
+  calendar = Calendar {
+    first_day: file.setting(:starts, value => Date.parse(value)),
+    weekdays: file.setting(:days, values.weekdays),
+    hours: file.setting(:hours, values.hours),
+    closed: file.setting(:closed, values.dates),
+  }
+
+  (opens_on, opens_at) = file.setting(:opens, values.date_and_time)
+  deadline = calendar.minutes_before(opens_on, opens_at)
+  if deadline == 0 {
+    fail Refusal { problems: ["there's no working time between the start and opening"] }
+  }
+
+  if file.jobs.is_empty() { fail Refusal { problems: ["there are no jobs"] } }
+
+  estimates = file.jobs.map(job => read_estimate(job, calendar.hours))
+  model = Model { plan: make_plan(file.jobs), estimates, deadline, hours: calendar.hours }
+  dates = possible_dates(model, calendar) else fail Refusal {
+    problems: [
+      "at their longest, the jobs would take thousands of years, or run past the year 9999",
+    ],
+  }
+
+  Production {
+    title: file.setting(:show, value => some("{value}")),
+    opens_on,
+    opens_at,
+    job_names: file.jobs.map(job => "{job.name}"),
+    model,
+    dates,
+  }
+}
+
+fn read_estimate(job: JobLine, hours: Hours) -> Estimate {
+  shortest = read_duration(job.line, job.shortest, hours)
+  likeliest = read_duration(job.line, job.likeliest, hours)
+  longest = read_duration(job.line, job.longest, hours)
+  if not (shortest <= likeliest <= longest) {
+    fail mistake(job.line, "the durations have to be in the order shortest, likeliest, longest")
+  }
+
+  Estimate { shortest, likeliest, longest }
+}
+
+fn read_duration(line: Int, text: Str, hours: Hours) -> u32 {
+  values.duration(text, hours) else fail mistake(
+    line,
+    "can't use \"{text}\" as a duration. Write one such as 45m, 1.5d or 2h 30m",
+  )
+}
+
+fn make_plan(jobs: [JobLine]) -> Plan {
+  var numbers = Map<Text, Int>()
+  for number, job in jobs {
+    first = numbers.get_or_insert(unicode.name_key(job.name), number)
+    if first != number {
+      fail mistake(job.line, "\"{job.name}\" is already on line {jobs[first].line}")
+    }
+  }
+
+  waits_for = jobs.map(job => job.waits_for.map(name => {
+    numbers.get(unicode.name_key(name))
+      else fail mistake(job.line, "there's no job named \"{name}\" to wait for")
+  }))
+
+  Plan.new(waits_for) catch e {
+    fail Refusal { problems: e.circles.map(circle => describe_circle(circle, jobs)) }
+  }
+}
+
+fn describe_circle(circle: Circle, jobs: [JobLine]) -> Text {
+  first = jobs[circle.ring[0]]
+  var text = "jobs wait on each other in a circle: {name_and_line(first)} waits for "
+  for job in circle.ring[1..] { text += "{name_and_line(jobs[job])}, which waits for " }
+  text += "\"{first.name}\""
+  if not circle.others.is_empty() {
+    text += ". Also caught in it: {circle.others.map(job => name_and_line(jobs[job])).join(", ")}"
+  }
+
+  text
+}
+
+fn name_and_line(job: JobLine) -> Text { "\"{job.name}\" (line {job.line})" }
+
+// No trial finishes later than the one in which every job takes its longest. So if that one has a
+// date, and fits in a lane, then they all do.
+fn possible_dates(model: Model, calendar: Calendar) -> List<Date>? {
+  slowest = plain.schedule(model.plan, model.estimates.map(estimate => estimate.longest))
+  calendar.working_days(model.hours.day_of(try u32.of(slowest.finish)) + 1)
+}
