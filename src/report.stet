@@ -1,13 +1,14 @@
 // The report that the production manager reads.
 import printf
 import time { Date }
+import unicode
 import ./calendar { weekday_of }
 import ./odds { Share }
 import ./production { Production }
 import ./simulation { Tally }
 
 pub fn write(show: Production, tally: Tally, seed: u64) -> Text {
-  [heading(show, tally, seed), readiness(tally), footnote].join("\n")
+  [heading(show, tally, seed), readiness(tally), finish_dates(show, tally), footnote].join("\n")
 }
 
 const footnote: Text = """
@@ -32,6 +33,46 @@ fn readiness(tally: Tally) -> Text {
     {counted(tally.on_time, "trial")} on time, {tally.late.with_commas()} late
 
     """
+}
+
+const max_chart_rows = 20
+const bar_width = 30
+
+fn finish_dates(show: Production, tally: Tally) -> Text {
+  var text = "LIKELY FINISH\n"
+  for percent in [10, 50, 80, 95] {
+    text += "  {percent}% chance by {long_date(show.dates[tally.day_reaching(percent)])}\n"
+  }
+
+  "{text}\n{finish_chart(show, tally)}"
+}
+
+// Leaves out the earliest and latest 1% of trials. If the rest are spread over many days, each row
+// stands for several.
+fn finish_chart(show: Production, tally: Tally) -> Text {
+  (first, last) = (tally.day_reaching(1), tally.day_reaching(99))
+  step = (last - first + 1).ceil_div(max_chart_rows)
+  days = List.filled_by((last - first) / step + 1, row => last - row * step).reversed()
+  counts = days.map(day => tally.finished_by(day) - tally.finished_by(day - step))
+  tallest = counts.max() else panic("the chart has a row")
+
+  var rows: List<List<Text>> = [["  Done by the end of", "Chance", "Range"]]
+  for row, day in days {
+    done = Share { count: tally.finished_by(day), total: tally.trials() }
+    date = show.dates[day]
+    note = if date == show.opens_on {
+      "opening"
+    } else if date > show.opens_on {
+      "late"
+    } else {
+      ""
+    }
+
+    bar = "#".repeat((counts[row] * bar_width).ceil_div(tallest))
+    rows.push(["  {long_date(date)}", done.percent(), done.range(), note, bar])
+  }
+
+  unicode.format_table(rows, [:left, :right, :right])
 }
 
 fn counted(count: Int, noun: Str) -> Text {

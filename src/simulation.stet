@@ -30,6 +30,29 @@ pub data Tally {
 
 pub fn Tally.trials(self) -> Size { @on_time + @late }
 
+// How many trials were done by the end of this working day.
+pub fn Tally.finished_by(self, day: Int) -> Size {
+  var total = 0
+  for finish_day, count in @finishes {
+    if finish_day <= day { total += count }
+  }
+
+  total
+}
+
+// The first working day by whose end at least this percentage of the trials were done.
+pub fn Tally.day_reaching(self, percent: Int) -> Size {
+  require 1 <= percent <= 100, @trials() > 0
+
+  var done = 0
+  for day in @finishes.keys().sorted() {
+    done += @finishes[day]
+    if done * 100 >= percent * @trials() { return day }
+  }
+
+  panic("every trial finishes on some day")
+}
+
 // Enough pieces of work to keep the cores evenly busy. The result doesn't depend on it.
 const max_parts = 32
 
