@@ -14,6 +14,7 @@ data Options {
   file: cli.File,                // the production's calendar and jobs
   trials: TrialCount = 200_000,  // how many schedules to simulate
   seed: u64 = 1,                 // the same seed gives the same report
+  all: Bool,                     // list every job, and not just the 20 worst threats
 }
 
 Options is cli.Cli { file as "FILE", trials as "-n --trials" }
@@ -30,7 +31,7 @@ fn main() -> u8 {
   }
 
   tally = simulation.simulate(show.model, options.seed, options.trials)
-  io.write_stdout(report.write(show, tally, options.seed)) catch e {
+  io.write_stdout(report.write(show, tally, options.seed, options.all)) catch e {
     return io.report(3, "odds: the report is incomplete: {e}")
   }
 

@@ -2,13 +2,20 @@
 import printf
 import time { Date }
 import unicode
-import ./calendar { weekday_of }
+import ./calendar { Hours, weekday_of }
 import ./odds { Share }
 import ./production { Production }
 import ./simulation { Tally }
 
-pub fn write(show: Production, tally: Tally, seed: u64) -> Text {
-  [heading(show, tally, seed), readiness(tally), finish_dates(show, tally), footnote].join("\n")
+// Lists every job if `all_jobs` is set, and otherwise just the worst threats.
+pub fn write(show: Production, tally: Tally, seed: u64, all_jobs: Bool) -> Text {
+  [
+    heading(show, tally, seed),
+    readiness(tally),
+    finish_dates(show, tally),
+    threats(show, tally, all_jobs),
+    footnote,
+  ].join("\n")
 }
 
 const footnote: Text = """
@@ -73,6 +80,52 @@ fn finish_chart(show: Production, tally: Tally) -> Text {
   }
 
   unicode.format_table(rows, [:left, :right, :right])
+}
+
+const max_threats = 20
+
+// Ranks the jobs by how often they're critical in late trials, or in all trials if none was late.
+// Of jobs that tie, as those in one chain do, the one that could overrun by more comes first.
+fn threats(show: Production, tally: Tally, all_jobs: Bool) -> Text {
+  counts = tally.jobs.map(job => if tally.late > 0 { job.when_late } else { job.when_on_time })
+  overruns = show.model.estimates.map(estimate => Int(estimate.longest - estimate.likeliest))
+  ranked = List.filled_by(counts.size, job => job).sorted_by(job => (-counts[job], -overruns[job]))
+  ever_critical = counts.count(count => count > 0)
+  listed = ranked.first_items(if all_jobs { ranked.size } else { min(ever_critical, max_threats) })
+
+  var rows: List<List<Text>> = [
+    ["  Job", "When late", "Range", "When on time", "Range", "May overrun"],
+  ]
+  for job in listed {
+    var row: List<Text> = ["  {show.job_names[job]}"]
+    row.append(share_cells(tally.jobs[job].when_late, tally.late))
+    row.append(share_cells(tally.jobs[job].when_on_time, tally.on_time))
+    row.push(duration_text(overruns[job], show.model.hours))
+    rows.push(row)
+  }
+
+  var text = "HOW OFTEN EACH JOB IS ON THE CRITICAL PATH\n"
+  text += unicode.format_table(rows, [:left, :right, :right, :right, :right, :right])
+  if listed.size < ranked.size {
+    text += "  Add --all to see the other {counted(ranked.size - listed.size, "job")}.\n"
+  }
+
+  text
+}
+
+// A share and its range, or dashes if there were no such trials.
+fn share_cells(count: Size, total: Size) -> List<Text> {
+  if total == 0 { return ["-", "-"] }
+  share = Share { count, total }
+  [share.percent(), share.range()]
+}
+
+// As a production file would have it, such as 2d 4h.
+fn duration_text(minutes: Size, hours: Hours) -> Text {
+  if minutes == 0 { return "0" }
+  rest = minutes % hours.minutes()
+  parts = [(minutes / hours.minutes(), "d"), (rest / 60, "h"), (rest % 60, "m")]
+  parts.filter(part => part.0 > 0).map(((count, unit)) => "{count}{unit}").join(" ")
 }
 
 fn counted(count: Int, noun: Str) -> Text {

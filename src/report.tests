@@ -1,3 +1,6 @@
+import ./simulation { Criticality }
+import ./values
+
 // It starts on a Monday, and opens on the Friday.
 fn show_with(jobs: Str) -> Production {
   Production.parse("starts: 2027-02-01\nopens: 2027-02-05 19:30\n{jobs}")
@@ -35,4 +38,44 @@ test "the chart stays short, and ends with the last finish, however far apart th
   expect rows.size <= 1 + max_chart_rows
   expect rows[1].contains("#")
   expect rows[rows.size - 1].starts_with("  {long_date(show.dates[last])}")
+}
+
+const four_jobs =
+  "Hang | 1h | 2h | 3h\nSew | 1d | 2d | 4d 90m\nPaint | 1d | 1d | 1d\nBuy | 0 | 0 | 9d"
+
+fn critical_in(counts: [(Size, Size)]) -> List<Criticality> {
+  counts.map(((when_late, when_on_time)) => Criticality { when_late, when_on_time })
+}
+
+test "jobs are ranked by late trials, and then by how far they may overrun" {
+  jobs = critical_in([(10, 900), (10, 0), (100, 90), (0, 900)])
+  tally = Tally { on_time: 900, late: 100, jobs }
+  expect threats(show_with(four_jobs), tally, all_jobs: false) == """
+    HOW OFTEN EACH JOB IS ON THE CRITICAL PATH
+      Job    When late        Range  When on time        Range  May overrun
+      Paint       100%  96.3-100.0%         10.0%    8.2-12.2%            0
+      Sew        10.0%    5.5-17.5%            0%     0.0-0.5%    2d 1h 30m
+      Hang       10.0%    5.5-17.5%          100%  99.5-100.0%           1h
+      Add --all to see the other 1 job.
+
+    """
+
+  expect threats(show_with(four_jobs), tally, all_jobs: true).lines()[5].words().list()
+    == ["Buy", "0%", "0.0-3.7%", "100%", "99.5-100.0%", "9d"]
+}
+
+test "if no trial is late, jobs are ranked by the others" {
+  tally = Tally { on_time: 100, jobs: critical_in([(0, 30), (0, 0), (0, 70), (0, 0)]) }
+  expect threats(show_with(four_jobs), tally, all_jobs: false) == """
+    HOW OFTEN EACH JOB IS ON THE CRITICAL PATH
+      Job    When late  Range  When on time       Range  May overrun
+      Paint          -      -         70.0%  60.4-78.2%            0
+      Hang           -      -         30.0%  21.8-39.6%           1h
+      Add --all to see the other 2 jobs.
+
+    """
+}
+
+test "a duration in the report reads back as the same minutes" (minutes: u32, hours: Hours) {
+  expect values.duration(duration_text(minutes, hours), hours) == minutes
 }
