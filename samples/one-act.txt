@@ -1,7 +1,7 @@
 // A small show. samples/tempest.txt is a full-sized one.
 show:   The Bear
 starts: 2027-02-01
-opens:  2027-02-19 19:30
+opens:  2027-02-18 19:30
 days:   Mon Tue Wed Thu Fri
 hours:  09:00-17:00
 closed: 2027-02-15
