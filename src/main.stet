@@ -15,6 +15,7 @@ data Options {
   trials: TrialCount = 200_000,  // how many schedules to simulate
   seed: u64 = 1,                 // the same seed gives the same report
   all: Bool,                     // list every job, and not just the 20 worst threats
+  check: Bool,                   // confirm each trial by working it out again without vectors
 }
 
 Options is cli.Cli { file as "FILE", trials as "-n --trials" }
@@ -30,7 +31,11 @@ fn main() -> u8 {
     return 1
   }
 
-  tally = simulation.simulate(show.model, options.seed, options.trials)
+  tally = simulation.simulate(show.model, options.seed, options.trials, options.check)
+  if options.check {
+    io.print_error("odds: every trial agrees with the plain version")
+  }
+
   io.write_stdout(report.write(show, tally, options.seed, options.all)) catch e {
     return io.report(3, "odds: the report is incomplete: {e}")
   }

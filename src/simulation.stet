@@ -3,7 +3,8 @@ import masks
 import parallel
 import ./calendar { Hours }
 import ./draws { Estimate }
-import ./passes { LaneSet, Passes, lanes }
+import ./passes { Lane, LaneSet, Passes, Row, has_lane, lanes }
+import ./plain
 import ./plan { Plan }
 
 pub data Model {
@@ -56,11 +57,12 @@ pub fn Tally.day_reaching(self, percent: Int) -> Size {
 // Enough pieces of work to keep the cores evenly busy. The result doesn't depend on it.
 const max_parts = 32
 
-// The model's longest possible schedule has to fit in a u32.
-pub fn simulate(model: Model, seed: u64, trials: TrialCount) -> Tally {
+// The model's longest possible schedule has to fit in a u32. With `check`, each trial is also
+// worked out in the plain way, and any difference is a panic, since only a bug can cause one.
+pub fn simulate(model: Model, seed: u64, trials: TrialCount, check: Bool = false) -> Tally {
   part_size = trials.ceil_div(max_parts).round_up(lanes)
   parts = parallel.filled_by(trials.ceil_div(part_size), part => {
-    run_trials(model, seed, part * part_size, min((part + 1) * part_size, trials))
+    run_trials(model, seed, part * part_size, min((part + 1) * part_size, trials), check)
   })
 
   var total = Tally.new(model.estimates.size)
@@ -68,17 +70,34 @@ pub fn simulate(model: Model, seed: u64, trials: TrialCount) -> Tally {
   total
 }
 
-fn run_trials(model: Model, seed: u64, first: Size, end: Size) -> Tally {
+fn run_trials(model: Model, seed: u64, first: Size, end: Size, check: Bool) -> Tally {
   job_count = model.estimates.size
   var tally = Tally.new(job_count), batch = Passes.new(job_count)
   var durations = List.filled(job_count, [u32(0); lanes])
   for first_trial in first..end by lanes {
     draws.draw(model.estimates, seed, first_trial, edit durations)
     batch.run(model.plan, durations)
-    tally.add_batch(model, batch, min(end - first_trial, lanes))
+    count = min(end - first_trial, lanes)
+    tally.add_batch(model, batch, count)
+
+    if not check { continue }
+    for lane in 0..count {
+      if not agrees_with_plain(model.plan, durations, batch, lane) {
+        panic("trial {first_trial + lane + 1} differs from the plain version")
+      }
+    }
   }
 
   tally
+}
+
+fn agrees_with_plain(plan: Plan, durations: [Row], batch: Passes, lane: Lane) -> Bool {
+  expected = plain.schedule(plan, durations.map(row => row[lane]))
+  for job, critical in batch.critical {
+    if has_lane(critical, lane) != expected.is_critical(job) { return false }
+  }
+
+  batch.finish[lane] == expected.finish
 }
 
 fn Tally.new(job_count: Size) -> Tally { Tally { jobs: List.filled(job_count, Criticality {}) } }

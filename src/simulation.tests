@@ -1,6 +1,5 @@
 import random
 import ./helpers
-import ./plain
 
 const short_days = Hours { start: 0, end: 10 }
 
@@ -73,4 +72,16 @@ test "a percentage is reached on the first day with that many trials done" {
   tally = Tally { on_time: 7, late: 3, finishes: Map.of_pairs([(9, 3), (2, 1), (4, 6)]), jobs: [] }
   expect [1, 10, 11, 70, 71, 100].map(percent => tally.day_reaching(percent)) == [2, 2, 4, 4, 9, 9]
   expect [1, 2, 3, 4, 9].map(day => tally.finished_by(day)) == [0, 1, 1, 7, 10]
+}
+
+test "the check notices a wrong finish or a wrong critical job, in just that lane" {
+  plan = Plan.new([[], []])
+  var durations = [[u32(10); lanes], [u32(5); lanes]], batch = Passes.new(2)
+  batch.run(plan, durations)
+
+  durations[0][3] = 11   // This changes only the finish.
+  durations[1][31] = 10  // This changes only which jobs are critical.
+  for lane in 0..lanes {
+    expect agrees_with_plain(plan, durations, batch, lane) == (lane != 3 and lane != 31)
+  }
 }

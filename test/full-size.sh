@@ -11,3 +11,22 @@ for cores in 1 3 4; do
   STET_CORES=$cores "$PROGRAM" "$tempest" --all > report
   diff "$here/expected/tempest.txt" report
 done
+
+# Every one of those trials agrees with the plain version.
+"$PROGRAM" "$tempest" --all --check > report 2> err
+diff "$here/expected/tempest.txt" report
+grep -q 'every trial agrees' err
+
+# So do trials with many ties, and with times near the top of a 32-bit lane.
+cat > extremes <<END
+starts: 2027-02-01
+opens: 8000-01-01 19:30
+days: Mon Tue Wed Thu Fri Sat Sun
+hours: 00:00-24:00
+Quarry | 2000000000m | 3000000000m | 4000000000m
+Carve | 0 | 1m | 2m | Quarry
+Gild | 0 | 1m | 2m | Quarry
+Unveil | 0 | 0 | 1m | Carve, Gild
+END
+"$PROGRAM" extremes --check > report 2> err
+grep -q 'every trial agrees' err
