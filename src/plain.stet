@@ -11,13 +11,43 @@ pub data Schedule {
   finish: Int,
 }
 
+// The job starts at the moment that all it waits for is done: no sooner, and no later.
+spec fn starts_when_ready(plan: Plan, durations: [u32], finishes: [Int], job: Int) -> Bool {
+  start = finishes[job] - durations[job]
+  start >= 0
+    and (every earlier in plan.waits_for(job) { finishes[earlier] <= start })
+    and (start == 0 or any earlier in plan.waits_for(job) { finishes[earlier] == start })
+}
+
 pub fn schedule(plan: Plan, durations: [u32]) -> Schedule {
   require durations.size == plan.job_count()
+  claim result.earliest_finish.size == durations.size
+  claim every job in 0..durations.size {
+    starts_when_ready(plan, durations, result.earliest_finish, job)
+  }
+
+  claim every job_finish in result.earliest_finish { job_finish <= result.finish }
+  claim result.finish == 0 or result.earliest_finish.has(result.finish)
 
   var earliest_finish = List.filled(durations.size, 0), finish = 0
-  for job in plan.order {
+  for at, job in plan.order {
+    invariant every done in plan.order[..at] {
+      starts_when_ready(plan, durations, earliest_finish, done)
+    }
+
+    invariant every done in plan.order[..at] { earliest_finish[done] <= finish }
+    invariant finish == 0 or any done in plan.order[..at] { earliest_finish[done] == finish }
+
     var start = 0
-    for earlier in plan.waits_for(job) { start = max(start, earliest_finish[earlier]) }
+    for count, earlier in plan.waits_for(job) {
+      invariant every seen in plan.waits_for(job)[..count] { earliest_finish[seen] <= start }
+      invariant start == 0
+        or any seen in plan.waits_for(job)[..count] { earliest_finish[seen] == start }
+
+      start = max(start, earliest_finish[earlier])
+    }
+
+    prove if plan.order[..at].has(job) { earliest_finish[job] == start + durations[job] }
     earliest_finish[job] = start + durations[job]
     finish = max(finish, earliest_finish[job])
   }

@@ -14,6 +14,11 @@ pub type Plan {
   waits: Graph,
   followers: Graph,
 }
+  claim every job in 0..@waits.node_count { @order.has(u32(job)) }
+  claim every at, job in @order {
+    job < @waits.node_count
+      and every earlier in @waits.successors(job) { @order[..at].has(earlier) }
+  }
 
 // Takes the jobs that each job waits for. Fails with every circle among them.
 pub fn Plan.new(waits_for: [List<Int>]) -> Plan {
