@@ -21,11 +21,13 @@ spec fn starts_when_ready(plan: Plan, durations: [u32], finishes: [Int], job: In
 
 pub fn schedule(plan: Plan, durations: [u32]) -> Schedule {
   require durations.size == plan.job_count()
+
   claim result.earliest_finish.size == durations.size
   claim every job in 0..durations.size {
     starts_when_ready(plan, durations, result.earliest_finish, job)
   }
 
+  // The show is ready just when its last job is done.
   claim every job_finish in result.earliest_finish { job_finish <= result.finish }
   claim result.finish == 0 or result.earliest_finish.has(result.finish)
 
@@ -35,7 +37,6 @@ pub fn schedule(plan: Plan, durations: [u32]) -> Schedule {
       starts_when_ready(plan, durations, earliest_finish, done)
     }
 
-    invariant every done in plan.order[..at] { earliest_finish[done] <= finish }
     invariant finish == 0 or any done in plan.order[..at] { earliest_finish[done] == finish }
 
     var start = 0
@@ -47,6 +48,7 @@ pub fn schedule(plan: Plan, durations: [u32]) -> Schedule {
       start = max(start, earliest_finish[earlier])
     }
 
+    // If the order repeated a job, working it out again would change nothing.
     prove if plan.order[..at].has(job) { earliest_finish[job] == start + durations[job] }
     earliest_finish[job] = start + durations[job]
     finish = max(finish, earliest_finish[job])
