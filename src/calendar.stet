@@ -48,14 +48,16 @@ pub fn Calendar.minutes_before(self, date: Date, clock: ClockTime) -> Size {
   minutes
 }
 
+const last_date = Date { year: 9999, month: 12, day: 31 }
+
 // The dates of the first `count` working days, or none if they go past the year 9999.
 pub fn Calendar.working_days(self, count: Size) -> List<Date>? {
-  var days = List<Date>(), offset = 0
-  while days.size < count {
-    day = try @first_day.plus_days(offset)
+  var days = List<Date>()
+  for number in @first_day.day_number()..=last_date.day_number() {
+    if days.size == count { break }
+    day = Date.from_day_number(number)
     if @is_working_day(day) { days.push(day) }
-    offset += 1
   }
 
-  days
+  if days.size == count { days } else { none }
 }

@@ -86,6 +86,7 @@ fn make_plan(jobs: [JobLine]) -> Plan {
       else fail mistake(job.line, "there's no job named \"{name}\" to wait for")
   }))
 
+  // allow(slow-guard): the job numbers are checked once in a run.
   Plan.new(waits_for) catch e {
     fail Refusal { problems: e.circles.map(circle => describe_circle(circle, jobs)) }
   }
