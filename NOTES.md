@@ -18,3 +18,20 @@
 5. A job never takes less than my shortest estimate, or more than my longest.
 6. Every trial that I asked for is counted once, and is on time only if it's done by opening.
 7. A mistake in my file is reported, and never quietly changes the odds.
+
+## Other rules
+- A finish on the very minute of opening is on time. The chart counts whole days, so if the show
+  opens during working hours, the opening day's row can be higher than the odds of being ready.
+- Work begins at the start of the first working day on or after `starts`. Working hours are one
+  stretch within a day, with no breaks or clock changes.
+- Each part of a duration, such as `0.33h`, is rounded to the nearest minute. A job may take `0`.
+- A file is refused if it has no jobs, no working time before opening, a repeated job or setting, or
+  a longest schedule of over 2^32 - 1 working minutes or past the year 9999.
+- All circles are reported at once, each as one ring and any other jobs caught in it. A job that
+  only waits for a circle isn't named. Of other mistakes, just the first one found is reported.
+- A trial's durations depend on the seed, the trial's number and the order of the jobs in the file.
+  So more trials extend a run, while reordering the jobs changes the draws.
+- Jobs are ranked by how often they're critical when late, or when on time if no trial is late. Ties
+  go to the job that may overrun by more. Without `--all`, a job with a share of 0% isn't listed.
+- The chart leaves out the earliest and latest 1% of trials, and has at most 20 rows.
+- 0% and 100% mean none and all of the trials. Ranges are rounded outward.
