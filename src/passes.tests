@@ -1,4 +1,3 @@
-import arrays
 import random
 import ./helpers
 import ./plain
@@ -48,9 +47,12 @@ test "three hundred jobs agree with the plain version" {
 }
 
 test "times up to the largest u32 agree with the plain version" {
-  var passes = Passes.new(3), rising = [u32(0); lanes]
-  for lane in 0..lanes { rising[lane] = u32(lane) << 27 }
-  rest = arrays.map(rising, minutes => u32.max_value() - minutes)
+  var passes = Passes.new(3), rising = [u32(0); lanes], rest = [u32(0); lanes]
+  for lane in 0..lanes {
+    rising[lane] = u32(lane) << 27
+    rest[lane] = u32.max_value() - rising[lane]
+  }
+
   expect_plain_results(edit passes, Plan.new([[], [0], []]), [rising, rest, rising])
   expect passes.finish == [u32.max_value(); lanes]
 }
