@@ -1,6 +1,6 @@
 // Random durations, from a triangular distribution. Only integers are used, so a seed gives the
 // same durations on every processor.
-import splitmix
+import ./generators { Generators }
 import ./passes { Row, lanes }
 
 // How long a job may take, in working minutes.
@@ -34,48 +34,16 @@ inline fn Estimate.narrow_duration(self, bits: u32) -> u32 {
   @shortest + ((rise * max(u, v) + fall * min(u, v) + (rise + fall) / 2 + 32_768) >> 16)
 }
 
-// A xoshiro128++ generator in each lane (prng.di.unimi.it). The random library's generator has
-// 64-bit words, and makes one number at a time.
-type Generators { a: Row, b: Row, c: Row, d: Row }
-
-// Each trial starts from its own two numbers in the seed's SplitMix64 sequence, so its durations
-// don't depend on which batch, lane or core it's in. Those two differ, so they can't both be zero.
-inline fn Generators.new(seed: u64, first_trial: Size) -> Generators {
-  var a = [u32(0); lanes], b = [u32(0); lanes], c = [u32(0); lanes], d = [u32(0); lanes]
-  start = splitmix.mix(seed)
-  for k in 0..lanes {
-    var state = start +% u64(2 * (first_trial + k)) *% splitmix.increment
-    (first, second) = (splitmix.next(edit state), splitmix.next(edit state))
-    (a[k], b[k]) = (u32.wrap(first), u32(first >> 32))
-    (c[k], d[k]) = (u32.wrap(second), u32(second >> 32))
-  }
-
-  Generators { a, b, c, d }
-}
-
-inline fn Generators.next(edit self) -> Row {
-  var bits = [u32(0); lanes]
-  for k in 0..lanes {
-    bits[k] = (@a[k] +% @d[k]).rotate_left(7) +% @a[k]
-    shifted = @b[k] <<% 9
-    @c[k] ^= @a[k]
-    @d[k] ^= @b[k]
-    @b[k] ^= @c[k]
-    @a[k] ^= @d[k]
-    @c[k] ^= shifted
-    @d[k] = @d[k].rotate_left(11)
-  }
-
-  bits
-}
-
 // Draws each job's duration for the batch of trials that begins with `first_trial`.
 pub simd fn draw(estimates: [Estimate], seed: u64, first_trial: Size, edit durations: [Row]) {
   require durations.size == estimates.size
 
-  var generators = Generators.new(seed, first_trial)
+  var trials = [Size(0); lanes]
+  for k in 0..lanes { trials[k] = first_trial + k }
+  var generators = Generators.new(seed, trials)
   for job, estimate in estimates {
-    bits = generators.next()
+    bits = generators.bits()
+    generators.step()
     var row = [u32(0); lanes]
     if estimate.is_narrow() {
       for k in 0..lanes { row[k] = estimate.narrow_duration(bits[k]) }

@@ -1,3 +1,5 @@
+import ./helpers
+
 fn estimate(shortest: u32, likeliest: u32, longest: u32) -> Estimate {
   Estimate { shortest, likeliest, longest }
 }
@@ -8,10 +10,16 @@ fn batch(estimates: [Estimate], seed: u64, first_trial: Size) -> List<Row> {
   durations
 }
 
-test "the generator is xoshiro128++" {
-  var generators = Generators { a: [1; lanes], b: [2; lanes], c: [3; lanes], d: [4; lanes] }
-  for expected in [641, 1_573_767, 3_222_811_527, 3_517_856_514, 836_907_274] {
-    expect generators.next() == [u32(expected); lanes]
+test "each job gets the next of its trial's numbers" (
+  estimates: List<Estimate>,
+  seed: u64,
+  trial: u32,
+) {
+  rows = batch(estimates, seed, trial)
+  for lane in 0..lanes {
+    for job, bits in helpers.plain_bits(seed, trial + lane, estimates.size) {
+      expect rows[job][lane] == estimates[job].duration(bits)
+    }
   }
 }
 

@@ -1,5 +1,26 @@
-// Generated plans, for the tests of several modules.
+// Generated plans and plain versions, for the tests of several modules.
 import random
+import splitmix
+
+// A trial's first random numbers, from xoshiro128++ as its authors wrote it.
+pub fn plain_bits(seed: u64, trial: Size, count: Size) -> List<u32> {
+  var state = splitmix.mix(seed) +% u64(2 * trial) *% splitmix.increment
+  (first, second) = (splitmix.next(edit state), splitmix.next(edit state))
+  var a = u32.wrap(first), b = u32(first >> 32), c = u32.wrap(second), d = u32(second >> 32)
+  var numbers = List<u32>()
+  for _ in 0..count {
+    numbers.push((a +% d).rotate_left(7) +% a)
+    shifted = b <<% 9
+    c ^= a
+    d ^= b
+    b ^= c
+    a ^= d
+    c ^= shifted
+    d = d.rotate_left(11)
+  }
+
+  numbers
+}
 
 // What each job waits for, in a plan that has no circle and isn't listed in working order. A job
 // may wait for another twice.
