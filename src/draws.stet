@@ -21,36 +21,73 @@ inline fn Estimate.duration(self, bits: u32) -> u32 {
   @shortest + u32((rise * max(u, v) + fall * min(u, v) + (rise + fall) / 2 + 32_768) >> 16)
 }
 
-// Whether `duration`'s sum fits in 32 bits. It does for a spread of up to 136 days of eight hours.
-inline fn Estimate.is_narrow(self) -> Bool { @longest - @shortest < 65_536 }
+// An estimate in the form that's quickest to draw from. Rise and fall are the high and low halves
+// of `slopes`, and `offset` is the part of the sum that doesn't depend on the bits.
+pub type Triangle { slopes: u32, offset: u32 }
 
-// `duration` in 32-bit arithmetic, of which a vector holds twice as much.
-inline fn Estimate.narrow_duration(self, bits: u32) -> u32 {
-  require @is_narrow()
-  claim result == @duration(bits)
-
-  (u, v) = (bits >> 16, bits & 0xffff)
-  (rise, fall) = (@likeliest - @shortest, @longest - @likeliest)
-  @shortest + ((rise * max(u, v) + fall * min(u, v) + (rise + fall) / 2 + 32_768) >> 16)
+// Whether the estimate has a Triangle. Any job of up to 68 days of eight hours does.
+pub inline fn Estimate.is_narrow(self) -> Bool {
+  @longest < 65_536 and @likeliest - @shortest < 32_768 and @longest - @likeliest < 32_768
 }
 
-// Draws each job's duration for the batch of trials that begins with `first_trial`.
-pub simd fn draw(estimates: [Estimate], seed: u64, first_trial: Size, edit durations: [Row]) {
-  require durations.size == estimates.size
+pub inline fn Estimate.triangle(self) -> Triangle {
+  require @is_narrow()
+  tested claim every bits: u32 { result.scaled_duration(bits) >> 16 == @duration(bits) }
 
-  var trials = [Size(0); lanes]
-  for k in 0..lanes { trials[k] = first_trial + k }
-  var generators = Generators.new(seed, trials)
-  for job, estimate in estimates {
+  (rise, fall) = (@likeliest - @shortest, @longest - @likeliest)
+  Triangle {
+    slopes: rise * 65_536 + fall,
+    offset: @shortest * 65_536 + (rise + fall) * 32_768 + (rise + fall) / 2 + 32_768,
+  }
+}
+
+// Has the duration in its high half. It's written so that one instruction multiplies both halves of
+// a word and adds the products. That instruction is signed, so u and v are each lowered by 32,768,
+// which the offset makes up for.
+pub inline fn Triangle.scaled_duration(self, bits: u32) -> u32 {
+  // Of the two ways round, the greater word has max(u, v) in its high half.
+  sorted = max(bits, bits.rotate_left(16)) ^ 0x8000_8000
+  low = i32(i16.wrap(sorted)) * i32(i16.wrap(@slopes))
+  high = i32(i16.wrap(sorted >> 16)) * i32(i16.wrap(@slopes >> 16))
+  u32.wrap(low +% high) +% @offset
+}
+
+// Draws every job's duration. Its Triangles are made ahead of time, since the compiler only finds
+// their instruction if it reads them from memory.
+pub type Sampler { seed: u64, jobs: List<Shape> }
+
+type Shape = narrow(Triangle) | wide(Estimate)
+
+pub fn Sampler.new(estimates: [Estimate], seed: u64) -> Sampler {
+  jobs =
+    estimates.map(job => if job.is_narrow() { Shape.narrow(job.triangle()) } else { :wide(job) })
+  Sampler { seed, jobs }
+}
+
+pub simd fn Sampler.draw(self, trials: [Size; lanes], edit durations: [Row]) {
+  require durations.size == @jobs.size
+
+  var generators = Generators.new(@seed, trials)
+  for job, shape in @jobs {
     bits = generators.bits()
     generators.step()
     var row = [u32(0); lanes]
-    if estimate.is_narrow() {
-      for k in 0..lanes { row[k] = estimate.narrow_duration(bits[k]) }
-    } else {
-      for k in 0..lanes { row[k] = estimate.duration(bits[k]) }
+    match shape {
+      :narrow(triangle) => {
+        for k in 0..lanes { row[k] = triangle.scaled_duration(bits[k]) >> 16 }
+        durations[job] = row
+      }
+      :wide(estimate) => {
+        for k in 0..lanes { row[k] = estimate.duration(bits[k]) }
+        durations[job] = row
+      }
     }
-
-    durations[job] = row
   }
+}
+
+// The numbers of `n` trials in a row.
+pub inline fn trials_from<n>(first: Size) -> [Size; n] {
+  var trials = [Size(0); n]
+  for k in 0..n { trials[k] = first + k }
+  trials
 }

@@ -6,7 +6,7 @@ fn estimate(shortest: u32, likeliest: u32, longest: u32) -> Estimate {
 
 fn batch(estimates: [Estimate], seed: u64, first_trial: Size) -> List<Row> {
   var durations = List.filled(estimates.size, [u32(0); lanes])
-  draw(estimates, seed, first_trial, edit durations)
+  Sampler.new(estimates, seed).draw(trials_from(first_trial), edit durations)
   durations
 }
 
@@ -29,11 +29,28 @@ test "every duration is within its estimate" (estimates: List<Estimate>, seed: u
   }
 }
 
-test "the extreme draws reach both ends of the widest narrow estimate" {
-  widest = estimate(10, each(10, 30_000, 65_545), 65_545)
+test "the extreme draws reach both ends of the widest narrow estimates" {
+  widest = each(estimate(0, 0, 32_767), estimate(1, 32_768, 65_535), estimate(10, 32_777, 32_777))
   expect widest.is_narrow()
-  expect widest.narrow_duration(0) == 10
-  expect widest.narrow_duration(0xffff_ffff) == 65_545
+  expect widest.triangle().scaled_duration(0) >> 16 == widest.shortest
+  expect widest.triangle().scaled_duration(0xffff_ffff) >> 16 == widest.longest
+}
+
+test "the extreme draws reach both ends of a wider estimate" {
+  wide = estimate(10, each(10, 30_000, 65_545), 65_545)
+  expect wide.duration(0) == 10
+  expect wide.duration(0xffff_ffff) == 65_545
+}
+
+test "a narrow estimate has the same durations in both forms" (
+  shortest: u16,
+  rise: u16,
+  fall: u16,
+  bits: u32,
+) {
+  likeliest = u32(shortest / 2) + u32(rise / 2)
+  narrow = estimate(shortest / 2, likeliest, min(likeliest + u32(fall / 2), 65_535))
+  expect narrow.triangle().scaled_duration(bits) >> 16 == narrow.duration(bits)
 }
 
 test "a trial's durations don't depend on its lane" (seed: u64, trial: u32) {

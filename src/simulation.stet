@@ -2,7 +2,7 @@
 import masks
 import parallel
 import ./calendar { Hours }
-import ./draws { Estimate }
+import ./draws { Estimate, Sampler }
 import ./passes { Lane, LaneSet, Passes, Row, has_lane, lanes }
 import ./plain
 import ./plan { Plan }
@@ -74,8 +74,9 @@ fn run_trials(model: Model, seed: u64, first: Size, end: Size, check: Bool) -> T
   job_count = model.estimates.size
   var tally = Tally.new(job_count), batch = Passes.new(job_count)
   var durations = List.filled(job_count, [u32(0); lanes])
+  sampler = Sampler.new(model.estimates, seed)
   for first_trial in first..end by lanes {
-    draws.draw(model.estimates, seed, first_trial, edit durations)
+    sampler.draw(draws.trials_from(first_trial), edit durations)
     batch.run(model.plan, durations)
     count = min(end - first_trial, lanes)
     tally.add_batch(model, batch, count)

@@ -8,7 +8,7 @@ fn plain_tally(model: Model, seed: u64, trials: Size) -> Tally {
   var tally = Tally { jobs: model.estimates.map(_ => Criticality {}) }
   var rows = List.filled(model.estimates.size, [u32(0); lanes])
   for trial in 0..trials {
-    draws.draw(model.estimates, seed, trial, edit rows)
+    Sampler.new(model.estimates, seed).draw([trial; lanes], edit rows)
     done = plain.schedule(model.plan, rows.map(row => row[0]))
     is_late = done.finish > model.deadline
     if is_late { tally.late += 1 } else { tally.on_time += 1 }
