@@ -1,6 +1,7 @@
 // Generated plans and plain versions, for the tests of several modules.
 import random
 import splitmix
+import ./draws { Estimate }
 
 // A trial's first random numbers, from xoshiro128++ as its authors wrote it.
 pub fn plain_bits(seed: u64, trial: Size, count: Size) -> List<u32> {
@@ -34,4 +35,12 @@ pub fn any_waits(edit rng: random.Rng, job_count: Size) -> List<List<Int>> {
   }
 
   waits_for
+}
+
+// Estimates whose minutes are all below `limit`.
+pub fn any_estimates(edit rng: random.Rng, job_count: Size, limit: Int) -> List<Estimate> {
+  List.filled_by(job_count, _ => {
+    minutes = List.filled_by(3, _ => u32(rng.below(limit))).sorted()
+    Estimate { shortest: minutes[0], likeliest: minutes[1], longest: minutes[2] }
+  })
 }

@@ -29,11 +29,7 @@ fn plain_tally(model: Model, seed: u64, trials: Size) -> Tally {
 fn any_model(seed: u64) -> Model {
   var rng = random.new(seed)
   job_count = 1 + rng.below(8)
-  estimates = List.filled_by(job_count, _ => {
-    minutes = List.filled_by(3, _ => u32(rng.below(20))).sorted()
-    Estimate { shortest: minutes[0], likeliest: minutes[1], longest: minutes[2] }
-  })
-
+  estimates = helpers.any_estimates(edit rng, job_count, 20)
   plan = Plan.new(helpers.any_waits(edit rng, job_count))
   likely = plain.schedule(plan, estimates.map(estimate => estimate.likeliest))
   Model { plan, estimates, deadline: likely.finish, hours: short_days }
