@@ -13,7 +13,7 @@ pub data Estimate { shortest: u32, likeliest: u32, longest: u32 }
 // (Stein and Keblis, 2009). Unlike the usual method, that needs no square root. Here u and v are
 // the two halves of `bits`, counted in 65,536ths. Each stands for the middle of its step, which
 // adds half of the spread, and the 32,768 rounds the result.
-inline fn Estimate.duration(self, bits: u32) -> u32 {
+pub inline fn Estimate.duration(self, bits: u32) -> u32 {
   claim @shortest <= result <= @longest
 
   (u, v) = (Int(bits >> 16), Int(bits & 0xffff))

@@ -23,6 +23,12 @@ pub fn plain_bits(seed: u64, trial: Size, count: Size) -> List<u32> {
   numbers
 }
 
+// A trial's durations, drawn one at a time by the 64-bit formula.
+pub fn plain_durations(estimates: [Estimate], seed: u64, trial: Size) -> List<u32> {
+  bits = plain_bits(seed, trial, estimates.size)
+  List.filled_by(estimates.size, job => estimates[job].duration(bits[job]))
+}
+
 // What each job waits for, in a plan that has no circle and isn't listed in working order. A job
 // may wait for another twice.
 pub fn any_waits(edit rng: random.Rng, job_count: Size) -> List<List<Int>> {
