@@ -43,6 +43,9 @@ pub fn Passes.run(edit self, plan: Plan, durations: [Row]) {
   backward(plan, durations, @finish, edit @times, edit @critical)
 }
 
+// The latest that each job could start without delaying the finish.
+pub inline fn Passes.latest_starts(self) -> [Row] { @times }
+
 // Sets each job's time to its earliest finish, and returns the latest of those.
 simd fn forward(plan: Plan, durations: [Row], edit times: [Row]) -> Row {
   var finish = [u32(0); lanes]

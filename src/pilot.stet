@@ -1,0 +1,68 @@
+// Chooses the jobs for the shortcut to draw, by trying a few trials in full. A poor choice only
+// costs time, and never changes a result.
+import masks
+import ./draws { Estimate, Sampler }
+import ./passes { Passes, Row, lanes }
+import ./plan { Plan }
+import ./shortcut { too_long }
+
+// Redoing one trial in full takes about as long as drawing one more job in this many.
+const redo_cost = 1000
+
+// Returns whether to draw each job, or none if the shortcut doesn't suit this production.
+pub fn choose(plan: Plan, estimates: [Estimate], sampler: Sampler, trials: Size) -> List<Bool>? {
+  require estimates.size == plan.job_count()
+
+  var durations = List.filled(estimates.size, [u32(0); lanes]), finishes = copy durations
+  var batch = Passes.new(estimates.size), misses = List.filled(estimates.size, Size(0))
+  allowed = trials / redo_cost
+  for first_trial in 0..trials by lanes {
+    sampler.draw(draws.trials_from(first_trial), edit durations)
+    batch.run(plan, durations)
+    if batch.finish.any(finish => finish >= too_long) { return none }
+    count_misses(plan, estimates, durations, batch, allowed, edit finishes, edit misses)
+  }
+
+  is_drawn = misses.map(count => count > allowed)
+  for job, estimate in estimates {
+    if is_drawn[job] and not estimate.is_narrow() { return none }
+  }
+
+  is_drawn
+}
+
+// A forward pass that guesses each job's longest duration, until it has had more than the allowed
+// misses. A miss is a trial in which that guess would make the job critical. There the job takes
+// its real duration, so that those after it aren't blamed too.
+simd fn count_misses(
+  plan: Plan,
+  estimates: [Estimate],
+  durations: [Row],
+  batch: Passes,
+  allowed: Size,
+  edit finishes: [Row],
+  edit misses: [Size],
+) {
+  for job in plan.order {
+    var time = [u32(0); lanes]
+    for earlier in plan.waits_for(job) {
+      earlier_finish = finishes[earlier]
+      for k in 0..lanes { time[k] = max(time[k], earlier_finish[k]) }
+    }
+
+    duration = durations[job]
+    for k in 0..lanes { time[k] += duration[k] }
+    if misses[job] <= allowed {
+      (latest_start, longest) = (batch.latest_starts()[job], estimates[job].longest)
+      var guessed = copy time, latest_finish = copy latest_start
+      for k in 0..lanes { guessed[k] += longest - duration[k] }
+      for k in 0..lanes { latest_finish[k] += duration[k] }
+      misses[job] += masks.bitmask_x32(k => guessed[k] >= latest_finish[k]).count_ones()
+      for k in 0..lanes {
+        time[k] = if guessed[k] < latest_finish[k] { guessed[k] } else { time[k] }
+      }
+    }
+
+    finishes[job] = time
+  }
+}
