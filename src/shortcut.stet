@@ -23,6 +23,8 @@ pub const too_long = u16.max_value()
 // Bit k stands for the trial in lane k.
 pub type TrialSet = u64
 
+pub fn has_trial(set: TrialSet, lane: Size) -> Bool { ((set >> lane) & 1) == 1 }
+
 // A job to draw, which comes `steps` jobs after the last one in the file.
 data Draw { steps: u32, arc: u32, triangle: Triangle }
 

@@ -1,8 +1,6 @@
 import random
-import ./helpers
+import ./helpers { exactly }
 import ./plain
-
-fn has_trial(set: TrialSet, lane: Int) -> Bool { ((set >> lane) & 1) == 1 }
 
 // Compares a batch with the plain version, and returns how many trials it was unsure of.
 fn expect_plain_results(plan: Plan, estimates: [Estimate], is_drawn: [Bool], seed: u64) -> Int {
@@ -47,10 +45,6 @@ test "every trial that it's sure of agrees with the plain version" (seed: u32) {
   estimates = helpers.any_estimates(edit rng, job_count, [3, 500, 30_000, 90_000][rng.below(4)])
   is_drawn = estimates.map(estimate => estimate.is_narrow() and rng.below(4) > 0)
   _ = expect_plain_results(plan, estimates, is_drawn, seed)
-}
-
-fn exactly(minutes: u32) -> Estimate {
-  Estimate { shortest: minutes, likeliest: minutes, longest: minutes }
 }
 
 test "it's unsure if a guessed job could tie with the critical path, and not if it's a minute short" {

@@ -4,8 +4,10 @@ import parallel
 import ./calendar { Hours }
 import ./draws { Estimate, Sampler }
 import ./passes { Lane, LaneSet, Passes, Row, has_lane, lanes }
-import ./plain
+import ./pilot
+import ./plain { Schedule }
 import ./plan { Plan }
+import ./shortcut { Batch, Shortcut, TrialSet, has_trial, too_long, width }
 
 pub data Model {
   plan: Plan,
@@ -54,42 +56,128 @@ pub fn Tally.day_reaching(self, percent: Int) -> Size {
   panic("every trial finishes on some day")
 }
 
+// What every core needs to know about a run.
+data Run { model: read Model, sampler: Sampler, shortcut: Shortcut?, check: Bool }
+
 // Enough pieces of work to keep the cores evenly busy. The result doesn't depend on it.
 const max_parts = 32
 
 // The model's longest possible schedule has to fit in a u32. With `check`, each trial is also
 // worked out in the plain way, and any difference is a panic, since only a bug can cause one.
 pub fn simulate(model: Model, seed: u64, trials: TrialCount, check: Bool = false) -> Tally {
-  part_size = trials.ceil_div(max_parts).round_up(lanes)
+  sampler = Sampler.new(model.estimates, seed)
+
+  // A longer pilot run chooses better, but it runs on one core.
+  is_drawn = pilot.choose(model.plan, model.estimates, sampler, trials.isqrt())
+  shortcut = is_drawn.map(jobs => Shortcut.new(model.plan, model.estimates, jobs, seed))
+  Run { model, sampler, shortcut, check }.tally(trials)
+}
+
+fn Run.tally(self, trials: TrialCount) -> Tally {
+  part_size = trials.ceil_div(max_parts).round_up(width)
   parts = parallel.filled_by(trials.ceil_div(part_size), part => {
-    run_trials(model, seed, part * part_size, min((part + 1) * part_size, trials), check)
+    @tally_part(part * part_size, min((part + 1) * part_size, trials))
   })
 
-  var total = Tally.new(model.estimates.size)
+  var total = Tally.new(@model.estimates.size)
   for part in parts { total.add_tally(part) }
   total
 }
 
-fn run_trials(model: Model, seed: u64, first: Size, end: Size, check: Bool) -> Tally {
-  job_count = model.estimates.size
-  var tally = Tally.new(job_count), batch = Passes.new(job_count)
-  var durations = List.filled(job_count, [u32(0); lanes])
-  sampler = Sampler.new(model.estimates, seed)
-  for first_trial in first..end by lanes {
-    sampler.draw(draws.trials_from(first_trial), edit durations)
-    batch.run(model.plan, durations)
-    count = min(end - first_trial, lanes)
-    tally.add_batch(model, batch, count)
+fn Run.tally_part(self, first: Size, end: Size) -> Tally {
+  var tally = Tally.new(@model.estimates.size), queue = Queue.new(@model.estimates.size)
+  if @shortcut is some(shortcut) {
+    @take_shortcut(shortcut, first, end, edit queue, edit tally)
+  } else {
+    for trial in first..end { queue.add(trial, self, edit tally) }
+  }
 
-    if not check { continue }
-    for lane in 0..count {
-      if not agrees_with_plain(model.plan, durations, batch, lane) {
-        panic("trial {first_trial + lane + 1} differs from the plain version")
-      }
+  if queue.count > 0 { queue.flush(self, edit tally) }
+  tally
+}
+
+// Counts the trials that the shortcut is sure of, and queues the rest.
+fn Run.take_shortcut(
+  self,
+  shortcut: Shortcut,
+  first: Size,
+  end: Size,
+  edit queue: Queue,
+  edit tally: Tally,
+) {
+  var batch = Batch.new(shortcut), arcs = List.filled(batch.critical.size, Criticality {})
+  for first_trial in first..end by width {
+    batch.run(shortcut, first_trial)
+
+    // The last batch may have trials that nobody asked for.
+    wanted = ~TrialSet(0) >> (width - min(end - first_trial, width))
+    sure = wanted & ~batch.unsure
+    tally.add_trials(@model, batch, sure, edit arcs)
+    if @check { @check_shortcut(shortcut, batch, first_trial, sure) }
+    each_lane(wanted & batch.unsure, lane => queue.add(first_trial + lane, self, edit tally))
+  }
+
+  for job, place in shortcut.arc_of {
+    if place is some(arc) { tally.jobs[job].add(arcs[arc]) }
+  }
+}
+
+inline fn each_lane(set: TrialSet, visit: fn(Int)) {
+  var left = set
+  while left != 0 {
+    visit(masks.first_set_bit(left))
+    left = masks.clear_first_set_bit(left)
+  }
+}
+
+// Trials that are waiting until there are enough to fill a batch of the full passes.
+type Queue { trials: [Size; lanes], count: Size, durations: List<Row>, batch: Passes }
+
+fn Queue.new(job_count: Size) -> Queue {
+  durations = List.filled(job_count, [u32(0); lanes])
+  Queue { trials: [0; lanes], count: 0, durations, batch: Passes.new(job_count) }
+}
+
+inline fn Queue.add(edit self, trial: Size, run: Run, edit tally: Tally) {
+  @trials[@count] = trial
+  @count += 1
+  if @count == lanes { @flush(run, edit tally) }
+}
+
+fn Queue.flush(edit self, run: Run, edit tally: Tally) {
+  run.sampler.draw(@trials, edit @durations)
+  @batch.run(run.model.plan, @durations)
+  tally.add_batch(run.model, @batch, @count)
+  if run.check {
+    for lane in 0..@count {
+      if not agrees_with_plain(run.model.plan, @durations, @batch, lane) { differs(@trials[lane]) }
     }
   }
 
-  tally
+  @count = 0
+}
+
+fn Run.check_shortcut(self, shortcut: Shortcut, batch: Batch, first_trial: Size, sure: TrialSet) {
+  var durations = List.filled(@model.estimates.size, [u32(0); lanes])
+  for first_lane in 0..width by lanes {
+    @sampler.draw(draws.trials_from(first_trial + first_lane), edit durations)
+    for lane in first_lane..first_lane + lanes {
+      if not has_trial(sure, lane) { continue }
+      expected = plain.schedule(@model.plan, durations.map(row => row[lane - first_lane]))
+      if not shortcut_agrees(expected, shortcut, batch, lane) { differs(first_trial + lane) }
+    }
+  }
+}
+
+fn differs(trial: Size) { panic("trial {trial + 1} differs from the plain version") }
+
+fn shortcut_agrees(expected: Schedule, shortcut: Shortcut, batch: Batch, lane: Size) -> Bool {
+  for job, place in shortcut.arc_of {
+    is_critical = place is some(arc) and has_trial(batch.critical[arc], lane)
+    if is_critical != expected.is_critical(job) { return false }
+  }
+
+  batch.finish[lane] == expected.finish
 }
 
 fn agrees_with_plain(plan: Plan, durations: [Row], batch: Passes, lane: Lane) -> Bool {
@@ -119,12 +207,36 @@ simd fn Tally.add_batch(edit self, model: Model, batch: Passes, count: Size) {
   }
 }
 
+// Counts these trials of the shortcut's batch, except that critical arcs are counted in `arcs`.
+simd fn Tally.add_trials(
+  edit self,
+  model: Model,
+  batch: Batch,
+  trials: TrialSet,
+  edit arcs: [Criticality],
+) {
+  require arcs.size == batch.critical.size
+
+  deadline = u16.of(model.deadline) else too_long
+  late = trials & masks.bitmask_x64(k => batch.finish[k] > deadline)
+  on_time = trials & ~late
+  @late += late.count_ones()
+  @on_time += on_time.count_ones()
+  each_lane(trials, lane => @finishes.increment(model.hours.day_of(batch.finish[lane])))
+  for arc, critical in batch.critical {
+    arcs[arc].when_late += (critical & late).count_ones()
+    arcs[arc].when_on_time += (critical & on_time).count_ones()
+  }
+}
+
+fn Criticality.add(edit self, other: Criticality) {
+  @when_late += other.when_late
+  @when_on_time += other.when_on_time
+}
+
 fn Tally.add_tally(edit self, other: Tally) {
   @on_time += other.on_time
   @late += other.late
   for day, count in other.finishes { @finishes.get_or_insert(day, 0) += count }
-  for job, counts in other.jobs {
-    @jobs[job].when_late += counts.when_late
-    @jobs[job].when_on_time += counts.when_on_time
-  }
+  for job, counts in other.jobs { @jobs[job].add(counts) }
 }

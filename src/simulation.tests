@@ -3,13 +3,11 @@ import ./helpers
 
 const short_days = Hours { start: 0, end: 10 }
 
-// One trial at a time, with no batches or parts.
+// One trial at a time, with no batches, parts or shortcut.
 fn plain_tally(model: Model, seed: u64, trials: Size) -> Tally {
   var tally = Tally { jobs: model.estimates.map(_ => Criticality {}) }
-  var rows = List.filled(model.estimates.size, [u32(0); lanes])
   for trial in 0..trials {
-    Sampler.new(model.estimates, seed).draw([trial; lanes], edit rows)
-    done = plain.schedule(model.plan, rows.map(row => row[0]))
+    done = plain.schedule(model.plan, helpers.plain_durations(model.estimates, seed, trial))
     is_late = done.finish > model.deadline
     if is_late { tally.late += 1 } else { tally.on_time += 1 }
 
@@ -17,7 +15,7 @@ fn plain_tally(model: Model, seed: u64, trials: Size) -> Tally {
     while (day + 1) * model.hours.minutes() < done.finish { day += 1 }
     tally.finishes.increment(day)
 
-    for job in 0..rows.size {
+    for job in 0..model.estimates.size {
       if not done.is_critical(job) { continue }
       if is_late { tally.jobs[job].when_late += 1 } else { tally.jobs[job].when_on_time += 1 }
     }
@@ -40,8 +38,20 @@ test "the tally is that of the trials taken one at a time" (seed: u64, extra_tri
   expect simulate(model, seed, trials) == plain_tally(model, seed, trials)
 }
 
+test "the tally is the same without the shortcut, and whichever jobs it draws" (seed: u32) {
+  (model, trials) = (any_model(seed), 150)
+  var rng = random.new(seed)
+  is_drawn = model.estimates.map(_ => rng.below(3) > 0)
+  run = Run { model, sampler: Sampler.new(model.estimates, seed), shortcut: none, check: false }
+  shortcut = Shortcut.new(model.plan, model.estimates, is_drawn, seed)
+
+  expected = plain_tally(model, seed, trials)
+  expect run.tally_part(0, trials) == expected
+  expect Run { ..run, shortcut, check: true }.tally_part(0, trials) == expected
+}
+
 test "no trial is lost or repeated at the edge of a batch or a part" {
-  (model, trials) = (any_model(5), each(1, 31, 32, 33, 1023, 1024, 1025, 2049))
+  (model, trials) = (any_model(5), each(1, 31, 32, 33, 63, 64, 65, 1023, 1024, 1025, 2049))
   expect simulate(model, 5, trials) == plain_tally(model, 5, trials)
 }
 
@@ -80,4 +90,16 @@ test "the check notices a wrong finish or a wrong critical job, in just that lan
   for lane in 0..lanes {
     expect agrees_with_plain(plan, durations, batch, lane) == (lane != 3 and lane != 31)
   }
+}
+
+test "the check notices when the shortcut has a wrong finish or a wrong critical job" {
+  plan = Plan.new([[], [], []])
+  estimates = [10, 5, 5].map(minutes => helpers.exactly(u32(minutes)))
+  shortcut = Shortcut.new(plan, estimates, [true, true, false], 1)
+  var batch = Batch.new(shortcut)
+  batch.run(shortcut, 0)
+
+  expect shortcut_agrees(plain.schedule(plan, [10, 5, 5]), shortcut, batch, 63)
+  wrong: [u32; 3] = each([11, 5, 5], [10, 10, 5], [10, 5, 10])
+  expect not shortcut_agrees(plain.schedule(plan, wrong), shortcut, batch, 63)
 }
