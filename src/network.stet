@@ -7,8 +7,9 @@
 import ./draws { Estimate }
 import ./plan { Plan }
 
-// Its length is its guessed minutes plus the durations of the drawn jobs on it.
-pub data Arc { from: u32, to: u32, guessed_minutes: Size? }
+// Its length is its guessed minutes plus the durations of the drawn jobs on it, and is never less
+// than `shortest`.
+pub data Arc { from: u32, to: u32, guessed_minutes: Size?, shortest: Size }
 
 pub type Network {
   // Event 0 is the start, and the last is the finish. An event happens when the last of its arcs
@@ -21,86 +22,115 @@ pub type Network {
 }
 
 // An arc that doesn't lead to an event yet, so it can still take more jobs.
-data Path { from: u32, guessed_minutes: Size? = none, last_drawn: u32? = none }
+data Path { from: u32, guessed_minutes: Size? = none, shortest: Size = 0, first_drawn: u32? = none }
 
-type Builder {
-  network: Network,
-  // For each drawn job, the one before it on its path.
-  drawn_before: List<u32?>,
-  // Jobs that wait for the same things start from the same event.
-  events: Map<List<Path>, u32> = Map(),
-}
-
-// Every path is carried through each guessed job, so without a limit that could take quadratic
-// time.
+// These two limits keep the time linear in the size of the plan. Past them, a network just has more
+// arcs than it needs.
 const max_open_paths = 8
+const max_arcs_searched = 500
 
 pub fn Network.new(plan: Plan, estimates: [Estimate], is_drawn: [Bool]) -> Network {
   require estimates.size == plan.job_count(), is_drawn.size == plan.job_count()
 
-  nowhere = List<u32?>.filled(estimates.size, none)
-  var builder = Builder { network: Network { arc_of: nowhere }, drawn_before: nowhere }
+  var network = Network { arc_of: List.filled(estimates.size, none) }
+  var events = Map<List<Path>, u32>(), last_jobs = List<u32>()
+
+  // For each drawn job, the first on its path. Only that one learns its arc when the path ends.
+  var leaders = List<u32?>.filled(estimates.size, none)
 
   // A job is done when the last of its paths arrives.
-  var paths_to = List.filled(estimates.size, List<Path>()), last_jobs = List<u32>()
+  var paths_to = List.filled(estimates.size, List<Path>())
   for job in plan.order {
-    var paths = paths_after(plan.waits_for(job), paths_to)
-    if paths.size > (if is_drawn[job] { 1 } else { max_open_paths }) { paths = builder.join(paths) }
+    var paths = network.paths_after(plan.waits_for(job), paths_to)
+    if paths.size > (if is_drawn[job] { 1 } else { max_open_paths }) {
+      paths = network.join(paths, edit events)
+    }
+
     for edit path in paths {
       if is_drawn[job] {
-        builder.drawn_before[job] = replace(edit path.last_drawn, job)
+        path.first_drawn = path.first_drawn else job
+        leaders[job] = path.first_drawn
+        path.shortest += estimates[job].shortest
       } else {
         path.guessed_minutes = (path.guessed_minutes else 0) + estimates[job].longest
+        path.shortest += estimates[job].longest
       }
     }
 
     // A drawn job can only be on one arc, so its path has to end before it forks.
     followers = plan.followers_of(job).size
-    if followers > 1 and paths.any(path => path.last_drawn is not none) {
-      paths = builder.join(paths)
+    if followers > 1 and paths.any(path => path.first_drawn is not none) {
+      paths = network.join(paths, edit events)
     }
 
     if followers == 0 { last_jobs.push(job) }
     paths_to[job] = paths
   }
 
-  _ = builder.add_event(paths_after(last_jobs, paths_to))
-  take builder.network
+  _ = network.add_event(network.paths_after(last_jobs, paths_to))
+  for job, leader in leaders {
+    if leader is some(first) { network.arc_of[job] = network.arc_of[first] }
+  }
+
+  network
 }
 
-// The paths that decide when all these jobs are done.
-fn paths_after(jobs: [u32], paths_to: [List<Path>]) -> List<Path> {
+// The paths that can decide when all these jobs are done.
+fn Network.paths_after(self, jobs: [u32], paths_to: [List<Path>]) -> List<Path> {
   if jobs.is_empty() { return [Path { from: 0 }] }
 
   var paths = jobs.flat_map(job => copy paths_to[job])
-  paths.sort_by(path => (path.route(), -(path.guessed_minutes else -1)))
+  if paths.size == 1 { return paths }
 
   // Of the constant paths from one event, only the longest matters. A guess wins a tie, since the
   // shortcut has to know whenever one is critical.
+  paths.sort_by(path => (path.route(), -(path.guessed_minutes else -1)))
   paths.dedup_by(path => path.route())
+  @drop_outrun(edit paths)
   paths
 }
 
 // Paths with the same route differ by a constant.
-fn Path.route(self) -> (u32, Int) { (@from, @last_drawn.map(job => Int(job)) else -1) }
+fn Path.route(self) -> (u32, Int) { (@from, @first_drawn.map(job => Int(job)) else -1) }
 
-// Ends these paths at an event, and returns the one path that leads on from there.
-fn Builder.join(edit self, paths: List<Path>) -> List<Path> {
-  if not @events.has(paths) { @events[paths] = @add_event(paths) }
-  [Path { from: @events[paths] }]
+// Drops each constant path for which another way from the same event is always longer.
+fn Network.drop_outrun(self, edit paths: List<Path>) {
+  recent = @arcs.last_items(max_arcs_searched)
+  oldest = if recent.size == @arcs.size { 0 } else { Int(recent[0].to) }
+
+  // For each event since `oldest`, the least time from there until all the paths have arrived. It's
+  // negative if none of them comes after that event.
+  var least = List.filled(@event_count - oldest, -1)
+  for path in paths {
+    if path.from < oldest { continue }
+    least[path.from - oldest] = max(least[path.from - oldest], path.shortest)
+  }
+
+  for arc in reverse recent {
+    rest = least[arc.to - oldest]
+    if arc.from < oldest or rest < 0 { continue }
+    least[arc.from - oldest] = max(least[arc.from - oldest], arc.shortest + rest)
+  }
+
+  paths.retain(path => {
+    path.first_drawn is not none or path.from < oldest or path.shortest == least[path.from - oldest]
+  })
 }
 
-fn Builder.add_event(edit self, paths: [Path]) -> u32 {
-  event = u32(@network.event_count)
-  @network.event_count += 1
-  for path in paths {
-    var drawn = path.last_drawn
-    while drawn is some(job) {
-      @network.arc_of[job] = u32(@network.arcs.size)
-      drawn = @drawn_before[job]
-    }
+// Ends these paths at an event, and returns the one path that leads on from there. Jobs that wait
+// for the same paths share an event.
+fn Network.join(edit self, paths: List<Path>, edit events: Map<List<Path>, u32>) -> List<Path> {
+  if not events.has(paths) { events[paths] = @add_event(paths) }
+  [Path { from: events[paths] }]
+}
 
-    @network.arcs.push(Arc { from: path.from, to: event, guessed_minutes: path.guessed_minutes })
+fn Network.add_event(edit self, paths: [Path]) -> u32 {
+  event = u32(@event_count)
+  @event_count += 1
+  for path in paths {
+    Path { from, guessed_minutes, shortest, first_drawn } = path
+    if first_drawn is some(job) { @arc_of[job] = u32(@arcs.size) }
+    @arcs.push(Arc { from, to: event, guessed_minutes, shortest })
   }
 
   event

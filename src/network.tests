@@ -61,8 +61,8 @@ const up_to_ten = Estimate { shortest: 0, likeliest: 5, longest: 10 }
 test "a chain is one arc, and guessed jobs side by side are another" {
   plan = Plan.new([[], [0], [1], [], [], [3, 4]])
   network = Network.new(plan, [up_to_ten; 6], [true, false, true, false, false, false])
-  expect network.arcs
-    == [Arc { from: 0, to: 1, guessed_minutes: 20 }, Arc { from: 0, to: 1, guessed_minutes: 10 }]
+  expect network.arcs.map(arc => (arc.from, arc.to, arc.guessed_minutes))
+    == [(0, 1, 20), (0, 1, 10)]
   expect network.arc_of == [1, none, 1, none, none, none]
 }
 
@@ -78,4 +78,25 @@ test "a guessed job that waits for very many drawn ones ends their paths" {
   network = Network.new(plan, List.filled(count + 1, up_to_ten), is_drawn)
   expect network.arcs.size == count + Int(count > max_open_paths)
   expect_plain_results(plan, network, List.filled(count + 1, u32(10)), is_drawn)
+}
+
+test "a guessed job is dropped if a drawn one beside it always takes longer, but not if they can tie" {
+  (shortest, arc_count) = each((11, 1), (10, 2))
+  drawn = Estimate { shortest: u32(shortest), likeliest: 20, longest: 30 }
+  expect Network.new(Plan.new([[], []]), [drawn, up_to_ten], [true, false]).arcs.size == arc_count
+}
+
+test "a plan with more arcs than are searched still has its finish and critical jobs" {
+  var rng = random.new(1)
+  plan = Plan.new(helpers.any_waits(edit rng, 800))
+  estimates = helpers.any_estimates(edit rng, 800, 50)
+  is_drawn = estimates.map(_ => rng.below(4) > 0)
+  network = Network.new(plan, estimates, is_drawn)
+  expect network.arcs.size > 2 * max_arcs_searched
+
+  durations = List.filled_by(800, job => {
+    if is_drawn[job] { estimates[job].shortest } else { estimates[job].longest }
+  })
+
+  expect_plain_results(plan, network, durations, is_drawn)
 }
