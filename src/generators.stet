@@ -10,13 +10,17 @@ pub type Generators<n> { a: [u32; n], b: [u32; n], next_b: [u32; n], d: [u32; n]
 // Each trial starts from its own two numbers in the seed's SplitMix64 sequence, so its durations
 // don't depend on which batch, lane or core it's in. Those two differ, so they can't both be zero.
 pub inline fn Generators.new<n>(seed: u64, trials: [Size; n]) -> Generators<n> {
-  var a = [u32(0); n], b = [u32(0); n], next_b = [u32(0); n], d = [u32(0); n]
+  var first = [u64(0); n], second = [u64(0); n]
   start = splitmix.mix(seed)
   for k in 0..n {
     var state = start +% u64(2 * trials[k]) *% splitmix.increment
-    (first, second) = (splitmix.next(edit state), splitmix.next(edit state))
-    (a[k], b[k], d[k]) = (u32.wrap(first), u32(first >> 32), u32(second >> 32))
-    next_b[k] = a[k] ^ b[k] ^ u32.wrap(second)
+    (first[k], second[k]) = (splitmix.next(edit state), splitmix.next(edit state))
+  }
+
+  var a = [u32(0); n], b = [u32(0); n], next_b = [u32(0); n], d = [u32(0); n]
+  for k in 0..n {
+    (a[k], b[k], d[k]) = (u32.wrap(first[k]), u32(first[k] >> 32), u32(second[k] >> 32))
+    next_b[k] = a[k] ^ b[k] ^ u32.wrap(second[k])
   }
 
   Generators { a, b, next_b, d }
@@ -48,8 +52,8 @@ pub inline fn Generators.advance<n>(edit self, steps: u32) {
 // Does without the value that `a` has between the two steps.
 inline fn Generators.step_twice<n>(edit self) {
   for k in 0..n {
-    first = @b[k] ^ @d[k]
-    @b[k] = (@b[k] <<% 9) ^ @a[k] ^ @d[k]
+    (last_b, first) = ((@b[k] <<% 9) ^ @a[k] ^ @d[k], @b[k] ^ @d[k])
+    @b[k] = last_b
     second = first.rotate_left(11) ^ @next_b[k]
     @a[k] = @a[k] ^ first ^ second
     @d[k] = second.rotate_left(11)

@@ -23,18 +23,26 @@ pub const too_long = u16.max_value()
 // Bit k stands for the trial in lane k.
 pub type TrialSet = u64
 
+pub const every_trial = ~TrialSet(0)
+
 pub fn has_trial(set: TrialSet, lane: Size) -> Bool { ((set >> lane) & 1) == 1 }
 
-// A job to draw, which comes `steps` jobs after the last one in the file.
-data Draw { steps: u32, arc: u32, triangle: Triangle }
-
-data Link { from: u32, to: u32, guessed_minutes: u16, is_guess: Bool }
+// A job to draw, which comes `steps` jobs after the last one in the file. Its duration is added to
+// row `onto` of the lengths, and the sum is stored as its arc's length.
+data Draw { steps: u32, onto: u32, arc: u32, triangle: Triangle }
 
 pub type Shortcut {
   seed: u64,
   draws: List<Draw>,
-  arcs: List<Link>,
-  event_count: Size,
+  // What each row of lengths starts as. After a row for each arc, there's one for each number of
+  // guessed minutes that an arc's first draw is added to. So no row needs resetting between
+  // batches.
+  guessed_minutes: List<u16>,
+  // The event that each arc comes from. Those that lead to event e are `ends[e - 1]..ends[e]`.
+  sources: List<u32>,
+  ends: List<u32>,
+  // For each arc, every trial if it has a guess, and otherwise none.
+  guesses: List<TrialSet>,
   // Which arc each job is on, if it's drawn. It's critical when that arc is.
   pub readonly arc_of: List<u32?>,
 }
@@ -45,21 +53,34 @@ pub fn Shortcut.new(plan: Plan, estimates: [Estimate], is_drawn: [Bool], seed: u
   require every job, estimate in estimates { estimate.is_narrow() or not is_drawn[job] }
 
   network = Network.new(plan, estimates, is_drawn)
+  var guessed_minutes = network.arcs.map(arc => u16.of(arc.guessed_minutes else 0) else too_long)
   var draws = List<Draw>(), last_job = 0
+  var is_begun = List.filled(network.arcs.size, false), constant_rows = Map<u16, u32>()
   for job, place in network.arc_of {
     arc = place else continue
-    draws.push(Draw { steps: u32(job - last_job), arc, triangle: estimates[job].triangle() })
+    var onto = arc
+    if not replace(edit is_begun[arc], true) {
+      minutes = guessed_minutes[arc]
+      onto = constant_rows.get_or_insert(minutes, u32(guessed_minutes.size))
+      if onto == guessed_minutes.size { guessed_minutes.push(minutes) }
+    }
+
+    draws.push(Draw { steps: u32(job - last_job), onto, arc, triangle: estimates[job].triangle() })
     last_job = job
   }
 
-  arcs = network.arcs.map(arc => Link {
-    from: arc.from,
-    to: arc.to,
-    guessed_minutes: u16.of(arc.guessed_minutes else 0) else too_long,
-    is_guess: arc.guessed_minutes is not none,
-  })
+  var ends = List.filled(network.event_count, u32(0))
+  for at, arc in network.arcs { ends[arc.to] = u32(at + 1) }
 
-  Shortcut { seed, draws, arcs, event_count: network.event_count, arc_of: network.arc_of }
+  Shortcut {
+    seed,
+    draws,
+    guessed_minutes,
+    sources: network.arcs.map(arc => arc.from),
+    ends,
+    guesses: network.arcs.map(arc => if arc.guessed_minutes is none { 0 } else { every_trial }),
+    arc_of: network.arc_of,
+  }
 }
 
 // Holds the results for one batch, and is reused for the next.
@@ -69,8 +90,7 @@ pub type Batch {
   pub readonly finish: Minutes = [0; width],
   // For each arc, the trials in which it's on the critical path.
   pub readonly critical: List<TrialSet>,
-  // Each arc's length, until the forward pass replaces that with when it arrives.
-  arrivals: List<Minutes>,
+  lengths: List<Minutes>,
   // For each event, when it happens, and the trials in which it's on the critical path.
   times: List<Minutes>,
   critical_events: List<TrialSet>,
@@ -78,81 +98,109 @@ pub type Batch {
 
 pub fn Batch.new(shortcut: Shortcut) -> Batch {
   Batch {
-    critical: List.filled(shortcut.arcs.size, TrialSet(0)),
-    arrivals: List.filled(shortcut.arcs.size, [u16(0); width]),
-    times: List.filled(shortcut.event_count, [u16(0); width]),
-    critical_events: List.filled(shortcut.event_count, TrialSet(0)),
+    critical: List.filled(shortcut.sources.size, TrialSet(0)),
+    lengths: shortcut.guessed_minutes.map(minutes => [minutes; width]),
+    times: List.filled(shortcut.ends.size, [u16(0); width]),
+    critical_events: List.filled(shortcut.ends.size, TrialSet(0)),
   }
 }
 
 // Works out the trials that begin with `first_trial`.
 pub fn Batch.run(edit self, shortcut: Shortcut, first_trial: Size) {
-  draw(shortcut, first_trial, edit @arrivals)
-  @finish = forward(shortcut.arcs, edit @arrivals, edit @times)
-  @unsure = backward(shortcut.arcs, @arrivals, @times, edit @critical_events, edit @critical)
+  draw(shortcut, first_trial, edit @lengths)
+  lengths = @lengths[..shortcut.sources.size]
+  forward(shortcut.sources, shortcut.ends, lengths, edit @times)
+  @finish = @times[@times.size - 1]
+  backward(shortcut.sources, shortcut.ends, lengths, @times, edit @critical_events, edit @critical)
+  @unsure = unsure_trials(shortcut.guesses, @critical, @finish)
 }
 
 simd fn draw(shortcut: Shortcut, first_trial: Size, edit lengths: [Minutes]) {
-  require lengths.size == shortcut.arcs.size
+  require first_trial <= 1 << 53
 
-  for at, arc in shortcut.arcs { lengths[at] = [arc.guessed_minutes; width] }
+  // This order is the one that `interleave_high_halves` undoes.
+  var trials = [Size(0); width]
+  for k in 0..width { trials[k] = first_trial + 2 * (k % half) + k / half }
 
-  var generators = Generators.new(shortcut.seed, draws.trials_from<width>(first_trial))
+  var generators = Generators.new(shortcut.seed, trials)
   for job in shortcut.draws {
     generators.advance(job.steps)
     bits = generators.bits()
-    var scaled = [u32(0); width], length = lengths[job.arc]
+    var scaled = [u32(0); width]
     for k in 0..width { scaled[k] = job.triangle.scaled_duration(bits[k]) }
-    for k in 0..width { length[k] = length[k].saturating_add(u16(scaled[k] >> 16)) }
-    lengths[job.arc] = length
+    lengths[job.arc] = plus(lengths[job.onto], interleave_high_halves(scaled))
   }
 }
 
-// Changes each arc's length to its arrival, sets each event's time, and returns the last of those.
-simd fn forward(arcs: [Link], edit arrivals: [Minutes], edit times: [Minutes]) -> Minutes {
-  require arrivals.size == arcs.size
+const half = width / 2
 
-  var time = [u16(0); width], event: u32 = 0
-  for at, arc in arcs {
-    if arc.to != event {
-      times[event] = time
-      (time, event) = ([0; width], arc.to)
-    }
-
-    var arrival = arrivals[at]
-    start = times[arc.from]
-    for k in 0..width { arrival[k] = arrival[k].saturating_add(start[k]) }
-    for k in 0..width { time[k] = max(time[k], arrival[k]) }
-    arrivals[at] = arrival
+// Takes the even lanes from the first half of the words, and the odd lanes from the second. That
+// needs only a shift and a mask, where keeping them in order would need a slow shuffle.
+inline fn interleave_high_halves(words: [u32; width]) -> Minutes {
+  var pairs = [u32(0); half], minutes = [u16(0); width]
+  for k in 0..half {
+    pairs[k] = (words[k] >> 16) | (words[half + k] & 0xffff_0000)
   }
 
-  times[event] = time
-  time
+  for k in 0..half {
+    (minutes[2 * k], minutes[2 * k + 1]) = (u16.wrap(pairs[k]), u16(pairs[k] >> 16))
+  }
+
+  minutes
+}
+
+inline fn plus(a: Minutes, b: Minutes) -> Minutes {
+  var sum = [u16(0); width]
+  for k in 0..width { sum[k] = a[k].saturating_add(b[k]) }
+  sum
+}
+
+// Sets each event's time to when the last of its arcs arrives.
+simd fn forward(sources: [u32], ends: [u32], lengths: [Minutes], edit times: [Minutes]) {
+  require lengths.size == sources.size, times.size == ends.size
+
+  for event in 1..ends.size {
+    first = Int(ends[event - 1])
+    var time = plus(times[sources[first]], lengths[first])
+    for arc in first + 1..ends[event] {
+      other = plus(times[sources[arc]], lengths[arc])
+      for k in 0..width { time[k] = max(time[k], other[k]) }
+    }
+
+    times[event] = time
+  }
 }
 
 // An arc is critical if it's the last to arrive at a critical event, and then so is the event that
-// it comes from. Returns the trials that the shortcut is unsure of.
+// it comes from.
 simd fn backward(
-  arcs: [Link],
-  arrivals: [Minutes],
+  sources: [u32],
+  ends: [u32],
+  lengths: [Minutes],
   times: [Minutes],
   edit critical_events: [TrialSet],
   edit critical: [TrialSet],
-) -> TrialSet {
-  require arrivals.size == arcs.size, critical.size == arcs.size
-  require critical_events.size == times.size
+) {
+  require lengths.size == sources.size, critical.size == sources.size
+  require times.size == ends.size, critical_events.size == ends.size
 
   critical_events.fill(0)
-  critical_events[times.size - 1] = ~TrialSet(0)
-  finish = times[times.size - 1]
-  var unsure = masks.bitmask_x64(k => finish[k] == too_long)
-  for at, arc in reverse arcs {
-    (arrival, time) = (arrivals[at], times[arc.to])
-    trials = critical_events[arc.to] & masks.bitmask_x64(k => arrival[k] == time[k])
-    critical[at] = trials
-    critical_events[arc.from] |= trials
-    if arc.is_guess { unsure |= trials }
+  critical_events[ends.size - 1] = every_trial
+  for event in reverse 1..ends.size {
+    (time, through_event) = (times[event], critical_events[event])
+    for arc in Int(ends[event - 1])..ends[event] {
+      arrives = plus(times[sources[arc]], lengths[arc])
+      trials = through_event & masks.bitmask_x64(k => arrives[k] == time[k])
+      critical[arc] = trials
+      critical_events[sources[arc]] |= trials
+    }
   }
+}
 
+simd fn unsure_trials(guesses: [TrialSet], critical: [TrialSet], finish: Minutes) -> TrialSet {
+  require critical.size == guesses.size
+
+  var unsure = masks.bitmask_x64(k => finish[k] == too_long)
+  for arc, trials in critical { unsure |= trials & guesses[arc] }
   unsure
 }

@@ -7,7 +7,7 @@ import ./passes { Lane, LaneSet, Passes, Row, has_lane, lanes }
 import ./pilot
 import ./plain { Schedule }
 import ./plan { Plan }
-import ./shortcut { Batch, Shortcut, TrialSet, has_trial, too_long, width }
+import ./shortcut { Batch, Shortcut, TrialSet, every_trial, has_trial, too_long, width }
 
 pub data Model {
   plan: Plan,
@@ -110,7 +110,7 @@ fn Run.take_shortcut(
     batch.run(shortcut, first_trial)
 
     // The last batch may have trials that nobody asked for.
-    wanted = ~TrialSet(0) >> (width - min(end - first_trial, width))
+    wanted = every_trial >> (width - min(end - first_trial, width))
     sure = wanted & ~batch.unsure
     tally.add_trials(@model, batch, sure, edit arcs)
     if @check { @check_shortcut(shortcut, batch, first_trial, sure) }
