@@ -2,12 +2,13 @@
 import masks
 import parallel
 import ./calendar { Hours }
+import ./counts { Counts }
 import ./draws { Estimate, Sampler }
 import ./passes { Lane, LaneSet, Passes, Row, has_lane, lanes }
 import ./pilot
 import ./plain { Schedule }
 import ./plan { Plan }
-import ./shortcut { Batch, Shortcut, TrialSet, every_trial, has_trial, too_long, width }
+import ./shortcut { Batch, Shortcut, TrialSet, each_trial, every_trial, has_trial, width }
 
 pub data Model {
   plan: Plan,
@@ -105,29 +106,20 @@ fn Run.take_shortcut(
   edit queue: Queue,
   edit tally: Tally,
 ) {
-  var batch = Batch.new(shortcut), arcs = List.filled(batch.critical.size, Criticality {})
+  var batch = Batch.new(shortcut)
+  var counts = Counts.new(batch.critical.size, @model.deadline, @model.hours)
   for first_trial in first..end by width {
     batch.run(shortcut, first_trial)
 
     // The last batch may have trials that nobody asked for.
     wanted = every_trial >> (width - min(end - first_trial, width))
     sure = wanted & ~batch.unsure
-    tally.add_trials(@model, batch, sure, edit arcs)
+    counts.add(sure, batch.finish, batch.critical)
     if @check { @check_shortcut(shortcut, batch, first_trial, sure) }
-    each_lane(wanted & batch.unsure, lane => queue.add(first_trial + lane, self, edit tally))
+    each_trial(wanted & batch.unsure, lane => queue.add(first_trial + lane, self, edit tally))
   }
 
-  for job, place in shortcut.arc_of {
-    if place is some(arc) { tally.jobs[job].add(arcs[arc]) }
-  }
-}
-
-inline fn each_lane(set: TrialSet, visit: fn(Int)) {
-  var left = set
-  while left != 0 {
-    visit(masks.first_set_bit(left))
-    left = masks.clear_first_set_bit(left)
-  }
+  tally.add_counts(counts, shortcut.arc_of)
 }
 
 // Trials that are waiting until there are enough to fill a batch of the full passes.
@@ -207,36 +199,26 @@ simd fn Tally.add_batch(edit self, model: Model, batch: Passes, count: Size) {
   }
 }
 
-// Counts these trials of the shortcut's batch, except that critical arcs are counted in `arcs`.
-simd fn Tally.add_trials(
-  edit self,
-  model: Model,
-  batch: Batch,
-  trials: TrialSet,
-  edit arcs: [Criticality],
-) {
-  require arcs.size == batch.critical.size
-
-  deadline = u16.of(model.deadline) else too_long
-  late = trials & masks.bitmask_x64(k => batch.finish[k] > deadline)
-  on_time = trials & ~late
-  @late += late.count_ones()
-  @on_time += on_time.count_ones()
-  each_lane(trials, lane => @finishes.increment(model.hours.day_of(batch.finish[lane])))
-  for arc, critical in batch.critical {
-    arcs[arc].when_late += (critical & late).count_ones()
-    arcs[arc].when_on_time += (critical & on_time).count_ones()
+fn Tally.add_counts(edit self, counts: Counts, arc_of: [u32?]) {
+  @on_time += counts.trials - counts.late
+  @late += counts.late
+  for day, count in counts.finishes {
+    if count > 0 { @finishes.get_or_insert(day, 0) += count }
   }
-}
 
-fn Criticality.add(edit self, other: Criticality) {
-  @when_late += other.when_late
-  @when_on_time += other.when_on_time
+  for job, place in arc_of {
+    arc = place else continue
+    @jobs[job].when_late += counts.critical_when_late[arc]
+    @jobs[job].when_on_time += counts.critical[arc] - counts.critical_when_late[arc]
+  }
 }
 
 fn Tally.add_tally(edit self, other: Tally) {
   @on_time += other.on_time
   @late += other.late
   for day, count in other.finishes { @finishes.get_or_insert(day, 0) += count }
-  for job, counts in other.jobs { @jobs[job].add(counts) }
+  for job, counts in other.jobs {
+    @jobs[job].when_late += counts.when_late
+    @jobs[job].when_on_time += counts.when_on_time
+  }
 }
