@@ -119,9 +119,29 @@ fn Network.drop_outrun(self, edit paths: List<Path>) {
 
 // Ends these paths at an event, and returns the one path that leads on from there. Jobs that wait
 // for the same paths share an event.
-fn Network.join(edit self, paths: List<Path>, edit events: Map<List<Path>, u32>) -> List<Path> {
+fn Network.join(
+  edit self,
+  take paths: List<Path>,
+  edit events: Map<List<Path>, u32>,
+) -> List<Path> {
+  guessed_minutes = remove_common_guess(edit paths)
   if not events.has(paths) { events[paths] = @add_event(paths) }
-  [Path { from: events[paths] }]
+  [Path { from: events[paths], guessed_minutes, shortest: guessed_minutes else 0 }]
+}
+
+// If every path has a guess, takes the least of those off them all, and returns it. It can as well
+// come after their event, and then more jobs share that.
+fn remove_common_guess(edit paths: [Path]) -> Size? {
+  guesses = paths.filter_map(path => path.guessed_minutes)
+  if guesses.size < paths.size { return none }
+
+  common = try guesses.min()
+  for at, guess in guesses {
+    paths[at].guessed_minutes = if guess == common { none } else { guess - common }
+    paths[at].shortest -= common
+  }
+
+  common
 }
 
 fn Network.add_event(edit self, paths: [Path]) -> u32 {

@@ -70,6 +70,11 @@ test "jobs that wait for the same things share an event" {
   expect Network.new(Plan.new([[], [], [0, 1], [1, 0]]), [up_to_ten; 4], [true; 4]).event_count == 5
 }
 
+test "so do jobs that wait for them by way of guessed jobs" {
+  plan = Plan.new([[], [], [0, 1], [0, 1], [3]])
+  expect Network.new(plan, [up_to_ten; 5], [true, true, true, false, true]).event_count == 5
+}
+
 test "a guessed job that waits for very many drawn ones ends their paths" {
   count = each(max_open_paths, max_open_paths + 1)
   var waits_for = List.filled(count, List<Int>())

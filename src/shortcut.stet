@@ -196,8 +196,15 @@ simd fn backward(
   critical_events.fill(0)
   critical_events[ends.size - 1] = every_trial
   for event in reverse 1..ends.size {
-    (time, through_event) = (times[event], critical_events[event])
-    for arc in Int(ends[event - 1])..ends[event] {
+    (first, end, through_event) = (Int(ends[event - 1]), Int(ends[event]), critical_events[event])
+    if end == first + 1 {
+      critical[first] = through_event
+      critical_events[sources[first]] |= through_event
+      continue
+    }
+
+    time = times[event]
+    for arc in first..end {
       arrives = plus(times[sources[arc]], lengths[arc])
       trials = through_event & masks.bitmask_x64(k => arrives[k] == time[k])
       critical[arc] = trials
