@@ -15,15 +15,15 @@ pub fn choose(plan: Plan, estimates: [Estimate], sampler: Sampler, trials: Size)
 
   var durations = List.filled(estimates.size, [u32(0); lanes]), finishes = copy durations
   var batch = Passes.new(estimates.size), misses = List.filled(estimates.size, Size(0))
-  allowed = trials / redo_cost
   for first_trial in 0..trials by lanes {
     sampler.draw(draws.trials_from(first_trial), edit durations)
     batch.run(plan, durations)
     if batch.finish.any(finish => finish >= too_long) { return none }
+    allowed = first_trial / redo_cost
     count_misses(plan, estimates, durations, batch, allowed, edit finishes, edit misses)
   }
 
-  is_drawn = misses.map(count => count > allowed)
+  is_drawn = misses.map(count => count > trials / redo_cost)
   for job, estimate in estimates {
     if is_drawn[job] and not estimate.is_narrow() { return none }
   }
@@ -31,9 +31,10 @@ pub fn choose(plan: Plan, estimates: [Estimate], sampler: Sampler, trials: Size)
   is_drawn
 }
 
-// A forward pass that guesses each job's longest duration, until it has had more than the allowed
-// misses. A miss is a trial in which that guess would make the job critical. There the job takes
-// its real duration, so that those after it aren't blamed too.
+// A miss is a trial in which guessing a job's longest duration would make it critical. This is a
+// forward pass that counts those, and makes the guess for jobs that have had no more than are
+// allowed so far. In a miss the job takes its real duration, so that those after it aren't blamed
+// too.
 simd fn count_misses(
   plan: Plan,
   estimates: [Estimate],
@@ -52,12 +53,13 @@ simd fn count_misses(
 
     duration = durations[job]
     for k in 0..lanes { time[k] += duration[k] }
+
+    (latest_start, longest) = (batch.latest_starts()[job], estimates[job].longest)
+    var guessed = copy time, latest_finish = copy latest_start
+    for k in 0..lanes { guessed[k] += longest - duration[k] }
+    for k in 0..lanes { latest_finish[k] += duration[k] }
+    misses[job] += masks.bitmask_x32(k => guessed[k] >= latest_finish[k]).count_ones()
     if misses[job] <= allowed {
-      (latest_start, longest) = (batch.latest_starts()[job], estimates[job].longest)
-      var guessed = copy time, latest_finish = copy latest_start
-      for k in 0..lanes { guessed[k] += longest - duration[k] }
-      for k in 0..lanes { latest_finish[k] += duration[k] }
-      misses[job] += masks.bitmask_x32(k => guessed[k] >= latest_finish[k]).count_ones()
       for k in 0..lanes {
         time[k] = if guessed[k] < latest_finish[k] { guessed[k] } else { time[k] }
       }
