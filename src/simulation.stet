@@ -60,8 +60,10 @@ pub fn Tally.day_reaching(self, percent: Int) -> Size {
 // What every core needs to know about a run.
 data Run { model: read Model, sampler: Sampler, shortcut: Shortcut?, check: Bool }
 
-// Enough pieces of work to keep the cores evenly busy. The result doesn't depend on it.
-const max_parts = 32
+// These keep the cores evenly busy to the end. The result doesn't depend on them.
+const min_parts = 32
+const max_part_size = 1 << 18
+const max_parts_at_once = 256
 
 // The model's longest possible schedule has to fit in a u32. With `check`, each trial is also
 // worked out in the plain way, and any difference is a panic, since only a bug can cause one.
@@ -74,15 +76,26 @@ pub fn simulate(model: Model, seed: u64, trials: TrialCount, check: Bool = false
   Run { model, sampler, shortcut, check }.tally(trials)
 }
 
-fn Run.tally(self, trials: TrialCount) -> Tally {
-  part_size = trials.ceil_div(max_parts).round_up(width)
-  parts = parallel.filled_by(trials.ceil_div(part_size), part => {
-    @tally_part(part * part_size, min((part + 1) * part_size, trials))
-  })
+// The trials that no core has taken yet, and the tally of those that are done.
+data Agenda { next_trial: Size, total: Tally }
 
-  var total = Tally.new(@model.estimates.size)
-  for part in parts { total.add_tally(part) }
-  total
+// Parts may finish in any order, which makes no difference to sums of whole numbers.
+fn Run.tally(self, trials: TrialCount) -> Tally {
+  part_size = min(trials.ceil_div(min_parts), max_part_size).round_up(width)
+  done = parallel.work_through(
+    Agenda { next_trial: 0, total: Tally.new(@model.estimates.size) },
+    at_once: max_parts_at_once,
+    next: (edit agenda) => {
+      if agenda.next_trial == trials { return none }
+      first = agenda.next_trial
+      agenda.next_trial = min(first + part_size, trials)
+      some((first, agenda.next_trial))
+    },
+    run: (take part) => @tally_part(part.0, part.1),
+    finish: (edit agenda, take tally) => agenda.total.add_tally(tally),
+  )
+
+  take done.total
 }
 
 fn Run.tally_part(self, first: Size, end: Size) -> Tally {
