@@ -25,3 +25,10 @@ test "the shortcut isn't used for a production or a critical job that's too long
   expect choice([[], [0]], [(30_000, 40_000), (30_000, 40_000)]) is none
   expect choice([[]], [(0, 65_535)]) is none
 }
+
+test "the shortcut isn't used if the pilot run is too short to find the jobs that matter" {
+  estimates = List.filled(100, Estimate { shortest: 0, likeliest: 50, longest: 100 })
+  (plan, sampler) = (Plan.new(List.filled(100, List<Int>())), Sampler.new(estimates, 1))
+  expect choose(plan, estimates, sampler, lanes) is none
+  expect choose(plan, estimates, sampler, 2 * lanes) is not none
+}

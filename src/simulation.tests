@@ -52,7 +52,13 @@ test "the tally is the same without the shortcut, and whichever jobs it draws" (
 
 test "no trial is lost or repeated at the edge of a batch or a part" {
   (model, trials) = (any_model(5), each(1, 31, 32, 33, 63, 64, 65, 1023, 1024, 1025, 2049))
-  expect simulate(model, 5, trials) == plain_tally(model, 5, trials)
+  expected = plain_tally(model, 5, trials)
+  expect simulate(model, 5, trials) == expected
+
+  // The pilot turns the shortcut down for the fewest of these.
+  shortcut = Shortcut.new(model.plan, model.estimates, model.estimates.map(_ => true), 5)
+  run = Run { model, sampler: Sampler.new(model.estimates, 5), shortcut, check: false }
+  expect run.tally(trials) == expected
 }
 
 test "finishing on the last minute is on time, and a minute later is late" {
