@@ -29,6 +29,9 @@ data Path { from: u32, guessed_minutes: Size? = none, shortest: Size = 0, first_
 const max_open_paths = 8
 const max_arcs_searched = 500
 
+// With more, the copies usually add more arcs than an event would.
+const max_copied_paths = 3
+
 pub fn Network.new(plan: Plan, estimates: [Estimate], is_drawn: [Bool]) -> Network {
   require estimates.size == plan.job_count(), is_drawn.size == plan.job_count()
 
@@ -57,9 +60,11 @@ pub fn Network.new(plan: Plan, estimates: [Estimate], is_drawn: [Bool]) -> Netwo
       }
     }
 
-    // A drawn job can only be on one arc, so its path has to end before it forks.
+    // Each follower gets its own copy of the paths. So they end first if there are many, or if they
+    // have a drawn job, which can only be on one arc.
     followers = plan.followers_of(job).size
-    if followers > 1 and paths.any(path => path.first_drawn is not none) {
+    has_drawn = paths.any(path => path.first_drawn is not none)
+    if followers > 1 and (has_drawn or paths.size > max_copied_paths) {
       paths = network.join(paths, edit events)
     }
 

@@ -105,3 +105,11 @@ test "a plan with more arcs than are searched still has its finish and critical 
 
   expect_plain_results(plan, network, durations, is_drawn)
 }
+
+test "a tangle of mostly guessed jobs doesn't have more arcs than jobs and waits" {
+  var rng = random.new(1)
+  waits_for = helpers.any_waits(edit rng, 800)
+  is_drawn = waits_for.map(_ => rng.below(10) == 0)
+  network = Network.new(Plan.new(waits_for), [up_to_ten; 800], is_drawn)
+  expect network.arcs.size <= 800 + waits_for.sum(jobs => jobs.size)
+}
