@@ -1,6 +1,6 @@
 #!/bin/sh
-# Runs 200,000 trials of 300 jobs through the built program, with its real vector instructions and
-# threads.
+# Runs 300 jobs through the built program, with its real vector instructions and threads. The saved
+# reports come from a version that drew every job in every trial.
 set -eu
 
 here=$(dirname "$0")
@@ -12,7 +12,7 @@ for cores in 1 3 4; do
   diff "$here/expected/tempest.txt" report
 done
 
-# Every one of those trials agrees with the plain version.
+# Every one of those 200,000 trials agrees with the plain version.
 "$PROGRAM" "$tempest" --all --check > report 2> err
 diff "$here/expected/tempest.txt" report
 grep -q 'every trial agrees' err
@@ -29,4 +29,15 @@ Gild | 0 | 1m | 2m | Quarry
 Unveil | 0 | 0 | 1m | Carve, Gild
 END
 "$PROGRAM" extremes --check > report 2> err
+grep -q 'every trial agrees' err
+
+# So do trials of which about one in a hundred thousand runs out of the shortcut's 16 bits.
+cat > edge <<END
+starts: 2027-02-01
+opens: 2027-07-30 19:30
+Quarry | 20000m | 25000m | 33000m
+Haul | 1h | 2h | 3h
+Carve | 20000m | 25000m | 33500m | Quarry, Haul
+END
+"$PROGRAM" edge --trials 2000000 --check > report 2> err
 grep -q 'every trial agrees' err
