@@ -32,7 +32,6 @@ pub inline fn Estimate.is_narrow(self) -> Bool {
 
 pub inline fn Estimate.triangle(self) -> Triangle {
   require @is_narrow()
-  tested claim every bits: u32 { result.scaled_duration(bits) >> 16 == @duration(bits) }
 
   (rise, fall) = (@likeliest - @shortest, @longest - @likeliest)
   Triangle {
@@ -45,11 +44,39 @@ pub inline fn Estimate.triangle(self) -> Triangle {
 // a word and adds the products. That instruction is signed, so u and v are each lowered by 32,768,
 // which the offset makes up for.
 pub inline fn Triangle.scaled_duration(self, bits: u32) -> u32 {
-  // Of the two ways round, the greater word has max(u, v) in its high half.
-  sorted = max(bits, bits.rotate_left(16)) ^ 0x8000_8000
+  sorted = sort_halves(bits)
   low = i32(i16.wrap(sorted)) * i32(i16.wrap(@slopes))
   high = i32(i16.wrap(sorted >> 16)) * i32(i16.wrap(@slopes >> 16))
   u32.wrap(low +% high) +% @offset
+}
+
+// Puts the greater half on top, and lowers both to fit an i16.
+inline fn sort_halves(bits: u32) -> u32 {
+  claim Int(i16.wrap(result >> 16)) == Int(max(bits >> 16, bits & 0xffff)) - 32_768 by bits
+  claim Int(i16.wrap(result)) == Int(min(bits >> 16, bits & 0xffff)) - 32_768 by bits
+
+  max(bits, bits.rotate_left(16)) ^ 0x8000_8000
+}
+
+// The 32-bit form gives the same minutes as the 64-bit one.
+pub proof fn both_forms_agree(estimate: Estimate, bits: u32) {
+  require estimate.is_narrow()
+  claim estimate.triangle().scaled_duration(bits) >> 16 == estimate.duration(bits)
+
+  (greater, lesser) = (Int(max(bits >> 16, bits & 0xffff)), Int(min(bits >> 16, bits & 0xffff)))
+  rise = Int(estimate.likeliest - estimate.shortest)
+  fall = Int(estimate.longest - estimate.likeliest)
+  triangle = estimate.triangle()
+  prove Int(i16.wrap(triangle.slopes)) == fall
+  prove Int(i16.wrap(triangle.slopes >> 16)) == rise
+  prove 0 <= rise * greater <= rise * 65_535
+  prove 0 <= fall * lesser <= fall * 65_535
+  sorted = sort_halves(bits)
+  prove Int(i16.wrap(sorted)) * Int(i16.wrap(triangle.slopes)) == fall * lesser - fall * 32_768
+  prove Int(i16.wrap(sorted >> 16)) * Int(i16.wrap(triangle.slopes >> 16))
+    == rise * greater - rise * 32_768
+  prove Int(triangle.scaled_duration(bits))
+    == Int(estimate.shortest) * 65_536 + rise * greater + fall * lesser + (rise + fall) / 2 + 32_768
 }
 
 // Draws every job's duration. Its Triangles are made ahead of time, since the compiler only finds
