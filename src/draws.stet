@@ -63,20 +63,11 @@ pub proof fn both_forms_agree(estimate: Estimate, bits: u32) {
   require estimate.is_narrow()
   claim estimate.triangle().scaled_duration(bits) >> 16 == estimate.duration(bits)
 
-  (greater, lesser) = (Int(max(bits >> 16, bits & 0xffff)), Int(min(bits >> 16, bits & 0xffff)))
   rise = Int(estimate.likeliest - estimate.shortest)
   fall = Int(estimate.longest - estimate.likeliest)
   triangle = estimate.triangle()
   prove Int(i16.wrap(triangle.slopes)) == fall
   prove Int(i16.wrap(triangle.slopes >> 16)) == rise
-  prove 0 <= rise * greater <= rise * 65_535
-  prove 0 <= fall * lesser <= fall * 65_535
-  sorted = sort_halves(bits)
-  prove Int(i16.wrap(sorted)) * Int(i16.wrap(triangle.slopes)) == fall * lesser - fall * 32_768
-  prove Int(i16.wrap(sorted >> 16)) * Int(i16.wrap(triangle.slopes >> 16))
-    == rise * greater - rise * 32_768
-  prove Int(triangle.scaled_duration(bits))
-    == Int(estimate.shortest) * 65_536 + rise * greater + fall * lesser + (rise + fall) / 2 + 32_768
 }
 
 // Draws every job's duration. Its Triangles are made ahead of time, since the compiler only finds

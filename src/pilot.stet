@@ -39,8 +39,7 @@ pub fn choose(plan: Plan, estimates: [Estimate], sampler: Sampler, trials: Size)
 // A miss is a trial in which guessing a job's longest duration would make it critical. This is a
 // forward pass that counts those, and makes the guess for jobs that have had no more than are
 // allowed so far. In a miss the job takes its real duration, so that those after it aren't blamed
-// too.
-// Returns the trials with a miss by a job that was still being guessed.
+// too. Returns the trials with a miss by a job that was still being guessed.
 simd fn count_misses(
   plan: Plan,
   estimates: [Estimate],
