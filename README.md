@@ -84,25 +84,50 @@ Wilson intervals. "May overrun" is a job's longest duration minus its likeliest.
 that are critical more often when the show is late than when it's on time, and may overrun by a lot.
 
 ## Speed
-The draws and both passes work on 32 trials at once, one in each 32-bit lane, on all cores. The 300
-jobs of samples/tempest.txt take about 14 ms for 200,000 trials on four cores with AVX-512, and 20 ms
-with AVX2. One core takes 46 ms, to which `--check`'s plain version adds 600 ms.
+Each vector lane carries one trial, and all cores are used. These times are for the 300 jobs of
+samples/tempest.txt on four cores, in about 3 MB of memory.
+
+| Trials | AVX-512 | AVX2 |
+|-|-|-|
+| 200,000 | 6 ms | 9 ms |
+| 200,000 with `--check` | 0.2 s | |
+| 100,000,000 | 1.1 s | 2.3 s |
+
+Most trials take a shortcut, which changes no result:
+1. A short pilot run finds the jobs that come close to being critical (src/pilot.stet). In the large
+   sample, that's about a third of them.
+2. The other jobs aren't drawn, but are guessed to take their longest. So most of the plan folds into
+   constants (src/network.stet).
+3. Both passes run over what's left, for 64 trials at once in 16-bit lanes (src/shortcut.stet). If no
+   guessed job is critical even at its longest, the trial's finish and critical jobs are exact.
+4. The few other trials are done again with every job drawn, 32 at once in 32-bit lanes
+   (src/passes.stet).
+
+A run does all its trials in that last way, which is about five times slower, if the production often
+takes 65,535 working minutes or more (136 days of eight hours), or a job that matters may run 68 such
+days over or under its likeliest. So does a run that's too short for a useful pilot.
 
 ## How sure it is
 **Proved:**
 - The formula for a duration never gives less than the job's shortest or more than its longest, and
-  its 32-bit form gives the same minutes as its 64-bit form.
+  its 32-bit form gives the same minutes as its 64-bit form. Giving each job its own random number
+  is only tested.
 - A plan's order has every job, each after all that it waits for, so no plan has a circle in it.
   Building the plan from the file is only tested.
 - In the plain version, each job starts at the moment that all it waits for is done, and the show is
   ready when its last job is. Which jobs are critical is only tested.
 
 **Only tested:**
-- The vector passes agree with the plain version in every lane: on generated plans, and in the built
-  program on all 200,000 trials of the large sample.
+- The full passes agree with the plain version in every lane, and so does the shortcut in every trial
+  that it keeps, whichever jobs it draws. That's tested on generated plans, and in the built program
+  on all 200,000 trials of the large sample.
+- The generator gives xoshiro128++'s numbers, however many it skips.
+- The large sample's reports are those of a version with no shortcut, for 200,000 trials, and in
+  slow/long-run.sh for 100,000,000.
 - A seed gives the same report on any number of cores, and each trial is counted once.
 - Exactly the jobs in circles are named.
 - The shape of the distribution, the calendar, the ranges, reading the file and the report's text.
 
-**Checked as it runs:** a sum that overflowed a lane would stop the program. A file whose longest
-schedule could do that is refused first.
+**Checked as it runs:** a sum that overflowed a 32-bit lane would stop the program. A file whose
+longest schedule could do that is refused first. A trial that fills a 16-bit lane is done again in
+32 bits.

@@ -1,6 +1,6 @@
 #!/bin/sh
-# Runs 100,000,000 trials of 300 jobs. That takes a minute in the build that `stet test` gives its
-# scripts, so run it by hand:
+# Runs 100,000,000 trials of 300 jobs. That takes a minute in the build that a plain `stet test`
+# gives its scripts, so run it by hand:
 #
 #     stet build -o tmp/odds && PROGRAM=tmp/odds slow/long-run.sh
 #
