@@ -72,6 +72,8 @@ pub fn simulate(model: Model, seed: u64, trials: TrialCount, check: Bool = false
 
   // A longer pilot run chooses better, but it runs on one core.
   is_drawn = pilot.choose(model.plan, model.estimates, sampler, trials.isqrt())
+
+  // allow(slow-guard): the drawn jobs are checked once in a run.
   shortcut = is_drawn.map(jobs => Shortcut.new(model.plan, model.estimates, jobs, seed))
   Run { model, sampler, shortcut, check }.tally(trials)
 }
