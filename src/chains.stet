@@ -135,3 +135,81 @@ pub proof fn fits_before_finish(plan: Plan, durations: [u32], job: Int) {
     fits_before_finish(plan, durations, later)
   }
 }
+
+// The job waits for the earlier one, and starts the moment that it's done.
+pub spec fn holds_up(plan: Plan, durations: [u32], earlier: Int, job: Int) -> Bool {
+  plan.needs(job, earlier)
+    and done_at(plan, durations, earlier) + minutes_of(durations, job)
+      == done_at(plan, durations, job)
+}
+
+pub proof fn critical_by_holding_up(plan: Plan, durations: [u32], earlier: Int, job: Int) {
+  require holds_up(plan, durations, earlier, job), is_critical(plan, durations, job)
+  claim is_critical(plan, durations, earlier)
+
+  leaves_time_for_followers(plan, durations, earlier)
+  fits_before_finish(plan, durations, earlier)
+}
+
+// "Critical" means what a manager takes it to: one more minute on the job delays the show.
+pub proof fn critical_jobs_delay_the_show(plan: Plan, durations: [u32], delayed: [u32], job: Int) {
+  require plan.has_job(job)
+  require every other in 0..plan.order.size {
+    minutes_of(delayed, other) == minutes_of(durations, other) + Int(other == job)
+  }
+
+  claim is_critical(plan, durations, job) == (finish_of(plan, delayed) > finish_of(plan, durations))
+
+  starts_no_later(plan, durations, delayed, job)
+  starts_no_later(plan, delayed, durations, job)
+  needs_no_longer(plan, durations, delayed, job)
+  needs_no_longer(plan, delayed, durations, job)
+  fits_before_finish(plan, durations, job)
+  fits_before_finish(plan, delayed, job)
+  if not is_critical(plan, delayed, job) { slack_is_harmless(plan, durations, delayed) }
+}
+
+// No job is longer in the first schedule than in the second.
+pub spec fn is_no_longer(plan: Plan, shorter: [u32], longer: [u32]) -> Bool {
+  every job in 0..plan.order.size { minutes_of(shorter, job) <= minutes_of(longer, job) }
+}
+
+// Shortening jobs never delays the show.
+pub proof fn finishes_no_later(plan: Plan, shorter: [u32], longer: [u32]) {
+  require is_no_longer(plan, shorter, longer)
+  claim finish_of(plan, shorter) <= finish_of(plan, longer)
+
+  ends_with_last_job(plan, shorter)
+  ends_with_last_job(plan, longer)
+  prove every job in 0..plan.order.size {
+    done_at(plan, shorter, job) <= finish_of(plan, longer)
+  } by {
+    starts_no_later(plan, shorter, longer, job)
+  }
+}
+
+// The shortcut's premise: shortening jobs that aren't critical changes neither the finish nor which
+// jobs are critical.
+pub proof fn slack_is_harmless(plan: Plan, shorter: [u32], longer: [u32]) {
+  require shortens_only_slack(plan, shorter, longer)
+  claim finish_of(plan, shorter) == finish_of(plan, longer)
+  claim every job in 0..plan.order.size {
+    is_critical(plan, shorter, job) == is_critical(plan, longer, job)
+  } by {
+    starts_no_later(plan, shorter, longer, job)
+    needs_no_longer(plan, shorter, longer, job)
+    fits_before_finish(plan, longer, job)
+    if is_critical(plan, longer, job) {
+      critical_start_stays(plan, shorter, longer, job)
+      critical_rest_stays(plan, shorter, longer, job)
+    }
+  }
+
+  finish_stays(plan, shorter, longer)
+}
+
+pub spec fn shortens_only_slack(plan: Plan, shorter: [u32], longer: [u32]) -> Bool {
+  is_no_longer(plan, shorter, longer) and every job in 0..plan.order.size {
+    minutes_of(shorter, job) == minutes_of(longer, job) or not is_critical(plan, longer, job)
+  }
+}
