@@ -1,7 +1,10 @@
 // The critical path method for a batch of trials at once. Each lane of a vector carries one trial,
 // and all of them follow the same plan, so no lane ever branches differently from another.
 import masks
+import ./chains { done_at, finish_of, is_critical, time_after }
 import ./plan { Plan }
+
+part proofs/passes
 
 // Two AVX-512 vectors, or four of AVX2. Sixteen lanes were 15% slower, and 64 were no faster.
 pub const lanes = 32
@@ -15,6 +18,18 @@ pub type Row = [u32; lanes]
 pub type LaneSet = u32
 
 pub fn has_lane(set: LaneSet, lane: Lane) -> Bool { ((set >> lane) & 1) == 1 }
+
+// One trial's number from each row.
+pub spec fn column(rows: [Row], lane: Int) -> [u32] {
+  opaque
+
+  claim result.size == rows.size
+  claim if 0 <= lane < lanes {
+    every job in 0..rows.size { result[job] == rows[job][lane] }
+  }
+
+  rows.map(row => if 0 <= lane < lanes { row[lane] } else { 0 })
+}
 
 // Holds the results for one batch, and is reused for the next.
 pub type Passes {
@@ -38,9 +53,20 @@ pub fn Passes.new(job_count: Size) -> Passes {
 // Takes a row of durations for each job. Panics if a trial's finish doesn't fit in a u32.
 pub fn Passes.run(edit self, plan: Plan, durations: [Row]) {
   require durations.size == plan.job_count(), @critical.size == plan.job_count()
+  claim @critical.size == old @critical.size
+  claim every lane in 0..lanes { @finish[lane] == finish_of(plan, column(durations, lane)) }
+  claim every job in 0..durations.size { marks_critical(plan, durations, @critical[job], job) }
 
   @finish = forward(plan, durations, edit @times)
   backward(plan, durations, @finish, edit @times, edit @critical)
+}
+
+// The set has just the trials in which this job is critical.
+pub spec fn marks_critical(plan: Plan, durations: [Row], set: LaneSet, job: Int) -> Bool {
+  opaque
+  every lane in 0..lanes {
+    has_bit32(set, lane) == is_critical(plan, column(durations, lane), job)
+  }
 }
 
 // The latest that each job could start without delaying the finish.
@@ -48,17 +74,43 @@ pub inline fn Passes.latest_starts(self) -> [Row] { @times }
 
 // Sets each job's time to its earliest finish, and returns the latest of those.
 simd fn forward(plan: Plan, durations: [Row], edit times: [Row]) -> Row {
+  proved require durations.size == plan.job_count()
+  claim every job in 0..durations.size {
+    job < times.size and is_done_at(plan, durations, times[job], job)
+  }
+
+  claim every k in 0..lanes { result[k] == finish_of(plan, column(durations, k)) } by {
+    finish_is_last(plan, durations, result, k)
+  }
+
   var finish = [u32(0); lanes]
-  for job in plan.order {
+  for at, job in plan.order {
+    invariant every done in 0..durations.size {
+      if plan.turn(done) < at {
+        done < times.size and is_done_at(plan, durations, times[done], done)
+      }
+    }
+
+    invariant is_finish_so_far(plan, durations, finish, at)
+
+    proof plan.turn_of(at)
+    waits = plan.waits_for(job)
     var time = [u32(0); lanes]
-    for earlier in plan.waits_for(job) {
+    for count, earlier in waits {
+      invariant every k in 0..lanes { time[k] == last_of(plan, column(durations, k), waits, count) }
+
       earlier_finish = times[earlier]
+      proof unfold is_done_at(plan, durations, earlier_finish, earlier)
       for k in 0..lanes { time[k] = max(time[k], earlier_finish[k]) }
     }
 
+    spec start = time
+    spec before = finish
     duration = durations[job]
     for k in 0..lanes { time[k] += duration[k] }
     for k in 0..lanes { finish[k] = max(finish[k], time[k]) }
+    proof done_after_waits(plan, durations, waits, start, time, job)
+    proof finish_grows(plan, durations, before, time, finish, at)
     times[job] = time
   }
 
@@ -74,18 +126,54 @@ simd fn backward(
   edit times: [Row],
   edit critical: [LaneSet],
 ) {
-  for job in reverse plan.order {
+  proved require durations.size == plan.job_count(), critical.size == durations.size
+  proved require every job in 0..durations.size {
+    job < times.size and is_done_at(plan, durations, times[job], job)
+  }
+
+  proved require every k in 0..lanes { finish[k] == finish_of(plan, column(durations, k)) }
+  claim every job in 0..durations.size { marks_critical(plan, durations, critical[job], job) }
+
+  for left, job in reverse plan.order {
+    invariant every other in 0..durations.size {
+      if plan.turn(other) < left {
+        is_done_at(plan, durations, times[other], other)
+      } else {
+        is_latest_start(plan, durations, finish, times[other], other)
+          and marks_critical(plan, durations, critical[other], other)
+      }
+    }
+
+    proof plan.turn_of(left)
+    followers = plan.followers_of(job)
     var time = finish
-    for follower in plan.followers_of(job) {
+    for count, follower in followers {
+      invariant every k in 0..lanes {
+        time[k] == finish[k] - longest_of(plan, column(durations, k), followers, count)
+      }
+
       follower_start = times[follower]
+      proof unfold is_latest_start(plan, durations, finish, follower_start, follower)
       for k in 0..lanes { time[k] = min(time[k], follower_start[k]) }
+    }
+
+    spec latest_finish = time
+    prove every k in 0..lanes {
+      time[k] == finish[k] - time_after(plan, column(durations, k), job)
+    } by {
+      longest_of_followers(plan, column(durations, k), followers, job)
     }
 
     earliest_finish = times[job]
     critical[job] = masks.bitmask_x32(k => time[k] == earliest_finish[k])
+    proof no_slack_is_critical(plan, durations, finish, earliest_finish, time, critical[job], job)
 
     duration = durations[job]
     for k in 0..lanes { time[k] -= duration[k] }
+    prove is_latest_start(plan, durations, finish, time, job) by {
+      unfold is_latest_start(plan, durations, finish, time, job)
+    }
+
     times[job] = time
   }
 }

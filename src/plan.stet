@@ -110,10 +110,7 @@ pub inline fn Plan.job_count(self) -> Size { @waits.node_count }
 
 // The jobs that have to finish before this one starts.
 pub inline fn Plan.waits_for(self, job: Size) -> [u32] {
-  claim every earlier in result { @needs(job, earlier) }
-  claim every earlier in 0..@order.size {
-    if @needs(job, earlier) { result.has(u32(earlier)) }
-  }
+  claim @lists_waits(result, job)
 
   proof unfold are_waits(@waits, @given)
   @waits.successors(job)
@@ -121,13 +118,22 @@ pub inline fn Plan.waits_for(self, job: Size) -> [u32] {
 
 // The jobs that can't start until this one finishes.
 pub inline fn Plan.followers_of(self, job: Size) -> [u32] {
-  claim every later in result { @needs(later, job) }
-  claim every later in 0..@order.size {
-    if @needs(later, job) { result.has(u32(later)) }
-  }
+  claim @lists_followers(result, job)
 
   proof unfold are_followers(@followers, @given)
   @followers.successors(job)
+}
+
+pub spec fn Plan.lists_waits(self, jobs: [u32], job: Int) -> Bool {
+  (every earlier in jobs { @needs(job, earlier) }) and every earlier in 0..@order.size {
+    if @needs(job, earlier) { jobs.has(u32(earlier)) }
+  }
+}
+
+pub spec fn Plan.lists_followers(self, jobs: [u32], job: Int) -> Bool {
+  (every later in jobs { @needs(later, job) }) and every later in 0..@order.size {
+    if @needs(later, job) { jobs.has(u32(later)) }
+  }
 }
 
 spec fn is_given(given: [List<Int>], job: Int, earlier: Int) -> Bool {
