@@ -1,7 +1,7 @@
 // Random durations, from a triangular distribution. Only integers are used, so a seed gives the
 // same durations on every processor.
-import ./generators { Generators }
-import ./passes { Row, lanes }
+import ./generators { Generators, first_state }
+import ./passes { Row, column, lanes }
 
 // How long a job may take, in working minutes.
 pub data Estimate { shortest: u32, likeliest: u32, longest: u32 }
@@ -19,6 +19,29 @@ pub inline fn Estimate.duration(self, bits: u32) -> u32 {
   (u, v) = (Int(bits >> 16), Int(bits & 0xffff))
   (rise, fall) = (Int(@likeliest - @shortest), Int(@longest - @likeliest))
   @shortest + u32((rise * max(u, v) + fall * min(u, v) + (rise + fall) / 2 + 32_768) >> 16)
+}
+
+// The durations in one trial. Each job has the next of that trial's random numbers.
+pub spec fn drawn(estimates: [Estimate], seed: u64, trial: Int) -> [u32] {
+  opaque
+
+  claim result.size == estimates.size
+  claim every job in 0..estimates.size {
+    result[job] == estimates[job].duration(bits_for(seed, trial, job))
+  }
+
+  claim every job in 0..estimates.size {
+    estimates[job].shortest <= result[job] <= estimates[job].longest
+  }
+
+  if estimates.size == 0 { return [] }
+  last = estimates.size - 1
+  drawn(estimates[..last], seed, trial) + [estimates[last].duration(bits_for(seed, trial, last))]
+}
+
+pub spec fn bits_for(seed: u64, trial: Int, job: Int) -> u32 {
+  opaque
+  first_state(seed, trial).after(job).number()
 }
 
 // An estimate in the form that's quickest to draw from. Rise and fall are the high and low halves
@@ -70,29 +93,69 @@ pub proof fn both_forms_agree(estimate: Estimate, bits: u32) {
   prove Int(i16.wrap(triangle.slopes >> 16)) == rise
 }
 
+pub spec fn stands_for(triangle: Triangle, estimate: Estimate) -> Bool {
+  estimate.is_narrow() and triangle == estimate.triangle()
+}
+
 // Draws every job's duration. Its Triangles are made ahead of time, since the compiler only finds
 // their instruction if it reads them from memory.
-pub type Sampler { seed: u64, jobs: List<Shape> }
+pub type Sampler {
+  pub readonly seed: u64,
+  jobs: List<Shape>,
+  pub readonly estimates: ProofOnly<List<Estimate>>,
+}
+  claim @jobs.size == @estimates.size
+  claim every job, shape in @jobs { is_shape_of(shape, @estimates[job]) }
 
 type Shape = narrow(Triangle) | wide(Estimate)
 
+spec fn is_shape_of(shape: Shape, estimate: Estimate) -> Bool {
+  match shape {
+    :narrow(triangle) => stands_for(triangle, estimate)
+    :wide(same) => same == estimate
+  }
+}
+
 pub fn Sampler.new(estimates: [Estimate], seed: u64) -> Sampler {
+  claim result.estimates == estimates and result.seed == seed
+
   jobs =
     estimates.map(job => if job.is_narrow() { Shape.narrow(job.triangle()) } else { :wide(job) })
-  Sampler { seed, jobs }
+  Sampler { seed, jobs, estimates: proof_only(estimates) }
 }
 
 pub simd fn Sampler.draw(self, trials: [Size; lanes], edit durations: [Row]) {
   require durations.size == @jobs.size
+  claim every k in 0..lanes { column(durations, k) == drawn(@estimates, @seed, trials[k]) }
+  claim every job, row in durations {
+    every k in 0..lanes {
+      @estimates[job].shortest <= row[k] <= @estimates[job].longest
+    }
+  }
 
   var generators = Generators.new(@seed, trials)
   for job, shape in @jobs {
+    invariant every k in 0..lanes {
+      generators.lane(k) == first_state(@seed, trials[k]).after(job)
+    }
+
+    invariant every done in 0..job {
+      every k in 0..lanes {
+        durations[done][k] == drawn(@estimates, @seed, trials[k])[done]
+      }
+    }
+
     bits = generators.bits()
+    prove every k in 0..lanes { bits[k] == bits_for(@seed, trials[k], job) }
     generators.step()
     var row = [u32(0); lanes]
     match shape {
       :narrow(triangle) => {
         for k in 0..lanes { row[k] = triangle.scaled_duration(bits[k]) >> 16 }
+        prove every k in 0..lanes { row[k] == @estimates[job].duration(bits[k]) } by {
+          both_forms_agree(@estimates[job], bits[k])
+        }
+
         durations[job] = row
       }
       :wide(estimate) => {
@@ -105,6 +168,8 @@ pub simd fn Sampler.draw(self, trials: [Size; lanes], edit durations: [Row]) {
 
 // The numbers of `n` trials in a row.
 pub inline fn trials_from<n>(first: Size) -> [Size; n] {
+  claim every k in 0..n { result[k] == first + k }
+
   var trials = [Size(0); n]
   for k in 0..n { trials[k] = first + k }
   trials
