@@ -9,20 +9,36 @@ import ./plan { Plan }
 
 // Its length is its guessed minutes plus the durations of the drawn jobs on it, and is never less
 // than `shortest`.
-pub data Arc { from: u32, to: u32, guessed_minutes: Size?, shortest: Size }
+pub data Arc { from: u32, to: u32, guessed_minutes: Size?, shortest: Size, last_drawn: u32? }
 
+// Event 0 is the start, and the last is the finish. An event happens when the last of its arcs
+// arrives, and each arc comes from an earlier event.
 pub type Network {
-  // Event 0 is the start, and the last is the finish. An event happens when the last of its arcs
-  // arrives, and each arc comes from an earlier event.
-  pub readonly event_count: Size = 1,
-  // These are in order of `to`.
-  pub readonly arcs: List<Arc> = [],
+  pub readonly arcs: List<Arc>,
+  // The arcs that lead to event e are `ends[e - 1]..ends[e]`.
+  pub readonly ends: List<u32>,
   // Which arc each job is on, if it's drawn.
   pub readonly arc_of: List<u32?>,
 }
 
-// An arc that doesn't lead to an event yet, so it can still take more jobs.
-data Path { from: u32, guessed_minutes: Size? = none, shortest: Size = 0, first_drawn: u32? = none }
+pub fn Network.event_count(self) -> Size { @ends.size }
+
+// An arc that doesn't lead to an event yet, so it can still take more jobs. `last_drawn` is the
+// position of a Link.
+data Path { from: u32, guessed_minutes: Size? = none, last_drawn: u32? = none }
+
+// A drawn job, and the link for the one before it on its path. Together, all those on the path so
+// far never take less than `shortest`.
+data Link { job: u32, previous: u32?, shortest: Size }
+
+// A network so far. Nothing in it changes once it's added.
+type Builder {
+  arcs: List<Arc> = [],
+  ends: List<u32> = [0],
+  links: List<Link> = [],
+  // The event that each set of paths has ended at.
+  events: Map<List<Path>, u32> = Map(),
+}
 
 // These two limits keep the time linear in the size of the plan. Past them, a network just has more
 // arcs than it needs.
@@ -35,80 +51,98 @@ const max_copied_paths = 3
 pub fn Network.new(plan: Plan, estimates: [Estimate], is_drawn: [Bool]) -> Network {
   require estimates.size == plan.job_count(), is_drawn.size == plan.job_count()
 
-  var network = Network { arc_of: List.filled(estimates.size, none) }
-  var events = Map<List<Path>, u32>(), last_jobs = List<u32>()
-
-  // For each drawn job, the first on its path. Only that one learns its arc when the path ends.
-  var leaders = List<u32?>.filled(estimates.size, none)
+  var builder = Builder {}, last_jobs = List<u32>()
 
   // A job is done when the last of its paths arrives.
   var paths_to = List.filled(estimates.size, List<Path>())
   for job in plan.order {
-    var paths = network.paths_after(plan.waits_for(job), paths_to)
-    if paths.size > (if is_drawn[job] { 1 } else { max_open_paths }) {
-      paths = network.join(paths, edit events)
-    }
-
-    for edit path in paths {
-      if is_drawn[job] {
-        path.first_drawn = path.first_drawn else job
-        leaders[job] = path.first_drawn
-        path.shortest += estimates[job].shortest
-      } else {
-        path.guessed_minutes = (path.guessed_minutes else 0) + estimates[job].longest
-        path.shortest += estimates[job].longest
-      }
-    }
-
-    // Each follower gets its own copy of the paths. So they end first if there are many, or if they
-    // have a drawn job, which can only be on one arc.
+    paths = builder.paths_after(plan.waits_for(job), paths_to)
     followers = plan.followers_of(job).size
-    has_drawn = paths.any(path => path.first_drawn is not none)
-    if followers > 1 and (has_drawn or paths.size > max_copied_paths) {
-      paths = network.join(paths, edit events)
-    }
-
+    paths_to[job] = builder.add_job(paths, job, estimates[job], is_drawn[job], followers)
     if followers == 0 { last_jobs.push(job) }
-    paths_to[job] = paths
   }
 
-  _ = network.add_event(network.paths_after(last_jobs, paths_to))
-  for job, leader in leaders {
-    if leader is some(first) { network.arc_of[job] = network.arc_of[first] }
+  _ = builder.add_event(builder.paths_after(last_jobs, paths_to))
+  arc_of = place_jobs(builder.arcs, builder.links, estimates.size)
+  Network { arcs: builder.arcs, ends: builder.ends, arc_of }
+}
+
+// Takes the paths to a job's start, and returns those to its end.
+fn Builder.add_job(
+  edit self,
+  take paths: List<Path>,
+  job: u32,
+  estimate: Estimate,
+  is_drawn: Bool,
+  followers: Size,
+) -> List<Path> {
+  if paths.size > (if is_drawn { 1 } else { max_open_paths }) { paths = @join(paths) }
+  if is_drawn {
+    paths = [@add_drawn(paths[0], job, estimate.shortest)]
+  } else {
+    add_guess(edit paths, estimate.longest)
   }
 
-  network
+  // Each follower gets its own copy of the paths. So they end first if there are many, or if they
+  // have a drawn job, which can only be on one arc.
+  has_drawn = paths.any(path => path.last_drawn is not none)
+  if followers > 1 and (has_drawn or paths.size > max_copied_paths) { @join(paths) } else { paths }
+}
+
+fn Builder.add_drawn(edit self, path: Path, job: u32, shortest: u32) -> Path {
+  link = u32(@links.size)
+  previous = path.last_drawn
+  @links.push(Link { job, previous, shortest: least_drawn(@links, previous) + shortest })
+  Path { ..path, last_drawn: link }
+}
+
+fn add_guess(edit paths: [Path], minutes: u32) {
+  for edit path in paths {
+    path.guessed_minutes = (path.guessed_minutes else 0) + minutes
+  }
+}
+
+fn least_drawn(links: [Link], last: u32?) -> Size {
+  if last is some(link) { links[link].shortest } else { 0 }
+}
+
+fn Path.shortest(self, links: [Link]) -> Size {
+  (@guessed_minutes else 0) + least_drawn(links, @last_drawn)
 }
 
 // The paths that can decide when all these jobs are done.
-fn Network.paths_after(self, jobs: [u32], paths_to: [List<Path>]) -> List<Path> {
+fn Builder.paths_after(self, jobs: [u32], paths_to: [List<Path>]) -> List<Path> {
   if jobs.is_empty() { return [Path { from: 0 }] }
 
   var paths = jobs.flat_map(job => copy paths_to[job])
   if paths.size == 1 { return paths }
 
-  // Of the constant paths from one event, only the longest matters. A guess wins a tie, since the
-  // shortcut has to know whenever one is critical.
-  paths.sort_by(path => (path.route(), -(path.guessed_minutes else -1)))
-  paths.dedup_by(path => path.route())
+  keep_longest(edit paths)
   @drop_outrun(edit paths)
   paths
 }
 
+// Of the paths with the same route, only the longest matters. A guess wins a tie, since the
+// shortcut has to know whenever one is critical.
+fn keep_longest(edit paths: List<Path>) {
+  paths.sort_by(path => (path.route(), -(path.guessed_minutes else -1)))
+  paths.dedup_by(path => path.route())
+}
+
 // Paths with the same route differ by a constant.
-fn Path.route(self) -> (u32, Int) { (@from, @first_drawn.map(job => Int(job)) else -1) }
+fn Path.route(self) -> (u32, Int) { (@from, @last_drawn.map(link => Int(link)) else -1) }
 
 // Drops each constant path for which another way from the same event is always longer.
-fn Network.drop_outrun(self, edit paths: List<Path>) {
+fn Builder.drop_outrun(self, edit paths: List<Path>) {
   recent = @arcs.last_items(max_arcs_searched)
   oldest = if recent.size == @arcs.size { 0 } else { Int(recent[0].to) }
 
   // For each event since `oldest`, the least time from there until all the paths have arrived. It's
   // negative if none of them comes after that event.
-  var least = List.filled(@event_count - oldest, -1)
+  var least = List.filled(@ends.size - oldest, -1)
   for path in paths {
     if path.from < oldest { continue }
-    least[path.from - oldest] = max(least[path.from - oldest], path.shortest)
+    least[path.from - oldest] = max(least[path.from - oldest], path.shortest(@links))
   }
 
   for arc in reverse recent {
@@ -118,45 +152,69 @@ fn Network.drop_outrun(self, edit paths: List<Path>) {
   }
 
   paths.retain(path => {
-    path.first_drawn is not none or path.from < oldest or path.shortest == least[path.from - oldest]
+    path.last_drawn is not none
+      or path.from < oldest
+      or (path.guessed_minutes else 0) >= least[path.from - oldest]
   })
 }
 
 // Ends these paths at an event, and returns the one path that leads on from there. Jobs that wait
 // for the same paths share an event.
-fn Network.join(
-  edit self,
-  take paths: List<Path>,
-  edit events: Map<List<Path>, u32>,
-) -> List<Path> {
+fn Builder.join(edit self, take paths: List<Path>) -> List<Path> {
   guessed_minutes = remove_common_guess(edit paths)
-  if not events.has(paths) { events[paths] = @add_event(paths) }
-  [Path { from: events[paths], guessed_minutes, shortest: guessed_minutes else 0 }]
+  if not @events.has(paths) {
+    event = @add_event(paths)
+    @events[paths] = event
+  }
+
+  [Path { from: @events[paths], guessed_minutes }]
 }
 
 // If every path has a guess, takes the least of those off them all, and returns it. It can as well
 // come after their event, and then more jobs share that.
 fn remove_common_guess(edit paths: [Path]) -> Size? {
-  guesses = paths.filter_map(path => path.guessed_minutes)
-  if guesses.size < paths.size { return none }
+  if paths.any(path => path.guessed_minutes is none) { return none }
 
-  common = try guesses.min()
-  for at, guess in guesses {
-    paths[at].guessed_minutes = if guess == common { none } else { guess - common }
-    paths[at].shortest -= common
+  common = try paths.map(path => path.guessed_minutes else 0).min()
+  for edit path in paths {
+    guess = path.guessed_minutes else 0
+    path.guessed_minutes = if guess == common { none } else { guess - common }
   }
 
   common
 }
 
-fn Network.add_event(edit self, paths: [Path]) -> u32 {
-  event = u32(@event_count)
-  @event_count += 1
+fn Builder.add_event(edit self, paths: [Path]) -> u32 {
+  require paths.size > 0, every path in paths { path.from < @ends.size }
+
+  event = u32(@ends.size)
   for path in paths {
-    Path { from, guessed_minutes, shortest, first_drawn } = path
-    if first_drawn is some(job) { @arc_of[job] = u32(@arcs.size) }
-    @arcs.push(Arc { from, to: event, guessed_minutes, shortest })
+    Path { from, guessed_minutes, last_drawn } = path
+    @arcs.push(Arc {
+      from,
+      to: event,
+      guessed_minutes,
+      shortest: path.shortest(@links),
+      last_drawn,
+    })
   }
 
+  @ends.push(u32(@arcs.size))
   event
+}
+
+// Which arc each job is on.
+fn place_jobs(arcs: [Arc], links: [Link], job_count: Size) -> List<u32?> {
+  var arc_of = List<u32?>.filled(job_count, none)
+  for at, arc in arcs {
+    var next = arc.last_drawn
+    while next is some(link) {
+      Link { job, previous, .. } = links[link]
+      if arc_of[job] is not none { panic("a drawn job is on only one arc") }
+      arc_of[job] = u32(at)
+      next = previous
+    }
+  }
+
+  arc_of
 }

@@ -10,12 +10,12 @@ fn expect_plain_results(plan: Plan, network: Network, durations: [u32], is_drawn
     if place is some(arc) { lengths[arc] += durations[job] }
   }
 
-  var times = List.filled(network.event_count, 0)
+  var times = List.filled(network.event_count(), 0)
   for at, arc in network.arcs {
     times[arc.to] = max(times[arc.to], times[arc.from] + lengths[at])
   }
 
-  var critical_events = Set.of([u32(network.event_count - 1)]), critical_arcs = Set<Int>()
+  var critical_events = Set.of([u32(network.event_count() - 1)]), critical_arcs = Set<Int>()
   for at, arc in reverse network.arcs {
     if critical_events.has(arc.to) and times[arc.from] + lengths[at] == times[arc.to] {
       critical_events.add(arc.from)
@@ -67,12 +67,13 @@ test "a chain is one arc, and guessed jobs side by side are another" {
 }
 
 test "jobs that wait for the same things share an event" {
-  expect Network.new(Plan.new([[], [], [0, 1], [1, 0]]), [up_to_ten; 4], [true; 4]).event_count == 5
+  expect Network.new(Plan.new([[], [], [0, 1], [1, 0]]), [up_to_ten; 4], [true; 4]).event_count()
+    == 5
 }
 
 test "so do jobs that wait for them by way of guessed jobs" {
   plan = Plan.new([[], [], [0, 1], [0, 1], [3]])
-  expect Network.new(plan, [up_to_ten; 5], [true, true, true, false, true]).event_count == 5
+  expect Network.new(plan, [up_to_ten; 5], [true, true, true, false, true]).event_count() == 5
 }
 
 test "a guessed job that waits for very many drawn ones ends their paths" {

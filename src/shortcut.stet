@@ -78,15 +78,12 @@ pub fn Shortcut.new(plan: Plan, estimates: [Estimate], is_drawn: [Bool], seed: u
     last_job = job
   }
 
-  var ends = List.filled(network.event_count, u32(0))
-  for at, arc in network.arcs { ends[arc.to] = u32(at + 1) }
-
   Shortcut {
     seed,
     draws,
     guessed_minutes,
     sources: network.arcs.map(arc => arc.from),
-    ends,
+    ends: network.ends,
     guesses: network.arcs.map(arc => if arc.guessed_minutes is none { 0 } else { every_trial }),
     arc_of: network.arc_of,
   }
