@@ -6,6 +6,9 @@
 // when its arc is.
 import ./draws { Estimate }
 import ./plan { Plan }
+import ./spans { Marking, Span }
+
+part proofs/paths, proofs/builder
 
 // Its length is its guessed minutes plus the durations of the drawn jobs on it, and is never less
 // than `shortest`.
@@ -19,6 +22,21 @@ pub type Network {
   pub readonly ends: List<u32>,
   // Which arc each job is on, if it's drawn.
   pub readonly arc_of: List<u32?>,
+}
+
+// Each event after the start has its own stretch of one or more arcs, all from earlier events.
+pub spec fn are_laid_out(arcs: [Arc], ends: [u32]) -> Bool {
+  opaque
+  ends.size > 0
+    and ends[0] == 0
+    and ends[ends.size - 1] == arcs.size
+    and (every at, arc in arcs {
+      arc.from < arc.to < ends.size and ends[arc.to - 1] <= at < ends[arc.to]
+    })
+    and every event in 1..ends.size {
+      ends[event - 1] < ends[event] <= arcs.size
+        and every at in Int(ends[event - 1])..Int(ends[event]) { arcs[at].to == event }
+    }
 }
 
 pub fn Network.event_count(self) -> Size { @ends.size }
@@ -39,6 +57,11 @@ type Builder {
   // The event that each set of paths has ended at.
   events: Map<List<Path>, u32> = Map(),
 }
+  claim are_laid_out(@arcs, @ends)
+  claim know_their_shortest(@arcs, @links)
+  claim every times: Times {
+    if times.fit(@arcs, @ends.size, @links) { times.fit_events(@events) }
+  }
 
 // These two limits keep the time linear in the size of the plan. Past them, a network just has more
 // arcs than it needs.
@@ -76,9 +99,26 @@ fn Builder.add_job(
   is_drawn: Bool,
   followers: Size,
 ) -> List<Path> {
+  claim @extends(old self)
+  claim if is_drawn {
+    adds_link(@links, old @links, job, estimate.shortest)
+  } else {
+    @links == old @links
+  }
+
+  claim every times: Times {
+    every span: Span {
+      if @fits(times)
+          and suits_job(times.marking, job, estimate, is_drawn)
+          and times.arrive_at(paths, span) {
+        times.arrive_at(result, span.plus(times.marking.job(job)))
+      }
+    }
+  }
+
   if paths.size > (if is_drawn { 1 } else { max_open_paths }) { paths = @join(paths) }
   if is_drawn {
-    paths = [@add_drawn(paths[0], job, estimate.shortest)]
+    paths = @add_drawn(paths, job, estimate.shortest)
   } else {
     add_guess(edit paths, estimate.longest)
   }
@@ -89,14 +129,42 @@ fn Builder.add_job(
   if followers > 1 and (has_drawn or paths.size > max_copied_paths) { @join(paths) } else { paths }
 }
 
-fn Builder.add_drawn(edit self, path: Path, job: u32, shortest: u32) -> Path {
-  link = u32(@links.size)
-  previous = path.last_drawn
+fn Builder.add_drawn(edit self, paths: [Path], job: u32, shortest: u32) -> List<Path> {
+  require paths.size == 1
+  claim @extends(old self)
+  claim adds_link(@links, old @links, job, shortest)
+  claim every times: Times {
+    every span: Span {
+      if @fits(times) and times.arrive_at(paths, span) {
+        times.arrive_at(result, span.plus(times.marking.job(job)))
+      }
+    }
+  } by {
+    unfold times.fit(@arcs, @ends.size, @links)
+    unfold times.fit_links(@links)
+    times.arrive_later(paths, result, span, times.marking.job(job))
+  }
+
+  (link, previous) = (u32(@links.size), paths[0].last_drawn)
   @links.push(Link { job, previous, shortest: least_drawn(@links, previous) + shortest })
-  Path { ..path, last_drawn: link }
+  proof one_more_link(@arcs, @ends.size, old @links, @links)
+  [Path { ..paths[0], last_drawn: link }]
 }
 
 fn add_guess(edit paths: [Path], minutes: u32) {
+  claim every times: Times {
+    every span: Span {
+      if times.arrive_at(old paths, span) {
+        times.arrive_at(paths, span.plus(Span { minutes, is_marked: times.marking.marks_guesses }))
+      }
+    }
+  } by {
+    times.arrive_later(old paths, paths, span, Span {
+      minutes,
+      is_marked: times.marking.marks_guesses,
+    })
+  }
+
   for edit path in paths {
     path.guessed_minutes = (path.guessed_minutes else 0) + minutes
   }
@@ -112,12 +180,37 @@ fn Path.shortest(self, links: [Link]) -> Size {
 
 // The paths that can decide when all these jobs are done.
 fn Builder.paths_after(self, jobs: [u32], paths_to: [List<Path>]) -> List<Path> {
+  claim every times: Times {
+    every span: Span {
+      if @fits(times) and times.all_arrive_at(jobs, paths_to, span) {
+        times.arrive_at(result, span)
+      }
+    }
+  }
+
   if jobs.is_empty() { return [Path { from: 0 }] }
 
   var paths = jobs.flat_map(job => copy paths_to[job])
+  spec all = paths
+  prove every times: Times {
+    every span: Span {
+      if times.all_arrive_at(jobs, paths_to, span) { times.arrive_at(all, span) }
+    }
+  } by {
+    times.arrive_together(jobs, paths_to, all, span)
+  }
+
   if paths.size == 1 { return paths }
 
   keep_longest(edit paths)
+  prove every times: Times {
+    every span: Span {
+      if times.arrive_at(all, span) { times.arrive_at(paths, span) }
+    }
+  } by {
+    times.longest_arrive_last(all, paths, span)
+  }
+
   @drop_outrun(edit paths)
   paths
 }
@@ -125,8 +218,13 @@ fn Builder.paths_after(self, jobs: [u32], paths_to: [List<Path>]) -> List<Path> 
 // Of the paths with the same route, only the longest matters. A guess wins a tie, since the
 // shortcut has to know whenever one is critical.
 fn keep_longest(edit paths: List<Path>) {
+  claim are_longest_of(paths, old paths)
+
   paths.sort_by(path => (path.route(), -(path.guessed_minutes else -1)))
+  spec sorted = paths
+  proof first_of_each_route_is_longest(paths)
   paths.dedup_by(path => path.route())
+  proof unfold are_longest_of(paths, sorted)
 }
 
 // Paths with the same route differ by a constant.
@@ -134,21 +232,45 @@ fn Path.route(self) -> (u32, Int) { (@from, @last_drawn.map(link => Int(link)) e
 
 // Drops each constant path for which another way from the same event is always longer.
 fn Builder.drop_outrun(self, edit paths: List<Path>) {
+  claim every times: Times {
+    every span: Span {
+      if @fits(times) and times.arrive_at(old paths, span) { times.arrive_at(paths, span) }
+    }
+  }
+
   recent = @arcs.last_items(max_arcs_searched)
   oldest = if recent.size == @arcs.size { 0 } else { Int(recent[0].to) }
 
   // For each event since `oldest`, the least time from there until all the paths have arrived. It's
   // negative if none of them comes after that event.
   var least = List.filled(@ends.size - oldest, -1)
-  for path in paths {
+  for at, path in paths {
+    invariant @are_in_time(paths, least, oldest)
+
     if path.from < oldest { continue }
     least[path.from - oldest] = max(least[path.from - oldest], path.shortest(@links))
+    prove every times: Times {
+      every span: Span {
+        if @fits(times) and times.arrive_at(paths, span) { times.are_in_time(least, oldest, span) }
+      }
+    } by {
+      @path_is_long_enough(times, paths, span, at)
+    }
   }
 
   for arc in reverse recent {
+    invariant @are_in_time(paths, least, oldest)
+
     rest = least[arc.to - oldest]
     if arc.from < oldest or rest < 0 { continue }
     least[arc.from - oldest] = max(least[arc.from - oldest], arc.shortest + rest)
+    prove every times: Times {
+      every span: Span {
+        if @fits(times) and times.arrive_at(paths, span) { times.are_in_time(least, oldest, span) }
+      }
+    } by {
+      @arcs_are_long_enough(times)
+    }
   }
 
   paths.retain(path => {
@@ -156,23 +278,68 @@ fn Builder.drop_outrun(self, edit paths: List<Path>) {
       or path.from < oldest
       or (path.guessed_minutes else 0) >= least[path.from - oldest]
   })
+
+  prove every times: Times {
+    every span: Span {
+      if @fits(times) and times.arrive_at(old paths, span) { times.arrive_at(paths, span) }
+    }
+  } by {
+    times.outrun_paths_are_early(old paths, paths, least, oldest, span)
+  }
 }
 
 // Ends these paths at an event, and returns the one path that leads on from there. Jobs that wait
 // for the same paths share an event.
 fn Builder.join(edit self, take paths: List<Path>) -> List<Path> {
+  claim @extends(old self) and @links == old @links
+  claim every times: Times {
+    every span: Span {
+      if @fits(times) and times.arrive_at(paths, span) { times.arrive_at(result, span) }
+    }
+  }
+
+  spec given = paths
   guessed_minutes = remove_common_guess(edit paths)
   if not @events.has(paths) {
     event = @add_event(paths)
     @events[paths] = event
   }
 
-  [Path { from: @events[paths], guessed_minutes }]
+  from = @events[paths]
+  prove every times: Times {
+    if @fits(times) { times.arrive_at(paths, times.event(from)) }
+  }
+
+  prove every times: Times {
+    every span: Span {
+      if @fits(times) and times.arrive_at(given, span) {
+        times.arrival(Path { from, guessed_minutes }) == span
+      }
+    }
+  } by {
+    times.arrive_once(
+      given,
+      span,
+      times.event(from).plus(guess_span(times.marking, guessed_minutes)),
+    )
+  }
+
+  [Path { from, guessed_minutes }]
 }
 
 // If every path has a guess, takes the least of those off them all, and returns it. It can as well
 // come after their event, and then more jobs share that.
 fn remove_common_guess(edit paths: [Path]) -> Size? {
+  claim every times: Times {
+    every span: Span {
+      if times.arrive_at(paths, span) {
+        times.arrive_at(old paths, span.plus(guess_span(times.marking, result)))
+      }
+    }
+  } by {
+    times.arrive_later(paths, old paths, span, guess_span(times.marking, result))
+  }
+
   if paths.any(path => path.guessed_minutes is none) { return none }
 
   common = try paths.map(path => path.guessed_minutes else 0).min()
@@ -186,20 +353,31 @@ fn remove_common_guess(edit paths: [Path]) -> Size? {
 
 fn Builder.add_event(edit self, paths: [Path]) -> u32 {
   require paths.size > 0, every path in paths { path.from < @ends.size }
+  claim @extends(old self) and @links == old @links
+  claim result == old @ends.size and @ends.size == result + 1
+  claim every times: Times {
+    if @fits(times) { times.arrive_at(paths, times.event(result)) }
+  }
 
   event = u32(@ends.size)
-  for path in paths {
+  for at, path in paths {
+    invariant adds_arcs(@arcs, old @arcs, paths[..at], event, @links)
+
     Path { from, guessed_minutes, last_drawn } = path
-    @arcs.push(Arc {
-      from,
-      to: event,
-      guessed_minutes,
-      shortest: path.shortest(@links),
-      last_drawn,
-    })
+    shortest = path.shortest(@links)
+    @arcs.push(Arc { from, to: event, guessed_minutes, shortest, last_drawn })
   }
 
   @ends.push(u32(@arcs.size))
+  proof one_more_event(@arcs, old @arcs, @ends, old @ends, paths, @links)
+  prove every times: Times {
+    if times.fit(@arcs, @ends.size, @links) {
+      times.fit(old @arcs, event, @links) and times.arrive_at(paths, times.event(event))
+    }
+  } by {
+    times.fit_one_more_event(@arcs, old @arcs, old @ends, paths, @links)
+  }
+
   event
 }
 
