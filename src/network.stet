@@ -8,7 +8,7 @@ import ./draws { Estimate }
 import ./plan { Plan }
 import ./spans { Marking, Span }
 
-part proofs/paths, proofs/builder
+part proofs/paths, proofs/builder, proofs/network
 
 // Its length is its guessed minutes plus the durations of the drawn jobs on it, and is never less
 // than `shortest`.
@@ -23,6 +23,8 @@ pub type Network {
   // Which arc each job is on, if it's drawn.
   pub readonly arc_of: List<u32?>,
 }
+  claim are_laid_out(@arcs, @ends) and @ends.size >= 2
+  claim every place in @arc_of { is_link(place, @arcs.size) }
 
 // Each event after the start has its own stretch of one or more arcs, all from earlier events.
 pub spec fn are_laid_out(arcs: [Arc], ends: [u32]) -> Bool {
@@ -40,6 +42,67 @@ pub spec fn are_laid_out(arcs: [Arc], ends: [u32]) -> Bool {
 }
 
 pub fn Network.event_count(self) -> Size { @ends.size }
+
+// The drawn jobs on an arc, counting only the first `count` jobs.
+pub spec fn drawn_on(arc_of: [u32?], marking: Marking, arc: Int, count: Int) -> Span {
+  claim result.minutes >= 0
+
+  if count <= 0 { return Span {} }
+  (job, rest) = (count - 1, drawn_on(arc_of, marking, arc, count - 1))
+  if is_on(arc_of, job, arc) { rest.plus(marking.job(job)) } else { rest }
+}
+
+pub spec fn is_on(arc_of: [u32?], job: Int, arc: Int) -> Bool {
+  0 <= job < arc_of.size and arc_of[job] is some(place) and place == arc
+}
+
+pub spec fn Network.length(self, marking: Marking, arc: Int) -> Span {
+  require 0 <= arc < @arcs.size
+
+  guess_span(marking, @arcs[arc].guessed_minutes)
+    .plus(drawn_on(@arc_of, marking, arc, @arc_of.size))
+}
+
+// An event happens when the last of its arcs arrives.
+pub spec fn Network.happens(self, marking: Marking, event: Int) -> Span {
+  opaque
+
+  claim result.minutes >= 0
+
+  @last_arrival(marking, event, @arcs.size)
+}
+
+// The same, counting only the first `count` arcs.
+spec fn Network.last_arrival(self, marking: Marking, event: Int, count: Int) -> Span {
+  decreases (max(event, 0), count)
+  claim result.minutes >= 0
+
+  if count <= 0 or count > @arcs.size { return Span {} }
+  (arc, rest) = (@arcs[count - 1], @last_arrival(marking, event, count - 1))
+  if not (arc.from < arc.to == event) { return rest }
+  arrival = @last_arrival(marking, arc.from, @arcs.size).plus(@length(marking, count - 1))
+  if arrival.is_within(rest) { rest } else { arrival }
+}
+
+// Only drawn jobs are on arcs. And however those are drawn, and whichever jobs are marked, the
+// network has the plan's finish, and has a marked critical path just if the plan does.
+pub spec fn Network.stands_for(self, plan: Plan, estimates: [Estimate], is_drawn: [Bool]) -> Bool {
+  opaque
+  @arc_of.size == plan.order.size
+    and is_drawn.size == plan.order.size
+    and (every job, place in @arc_of { place is none or is_drawn[job] })
+    and every marking: Marking {
+      if suits(marking, estimates, is_drawn) {
+        @happens(marking, @ends.size - 1) == marking.finish(plan)
+      }
+    }
+}
+
+pub spec fn suits(marking: Marking, estimates: [Estimate], is_drawn: [Bool]) -> Bool {
+  opaque
+  is_drawn.size == estimates.size
+    and every job, estimate in estimates { suits_job(marking, job, estimate, is_drawn[job]) }
+}
 
 // An arc that doesn't lead to an event yet, so it can still take more jobs. `last_drawn` is the
 // position of a Link.
@@ -73,21 +136,75 @@ const max_copied_paths = 3
 
 pub fn Network.new(plan: Plan, estimates: [Estimate], is_drawn: [Bool]) -> Network {
   require estimates.size == plan.job_count(), is_drawn.size == plan.job_count()
+  claim result.arc_of.size == estimates.size
+  claim result.stands_for(plan, estimates, is_drawn)
 
   var builder = Builder {}, last_jobs = List<u32>()
 
   // A job is done when the last of its paths arrives.
   var paths_to = List.filled(estimates.size, List<Path>())
-  for job in plan.order {
-    paths = builder.paths_after(plan.waits_for(job), paths_to)
-    followers = plan.followers_of(job).size
-    paths_to[job] = builder.add_job(paths, job, estimates[job], is_drawn[job], followers)
-    if followers == 0 { last_jobs.push(job) }
+  for at, job in plan.order {
+    invariant are_drawn(builder.links, estimates, is_drawn)
+    invariant has_last_jobs(plan, last_jobs, at)
+    invariant every times: Times {
+      if builder.fits(times) and suits(times.marking, estimates, is_drawn) {
+        times.follow(plan, paths_to, at)
+      }
+    }
+
+    proof plan.turn_of(at)
+    spec (before, paths_before, last_before) = (builder, paths_to, last_jobs)
+    waits = plan.waits_for(job)
+    paths = builder.paths_after(waits, paths_to)
+    prove every times: Times {
+      if builder.fits(times) and suits(times.marking, estimates, is_drawn) {
+        times.arrive_at(paths, times.marking.before(plan, job))
+      }
+    } by {
+      times.marking.follows_waits(plan, waits, job)
+      times.all_follow(plan, paths_to, at, waits, times.marking.before(plan, job))
+    }
+
+    followers = plan.followers_of(job)
+    paths_to[job] = builder.add_job(paths, job, estimates[job], is_drawn[job], followers.size)
+    proof stay_drawn(builder.links, before.links, estimates, is_drawn, job)
+    prove every times: Times {
+      if builder.fits(times) and suits(times.marking, estimates, is_drawn) {
+        times.follow(plan, paths_to, at + 1)
+      }
+    } by {
+      unfold suits(times.marking, estimates, is_drawn)
+      times.marking.follows_waits(plan, waits, job)
+      times.follow_one_more(plan, paths_to, paths_before, at)
+    }
+
+    if followers.is_empty() { last_jobs.push(job) }
+    proof one_more_last_job(plan, last_jobs, last_before, followers, at)
   }
 
-  _ = builder.add_event(builder.paths_after(last_jobs, paths_to))
+  last_paths = builder.paths_after(last_jobs, paths_to)
+  prove every times: Times {
+    if builder.fits(times) and suits(times.marking, estimates, is_drawn) {
+      times.arrive_at(last_paths, times.marking.finish(plan))
+    }
+  } by {
+    times.follow_to_finish(plan, paths_to, last_jobs)
+  }
+
+  _ = builder.add_event(last_paths)
+  prove every times: Times {
+    if builder.fits(times) and suits(times.marking, estimates, is_drawn) {
+      times.event(builder.ends.size - 1) == times.marking.finish(plan)
+    }
+  } by {
+    times.arrive_once(last_paths, times.event(builder.ends.size - 1), times.marking.finish(plan))
+  }
+
   arc_of = place_jobs(builder.arcs, builder.links, estimates.size)
-  Network { arcs: builder.arcs, ends: builder.ends, arc_of }
+  spec links = builder.links
+  network = Network { arcs: builder.arcs, ends: builder.ends, arc_of }
+  proof network.is_built(links, plan, estimates, is_drawn)
+  network
 }
 
 // Takes the paths to a job's start, and returns those to its end.
@@ -383,13 +500,32 @@ fn Builder.add_event(edit self, paths: [Path]) -> u32 {
 
 // Which arc each job is on.
 fn place_jobs(arcs: [Arc], links: [Link], job_count: Size) -> List<u32?> {
+  proved require lead_back(links)
+  claim result.size == job_count
+  claim are_placed(result, links, arcs.size)
+  claim have_their_jobs(result, arcs, links, arcs.size)
+
   var arc_of = List<u32?>.filled(job_count, none)
   for at, arc in arcs {
+    invariant are_placed(arc_of, links, at) and have_their_jobs(arc_of, arcs, links, at)
+
+    prove every marking: Marking { drawn_on(arc_of, marking, at, job_count) == Span {} } by {
+      none_drawn_on(arc_of, marking, at, job_count)
+    }
+
     var next = arc.last_drawn
     while next is some(link) {
+      invariant are_placed(arc_of, links, at + 1) and have_their_jobs(arc_of, arcs, links, at)
+      invariant every marking: Marking {
+        drawn_on(arc_of, marking, at, job_count).plus(linked(links, marking, next))
+          == linked(links, marking, arc.last_drawn)
+      }
+
       Link { job, previous, .. } = links[link]
       if arc_of[job] is not none { panic("a drawn job is on only one arc") }
+      spec before = arc_of
       arc_of[job] = u32(at)
+      proof place_one_more(arc_of, before, arcs, links, link, at)
       next = previous
     }
   }
