@@ -6,10 +6,12 @@
 // trial, and leaves it to the full passes. It counts minutes in 16 bits, of which a vector holds
 // twice as many, and is also unsure of a trial that runs out of those.
 import masks
-import ./draws { Estimate, Triangle }
-import ./generators { Generators }
-import ./network { Network }
+import ./draws { Estimate, Triangle, drawn }
+import ./generators { Generators, first_state }
+import ./network { Network, is_on }
 import ./plan { Plan }
+
+part proofs/shortcut_draws
 
 // The generators for 64 trials take half of AVX-512's registers.
 pub const width = 64
@@ -38,10 +40,10 @@ pub inline fn each_trial(set: TrialSet, visit: fn(Int)) {
 
 // A job to draw, which comes `steps` jobs after the last one in the file. Its duration is added to
 // row `onto` of the lengths, and the sum is stored as its arc's length.
-data Draw { steps: u32, onto: u32, arc: u32, triangle: Triangle }
+data Draw { steps: u32, onto: u32, arc: u32, triangle: Triangle, job: ProofOnly<Size> }
 
 pub type Shortcut {
-  seed: u64,
+  pub readonly seed: u64,
   draws: List<Draw>,
   // What each row of lengths starts as. After a row for each arc, there's one for each number of
   // guessed minutes that an arc's first draw is added to. So no row needs resetting between
@@ -54,19 +56,44 @@ pub type Shortcut {
   guesses: List<TrialSet>,
   // Which arc each job is on, if it's drawn. It's critical when that arc is.
   pub readonly arc_of: List<u32?>,
+  // What it was made from.
+  pub readonly plan: ProofOnly<Plan>,
+  pub readonly estimates: ProofOnly<List<Estimate>>,
+  is_drawn: ProofOnly<List<Bool>>,
+  network: ProofOnly<Network>,
 }
+  claim @arc_of == @network.arc_of
+    and @arc_of.size == @estimates.size
+    and @sources.size == @network.arcs.size
+  claim has_guessed_minutes(@guessed_minutes, @network)
+  claim are_draws(@draws, @arc_of, @estimates, @guessed_minutes, @sources.size, @arc_of.size)
 
 // Which jobs are drawn changes only the speed, and how many trials the shortcut is unsure of.
 pub fn Shortcut.new(plan: Plan, estimates: [Estimate], is_drawn: [Bool], seed: u64) -> Shortcut {
   require estimates.size == plan.job_count(), is_drawn.size == plan.job_count()
   require every job, estimate in estimates { estimate.is_narrow() or not is_drawn[job] }
+  claim identical(result.plan, plan) and result.estimates == estimates and result.seed == seed
 
   network = Network.new(plan, estimates, is_drawn)
+  spec whole = network
   var guessed_minutes = network.arcs.map(arc => u16.of(arc.guessed_minutes else 0) else too_long)
   var draws = List<Draw>(), last_job = 0
   var is_begun = List.filled(network.arcs.size, false), constant_rows = Map<u16, u32>()
   for job, place in network.arc_of {
-    arc = place else continue
+    invariant has_guessed_minutes(guessed_minutes, network)
+    invariant are_draws(draws, network.arc_of, estimates, guessed_minutes, network.arcs.size, job)
+    invariant last_job == job_before(draws, draws.size)
+    invariant every at, begun in is_begun { begun == has_draw(network.arc_of, at, job) }
+    invariant every minutes, row in constant_rows {
+      network.arcs.size <= row < guessed_minutes.size and guessed_minutes[row] == minutes
+    }
+
+    spec (draws_before, rows_before) = (draws, guessed_minutes)
+    arc = place else {
+      proof skip_job(draws, network.arc_of, estimates, guessed_minutes, network.arcs.size, job)
+      continue
+    }
+
     var onto = arc
     if not replace(edit is_begun[arc], true) {
       minutes = guessed_minutes[arc]
@@ -74,7 +101,12 @@ pub fn Shortcut.new(plan: Plan, estimates: [Estimate], is_drawn: [Bool], seed: u
       if onto == guessed_minutes.size { guessed_minutes.push(minutes) }
     }
 
-    draws.push(Draw { steps: u32(job - last_job), onto, arc, triangle: estimates[job].triangle() })
+    triangle = estimates[job].triangle()
+    draws.push(Draw { steps: u32(job - last_job), onto, arc, triangle, job: proof_only(job) })
+    proof draw_job(
+      draws, draws_before, network.arc_of, estimates, guessed_minutes, rows_before,
+      network.arcs.size,
+    )
     last_job = job
   }
 
@@ -86,6 +118,10 @@ pub fn Shortcut.new(plan: Plan, estimates: [Estimate], is_drawn: [Bool], seed: u
     ends: network.ends,
     guesses: network.arcs.map(arc => if arc.guessed_minutes is none { 0 } else { every_trial }),
     arc_of: network.arc_of,
+    plan: proof_only(plan),
+    estimates: proof_only(estimates),
+    is_drawn: proof_only(is_drawn),
+    network: proof_only(whole),
   }
 }
 
@@ -102,7 +138,14 @@ pub type Batch {
   critical_events: List<TrialSet>,
 }
 
+pub spec fn Batch.is_for(self, shortcut: Shortcut) -> Bool {
+  opaque
+  keeps_constants(@lengths, shortcut)
+}
+
 pub fn Batch.new(shortcut: Shortcut) -> Batch {
+  claim result.is_for(shortcut)
+
   Batch {
     critical: List.filled(shortcut.sources.size, TrialSet(0)),
     lengths: shortcut.guessed_minutes.map(minutes => [minutes; width]),
@@ -113,6 +156,9 @@ pub fn Batch.new(shortcut: Shortcut) -> Batch {
 
 // Works out the trials that begin with `first_trial`.
 pub fn Batch.run(edit self, shortcut: Shortcut, first_trial: Size) {
+  proved require @is_for(shortcut)
+  claim @is_for(shortcut)
+
   draw(shortcut, first_trial, edit @lengths)
   lengths = @lengths[..shortcut.sources.size]
   forward(shortcut.sources, shortcut.ends, lengths, edit @times)
@@ -123,18 +169,56 @@ pub fn Batch.run(edit self, shortcut: Shortcut, first_trial: Size) {
 
 simd fn draw(shortcut: Shortcut, first_trial: Size, edit lengths: [Minutes]) {
   require first_trial <= 1 << 53
+  proved require keeps_constants(lengths, shortcut)
+  claim keeps_constants(lengths, shortcut)
+  claim every arc in 0..shortcut.sources.size {
+    shortcut.is_length(lengths[arc], first_trial, arc, shortcut.arc_of.size)
+  } by {
+    shortcut.all_drawn(lengths, first_trial, arc)
+  }
 
   // This order is the one that `interleave_high_halves` undoes.
   var trials = [Size(0); width]
   for k in 0..width { trials[k] = first_trial + 2 * (k % half) + k / half }
 
   var generators = Generators.new(shortcut.seed, trials)
-  for job in shortcut.draws {
+  for at, job in shortcut.draws {
+    invariant every k in 0..width {
+      generators.lane(k)
+        == first_state(shortcut.seed, trials[k]).after(job_before(shortcut.draws, at))
+    }
+
+    invariant keeps_constants(lengths, shortcut)
+    invariant shortcut.has_drawn(lengths, first_trial, next_job(shortcut.draws, at))
+
+    proof shortcut.draw_is_valid(at)
     generators.advance(job.steps)
+    prove every k in 0..width {
+      generators.lane(k) == first_state(shortcut.seed, trials[k]).after(job.job)
+    } by {
+      first_state(shortcut.seed, trials[k]).steps_add_up(job_before(shortcut.draws, at), job.steps)
+    }
+
     bits = generators.bits()
     var scaled = [u32(0); width]
     for k in 0..width { scaled[k] = job.triangle.scaled_duration(bits[k]) }
-    lengths[job.arc] = plus(lengths[job.onto], interleave_high_halves(scaled))
+    prove every k in 0..width {
+      scaled[k] >> 16 == drawn(shortcut.estimates, shortcut.seed, trials[k])[job.job]
+    } by {
+      unfold draws.bits_for(shortcut.seed, trials[k], job.job)
+      draws.both_forms_agree(shortcut.estimates[job.job], bits[k])
+    }
+
+    minutes = interleave_high_halves(scaled)
+    prove every k in 0..width {
+      minutes[k] == drawn(shortcut.estimates, shortcut.seed, first_trial + k)[job.job]
+    } by {
+      prove trials[k / 2 + half * (k % 2)] == first_trial + k
+    }
+
+    spec before = lengths
+    lengths[job.arc] = plus(lengths[job.onto], minutes)
+    proof shortcut.draw_one_more(lengths, before, minutes, first_trial, at)
   }
 }
 
@@ -143,6 +227,8 @@ const half = width / 2
 // Takes the even lanes from the first half of the words, and the odd lanes from the second. That
 // needs only a shift and a mask, where keeping them in order would need a slow shuffle.
 inline fn interleave_high_halves(words: [u32; width]) -> Minutes {
+  claim every k in 0..width { result[k] == words[k / 2 + half * (k % 2)] >> 16 }
+
   var pairs = [u32(0); half], minutes = [u16(0); width]
   for k in 0..half {
     pairs[k] = (words[k] >> 16) | (words[half + k] & 0xffff_0000)
@@ -156,6 +242,8 @@ inline fn interleave_high_halves(words: [u32; width]) -> Minutes {
 }
 
 inline fn plus(a: Minutes, b: Minutes) -> Minutes {
+  claim every k in 0..width { result[k] == capped(a[k] + b[k]) }
+
   var sum = [u16(0); width]
   for k in 0..width { sum[k] = a[k].saturating_add(b[k]) }
   sum
