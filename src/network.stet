@@ -43,6 +43,16 @@ pub spec fn are_laid_out(arcs: [Arc], ends: [u32]) -> Bool {
 
 pub fn Network.event_count(self) -> Size { @ends.size }
 
+pub proof fn Network.arcs_into(self, event: Int) {
+  require 1 <= event < @ends.size
+  claim @ends[event - 1] < @ends[event] <= @arcs.size
+  claim every at, arc in @arcs {
+    arc.from < arc.to < @ends.size and (arc.to == event) == (@ends[event - 1] <= at < @ends[event])
+  }
+
+  unfold are_laid_out(@arcs, @ends)
+}
+
 // The drawn jobs on an arc, counting only the first `count` jobs.
 pub spec fn drawn_on(arc_of: [u32?], marking: Marking, arc: Int, count: Int) -> Span {
   claim result.minutes >= 0

@@ -11,7 +11,9 @@ import ./generators { Generators, first_state }
 import ./network { Network, is_on }
 import ./plan { Plan }
 
-part proofs/shortcut_draws
+import ./spans { Marking, Span }
+
+part proofs/shortcut_draws, proofs/shortcut_passes, proofs/shortcut_trials
 
 // The generators for 64 trials take half of AVX-512's registers.
 pub const width = 64
@@ -65,6 +67,8 @@ pub type Shortcut {
   claim @arc_of == @network.arc_of
     and @arc_of.size == @estimates.size
     and @sources.size == @network.arcs.size
+  claim @network.stands_for(@plan, @estimates, @is_drawn) and @estimates.size == @plan.order.size
+  claim has_arcs(@sources, @ends, @network) and has_guesses(@guesses, @network)
   claim has_guessed_minutes(@guessed_minutes, @network)
   claim are_draws(@draws, @arc_of, @estimates, @guessed_minutes, @sources.size, @arc_of.size)
 
@@ -140,7 +144,7 @@ pub type Batch {
 
 pub spec fn Batch.is_for(self, shortcut: Shortcut) -> Bool {
   opaque
-  keeps_constants(@lengths, shortcut)
+  keeps_constants(@lengths, shortcut) and @times.size > 0 and is_constant(@times[0], 0)
 }
 
 pub fn Batch.new(shortcut: Shortcut) -> Batch {
@@ -158,13 +162,52 @@ pub fn Batch.new(shortcut: Shortcut) -> Batch {
 pub fn Batch.run(edit self, shortcut: Shortcut, first_trial: Size) {
   proved require @is_for(shortcut)
   claim @is_for(shortcut)
+  claim every lane in 0..width {
+    if not has_bit(@unsure, lane) { shortcut.is_right(@finish, @critical, first_trial, lane) }
+  } by {
+    shortcut.sure_trial_is_right(@critical_events, @critical, @finish, first_trial, lane)
+  }
 
+  proof unfold @is_for(shortcut)
   draw(shortcut, first_trial, edit @lengths)
   lengths = @lengths[..shortcut.sources.size]
-  forward(shortcut.sources, shortcut.ends, lengths, edit @times)
+  trials: ProofOnly<Trials> = proof_only(shortcut.trials(first_trial))
+  proof shortcut.lengths_are_drawn(lengths, first_trial)
+  forward(shortcut.sources, shortcut.ends, lengths, edit @times, trials)
   @finish = @times[@times.size - 1]
-  backward(shortcut.sources, shortcut.ends, lengths, @times, edit @critical_events, edit @critical)
+  backward(
+    shortcut.sources,
+    shortcut.ends,
+    lengths,
+    @times,
+    edit @critical_events,
+    edit @critical,
+    trials,
+  )
   @unsure = unsure_trials(shortcut.guesses, @critical, @finish)
+}
+
+// The lane has the finish and the critical jobs of its trial, with every job drawn.
+pub spec fn Shortcut.is_right(
+  self,
+  finish: Minutes,
+  critical: [TrialSet],
+  first_trial: Int,
+  lane: Int,
+) -> Bool {
+  opaque
+  durations = drawn(@estimates, @seed, first_trial + lane)
+  0 <= lane < width
+    and finish[lane] < too_long
+    and finish[lane] == chains.finish_of(@plan, durations)
+    and every job, place in @arc_of {
+      (place is some(arc) and has_arc(critical, arc, lane))
+        == chains.is_critical(@plan, durations, job)
+    }
+}
+
+pub spec fn has_arc(critical: [TrialSet], arc: Int, lane: Int) -> Bool {
+  0 <= arc < critical.size and has_bit(critical[arc], lane)
 }
 
 simd fn draw(shortcut: Shortcut, first_trial: Size, edit lengths: [Minutes]) {
@@ -250,17 +293,40 @@ inline fn plus(a: Minutes, b: Minutes) -> Minutes {
 }
 
 // Sets each event's time to when the last of its arcs arrives.
-simd fn forward(sources: [u32], ends: [u32], lengths: [Minutes], edit times: [Minutes]) {
+simd fn forward(
+  sources: [u32],
+  ends: [u32],
+  lengths: [Minutes],
+  edit times: [Minutes],
+  trials: ProofOnly<Trials>,
+) {
   require lengths.size == sources.size, times.size == ends.size
+  proved require has_arcs(sources, ends, trials.network), trials.have_lengths(lengths)
+  proved require is_constant(times[0], 0)
+  claim is_constant(times[0], 0)
+  claim every event, time in times { trials.happen_at(time, event) }
 
+  proof trials.start_at_zero(times[0])
   for event in 1..ends.size {
+    invariant is_constant(times[0], 0)
+    invariant every earlier in 0..event { trials.happen_at(times[earlier], earlier) }
+
+    proof trials.network.arcs_into(event)
     first = Int(ends[event - 1])
     var time = plus(times[sources[first]], lengths[first])
+    proof trials.arrive_by_adding(time, times[sources[first]], lengths, first)
+    proof trials.first_arrives_last(time, first)
     for arc in first + 1..ends[event] {
+      invariant trials.last_arrive_at(time, first, arc)
+
       other = plus(times[sources[arc]], lengths[arc])
+      proof trials.arrive_by_adding(other, times[sources[arc]], lengths, arc)
+      spec before = time
       for k in 0..width { time[k] = max(time[k], other[k]) }
+      proof trials.one_more_arrives(time, before, other, first, arc)
     }
 
+    proof trials.happen_with_last(time, event)
     times[event] = time
   }
 }
@@ -274,34 +340,68 @@ simd fn backward(
   times: [Minutes],
   edit critical_events: [TrialSet],
   edit critical: [TrialSet],
+  trials: ProofOnly<Trials>,
 ) {
   require lengths.size == sources.size, critical.size == sources.size
   require times.size == ends.size, critical_events.size == ends.size
+  proved require has_arcs(sources, ends, trials.network), trials.have_lengths(lengths)
+  proved require every event, time in times { trials.happen_at(time, event) }
+  claim trials.are_traced_back_to(critical_events, critical, 1)
 
   critical_events.fill(0)
   critical_events[ends.size - 1] = every_trial
+  proof trials.trace_none(critical_events, critical)
   for event in reverse 1..ends.size {
+    invariant trials.are_traced_back_to(critical_events, critical, event)
+
+    proof trials.network.arcs_into(event)
     (first, end, through_event) = (Int(ends[event - 1]), Int(ends[event]), critical_events[event])
+    spec (events_before, arcs_before) = (critical_events, critical)
+    proof trials.begin_event(critical_events, critical, event)
     if end == first + 1 {
       critical[first] = through_event
       critical_events[sources[first]] |= through_event
+      proof trials.only_arc_is_last(first)
+      proof trials.trace_one_more(
+        critical_events, critical, events_before, arcs_before, event, first,
+      )
+      proof trials.end_event(critical_events, critical, event)
       continue
     }
 
     time = times[event]
     for arc in first..end {
+      invariant trials.are_traced_into(critical_events, critical, event, arc)
+      invariant critical_events[event] == through_event
+
+      spec (events_so_far, arcs_so_far) = (critical_events, critical)
       arrives = plus(times[sources[arc]], lengths[arc])
-      trials = through_event & masks.bitmask_x64(k => arrives[k] == time[k])
-      critical[arc] = trials
-      critical_events[sources[arc]] |= trials
+      proof trials.arrive_by_adding(arrives, times[sources[arc]], lengths, arc)
+      last = masks.bitmask_x64(k => arrives[k] == time[k])
+      proof trials.are_last_if_equal(last, arrives, time, arc)
+      critical[arc] = through_event & last
+      critical_events[sources[arc]] |= through_event & last
+      proof trials.trace_one_more(critical_events, critical, events_so_far, arcs_so_far, event, arc)
     }
+
+    proof trials.end_event(critical_events, critical, event)
   }
 }
 
 simd fn unsure_trials(guesses: [TrialSet], critical: [TrialSet], finish: Minutes) -> TrialSet {
   require critical.size == guesses.size
+  claim every k in 0..width {
+    has_bit(result, k) or is_sure(guesses, critical, finish, k, critical.size)
+  }
 
   var unsure = masks.bitmask_x64(k => finish[k] == too_long)
-  for arc, trials in critical { unsure |= trials & guesses[arc] }
+  for arc, trials in critical {
+    invariant every k in 0..width {
+      has_bit(unsure, k) or is_sure(guesses, critical, finish, k, arc)
+    }
+
+    unsure |= trials & guesses[arc]
+  }
+
   unsure
 }
