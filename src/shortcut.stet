@@ -31,15 +31,6 @@ pub const every_trial = ~TrialSet(0)
 
 pub fn has_trial(set: TrialSet, lane: Size) -> Bool { ((set >> lane) & 1) == 1 }
 
-// Visits the lane of each trial in the set.
-pub inline fn each_trial(set: TrialSet, visit: fn(Int)) {
-  var left = set
-  while left != 0 {
-    visit(masks.first_set_bit(left))
-    left = masks.clear_first_set_bit(left)
-  }
-}
-
 // A job to draw, which comes `steps` jobs after the last one in the file. Its duration is added to
 // row `onto` of the lengths, and the sum is stored as its arc's length.
 data Draw { steps: u32, onto: u32, arc: u32, triangle: Triangle, job: ProofOnly<Size> }

@@ -8,7 +8,7 @@ import ./passes { Lane, LaneSet, Passes, Row, has_lane, lanes }
 import ./pilot
 import ./plain { Schedule }
 import ./plan { Plan }
-import ./shortcut { Batch, Shortcut, TrialSet, each_trial, every_trial, has_trial, width }
+import ./shortcut { Batch, Shortcut, TrialSet, every_trial, has_trial, width }
 
 pub data Model {
   plan: Plan,
@@ -131,7 +131,7 @@ fn Run.take_shortcut(
     sure = wanted & ~batch.unsure
     counts.add(sure, batch.finish, batch.critical)
     if @check { @check_shortcut(shortcut, batch, first_trial, sure) }
-    each_trial(wanted & batch.unsure, lane => queue.add(first_trial + lane, self, edit tally))
+    queue.add_all(first_trial, wanted & batch.unsure, self, edit tally)
   }
 
   tally.add_counts(counts, shortcut.arc_of)
@@ -149,6 +149,20 @@ inline fn Queue.add(edit self, trial: Size, run: Run, edit tally: Tally) {
   @trials[@count] = trial
   @count += 1
   if @count == lanes { @flush(run, edit tally) }
+}
+
+inline fn Queue.add_all(
+  edit self,
+  first_trial: Size,
+  trials: TrialSet,
+  run: Run,
+  edit tally: Tally,
+) {
+  var left = trials
+  while left != 0 {
+    @add(first_trial + masks.first_set_bit(left), run, edit tally)
+    left = masks.clear_first_set_bit(left)
+  }
 }
 
 fn Queue.flush(edit self, run: Run, edit tally: Tally) {
