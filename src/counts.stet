@@ -1,7 +1,7 @@
 // Counts what happens in the shortcut's trials, a whole batch at a time.
 import masks
 import ./calendar { Hours }
-import ./questions { Question }
+import ./questions { Day, Question }
 import ./shortcut { Minutes, TrialSet, has_arc, too_long, width }
 
 part proofs/counts
@@ -23,7 +23,7 @@ pub spec fn Counts.count(self, question: Question) -> Int {
   match question {
     :on_time => @trials - @late
     :late => @late
-    :finished_on(day) => count_at(@finishes, day)
+    :finished_on(day) => count_at(@finishes, day.number)
     :critical_when_late(arc) => count_at(@critical_when_late, arc)
     :critical_when_on_time(arc) => count_at(@critical, arc) - count_at(@critical_when_late, arc)
   }
@@ -90,9 +90,6 @@ pub simd fn Counts.add(edit self, trials: TrialSet, finish: Minutes, critical: [
     @count(question) == (old self).count(question) + @count_in(trials, finish, critical, question)
   } by {
     @count_by_bits(trials, late, finish, critical, question)
-    if question is :finished_on(day) {
-      prove is_counted(@finishes, old @finishes, trials, 0, finish, @hours, Day { number: day })
-    }
   }
 }
 

@@ -4,9 +4,12 @@ import ./calendar { Hours }
 pub spec type Question =
   | on_time
   | late
-  | finished_on(Int)
+  | finished_on(Day)
   | critical_when_late(Int)
   | critical_when_on_time(Int)
+
+// A working day, counted from 0. Unlike an Int, it ranges over all numbers in a claim.
+pub spec data Day { number: Int }
 
 // Which job it asks about, or -1.
 pub spec fn Question.job(self) -> Int {
@@ -27,7 +30,7 @@ pub spec fn Question.answer(
   match self {
     :on_time => finish <= deadline
     :late => finish > deadline
-    :finished_on(day) => is_on_day(finish, hours, day)
+    :finished_on(day) => is_on_day(finish, hours, day.number)
     :critical_when_late(_) => is_critical and finish > deadline
     :critical_when_on_time(_) => is_critical and finish <= deadline
   }

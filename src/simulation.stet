@@ -2,13 +2,17 @@
 import masks
 import parallel
 import ./calendar { Hours }
-import ./counts { Counts }
-import ./draws { Estimate, Sampler }
+import ./chains
+import ./counts { Counts, count_at }
+import ./draws { Estimate, Sampler, drawn }
 import ./passes { Lane, LaneSet, Passes, Row, has_lane, lanes }
 import ./pilot
 import ./plain { Schedule }
 import ./plan { Plan }
+import ./questions { Day, Question }
 import ./shortcut { Batch, Shortcut, TrialSet, every_trial, has_trial, width }
+
+part proofs/simulation
 
 pub data Model {
   plan: Plan,
@@ -17,6 +21,23 @@ pub data Model {
   deadline: Size,
   hours: Hours,
 } where estimates.size == plan.job_count()
+
+// A question's answer for one trial, from its durations' longest chains.
+pub spec fn Model.answer(self, seed: u64, trial: Int, question: Question) -> Bool {
+  opaque
+  (durations, job) = (drawn(@estimates, seed, trial), question.job())
+  is_critical = @plan.has_job(job) and chains.is_critical(@plan, durations, job)
+  question.answer(chains.finish_of(@plan, durations), is_critical, @deadline, @hours)
+}
+
+// In how many of the trials `first..end` the answer is yes.
+pub spec fn Model.count(self, seed: u64, question: Question, first: Int, end: Int) -> Int {
+  opaque
+
+  claim first < end or result == 0
+
+  range_list(first, end).count(trial => @answer(seed, trial, question))
+}
 
 // The largest counts that a float holds exactly, as the margins of error need.
 pub type TrialCount = Int where 1 <= it <= 1 << 53
@@ -30,6 +51,17 @@ pub data Tally {
   // How many trials finished on each working day.
   finishes: Map<Int, Int> = Map(),
   jobs: List<Criticality>,
+}
+
+// What the tally has for that count.
+pub spec fn Tally.count(self, question: Question) -> Int {
+  match question {
+    :on_time => @on_time
+    :late => @late
+    :finished_on(day) => on_day(@finishes, day)
+    :critical_when_late(job) => if 0 <= job < @jobs.size { @jobs[job].when_late } else { 0 }
+    :critical_when_on_time(job) => if 0 <= job < @jobs.size { @jobs[job].when_on_time } else { 0 }
+  }
 }
 
 pub fn Tally.trials(self) -> Size { @on_time + @late }
@@ -210,28 +242,62 @@ fn agrees_with_plain(plan: Plan, durations: [Row], batch: Passes, lane: Lane) ->
   batch.finish[lane] == expected.finish
 }
 
-fn Tally.new(job_count: Size) -> Tally { Tally { jobs: List.filled(job_count, Criticality {}) } }
+fn Tally.new(job_count: Size) -> Tally {
+  claim result.jobs.size == job_count
+  claim every question: Question { result.count(question) == 0 }
+
+  Tally { jobs: List.filled(job_count, Criticality {}) }
+}
 
 // Counts the batch's first `count` lanes. In the last batch, the rest are trials nobody asked for.
 simd fn Tally.add_batch(edit self, model: Model, batch: Passes, count: Size) {
   require count <= lanes, batch.critical.size == @jobs.size
+  claim @jobs.size == old @jobs.size
+  claim every question: Question {
+    @count(question) == (old self).count(question) + count_lanes(model, batch, count, question)
+  }
 
   counted: LaneSet = masks.bitmask_x32(k => k < count)
   late = counted & masks.bitmask_x32(k => batch.finish[k] > model.deadline)
   on_time = counted & ~late
   @late += late.count_ones()
   @on_time += on_time.count_ones()
-  for finish in batch.finish[..count] { @finishes.increment(model.hours.day_of(finish)) }
+  for lane in 0..count {
+    invariant adds_days(@finishes, old @finishes, model, batch, lane)
+
+    spec before = @finishes
+    @finishes.get_or_insert(model.hours.day_of(batch.finish[lane]), 0) += 1
+    proof one_more_day(@finishes, before, old @finishes, model, batch, lane)
+  }
+
   for job, critical in batch.critical {
     @jobs[job].when_late += (critical & late).count_ones()
     @jobs[job].when_on_time += (critical & on_time).count_ones()
   }
+
+  prove every question: Question {
+    @count(question) == (old self).count(question) + count_lanes(model, batch, count, question)
+  } by {
+    count_lanes_by_bits(model, batch, count, late, on_time, question)
+  }
 }
 
 fn Tally.add_counts(edit self, counts: Counts, arc_of: [u32?]) {
+  require arc_of.size == @jobs.size
+  claim @jobs.size == old @jobs.size
+  claim every question: Question {
+    @count(question) == (old self).count(question) + counts.count(about_arcs(question, arc_of))
+  }
+
   @on_time += counts.trials - counts.late
   @late += counts.late
   for day, count in counts.finishes {
+    invariant every other: Day {
+      on_day(@finishes, other)
+        == on_day(old @finishes, other)
+          + if other.number < day { count_at(counts.finishes, other.number) } else { 0 }
+    }
+
     if count > 0 { @finishes.get_or_insert(day, 0) += count }
   }
 
@@ -243,9 +309,24 @@ fn Tally.add_counts(edit self, counts: Counts, arc_of: [u32?]) {
 }
 
 fn Tally.add_tally(edit self, other: Tally) {
+  require other.jobs.size == @jobs.size
+  claim @jobs.size == old @jobs.size
+  claim every question: Question {
+    @count(question) == (old self).count(question) + other.count(question)
+  }
+
   @on_time += other.on_time
   @late += other.late
-  for day, count in other.finishes { @finishes.get_or_insert(day, 0) += count }
+  for day, count in other.finishes {
+    invariant every asked: Day {
+      on_day(@finishes, asked)
+        == on_day(old @finishes, asked)
+          + if _rest.has(asked.number) { 0 } else { on_day(other.finishes, asked) }
+    }
+
+    @finishes.get_or_insert(day, 0) += count
+  }
+
   for job, counts in other.jobs {
     @jobs[job].when_late += counts.when_late
     @jobs[job].when_on_time += counts.when_on_time

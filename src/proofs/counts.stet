@@ -40,24 +40,11 @@ spec fn are_counted(
   finish: Minutes,
   hours: Hours,
 ) -> Bool {
-  every day: Day { is_counted(counts, before, trials, left, finish, hours, day) }
+  every day: Day {
+    count_at(counts, day.number) + finishing_on(left, finish, hours, day.number)
+      == count_at(before, day.number) + finishing_on(trials, finish, hours, day.number)
+  }
 }
-
-spec fn is_counted(
-  counts: [Size],
-  before: [Size],
-  trials: TrialSet,
-  left: TrialSet,
-  finish: Minutes,
-  hours: Hours,
-  day: Day,
-) -> Bool {
-  count_at(counts, day.number) + finishing_on(left, finish, hours, day.number)
-    == count_at(before, day.number) + finishing_on(trials, finish, hours, day.number)
-}
-
-// Unlike an Int, this ranges over all numbers.
-spec data Day { number: Int }
 
 proof fn count_day(trials: TrialSet, rest: TrialSet, finish: Minutes, hours: Hours, day: Int) {
   require every k in 0..width {
@@ -125,12 +112,12 @@ proof fn Counts.count_by_bits(
   claim @count_in(trials, finish, critical, question) == match question {
     :on_time => trials.count_ones() - late.count_ones()
     :late => late.count_ones()
-    :finished_on(day) => finishing_on(trials, finish, @hours, Day { number: day }.number)
+    :finished_on(day) => finishing_on(trials, finish, @hours, day.number)
     :critical_when_late(_) => (arcs & late).count_ones()
     :critical_when_on_time(_) => (arcs & trials).count_ones() - (arcs & late).count_ones()
   }
 
-  if question is :finished_on(day) {
+  if question is :finished_on(Day { number: day }) {
     unfold finishing_on(trials, finish, @hours, day)
     prove every k in 0..width {
       questions.is_on_day(finish[k], @hours, day) == (day_in(finish, @hours, k) == day)
