@@ -41,18 +41,20 @@ pub spec fn Counts.count_in(
   critical: [TrialSet],
   question: Question,
 ) -> Int {
-  range_list(0, width).count(k => {
-    has_bit(trials, k)
-      and question.answer(
-        finish_in(finish, k),
-        has_arc(critical, question.job(), k),
-        @deadline,
-        @hours,
-      )
-  })
+  range_list(0, width).count(k => has_bit(trials, k) and @answer(finish, critical, k, question))
 }
 
-pub spec fn finish_in(finish: Minutes, k: Int) -> u16 {
+pub spec fn Counts.answer(
+  self,
+  finish: Minutes,
+  critical: [TrialSet],
+  k: Int,
+  question: Question,
+) -> Bool {
+  question.answer(finish_in(finish, k), has_arc(critical, question.job(), k), @deadline, @hours)
+}
+
+spec fn finish_in(finish: Minutes, k: Int) -> u16 {
   if 0 <= k < width { finish[k] } else { 0 }
 }
 

@@ -10,9 +10,9 @@ import ./pilot
 import ./plain { Schedule }
 import ./plan { Plan }
 import ./questions { Day, Question }
-import ./shortcut { Batch, Shortcut, TrialSet, every_trial, has_trial, width }
+import ./shortcut { Batch, Shortcut, TrialSet, every_trial, has_trial, too_long, width }
 
-part proofs/simulation
+part proofs/tally, proofs/trials
 
 pub data Model {
   plan: Plan,
@@ -92,6 +92,22 @@ pub fn Tally.day_reaching(self, percent: Int) -> Size {
 // What every core needs to know about a run.
 data Run { model: read Model, sampler: Sampler, shortcut: Shortcut?, check: Bool }
 
+// The sampler and the shortcut were made from the run's model, and from one seed.
+spec fn Run.is_sound(self) -> Bool {
+  @sampler.estimates == @model.estimates
+    and (@shortcut is none or (@shortcut is some(shortcut) and @has_made(shortcut)))
+}
+
+spec fn Run.has_made(self, shortcut: Shortcut) -> Bool {
+  identical(shortcut.plan, @model.plan)
+    and shortcut.estimates == @model.estimates
+    and shortcut.seed == @sampler.seed
+}
+
+spec fn Run.count(self, question: Question, first: Int, end: Int) -> Int {
+  @model.count(@sampler.seed, question, first, end)
+}
+
 // These keep the cores evenly busy to the end. The result doesn't depend on them.
 const min_parts = 32
 const max_part_size = 1 << 18
@@ -115,6 +131,8 @@ data Agenda { next_trial: Size, total: Tally }
 
 // Parts may finish in any order, which makes no difference to sums of whole numbers.
 fn Run.tally(self, trials: TrialCount) -> Tally {
+  proved require @is_sound()
+
   part_size = min(trials.ceil_div(min_parts), max_part_size).round_up(width)
   done = parallel.work_through(
     Agenda { next_trial: 0, total: Tally.new(@model.estimates.size) },
@@ -133,11 +151,22 @@ fn Run.tally(self, trials: TrialCount) -> Tally {
 }
 
 fn Run.tally_part(self, first: Size, end: Size) -> Tally {
+  proved require @is_sound()
+  claim result.jobs.size == @model.estimates.size
+  claim every question: Question { result.count(question) == @count(question, first, end) }
+
   var tally = Tally.new(@model.estimates.size), queue = Queue.new(@model.estimates.size)
   if @shortcut is some(shortcut) {
     @take_shortcut(shortcut, first, end, edit queue, edit tally)
   } else {
-    for trial in first..end { queue.add(trial, self, edit tally) }
+    for trial in first..end {
+      invariant every question: Question {
+        @taken(queue, tally, question) == @count(question, first, trial)
+      }
+
+      queue.add(trial, self, edit tally)
+      proof @one_more_trial(first, trial)
+    }
   }
 
   if queue.count > 0 { queue.flush(self, edit tally) }
@@ -153,17 +182,37 @@ fn Run.take_shortcut(
   edit queue: Queue,
   edit tally: Tally,
 ) {
+  proved require @is_sound(), @has_made(shortcut)
+  claim tally.jobs.size == old tally.jobs.size
+  claim every question: Question {
+    @taken(queue, tally, question)
+      == @taken(old queue, old tally, question) + @count(question, first, end)
+  }
+
   var batch = Batch.new(shortcut)
   var counts = Counts.new(batch.critical.size, @model.deadline, @model.hours)
-  for first_trial in first..end by width {
+  var first_trial = first
+  while first_trial < end {
+    invariant batch.is_for(shortcut) and tally.jobs.size == old tally.jobs.size
+    invariant first <= first_trial <= max(first, end)
+    invariant counts.deadline == min(@model.deadline, too_long) and counts.hours == @model.hours
+    invariant every question: Question {
+      @taken(queue, tally, question) + counts.count(about_arcs(question, shortcut.arc_of))
+        == @taken(old queue, old tally, question) + @count(question, first, first_trial)
+    }
+
     batch.run(shortcut, first_trial)
 
     // The last batch may have trials that nobody asked for.
-    wanted = every_trial >> (width - min(end - first_trial, width))
-    sure = wanted & ~batch.unsure
+    count = min(end - first_trial, width)
+    wanted = every_trial >> (width - count)
+    (sure, unsure) = (wanted & ~batch.unsure, wanted & batch.unsure)
+    prove every k in 0..width { has_bit(wanted, k) == (k < count) }
+    proof @divide_batch(shortcut, batch, counts, first, first_trial, count, sure, unsure)
     counts.add(sure, batch.finish, batch.critical)
     if @check { @check_shortcut(shortcut, batch, first_trial, sure) }
-    queue.add_all(first_trial, wanted & batch.unsure, self, edit tally)
+    queue.add_all(first_trial, unsure, self, edit tally)
+    first_trial += count
   }
 
   tally.add_counts(counts, shortcut.arc_of)
@@ -178,8 +227,16 @@ fn Queue.new(job_count: Size) -> Queue {
 }
 
 inline fn Queue.add(edit self, trial: Size, run: Run, edit tally: Tally) {
+  proved require run.is_sound()
+  claim tally.jobs.size == old tally.jobs.size
+  claim every question: Question {
+    run.taken(self, tally, question)
+      == run.taken(old self, old tally, question) + Int(run.answer(trial, question))
+  }
+
   @trials[@count] = trial
   @count += 1
+  proof run.one_more_waiting(@trials, old @trials, old @count)
   if @count == lanes { @flush(run, edit tally) }
 }
 
@@ -190,17 +247,39 @@ inline fn Queue.add_all(
   run: Run,
   edit tally: Tally,
 ) {
+  proved require run.is_sound()
+  claim tally.jobs.size == old tally.jobs.size
+  claim every question: Question {
+    run.taken(self, tally, question)
+      == run.taken(old self, old tally, question) + run.count_among(first_trial, trials, question)
+  }
+
   var left = trials
   while left != 0 {
-    @add(first_trial + masks.first_set_bit(left), run, edit tally)
-    left = masks.clear_first_set_bit(left)
+    invariant tally.jobs.size == old tally.jobs.size
+    invariant every question: Question {
+      run.taken(self, tally, question) + run.count_among(first_trial, left, question)
+        == run.taken(old self, old tally, question) + run.count_among(first_trial, trials, question)
+    }
+
+    (lane, rest) = (masks.first_set_bit(left), masks.clear_first_set_bit(left))
+    @add(first_trial + lane, run, edit tally)
+    proof run.one_fewer_among(first_trial, left, rest, lane)
+    left = rest
   }
 }
 
 fn Queue.flush(edit self, run: Run, edit tally: Tally) {
+  proved require run.is_sound()
+  claim @count == 0 and tally.jobs.size == old tally.jobs.size
+  claim every question: Question {
+    tally.count(question) == run.taken(old self, old tally, question)
+  }
+
   run.sampler.draw(@trials, edit @durations)
   @batch.run(run.model.plan, @durations)
   tally.add_batch(run.model, @batch, @count)
+  proof run.lanes_are_trials(@batch, @durations, @trials, @count)
   if run.check {
     for lane in 0..@count {
       if not agrees_with_plain(run.model.plan, @durations, @batch, lane) { differs(@trials[lane]) }

@@ -135,15 +135,7 @@ proof fn Counts.count_by_bits(
     asked & trials & ~late
   }
 
-  questions.ones_where(wanted, k => {
-    has_bit(trials, k)
-      and question.answer(
-        finish_in(finish, k),
-        has_arc(critical, question.job(), k),
-        @deadline,
-        @hours,
-      )
-  })
+  questions.ones_where(wanted, k => has_bit(trials, k) and @answer(finish, critical, k, question))
 
   prove every k in 0..width {
     has_bit(asked & late, k) == has_bit(asked & trials & late, k)
