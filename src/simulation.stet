@@ -1,6 +1,6 @@
 // Runs the trials on all cores, and counts what happens in them.
+import cores
 import masks
-import parallel
 import ./calendar { Hours }
 import ./chains
 import ./counts { Counts, count_at }
@@ -108,14 +108,28 @@ spec fn Run.count(self, question: Question, first: Int, end: Int) -> Int {
   @model.count(@sampler.seed, question, first, end)
 }
 
-// These keep the cores evenly busy to the end. The result doesn't depend on them.
+// These keep the cores evenly busy to the end, and the list of parts short. The result doesn't
+// depend on them.
 const min_parts = 32
-const max_part_size = 1 << 18
-const max_parts_at_once = 256
+const max_parts = 1 << 16
+const usual_part_size = 1 << 18
 
 // The model's longest possible schedule has to fit in a u32. With `check`, each trial is also
 // worked out in the plain way, and any difference is a panic, since only a bug can cause one.
 pub fn simulate(model: Model, seed: u64, trials: TrialCount, check: Bool = false) -> Tally {
+  // Every count is what it would be if each trial were worked out by itself, once.
+  claim result.jobs.size == model.estimates.size
+  claim every question: Question {
+    result.count(question) == model.count(seed, question, 0, trials)
+  }
+
+  // So no trial is lost or counted twice.
+  claim result.on_time + result.late == trials by {
+    model.is_on_time_or_late(seed, trials)
+    prove result.count(:late) == result.late
+    prove result.count(:on_time) == result.on_time
+  }
+
   sampler = Sampler.new(model.estimates, seed)
 
   // A longer pilot run chooses better, but it runs on one core.
@@ -126,28 +140,66 @@ pub fn simulate(model: Model, seed: u64, trials: TrialCount, check: Bool = false
   Run { model, sampler, shortcut, check }.tally(trials)
 }
 
-// The trials that no core has taken yet, and the tally of those that are done.
-data Agenda { next_trial: Size, total: Tally }
+// The sum of the parts that are done.
+type Total { tally: Tally, parts: ProofOnly<List<Tally>> }
+  claim every question: Question {
+    @tally.count(question) == @parts.sum(part => part.count(question))
+  }
 
-// Parts may finish in any order, which makes no difference to sums of whole numbers.
+fn Total.add(edit self, part: Tally) {
+  claim identical(@parts, old @parts + [part]) and @tally.jobs.size == part.jobs.size
+
+  @tally.add_tally(part)
+  @parts = proof_only(@parts + [part])
+}
+
+// Adds the parts in order, since a proof can't follow a fold that takes them as they finish.
 fn Run.tally(self, trials: TrialCount) -> Tally {
   proved require @is_sound()
+  claim result.jobs.size == @model.estimates.size
+  claim every question: Question { result.count(question) == @count(question, 0, trials) }
 
-  part_size = min(trials.ceil_div(min_parts), max_part_size).round_up(width)
-  done = parallel.work_through(
-    Agenda { next_trial: 0, total: Tally.new(@model.estimates.size) },
-    at_once: max_parts_at_once,
-    next: (edit agenda) => {
-      if agenda.next_trial == trials { return none }
-      first = agenda.next_trial
-      agenda.next_trial = min(first + part_size, trials)
-      some((first, agenda.next_trial))
-    },
-    run: (take part) => @tally_part(part.0, part.1),
-    finish: (edit agenda, take tally) => agenda.total.add_tally(tally),
+  parts = divide(trials)
+  total = cores.fold(
+    parts,
+    :in_order,
+    Total { tally: Tally.new(@model.estimates.size), parts: proof_only([]) },
+    part => @tally_part(part.first, part.end),
+    (edit total, take tally) => total.add(tally),
   )
 
-  take done.total
+  prove total.parts.size == parts.size
+  prove every at, part in parts {
+    every question: Question {
+      total.parts[at].count(question) == @count(question, part.first, part.end)
+    }
+  }
+
+  prove every question: Question { total.tally.count(question) == @count(question, 0, trials) } by {
+    @parts_add_up(parts, total.parts, question, parts.size)
+  }
+
+  take total.tally
+}
+
+// The trials `first..end`.
+data Part { first: Size, end: Size }
+
+fn divide(trials: TrialCount) -> List<Part> {
+  claim are_end_to_end(result) and end_of(result, result.size) == trials
+
+  largest = max(usual_part_size, trials.ceil_div(max_parts))
+  size = min(trials.ceil_div(min_parts), largest).round_up(width)
+  var parts = List<Part>(), first: Size = 0
+  while first < trials {
+    invariant are_end_to_end(parts) and end_of(parts, parts.size) == first and first <= trials
+
+    end = min(first + size, trials)
+    parts.push(Part { first, end })
+    first = end
+  }
+
+  parts
 }
 
 fn Run.tally_part(self, first: Size, end: Size) -> Tally {

@@ -109,3 +109,11 @@ test "the check notices when the shortcut has a wrong finish or a wrong critical
   wrong: [u32; 3] = each([11, 5, 5], [10, 10, 5], [10, 5, 10])
   expect not shortcut_agrees(plain.schedule(plan, wrong), shortcut, batch, 63)
 }
+
+test "the parts cover the trials end to end, and stay few however many trials there are" {
+  trials: TrialCount = each(1, 64, 65, 200_000, (1 << 34) + 1, 1 << 53)
+  parts = divide(trials)
+  expect parts.size <= max_parts
+  expect parts[0].first == 0 and parts[parts.size - 1].end == trials
+  for at in 1..parts.size { expect parts[at].first == parts[at - 1].end }
+}

@@ -196,3 +196,43 @@ proof fn Run.sure_trials_are_counted(
 
   unfold @count_among(first_trial, sure, question)
 }
+
+// Where the first `count` parts end.
+spec fn end_of(parts: [Part], count: Int) -> Int {
+  if 0 < count <= parts.size { parts[count - 1].end } else { 0 }
+}
+
+spec fn are_end_to_end(parts: [Part]) -> Bool {
+  every at, part in parts { end_of(parts, at) == part.first <= part.end }
+}
+
+proof fn Run.parts_add_up(self, parts: [Part], tallies: [Tally], question: Question, count: Int) {
+  require are_end_to_end(parts), tallies.size == parts.size, 0 <= count <= parts.size
+  require every at, part in parts {
+    tallies[at].count(question) == @count(question, part.first, part.end)
+  }
+
+  claim tallies[..count].sum(tally => tally.count(question))
+    == @count(question, 0, end_of(parts, count))
+
+  if count > 0 {
+    spec (first, end) = (parts[count - 1].first, parts[count - 1].end)
+    @parts_add_up(parts, tallies, question, count - 1)
+    @more_trials(question, 0, first, end - first)
+    @more_trials(question, first, first, end - first)
+  }
+}
+
+proof fn Model.is_on_time_or_late(self, seed: u64, trials: Int) {
+  require trials >= 0
+  claim @count(seed, :on_time, 0, trials) + @count(seed, :late, 0, trials) == trials
+
+  unfold @count(seed, :on_time, 0, trials)
+  unfold @count(seed, :late, 0, trials)
+  questions.count_apart(
+    trials,
+    _ => true,
+    trial => @answer(seed, trial, :on_time),
+    trial => @answer(seed, trial, :late),
+  )
+}
