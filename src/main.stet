@@ -15,7 +15,7 @@ data Options {
   trials: TrialCount = 200_000,  // how many schedules to simulate
   seed: u64 = 1,                 // the same seed gives the same report
   all: Bool,                     // list every job, and not just the 20 worst threats
-  check: Bool,                   // confirm each trial by working it out again without vectors
+  check: Bool,                   // confirm each trial and count, by working it out without vectors
 }
 
 Options is cli.Cli { file as "FILE", trials as "-n --trials" }

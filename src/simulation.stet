@@ -10,6 +10,7 @@ import ./pilot
 import ./plain { Schedule }
 import ./plan { Plan }
 import ./questions { Day, Question }
+import ./recount { Recount }
 import ./shortcut { Batch, Shortcut, TrialSet, every_trial, has_trial, too_long, width }
 
 part proofs/tally, proofs/trials
@@ -115,7 +116,8 @@ const max_parts = 1 << 16
 const usual_part_size = 1 << 18
 
 // The model's longest possible schedule has to fit in a u32. With `check`, each trial is also
-// worked out in the plain way, and any difference is a panic, since only a bug can cause one.
+// worked out and counted in the plain way, and any difference is a panic, since only a bug can
+// cause one.
 pub fn simulate(model: Model, seed: u64, trials: TrialCount, check: Bool = false) -> Tally {
   // Every count is what it would be if each trial were worked out by itself, once.
   claim result.jobs.size == model.estimates.size
@@ -141,15 +143,16 @@ pub fn simulate(model: Model, seed: u64, trials: TrialCount, check: Bool = false
 }
 
 // The sum of the parts that are done.
-type Total { tally: Tally, parts: ProofOnly<List<Tally>> }
+type Total { tally: Tally, recount: Recount, parts: ProofOnly<List<Tally>> }
   claim every question: Question {
     @tally.count(question) == @parts.sum(part => part.count(question))
   }
 
-fn Total.add(edit self, part: Tally) {
+fn Total.add(edit self, part: Tally, recount: Recount) {
   claim identical(@parts, old @parts + [part]) and @tally.jobs.size == part.jobs.size
 
   @tally.add_tally(part)
+  @recount.merge(recount)
   @parts = proof_only(@parts + [part])
 }
 
@@ -163,10 +166,18 @@ fn Run.tally(self, trials: TrialCount) -> Tally {
   total = cores.fold(
     parts,
     :in_order,
-    Total { tally: Tally.new(@model.estimates.size), parts: proof_only([]) },
+    Total {
+      tally: Tally.new(@model.estimates.size),
+      recount: Recount.new(),
+      parts: proof_only([]),
+    },
     part => @tally_part(part.first, part.end),
-    (edit total, take tally) => total.add(tally),
+    (edit total, take done) => total.add(done.0, done.1),
   )
+
+  if @check and not total.recount.confirms(total.tally, trials) {
+    panic("the counts differ from the plain version's")
+  }
 
   prove total.parts.size == parts.size
   prove every at, part in parts {
@@ -202,10 +213,11 @@ fn divide(trials: TrialCount) -> List<Part> {
   parts
 }
 
-fn Run.tally_part(self, first: Size, end: Size) -> Tally {
+// The recount is empty, unless the run is checked.
+fn Run.tally_part(self, first: Size, end: Size) -> (Tally, Recount) {
   proved require @is_sound()
-  claim result.jobs.size == @model.estimates.size
-  claim every question: Question { result.count(question) == @count(question, first, end) }
+  claim result.0.jobs.size == @model.estimates.size
+  claim every question: Question { result.0.count(question) == @count(question, first, end) }
 
   var tally = Tally.new(@model.estimates.size), queue = Queue.new(@model.estimates.size)
   if @shortcut is some(shortcut) {
@@ -222,7 +234,7 @@ fn Run.tally_part(self, first: Size, end: Size) -> Tally {
   }
 
   if queue.count > 0 { queue.flush(self, edit tally) }
-  tally
+  (tally, take queue.recount)
 }
 
 // Counts the trials that the shortcut is sure of, and queues the rest.
@@ -262,7 +274,10 @@ fn Run.take_shortcut(
     prove every k in 0..width { has_bit(wanted, k) == (k < count) }
     proof @divide_batch(shortcut, batch, counts, first, first_trial, count, sure, unsure)
     counts.add(sure, batch.finish, batch.critical)
-    if @check { @check_shortcut(shortcut, batch, first_trial, sure) }
+    if @check {
+      @check_shortcut(shortcut, batch, first_trial, sure, edit queue.recount)
+    }
+
     queue.add_all(first_trial, unsure, self, edit tally)
     first_trial += count
   }
@@ -271,11 +286,23 @@ fn Run.take_shortcut(
 }
 
 // Trials that are waiting until there are enough to fill a batch of the full passes.
-type Queue { trials: [Size; lanes], count: Size, durations: List<Row>, batch: Passes }
+type Queue {
+  trials: [Size; lanes],
+  count: Size,
+  durations: List<Row>,
+  batch: Passes,
+  recount: Recount,
+}
 
 fn Queue.new(job_count: Size) -> Queue {
   durations = List.filled(job_count, [u32(0); lanes])
-  Queue { trials: [0; lanes], count: 0, durations, batch: Passes.new(job_count) }
+  Queue {
+    trials: [0; lanes],
+    count: 0,
+    durations,
+    batch: Passes.new(job_count),
+    recount: Recount.new(),
+  }
 }
 
 inline fn Queue.add(edit self, trial: Size, run: Run, edit tally: Tally) {
@@ -334,14 +361,23 @@ fn Queue.flush(edit self, run: Run, edit tally: Tally) {
   proof run.lanes_are_trials(@batch, @durations, @trials, @count)
   if run.check {
     for lane in 0..@count {
-      if not agrees_with_plain(run.model.plan, @durations, @batch, lane) { differs(@trials[lane]) }
+      expected = plain.schedule(run.model.plan, @durations.map(row => row[lane]))
+      if not passes_agree(expected, @batch, lane) { differs(@trials[lane]) }
+      @recount.add(run.model, @trials[lane], expected)
     }
   }
 
   @count = 0
 }
 
-fn Run.check_shortcut(self, shortcut: Shortcut, batch: Batch, first_trial: Size, sure: TrialSet) {
+fn Run.check_shortcut(
+  self,
+  shortcut: Shortcut,
+  batch: Batch,
+  first_trial: Size,
+  sure: TrialSet,
+  edit recount: Recount,
+) {
   var durations = List.filled(@model.estimates.size, [u32(0); lanes])
   for first_lane in 0..width by lanes {
     @sampler.draw(draws.trials_from(first_trial + first_lane), edit durations)
@@ -349,6 +385,7 @@ fn Run.check_shortcut(self, shortcut: Shortcut, batch: Batch, first_trial: Size,
       if not has_trial(sure, lane) { continue }
       expected = plain.schedule(@model.plan, durations.map(row => row[lane - first_lane]))
       if not shortcut_agrees(expected, shortcut, batch, lane) { differs(first_trial + lane) }
+      recount.add(@model, first_trial + lane, expected)
     }
   }
 }
@@ -364,8 +401,7 @@ fn shortcut_agrees(expected: Schedule, shortcut: Shortcut, batch: Batch, lane: S
   batch.finish[lane] == expected.finish
 }
 
-fn agrees_with_plain(plan: Plan, durations: [Row], batch: Passes, lane: Lane) -> Bool {
-  expected = plain.schedule(plan, durations.map(row => row[lane]))
+fn passes_agree(expected: Schedule, batch: Passes, lane: Lane) -> Bool {
   for job, critical in batch.critical {
     if has_lane(critical, lane) != expected.is_critical(job) { return false }
   }

@@ -46,8 +46,10 @@ test "the tally is the same without the shortcut, and whichever jobs it draws" (
   shortcut = Shortcut.new(model.plan, model.estimates, is_drawn, seed)
 
   expected = plain_tally(model, seed, trials)
-  expect run.tally_part(0, trials) == expected
-  expect Run { ..run, shortcut, check: true }.tally_part(0, trials) == expected
+  expect run.tally_part(0, trials).0 == expected
+  expect Run { ..run, shortcut, check: true }.tally_part(0, trials).0 == expected
+  expect Run { ..run, check: true }.tally(trials) == expected
+  expect Run { ..run, shortcut, check: true }.tally(trials) == expected
 }
 
 test "no trial is lost or repeated at the edge of a batch or a part" {
@@ -94,7 +96,8 @@ test "the check notices a wrong finish or a wrong critical job, in just that lan
   durations[0][3] = 11   // This changes only the finish.
   durations[1][31] = 10  // This changes only which jobs are critical.
   for lane in 0..lanes {
-    expect agrees_with_plain(plan, durations, batch, lane) == (lane != 3 and lane != 31)
+    expected = plain.schedule(plan, durations.map(row => row[lane]))
+    expect passes_agree(expected, batch, lane) == (lane != 3 and lane != 31)
   }
 }
 
