@@ -8,6 +8,9 @@
   the whole company. Paint doesn't dry, and deliveries don't travel, on a day off.
 - **Do jobs compete for crew, or run late together?** The spec mentions neither, so here a job starts
   as soon as all that it waits for is done, and each duration is drawn by itself.
+- **Is a closed date that has no effect a mistake?** One that's repeated, or is before `starts`, may
+  be a typo, which rule 7 would have reported. Here it's accepted, so that a company can paste in its
+  whole list of holidays. So is a job that's waited for twice.
 
 ## Rules that must always hold
 1. No job starts before all that it waits for is done, and the show isn't ready until every job is.
@@ -25,8 +28,9 @@
 - Work begins at the start of the first working day on or after `starts`. Working hours are one
   stretch within a day, with no breaks or clock changes.
 - Each part of a duration, such as `0.33h`, is rounded to the nearest minute. A job may take `0`.
-- A file is refused if it has no jobs, no working time before opening, a repeated job or setting, or
-  a longest schedule of over 2^32 - 1 working minutes or past the year 9999.
+- A file is refused if it has no jobs, no working time before opening, a repeated job, setting or
+  weekday, a carriage return inside a line, or a longest schedule of over 2^32 - 1 working minutes or
+  past the year 9999.
 - All circles are reported at once, each as one ring and any other jobs caught in it. A job that
   only waits for a circle isn't named. Of other mistakes, just the first one found is reported.
 - A trial's durations depend on the seed, the trial's number and the order of the jobs in the file.

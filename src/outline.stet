@@ -35,6 +35,12 @@ pub fn Outline.parse(text: Str) -> Outline {
   var settings = Map<Key, SettingLine>(), jobs = List<JobLine>()
   for index, written in text.trim_prefix("\u{feff}").lines() {
     (line, content) = (index + 1, written.trim())
+
+    // An editor may show this as two lines, of which a comment or a title would hide the second.
+    if content.has('\r') {
+      fail mistake(line, "a carriage return splits this line in two")
+    }
+
     if content.is_empty() or content.starts_with("//") { continue }
     if content.has('|') {
       jobs.push(parse_job(line, content))

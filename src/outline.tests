@@ -53,3 +53,8 @@ test "a line that isn't a whole job is refused" {
   expect problems(" | 1d | 2d | 4d") == ["line 1: the job has no name"]
   expect problems("Cut, sew | 1d | 2d | 4d") == ["line 1: a job's name can't have a comma in it"]
 }
+
+test "a lone carriage return can't hide a job or a setting" {
+  expect problems(each("// Set\rBuild | 9d | 9d | 9d", "show: Lear\rclosed: 2027-02-02"))
+    == ["line 1: a carriage return splits this line in two"]
+}

@@ -46,11 +46,13 @@ pub fn date_and_time(text: Str) -> (Date, ClockTime)? {
   (try Date.parse(date), try clock_time(clock))
 }
 
-// Reads one or more days, such as Mon Tue Sat.
+// Reads one or more days, such as Mon Tue Sat. A day that's there twice is a slip for another.
 pub fn weekdays(text: Str) -> Set<Weekday>? {
   var days = Set<Weekday>()
   for word in list_items(text) {
-    days.add(try Weekday.all.first_where(day => day.short_name.equals_no_case_ascii(word)))
+    day = try Weekday.all.first_where(known => known.short_name.equals_no_case_ascii(word))
+    if days.has(day) { return none }
+    days.add(day)
   }
 
   if days.is_empty() { none } else { days }

@@ -36,7 +36,7 @@ test "opening needs a real date and a time" {
 
 test "lists of days and dates" {
   expect weekdays("Mon, tue SAT") == Set.of([Weekday.monday, :tuesday, :saturday])
-  expect weekdays(each("", "Mon Funday", "Mon-Fri")) is none
+  expect weekdays(each("", "Mon Funday", "Mon-Fri", "Mon Tue tue Thu")) is none
   expect dates("2027-02-15, 2027-03-26")?.size == 2
   expect dates("2027-02-15 soon") is none
 }
