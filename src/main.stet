@@ -6,6 +6,7 @@ import cli
 import io
 import printf
 import ./production { Production }
+import ./questions { Question }
 import ./report
 import ./simulation { TrialCount }
 
@@ -21,6 +22,17 @@ data Options {
 Options is cli.Cli { file as "FILE", trials as "-n --trials" }
 
 fn main() -> u8 {
+  // A report is only written for a file that wasn't refused, from just the trials that were asked
+  // for.
+  claim before report.write(show, tally, seed, _) {
+    (last Production.parse returned parsed and identical(parsed, show))
+      and any cli.read<Options>(_, _, _, _, _) returned asked {
+        seed == asked.seed and every question: Question {
+          tally.count(question) == show.model.count(seed, question, 0, asked.trials)
+        }
+      }
+  }
+
   options = cli.read<Options>("odds") catch e { return cli.report(e) }
   text = io.read_text(options.file.path()) catch e { return io.report(2, "odds: {e}") }
   show = Production.parse(text) catch refusal {

@@ -2,7 +2,8 @@
 import time { Date }
 import unicode
 import ./calendar { Calendar, ClockTime, Hours }
-import ./draws { Estimate }
+import ./chains { finish_of }
+import ./draws { Estimate, drawn }
 import ./outline { JobLine, Outline, Refusal, mistake }
 import ./plain
 import ./plan { Circle, Plan }
@@ -20,6 +21,9 @@ pub data Production {
 } where job_names.size == model.estimates.size
 
 pub fn Production.parse(text: Str) -> Production {
+  // Any trial's finish fits in a lane of the full passes, and has a date.
+  claim if succeeds { has_room(result.model, result.dates.size) }
+
   file = Outline.parse(text)
   calendar = Calendar {
     first_day: file.setting(:starts, value => Date.parse(value)),
@@ -73,8 +77,23 @@ fn read_duration(line: Int, text: Str, hours: Hours) -> u32 {
 }
 
 fn make_plan(jobs: [JobLine]) -> Plan {
+  // A job waits for just the jobs that its line names.
+  claim if succeeds {
+    every job, line in jobs {
+      every earlier, other in jobs {
+        result.needs(job, earlier)
+          == any name in line.waits_for { unicode.name_key(name) == unicode.name_key(other.name) }
+      }
+    }
+  }
+
   var numbers = Map<Text, Int>()
   for number, job in jobs {
+    invariant every seen in 0..number { numbers.get(unicode.name_key(jobs[seen].name)) == seen }
+    invariant every key, seen in numbers {
+      0 <= seen < number and key == unicode.name_key(jobs[seen].name)
+    }
+
     first = numbers.get_or_insert(unicode.name_key(job.name), number)
     if first != number {
       fail mistake(job.line, "\"{job.name}\" is already on line {jobs[first].line}")
@@ -109,6 +128,26 @@ fn name_and_line(job: JobLine) -> Text { "\"{job.name}\" (line {job.line})" }
 // No trial finishes later than the one in which every job takes its longest. So if that one has a
 // date, and fits in a lane, then they all do.
 fn possible_dates(model: Model, calendar: Calendar) -> List<Date>? {
-  slowest = plain.schedule(model.plan, model.estimates.map(estimate => estimate.longest))
+  claim if result is some(dates) { has_room(model, dates.size) }
+
+  longest = model.estimates.map(estimate => estimate.longest)
+  slowest = plain.schedule(model.plan, longest)
+  prove every seed: u64 {
+    every trial: Size {
+      finish_of(model.plan, drawn(model.estimates, seed, trial)) <= slowest.finish
+    }
+  } by {
+    chains.finishes_no_later(model.plan, drawn(model.estimates, seed, trial), longest)
+  }
+
   calendar.working_days(model.hours.day_of(try u32.of(slowest.finish)) + 1)
+}
+
+spec fn has_room(model: Model, days: Int) -> Bool {
+  every seed: u64 {
+    every trial: Size {
+      finish_of(model.plan, drawn(model.estimates, seed, trial))
+        <= min(u32.max_value(), days * model.hours.minutes())
+    }
+  }
 }
