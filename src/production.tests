@@ -1,3 +1,9 @@
+import random
+import ./calendar { Weekday }
+import ./helpers
+import ./report
+import ./simulation
+
 const heading = "starts: 2027-02-01\nopens: 2027-02-05 12:00\n"
 
 fn problems(text: Str) -> List<Text> {
@@ -69,4 +75,124 @@ test "a schedule that could overflow a lane or the calendar is refused" {
 
   expect problems(text)
     == ["at their longest, the jobs would take thousands of years, or run past the year 9999"]
+}
+
+// A job's cells, as someone might write them: in any case, and in any mix of units.
+fn job_cells(
+  edit rng: random.Rng,
+  job: Int,
+  estimate: Estimate,
+  waits: [Int],
+  day: Int,
+) -> List<Text> {
+  var cells: List<Text> = ["Job {job}"]
+  for minutes in [estimate.shortest, estimate.likeliest, estimate.longest] {
+    cells.push(match rng.below(3) {
+      0 => "{minutes}m"
+      1 => "{minutes / 60}h{minutes % 60}m"
+      else => "{Int(minutes) / day}d {Int(minutes) % day}m"
+    })
+  }
+
+  cells.push(waits.map(earlier => "{["job", "JOB", " Job"][rng.below(3)]} {earlier}").join(","))
+  cells
+}
+
+data AnyFile { waits_for: List<List<Int>>, estimates: List<Estimate>, jobs: List<List<Text>> }
+
+fn any_file(edit rng: random.Rng, day: Int) -> AnyFile {
+  waits_for = helpers.any_waits(edit rng, 2 + rng.below(12))
+  estimates = helpers.any_estimates(edit rng, waits_for.size, 3000)
+  jobs = List.filled_by(
+    waits_for.size,
+    job => job_cells(edit rng, job, estimates[job], waits_for[job], day),
+  )
+  AnyFile { waits_for, estimates, jobs }
+}
+
+fn job_lines(jobs: [List<Text>]) -> Text { jobs.map(cells => cells.join(" | ")).join("\n") }
+
+test "a file reads back as the jobs that it was written from" (seed: u32) {
+  var rng = random.new(seed)
+  file = any_file(edit rng, 7 * 60)
+  show = Production.parse("{heading}{job_lines(file.jobs)}\nhours: 10:00-17:00")
+  expect show.model.estimates == file.estimates
+  for job, waits in file.waits_for {
+    expect show.job_names[job] == "Job {job}"
+    expect show.model.plan.waits_for(job).map(earlier => Int(earlier)) == waits
+  }
+}
+
+type Slip = no_unit | no_bar | no_comma | misspelled_wait | same_name | out_of_order | circle
+
+test "a slip in any job's line is reported, with that line's number" (seed: u32) {
+  var rng = random.new(seed)
+  var jobs = any_file(edit rng, 8 * 60).jobs
+  job = 1 + rng.below(jobs.size - 1)
+  match each(Slip.all) {
+    :no_unit => jobs[job][1 + rng.below(3)] += " 5"
+    :no_bar => {
+      at = rng.below(4)
+      next = jobs[job].remove(at + 1)
+      jobs[job][at] += " {if next.is_empty() { "Job 0" } else { next }}"
+    }
+    :no_comma => jobs[job][4] = "Job 0 Job 0"
+    :misspelled_wait => jobs[job][4] += "x"
+    :same_name => jobs[job][0] = "JOB {rng.below(job)}"
+    :out_of_order => jobs[job][1 + rng.below(2)] = "3000m"
+    :circle => jobs[job][4] = "Job {job}"
+  }
+
+  [problem] = problems(heading + job_lines(jobs)) else panic("there's one problem")
+  expect problem.starts_with("line {job + 3}: ")
+    or problem.contains("circle: \"Job {job}\" (line {job + 3})")
+}
+
+fn clock_text(minutes: Int) -> Text { "{(minutes / 60).zero_pad(2)}:{(minutes % 60).zero_pad(2)}" }
+
+// This walks the real days, and uses nothing from the calendar module but the days' names.
+test "a trial is on time just if the wall clock says so, and the report has its date" (seed: u32) {
+  var rng = random.new(seed)
+  monday = Date { year: 2027, month: 2, day: 1 }
+  dates = List.filled_by(400, day => Date.from_day_number(monday.day_number() + day))
+  (first, start) = (rng.below(7), rng.below(12 * 60))
+  end = start + 60 + rng.below(24 * 60 - start - 59)
+  weekdays = Set.of(List.filled_by(1 + rng.below(9), _ => rng.below(7)))
+  closed = List.filled_by(rng.below(6), _ => rng.below(20))
+
+  // A job often ends as a day does.
+  minutes = (1 + rng.below(8)) * (end - start) + [0, 1, rng.below(60)][rng.below(3)]
+  var day = first, left = minutes
+  loop {
+    if weekdays.has(day % 7) and not closed.has(day) {
+      if left <= end - start { break }
+      left -= end - start
+    }
+
+    day += 1
+  }
+
+  (day_offset, clock_offset) = each((0, -1), (0, 0), (0, 1), (1, -60), (-1, 60))
+  (opening_day, opening_clock) =
+    (max(day + day_offset, 0), (start + left + clock_offset).clamp(0, 24 * 60))
+  is_on_time = (day, start + left) <= (opening_day, opening_clock)
+  show = Production.parse("""
+    starts: {dates[first]}
+    opens: {dates[opening_day]} {clock_text(opening_clock)}
+    days: {weekdays.keys().map(weekday => Weekday.all[weekday].short_name).join(" ")}
+    hours: {clock_text(start)}-{clock_text(end)}
+    closed: {closed.map(off => "{dates[off]}").join(" ")}
+    Build | {minutes}m | {minutes}m | {minutes}m
+    """) catch refusal {
+    expect refusal.problems == ["there's no working time between the start and opening"]
+    expect not is_on_time
+    return
+  }
+
+  text = report.write(show, simulation.simulate(show.model, 1, 70), 1, false)
+  expect text.contains(
+    if is_on_time { "70 trials on time, 0 late" } else { "0 trials on time, 70 late" }
+  )
+  month = time.month_names[dates[day].month - 1][..3]
+  expect text.contains("50% chance by {Weekday.all[day % 7].short_name} {dates[day].day} {month}")
 }
