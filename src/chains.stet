@@ -84,7 +84,6 @@ pub proof fn starts_after_waits(plan: Plan, durations: [u32], job: Int) {
   }
 
   ready_after_waits(plan, durations, job, plan.order.size)
-  unfold done_at(plan, durations, job)
 }
 
 // The show is ready just when its last job is done.
@@ -92,8 +91,6 @@ pub proof fn ends_with_last_job(plan: Plan, durations: [u32]) {
   spec finish = finish_of(plan, durations)
   claim every job in 0..plan.order.size { done_at(plan, durations, job) <= finish }
   claim finish == 0 or any job in 0..plan.order.size { done_at(plan, durations, job) == finish }
-
-  unfold finish_of(plan, durations)
 }
 
 // The time after a job is the most that any of its followers needs.
@@ -111,7 +108,6 @@ pub proof fn leaves_time_for_followers(plan: Plan, durations: [u32], job: Int) {
   }
 
   longest_after_followers(plan, durations, job, plan.order.size)
-  unfold time_after(plan, durations, job)
 }
 
 // No chain is longer than the schedule.
@@ -121,7 +117,6 @@ pub proof fn fits_before_finish(plan: Plan, durations: [u32], job: Int) {
   claim done_at(plan, durations, job) + time_after(plan, durations, job)
     <= finish_of(plan, durations)
 
-  ends_with_last_job(plan, durations)
   leaves_time_for_followers(plan, durations, job)
   prove every later in 0..plan.order.size {
     if plan.needs(later, job) {
@@ -165,7 +160,6 @@ pub proof fn critical_jobs_delay_the_show(plan: Plan, durations: [u32], delayed:
   needs_no_longer(plan, durations, delayed, job)
   needs_no_longer(plan, delayed, durations, job)
   fits_before_finish(plan, durations, job)
-  fits_before_finish(plan, delayed, job)
   if not is_critical(plan, delayed, job) { slack_is_harmless(plan, durations, delayed) }
 }
 
@@ -179,8 +173,6 @@ pub proof fn finishes_no_later(plan: Plan, shorter: [u32], longer: [u32]) {
   require is_no_longer(plan, shorter, longer)
   claim finish_of(plan, shorter) <= finish_of(plan, longer)
 
-  ends_with_last_job(plan, shorter)
-  ends_with_last_job(plan, longer)
   prove every job in 0..plan.order.size {
     done_at(plan, shorter, job) <= finish_of(plan, longer)
   } by {

@@ -115,10 +115,7 @@ inline fn add_finishes(trials: TrialSet, finish: Minutes, hours: Hours, edit cou
   }
 
   (first_day, last_day) = (hours.day_of(earliest), hours.day_of(latest))
-  prove every k in 0..width { first_day <= day_in(finish, hours, k) <= last_day } by {
-    days_are_in_order(earliest, finish[k], hours)
-    days_are_in_order(finish[k], latest, hours)
-  }
+  prove every k in 0..width { first_day <= day_in(finish, hours, k) <= last_day }
 
   counts.grow_to(last_day + 1, 0)
   var unfinished = trials

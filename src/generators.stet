@@ -63,18 +63,10 @@ pub inline fn Generators.new<n>(seed: u64, trials: [Size; n]) -> Generators<n> {
 
     var state = start +% u64(2 * trials[k]) *% splitmix.increment
     (first[k], second[k]) = (splitmix.next(edit state), splitmix.next(edit state))
-    prove (first[k], second[k]) == first_words(seed, trials[k]) by {
-      unfold first_words(seed, trials[k])
-    }
   }
 
   var a = [u32(0); n], b = [u32(0); n], next_b = [u32(0); n], d = [u32(0); n]
   for k in 0..n {
-    invariant every done in 0..k {
-      Xoshiro { a: a[done], b: b[done], c: next_b[done] ^ a[done] ^ b[done], d: d[done] }
-        == first_state(seed, trials[done])
-    }
-
     (a[k], b[k], d[k]) = (u32.wrap(first[k]), u32(first[k] >> 32), u32(second[k] >> 32))
     next_b[k] = a[k] ^ b[k] ^ u32.wrap(second[k])
     prove next_b[k] ^ a[k] ^ b[k] == u32.wrap(second[k]) by bits

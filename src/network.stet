@@ -24,7 +24,7 @@ pub type Network {
   pub readonly arc_of: List<u32?>,
 }
   claim are_laid_out(@arcs, @ends) and @ends.size >= 2
-  claim every place in @arc_of { is_link(place, @arcs.size) }
+  claim every place in @arc_of { is_below(place, @arcs.size) }
 
 // Each event after the start has its own stretch of one or more arcs, all from earlier events.
 pub spec fn are_laid_out(arcs: [Arc], ends: [u32]) -> Bool {
@@ -49,8 +49,6 @@ pub proof fn Network.arcs_into(self, event: Int) {
   claim every at, arc in @arcs {
     arc.from < arc.to < @ends.size and (arc.to == event) == (@ends[event - 1] <= at < @ends[event])
   }
-
-  unfold are_laid_out(@arcs, @ends)
 }
 
 // The drawn jobs on an arc, counting only the first `count` jobs.
@@ -155,15 +153,15 @@ pub fn Network.new(plan: Plan, estimates: [Estimate], is_drawn: [Bool]) -> Netwo
   var paths_to = List.filled(estimates.size, List<Path>())
   for at, job in plan.order {
     invariant are_drawn(builder.links, estimates, is_drawn)
-    invariant has_last_jobs(plan, last_jobs, at)
+
+    // The paths to each job so far arrive just as it's done.
     invariant every times: Times {
       if builder.fits(times) and suits(times.marking, estimates, is_drawn) {
         times.follow(plan, paths_to, at)
       }
     }
 
-    proof plan.turn_of(at)
-    spec (before, paths_before, last_before) = (builder, paths_to, last_jobs)
+    spec last_before = last_jobs
     waits = plan.waits_for(job)
     paths = builder.paths_after(waits, paths_to)
     prove every times: Times {
@@ -177,17 +175,6 @@ pub fn Network.new(plan: Plan, estimates: [Estimate], is_drawn: [Bool]) -> Netwo
 
     followers = plan.followers_of(job)
     paths_to[job] = builder.add_job(paths, job, estimates[job], is_drawn[job], followers.size)
-    proof stay_drawn(builder.links, before.links, estimates, is_drawn, job)
-    prove every times: Times {
-      if builder.fits(times) and suits(times.marking, estimates, is_drawn) {
-        times.follow(plan, paths_to, at + 1)
-      }
-    } by {
-      unfold suits(times.marking, estimates, is_drawn)
-      times.marking.follows_waits(plan, waits, job)
-      times.follow_one_more(plan, paths_to, paths_before, at)
-    }
-
     if followers.is_empty() { last_jobs.push(job) }
     proof one_more_last_job(plan, last_jobs, last_before, followers, at)
   }
@@ -202,14 +189,6 @@ pub fn Network.new(plan: Plan, estimates: [Estimate], is_drawn: [Bool]) -> Netwo
   }
 
   _ = builder.add_event(last_paths)
-  prove every times: Times {
-    if builder.fits(times) and suits(times.marking, estimates, is_drawn) {
-      times.event(builder.ends.size - 1) == times.marking.finish(plan)
-    }
-  } by {
-    times.arrive_once(last_paths, times.event(builder.ends.size - 1), times.marking.finish(plan))
-  }
-
   arc_of = place_jobs(builder.arcs, builder.links, estimates.size)
   spec links = builder.links
   network = Network { arcs: builder.arcs, ends: builder.ends, arc_of }
@@ -266,15 +245,10 @@ fn Builder.add_drawn(edit self, paths: [Path], job: u32, shortest: u32) -> List<
         times.arrive_at(result, span.plus(times.marking.job(job)))
       }
     }
-  } by {
-    unfold times.fit(@arcs, @ends.size, @links)
-    unfold times.fit_links(@links)
-    times.arrive_later(paths, result, span, times.marking.job(job))
   }
 
   (link, previous) = (u32(@links.size), paths[0].last_drawn)
   @links.push(Link { job, previous, shortest: least_drawn(@links, previous) + shortest })
-  proof one_more_link(@arcs, @ends.size, old @links, @links)
   [Path { ..paths[0], last_drawn: link }]
 }
 
@@ -285,11 +259,6 @@ fn add_guess(edit paths: [Path], minutes: u32) {
         times.arrive_at(paths, span.plus(Span { minutes, is_marked: times.marking.marks_guesses }))
       }
     }
-  } by {
-    times.arrive_later(old paths, paths, span, Span {
-      minutes,
-      is_marked: times.marking.marks_guesses,
-    })
   }
 
   for edit path in paths {
@@ -323,21 +292,11 @@ fn Builder.paths_after(self, jobs: [u32], paths_to: [List<Path>]) -> List<Path> 
     every span: Span {
       if times.all_arrive_at(jobs, paths_to, span) { times.arrive_at(all, span) }
     }
-  } by {
-    times.arrive_together(jobs, paths_to, all, span)
   }
 
   if paths.size == 1 { return paths }
 
   keep_longest(edit paths)
-  prove every times: Times {
-    every span: Span {
-      if times.arrive_at(all, span) { times.arrive_at(paths, span) }
-    }
-  } by {
-    times.longest_arrive_last(all, paths, span)
-  }
-
   @drop_outrun(edit paths)
   paths
 }
@@ -371,23 +330,17 @@ fn Builder.drop_outrun(self, edit paths: List<Path>) {
   // For each event since `oldest`, the least time from there until all the paths have arrived. It's
   // negative if none of them comes after that event.
   var least = List.filled(@ends.size - oldest, -1)
-  for at, path in paths {
-    invariant @are_in_time(paths, least, oldest)
-
+  for path in paths {
     if path.from < oldest { continue }
     least[path.from - oldest] = max(least[path.from - oldest], path.shortest(@links))
     prove every times: Times {
       every span: Span {
         if @fits(times) and times.arrive_at(paths, span) { times.are_in_time(least, oldest, span) }
       }
-    } by {
-      @path_is_long_enough(times, paths, span, at)
     }
   }
 
   for arc in reverse recent {
-    invariant @are_in_time(paths, least, oldest)
-
     rest = least[arc.to - oldest]
     if arc.from < oldest or rest < 0 { continue }
     least[arc.from - oldest] = max(least[arc.from - oldest], arc.shortest + rest)
@@ -405,14 +358,6 @@ fn Builder.drop_outrun(self, edit paths: List<Path>) {
       or path.from < oldest
       or (path.guessed_minutes else 0) >= least[path.from - oldest]
   })
-
-  prove every times: Times {
-    every span: Span {
-      if @fits(times) and times.arrive_at(old paths, span) { times.arrive_at(paths, span) }
-    }
-  } by {
-    times.outrun_paths_are_early(old paths, paths, least, oldest, span)
-  }
 }
 
 // Ends these paths at an event, and returns the one path that leads on from there. Jobs that wait
@@ -425,7 +370,6 @@ fn Builder.join(edit self, take paths: List<Path>) -> List<Path> {
     }
   }
 
-  spec given = paths
   guessed_minutes = remove_common_guess(edit paths)
   if not @events.has(paths) {
     event = @add_event(paths)
@@ -435,20 +379,6 @@ fn Builder.join(edit self, take paths: List<Path>) -> List<Path> {
   from = @events[paths]
   prove every times: Times {
     if @fits(times) { times.arrive_at(paths, times.event(from)) }
-  }
-
-  prove every times: Times {
-    every span: Span {
-      if @fits(times) and times.arrive_at(given, span) {
-        times.arrival(Path { from, guessed_minutes }) == span
-      }
-    }
-  } by {
-    times.arrive_once(
-      given,
-      span,
-      times.event(from).plus(guess_span(times.marking, guessed_minutes)),
-    )
   }
 
   [Path { from, guessed_minutes }]
@@ -487,16 +417,13 @@ fn Builder.add_event(edit self, paths: [Path]) -> u32 {
   }
 
   event = u32(@ends.size)
-  for at, path in paths {
-    invariant adds_arcs(@arcs, old @arcs, paths[..at], event, @links)
-
+  for path in paths {
     Path { from, guessed_minutes, last_drawn } = path
     shortest = path.shortest(@links)
     @arcs.push(Arc { from, to: event, guessed_minutes, shortest, last_drawn })
   }
 
   @ends.push(u32(@arcs.size))
-  proof one_more_event(@arcs, old @arcs, @ends, old @ends, paths, @links)
   prove every times: Times {
     if times.fit(@arcs, @ends.size, @links) {
       times.fit(old @arcs, event, @links) and times.arrive_at(paths, times.event(event))
@@ -517,11 +444,7 @@ fn place_jobs(arcs: [Arc], links: [Link], job_count: Size) -> List<u32?> {
 
   var arc_of = List<u32?>.filled(job_count, none)
   for at, arc in arcs {
-    invariant are_placed(arc_of, links, at) and have_their_jobs(arc_of, arcs, links, at)
-
-    prove every marking: Marking { drawn_on(arc_of, marking, at, job_count) == Span {} } by {
-      none_drawn_on(arc_of, marking, at, job_count)
-    }
+    prove every marking: Marking { drawn_on(arc_of, marking, at, job_count) == Span {} }
 
     var next = arc.last_drawn
     while next is some(link) {

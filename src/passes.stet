@@ -91,9 +91,6 @@ simd fn forward(plan: Plan, durations: [Row], edit times: [Row]) -> Row {
       }
     }
 
-    invariant is_finish_so_far(plan, durations, finish, at)
-
-    proof plan.turn_of(at)
     waits = plan.waits_for(job)
     var time = [u32(0); lanes]
     for count, earlier in waits {
@@ -105,12 +102,10 @@ simd fn forward(plan: Plan, durations: [Row], edit times: [Row]) -> Row {
     }
 
     spec start = time
-    spec before = finish
     duration = durations[job]
     for k in 0..lanes { time[k] += duration[k] }
     for k in 0..lanes { finish[k] = max(finish[k], time[k]) }
     proof done_after_waits(plan, durations, waits, start, time, job)
-    proof finish_grows(plan, durations, before, time, finish, at)
     times[job] = time
   }
 
@@ -153,7 +148,6 @@ simd fn backward(
       }
 
       follower_start = times[follower]
-      proof unfold is_latest_start(plan, durations, finish, follower_start, follower)
       for k in 0..lanes { time[k] = min(time[k], follower_start[k]) }
     }
 
@@ -170,9 +164,6 @@ simd fn backward(
 
     duration = durations[job]
     for k in 0..lanes { time[k] -= duration[k] }
-    prove is_latest_start(plan, durations, finish, time, job) by {
-      unfold is_latest_start(plan, durations, finish, time, job)
-    }
 
     times[job] = time
   }

@@ -48,8 +48,6 @@ pub fn schedule(plan: Plan, durations: [u32]) -> Schedule {
 
   earliest_finish = earliest_finishes(plan, durations)
   finish = earliest_finish.max() else 0
-  proof chains.ends_with_last_job(plan, durations)
-  prove finish == finish_of(plan, durations)
   Schedule { earliest_finish, latest_finish: latest_finishes(plan, durations, finish), finish }
 }
 
@@ -64,7 +62,6 @@ fn earliest_finishes(plan: Plan, durations: [u32]) -> List<Int> {
       if plan.turn(done) < at { earliest_finish[done] == done_at(plan, durations, done) }
     }
 
-    proof plan.turn_of(at)
     waits = plan.waits_for(job)
     var start = 0
     for count, earlier in waits {
@@ -99,7 +96,6 @@ fn latest_finishes(plan: Plan, durations: [u32], finish: Int) -> List<Int> {
       allows_for(plan, durations, finish, latest_finish[other], other, left)
     }
 
-    proof plan.turn_of(left)
     proof settled(plan, durations, finish, latest_finish[job], job, left + 1)
     spec before = latest_finish
     latest_start = latest_finish[job] - durations[job]

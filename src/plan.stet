@@ -56,9 +56,6 @@ pub spec fn Plan.turn(self, job: Int) -> Int {
 pub proof fn Plan.turn_of(self, at: Int) {
   require 0 <= at < @order.size
   claim @has_job(@order[at]) and @turn(@order[at]) == at
-
-  unfold is_in_order(@order, @given)
-  unfold @turn(@order[at])
 }
 
 // Takes the jobs that each job waits for. Fails with every circle among them.
@@ -82,8 +79,6 @@ pub fn Plan.new(waits_for: [List<Int>]) -> Plan {
   order = waits.reverse_toposort() catch _ { fail Circular { circles: find_circles(waits) } }
 
   proof {
-    edges_are_pairs(waits, pairs)
-    edges_are_pairs(followers, reverse_pairs)
     graphs_are_given(waits, followers, pairs, reverse_pairs, waits_for)
     sorted_is_in_order(order, waits, waits_for)
   }
@@ -112,7 +107,6 @@ pub inline fn Plan.job_count(self) -> Size { @waits.node_count }
 pub inline fn Plan.waits_for(self, job: Size) -> [u32] {
   claim @lists_waits(result, job)
 
-  proof unfold are_waits(@waits, @given)
   @waits.successors(job)
 }
 
@@ -120,7 +114,6 @@ pub inline fn Plan.waits_for(self, job: Size) -> [u32] {
 pub inline fn Plan.followers_of(self, job: Size) -> [u32] {
   claim @lists_followers(result, job)
 
-  proof unfold are_followers(@followers, @given)
   @followers.successors(job)
 }
 

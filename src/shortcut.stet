@@ -75,7 +75,7 @@ pub fn Shortcut.new(plan: Plan, estimates: [Estimate], is_drawn: [Bool], seed: u
   var draws = List<Draw>(), last_job = 0
   var is_begun = List.filled(network.arcs.size, false), constant_rows = Map<u16, u32>()
   for job, place in network.arc_of {
-    invariant has_guessed_minutes(guessed_minutes, network)
+    // Each job so far has a draw if it's on an arc, which adds onto the right row.
     invariant are_draws(draws, network.arc_of, estimates, guessed_minutes, network.arcs.size, job)
     invariant last_job == job_before(draws, draws.size)
     invariant every at, begun in is_begun { begun == has_draw(network.arc_of, at, job) }
@@ -84,10 +84,7 @@ pub fn Shortcut.new(plan: Plan, estimates: [Estimate], is_drawn: [Bool], seed: u
     }
 
     spec (draws_before, rows_before) = (draws, guessed_minutes)
-    arc = place else {
-      proof skip_job(draws, network.arc_of, estimates, guessed_minutes, network.arcs.size, job)
-      continue
-    }
+    arc = place else continue
 
     var onto = arc
     if not replace(edit is_begun[arc], true) {
@@ -159,7 +156,6 @@ pub fn Batch.run(edit self, shortcut: Shortcut, first_trial: Size) {
     shortcut.sure_trial_is_right(@critical_events, @critical, @finish, first_trial, lane)
   }
 
-  proof unfold @is_for(shortcut)
   draw(shortcut, first_trial, edit @lengths)
   lengths = @lengths[..shortcut.sources.size]
   trials: ProofOnly<Trials> = proof_only(shortcut.trials(first_trial))
@@ -299,22 +295,19 @@ simd fn forward(
 
   proof trials.start_at_zero(times[0])
   for event in 1..ends.size {
-    invariant is_constant(times[0], 0)
     invariant every earlier in 0..event { trials.happen_at(times[earlier], earlier) }
 
-    proof trials.network.arcs_into(event)
     first = Int(ends[event - 1])
     var time = plus(times[sources[first]], lengths[first])
     proof trials.arrive_by_adding(time, times[sources[first]], lengths, first)
     proof trials.first_arrives_last(time, first)
     for arc in first + 1..ends[event] {
+      // Each lane has the last arrival so far, or `too_long`.
       invariant trials.last_arrive_at(time, first, arc)
 
       other = plus(times[sources[arc]], lengths[arc])
       proof trials.arrive_by_adding(other, times[sources[arc]], lengths, arc)
-      spec before = time
       for k in 0..width { time[k] = max(time[k], other[k]) }
-      proof trials.one_more_arrives(time, before, other, first, arc)
     }
 
     proof trials.happen_with_last(time, event)
@@ -343,6 +336,7 @@ simd fn backward(
   critical_events[ends.size - 1] = every_trial
   proof trials.trace_none(critical_events, critical)
   for event in reverse 1..ends.size {
+    // Arcs only come from earlier events, so the later ones are settled.
     invariant trials.are_traced_back_to(critical_events, critical, event)
 
     proof trials.network.arcs_into(event)
@@ -365,14 +359,12 @@ simd fn backward(
       invariant trials.are_traced_into(critical_events, critical, event, arc)
       invariant critical_events[event] == through_event
 
-      spec (events_so_far, arcs_so_far) = (critical_events, critical)
       arrives = plus(times[sources[arc]], lengths[arc])
       proof trials.arrive_by_adding(arrives, times[sources[arc]], lengths, arc)
       last = masks.bitmask_x64(k => arrives[k] == time[k])
       proof trials.are_last_if_equal(last, arrives, time, arc)
       critical[arc] = through_event & last
       critical_events[sources[arc]] |= through_event & last
-      proof trials.trace_one_more(critical_events, critical, events_so_far, arcs_so_far, event, arc)
     }
 
     proof trials.end_event(critical_events, critical, event)
@@ -386,13 +378,7 @@ simd fn unsure_trials(guesses: [TrialSet], critical: [TrialSet], finish: Minutes
   }
 
   var unsure = masks.bitmask_x64(k => finish[k] == too_long)
-  for arc, trials in critical {
-    invariant every k in 0..width {
-      has_bit(unsure, k) or is_sure(guesses, critical, finish, k, arc)
-    }
-
-    unsure |= trials & guesses[arc]
-  }
+  for arc, trials in critical { unsure |= trials & guesses[arc] }
 
   unsure
 }

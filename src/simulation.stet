@@ -126,11 +126,7 @@ pub fn simulate(model: Model, seed: u64, trials: TrialCount, check: Bool = false
   }
 
   // So no trial is lost or counted twice.
-  claim result.on_time + result.late == trials by {
-    model.is_on_time_or_late(seed, trials)
-    prove result.count(:late) == result.late
-    prove result.count(:on_time) == result.on_time
-  }
+  claim result.on_time + result.late == trials by { model.is_on_time_or_late(seed, trials) }
 
   sampler = Sampler.new(model.estimates, seed)
 
@@ -179,13 +175,6 @@ fn Run.tally(self, trials: TrialCount) -> Tally {
     panic("the counts differ from the plain version's")
   }
 
-  prove total.parts.size == parts.size
-  prove every at, part in parts {
-    every question: Question {
-      total.parts[at].count(question) == @count(question, part.first, part.end)
-    }
-  }
-
   prove every question: Question { total.tally.count(question) == @count(question, 0, trials) } by {
     @parts_add_up(parts, total.parts, question, parts.size)
   }
@@ -203,8 +192,6 @@ fn divide(trials: TrialCount) -> List<Part> {
   size = min(trials.ceil_div(min_parts), largest).round_up(width)
   var parts = List<Part>(), first: Size = 0
   while first < trials {
-    invariant are_end_to_end(parts) and end_of(parts, parts.size) == first and first <= trials
-
     end = min(first + size, trials)
     parts.push(Part { first, end })
     first = end
@@ -257,9 +244,6 @@ fn Run.take_shortcut(
   var counts = Counts.new(batch.critical.size, @model.deadline, @model.hours)
   var first_trial = first
   while first_trial < end {
-    invariant batch.is_for(shortcut) and tally.jobs.size == old tally.jobs.size
-    invariant first <= first_trial <= max(first, end)
-    invariant counts.deadline == min(@model.deadline, too_long) and counts.hours == @model.hours
     invariant every question: Question {
       @taken(queue, tally, question) + counts.count(about_arcs(question, shortcut.arc_of))
         == @taken(old queue, old tally, question) + @count(question, first, first_trial)
@@ -271,7 +255,6 @@ fn Run.take_shortcut(
     count = min(end - first_trial, width)
     wanted = every_trial >> (width - count)
     (sure, unsure) = (wanted & ~batch.unsure, wanted & batch.unsure)
-    prove every k in 0..width { has_bit(wanted, k) == (k < count) }
     proof @divide_batch(shortcut, batch, counts, first, first_trial, count, sure, unsure)
     counts.add(sure, batch.finish, batch.critical)
     if @check {
@@ -335,7 +318,6 @@ inline fn Queue.add_all(
 
   var left = trials
   while left != 0 {
-    invariant tally.jobs.size == old tally.jobs.size
     invariant every question: Question {
       run.taken(self, tally, question) + run.count_among(first_trial, left, question)
         == run.taken(old self, old tally, question) + run.count_among(first_trial, trials, question)

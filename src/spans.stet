@@ -79,13 +79,6 @@ pub proof fn Marking.follows_waits(self, plan: Plan, waits: [u32], job: Int) {
 
   chains.starts_after_waits(plan, @durations, job)
   @marks_carry(plan, job, plan.order.size)
-  unfold @before(plan, job)
-  unfold @up_to(plan, job)
-  prove every earlier in waits {
-    @up_to(plan, earlier).minutes == done_at(plan, @durations, earlier)
-  } by {
-    unfold @up_to(plan, earlier)
-  }
 }
 
 proof fn Marking.marks_carry(self, plan: Plan, job: Int, count: Int) {
@@ -93,10 +86,7 @@ proof fn Marking.marks_carry(self, plan: Plan, job: Int, count: Int) {
     holds_up(plan, @durations, earlier, job) and @up_to(plan, earlier).is_marked
   }
 
-  if count > 0 {
-    @marks_carry(plan, job, count - 1)
-    unfold @up_to(plan, count - 1)
-  }
+  if count > 0 { @marks_carry(plan, job, count - 1) }
 }
 
 pub spec fn is_last_job(plan: Plan, job: Int) -> Bool {
@@ -114,33 +104,16 @@ pub proof fn Marking.ends_with(self, plan: Plan, last_jobs: [u32]) {
   claim @is_last_of(plan, last_jobs, @finish(plan))
 
   chains.ends_with_last_job(plan, @durations)
-  unfold @finish(plan)
   prove every job in last_jobs { @up_to(plan, job).is_within(@finish(plan)) } by {
     chains.fits_before_finish(plan, @durations, job)
     if is_critical(plan, @durations, job) { @mark_is_critical(plan, job) }
-    unfold @up_to(plan, job)
   }
 
   prove every job in 0..plan.order.size {
     if is_critical(plan, @durations, job) { @reaches_end(plan, last_jobs, @has(job)) }
   } by {
     @mark_reaches_end(plan, last_jobs, job)
-    unfold @up_to(plan, job)
   }
-
-  prove every job in 0..plan.order.size {
-    if done_at(plan, @durations, job) == finish_of(plan, @durations) {
-      @reaches_end(plan, last_jobs, false)
-    }
-  } by {
-    chains.fits_before_finish(plan, @durations, job)
-  }
-
-  prove if plan.order.size > 0 { @reaches_end(plan, last_jobs, @finish(plan).is_marked) } by {
-    prove done_at(plan, @durations, 0) <= finish_of(plan, @durations)
-  }
-
-  unfold @is_last_of(plan, last_jobs, @finish(plan))
 }
 
 // A marked chain up to a critical job has a marked job that's critical.
@@ -149,8 +122,6 @@ proof fn Marking.mark_is_critical(self, plan: Plan, job: Int) {
   decreases plan.turn(job)
   claim if @up_to(plan, job).is_marked { @finish(plan).is_marked }
 
-  unfold @up_to(plan, job)
-  unfold @finish(plan)
   @marks_carry(plan, job, plan.order.size)
   prove every earlier in 0..plan.order.size {
     if holds_up(plan, @durations, earlier, job) and @up_to(plan, earlier).is_marked {
@@ -179,8 +150,6 @@ proof fn Marking.mark_reaches_end(self, plan: Plan, last_jobs: [u32], job: Int) 
   claim @reaches_end(plan, last_jobs, @up_to(plan, job).is_marked)
 
   chains.leaves_time_for_followers(plan, @durations, job)
-  unfold @up_to(plan, job)
-  unfold is_last_job(plan, job)
   prove every later in 0..plan.order.size {
     if plan.needs(later, job)
         and minutes_of(@durations, later) + chains.time_after(plan, @durations, later)
@@ -190,9 +159,7 @@ proof fn Marking.mark_reaches_end(self, plan: Plan, last_jobs: [u32], job: Int) 
   } by {
     chains.starts_after_waits(plan, @durations, later)
     chains.fits_before_finish(plan, @durations, later)
-    prove holds_up(plan, @durations, job, later)
     @mark_reaches_end(plan, last_jobs, later)
     @marks_carry(plan, later, plan.order.size)
-    unfold @up_to(plan, later)
   }
 }

@@ -21,21 +21,8 @@ spec fn adds_link(links: [Link], before: [Link], job: u32, shortest: u32) -> Boo
   links.size == before.size + 1
     and links[..before.size] == before
     and links[before.size].job == job
-    and is_link(links[before.size].previous, before.size)
+    and is_below(links[before.size].previous, before.size)
     and links[before.size].shortest == least_on(before, links[before.size].previous) + shortest
-}
-
-proof fn one_more_link(arcs: [Arc], event_count: Int, before: [Link], links: [Link]) {
-  require links.size == before.size + 1, links[..before.size] == before
-  require know_their_shortest(arcs, before)
-  claim know_their_shortest(arcs, links)
-  claim every times: Times {
-    if times.fit(arcs, event_count, links) { times.fit(arcs, event_count, before) }
-  } by {
-    unfold times.fit(arcs, event_count, links)
-    unfold times.fit_links(links)
-    prove times.fit_links(before)
-  }
 }
 
 spec fn adds_arcs(arcs: [Arc], before: [Arc], paths: [Path], event: Int, links: [Link]) -> Bool {
@@ -44,31 +31,10 @@ spec fn adds_arcs(arcs: [Arc], before: [Arc], paths: [Path], event: Int, links: 
     and every at in before.size..arcs.size {
       arcs[at].to == event
         and arcs[at].path() == paths[at - before.size]
-        and is_link(arcs[at].last_drawn, links.size)
+        and is_below(arcs[at].last_drawn, links.size)
         and arcs[at].shortest
           == (arcs[at].guessed_minutes else 0) + least_on(links, arcs[at].last_drawn)
     }
-}
-
-proof fn one_more_event(
-  arcs: [Arc],
-  before: [Arc],
-  ends: [u32],
-  ends_before: [u32],
-  paths: [Path],
-  links: [Link],
-) {
-  require are_laid_out(before, ends_before), know_their_shortest(before, links)
-  require adds_arcs(arcs, before, paths, ends_before.size, links)
-  require paths.size > 0, every path in paths { path.from < ends_before.size }
-  require ends.size == ends_before.size + 1,
-    ends[..ends_before.size] == ends_before,
-    ends[ends_before.size] == arcs.size
-  claim are_laid_out(arcs, ends)
-  claim know_their_shortest(arcs, links)
-
-  unfold are_laid_out(before, ends_before)
-  unfold know_their_shortest(before, links)
 }
 
 proof fn Times.fit_one_more_event(
@@ -83,22 +49,6 @@ proof fn Times.fit_one_more_event(
   require @fit(arcs, ends.size + 1, links)
   claim @fit(before, ends.size, links)
   claim @arrive_at(paths, @event(ends.size))
-
-  prove ends.size > 0 and every arc in before { arc.to < ends.size } by {
-    unfold are_laid_out(before, ends)
-  }
-
-  unfold @fit(arcs, ends.size + 1, links)
-  unfold @fit_arcs(arcs, ends.size + 1)
-  prove every event in 1..ends.size { @has_last_arc(before, event) } by {
-    prove @has_last_arc(arcs, event)
-  }
-
-  prove @fit_arcs(before, ends.size)
-  prove @has_last_arc(arcs, ends.size)
-  prove every at, path in paths { @arrival(path).is_within(@event(ends.size)) } by {
-    prove arcs[before.size + at].path() == path
-  }
 }
 
 // The last of all these jobs' paths arrives with this span. With no jobs, that's the start.
@@ -108,18 +58,4 @@ spec fn Times.all_arrive_at(self, jobs: [u32], paths_to: [List<Path>], span: Spa
   (every job in jobs {
     job < paths_to.size and every path in paths_to[job] { @arrival(path).is_within(span) }
   }) and any job in jobs { @arrive_at(paths_to[job], span) }
-}
-
-proof fn Times.arrive_together(self, jobs: [u32], paths_to: [List<Path>], all: [Path], span: Span) {
-  require jobs.size > 0, every job in jobs { job < paths_to.size }
-  require @all_arrive_at(jobs, paths_to, span)
-  require every path in all {
-    any job in jobs { paths_to[job].has(path) }
-  }
-
-  require every job in jobs {
-    every path in paths_to[job] { all.has(path) }
-  }
-
-  claim @arrive_at(all, span)
 }

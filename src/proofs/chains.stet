@@ -11,10 +11,7 @@ proof fn ready_after_waits(plan: Plan, durations: [u32], job: Int, count: Int) {
     plan.needs(job, earlier) and done_at(plan, durations, earlier) == start
   }
 
-  if count > 0 {
-    ready_after_waits(plan, durations, job, count - 1)
-    unfold done_at(plan, durations, count - 1)
-  }
+  if count > 0 { ready_after_waits(plan, durations, job, count - 1) }
 }
 
 proof fn longest_after_followers(plan: Plan, durations: [u32], job: Int, count: Int) {
@@ -30,10 +27,7 @@ proof fn longest_after_followers(plan: Plan, durations: [u32], job: Int, count: 
       and minutes_of(durations, later) + time_after(plan, durations, later) == after
   }
 
-  if count > 0 {
-    longest_after_followers(plan, durations, job, count - 1)
-    unfold time_after(plan, durations, count - 1)
-  }
+  if count > 0 { longest_after_followers(plan, durations, job, count - 1) }
 }
 
 // When a job starts depends only on the jobs before it.
@@ -123,8 +117,6 @@ proof fn finish_stays(plan: Plan, shorter: [u32], longer: [u32]) {
   claim finish_of(plan, shorter) == finish_of(plan, longer)
 
   finishes_no_later(plan, shorter, longer)
-  ends_with_last_job(plan, shorter)
-  ends_with_last_job(plan, longer)
   prove every job in 0..plan.order.size {
     if done_at(plan, longer, job) == finish_of(plan, longer) {
       finish_of(plan, shorter) >= finish_of(plan, longer)

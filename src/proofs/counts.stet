@@ -13,11 +13,6 @@ spec fn day_number(finish: u16, hours: Hours) -> Int {
   max(Int(finish) - 1, 0) / hours.minutes()
 }
 
-proof fn days_are_in_order(earlier: u16, later: u16, hours: Hours) {
-  require earlier <= later
-  claim day_number(earlier, hours) <= day_number(later, hours)
-}
-
 proof fn ends_after_day(finish: u16, hours: Hours, day: Int) {
   require day >= 0
   claim (finish > (day + 1) * hours.minutes()) == (day_number(finish, hours) > day)
@@ -60,8 +55,6 @@ proof fn count_day(trials: TrialSet, rest: TrialSet, finish: Minutes, hours: Hou
       == finishing_on(rest, finish, hours, other.number)
         + if other.number == day { (trials ^ rest).count_ones() } else { 0 }
   } by {
-    unfold finishing_on(trials, finish, hours, other.number)
-    unfold finishing_on(rest, finish, hours, other.number)
     questions.ones_where(trials ^ rest, k => has_bit(trials, k) and not has_bit(rest, k))
     questions.count_apart(
       width,
@@ -80,8 +73,6 @@ proof fn count_lane(trials: TrialSet, rest: TrialSet, finish: Minutes, hours: Ho
       == finishing_on(rest, finish, hours, day.number)
         + Int(day.number == day_in(finish, hours, lane))
   } by {
-    unfold finishing_on(trials, finish, hours, day.number)
-    unfold finishing_on(rest, finish, hours, day.number)
     count_differs_at(
       range_list(0, width),
       lane,
@@ -121,8 +112,6 @@ proof fn Counts.count_by_bits(
     unfold finishing_on(trials, finish, @hours, day)
     prove every k in 0..width {
       questions.is_on_day(finish[k], @hours, day) == (day_in(finish, @hours, k) == day)
-    } by {
-      questions.has_one_day(finish[k], @hours, day)
     }
 
     return
@@ -136,10 +125,6 @@ proof fn Counts.count_by_bits(
   }
 
   questions.ones_where(wanted, k => has_bit(trials, k) and @answer(finish, critical, k, question))
-
-  prove every k in 0..width {
-    has_bit(asked & late, k) == has_bit(asked & trials & late, k)
-  }
 
   ones_apart(asked & trials, asked & trials & ~late, asked & late)
 }

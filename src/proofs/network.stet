@@ -9,27 +9,6 @@ spec fn Times.follow(self, plan: Plan, paths_to: [List<Path>], count: Int) -> Bo
   }
 }
 
-proof fn Times.follow_one_more(
-  self,
-  plan: Plan,
-  paths_to: [List<Path>],
-  before: [List<Path>],
-  at: Int,
-) {
-  require 0 <= at < plan.order.size, @follow(plan, before, at), paths_to.size == before.size
-  require every job, paths in paths_to {
-    if job == plan.order[at] {
-      @arrive_at(paths, @marking.up_to(plan, job))
-    } else {
-      paths == before[job]
-    }
-  }
-
-  claim @follow(plan, paths_to, at + 1)
-
-  unfold @follow(plan, before, at)
-}
-
 proof fn Times.all_follow(
   self,
   plan: Plan,
@@ -41,14 +20,6 @@ proof fn Times.all_follow(
   require @follow(plan, paths_to, count), @marking.is_last_of(plan, jobs, span)
   require every job in jobs { plan.has_job(job) and plan.turn(job) < count }
   claim @all_arrive_at(jobs, paths_to, span)
-
-  unfold @follow(plan, paths_to, count)
-  unfold @marking.is_last_of(plan, jobs, span)
-  prove every job in jobs {
-    every path in paths_to[job] { @arrival(path).is_within(span) }
-  } by {
-    unfold @arrive_at(paths_to[job], @marking.up_to(plan, job))
-  }
 }
 
 spec fn has_last_jobs(plan: Plan, last_jobs: [u32], count: Int) -> Bool {
@@ -64,9 +35,6 @@ proof fn one_more_last_job(plan: Plan, last_jobs: [u32], before: [u32], follower
   require last_jobs == if followers.size == 0 { before + [plan.order[at]] } else { before }
   claim has_last_jobs(plan, last_jobs, at + 1)
 
-  plan.turn_of(at)
-  unfold has_last_jobs(plan, before, at)
-  unfold spans.is_last_job(plan, plan.order[at])
   prove if followers.size > 0 { plan.needs(followers[0], plan.order[at]) }
 }
 
@@ -74,13 +42,11 @@ proof fn Times.follow_to_finish(self, plan: Plan, paths_to: [List<Path>], last_j
   require @follow(plan, paths_to, plan.order.size), has_last_jobs(plan, last_jobs, plan.order.size)
   claim @all_arrive_at(last_jobs, paths_to, @marking.finish(plan))
 
-  unfold has_last_jobs(plan, last_jobs, plan.order.size)
   @marking.ends_with(plan, last_jobs)
-  @all_follow(plan, paths_to, plan.order.size, last_jobs, @marking.finish(plan))
 }
 
 spec fn lead_back(links: [Link]) -> Bool {
-  every at, link in links { is_link(link.previous, at) }
+  every at, link in links { is_below(link.previous, at) }
 }
 
 spec fn are_drawn(links: [Link], estimates: [Estimate], is_drawn: [Bool]) -> Bool {
@@ -92,28 +58,9 @@ spec fn are_drawn(links: [Link], estimates: [Estimate], is_drawn: [Bool]) -> Boo
     link.job < is_drawn.size
       and link.job < estimates.size
       and is_drawn[link.job]
-      and is_link(link.previous, at)
+      and is_below(link.previous, at)
       and link.shortest == least_on(links, link.previous) + estimates[link.job].shortest
   }
-}
-
-proof fn stay_drawn(
-  links: [Link],
-  before: [Link],
-  estimates: [Estimate],
-  is_drawn: [Bool],
-  job: u32,
-) {
-  require are_drawn(before, estimates, is_drawn), job < is_drawn.size, job < estimates.size
-  require if is_drawn[job] {
-    adds_link(links, before, job, estimates[job].shortest)
-  } else {
-    links == before
-  }
-
-  claim are_drawn(links, estimates, is_drawn)
-
-  unfold are_drawn(before, estimates, is_drawn)
 }
 
 // The drawn jobs on a path, found by its links.
@@ -138,7 +85,7 @@ spec fn up_to_link(links: [Link], marking: Marking, at: Int) -> Span {
 // Each job that has a place is on one of the first `count` arcs, and has a link.
 spec fn are_placed(arc_of: [u32?], links: [Link], count: Int) -> Bool {
   every job, place in arc_of {
-    is_link(place, count) and (place is none or any link in links { link.job == job })
+    is_below(place, count) and (place is none or any link in links { link.job == job })
   }
 }
 
@@ -149,13 +96,6 @@ spec fn have_their_jobs(arc_of: [u32?], arcs: [Arc], links: [Link], count: Int) 
         or drawn_on(arc_of, marking, at, arc_of.size) == linked(links, marking, arc.last_drawn)
     }
   }
-}
-
-proof fn none_drawn_on(arc_of: [u32?], marking: Marking, arc: Int, count: Int) {
-  require every place in arc_of { is_link(place, arc) }
-  claim drawn_on(arc_of, marking, arc, count) == Span {}
-
-  if count > 0 { none_drawn_on(arc_of, marking, arc, count - 1) }
 }
 
 proof fn one_more_drawn_on(
@@ -199,15 +139,6 @@ proof fn place_one_more(
       == drawn_on(before, marking, at, before.size).plus(up_to_link(links, marking, link))
   } by {
     one_more_drawn_on(arc_of, before, marking, job, at, arc_of.size)
-    unfold up_to_link(links, marking, link)
-  }
-
-  prove every marking: Marking {
-    every arc in 0..at {
-      drawn_on(arc_of, marking, arc, arc_of.size) == drawn_on(before, marking, arc, before.size)
-    }
-  } by {
-    one_more_drawn_on(arc_of, before, marking, job, arc, arc_of.size)
   }
 }
 
@@ -224,9 +155,6 @@ proof fn links_are_long_enough(
   decreases at
   claim up_to_link(links, marking, at).minutes >= links[at].shortest
 
-  unfold are_drawn(links, estimates, is_drawn)
-  unfold suits(marking, estimates, is_drawn)
-  unfold up_to_link(links, marking, at)
   if links[at].previous is some(previous) {
     links_are_long_enough(links, marking, estimates, is_drawn, previous)
   }
@@ -250,9 +178,7 @@ pub proof fn Network.happens_after_arcs(self, marking: Marking, event: Int) {
     }
   }
 
-  unfold @happens(marking, event)
   @last_arrival_is_last(marking, event, @arcs.size)
-  unfold are_laid_out(@arcs, @ends)
   if 1 <= event < @ends.size { prove @arcs[@ends[event - 1]].to == event }
 }
 
@@ -268,10 +194,7 @@ proof fn Network.last_arrival_is_last(self, marking: Marking, event: Int, count:
     @arcs[at].from < @arcs[at].to == event and @arrival(marking, at) == last
   }
 
-  if count > 0 {
-    @last_arrival_is_last(marking, event, count - 1)
-    unfold @happens(marking, @arcs[count - 1].from)
-  }
+  if count > 0 { @last_arrival_is_last(marking, event, count - 1) }
 }
 
 // The Times that really fit the network.
@@ -307,16 +230,6 @@ proof fn Network.times_fit(
       and times.link(at).minutes >= link.shortest
   } by {
     links_are_long_enough(links, marking, estimates, is_drawn, at)
-    unfold up_to_link(links, marking, at)
-  }
-
-  prove times.fit_links(links)
-  prove every arc in @arcs { arc.from < arc.to < @ends.size } by {
-    unfold are_laid_out(@arcs, @ends)
-  }
-
-  prove every at, arc in @arcs { times.arrival(arc.path()) == @arrival(marking, at) } by {
-    unfold know_their_shortest(@arcs, links)
   }
 
   prove every arc in @arcs { times.arrival(arc.path()).is_within(times.event(arc.to)) } by {
@@ -327,7 +240,6 @@ proof fn Network.times_fit(
     @happens_after_arcs(marking, event)
   }
 
-  prove times.fit_arcs(@arcs, @ends.size)
   @happens_after_arcs(marking, 0)
 }
 
@@ -348,10 +260,6 @@ proof fn Network.is_built(
   }
 
   claim @stands_for(plan, estimates, is_drawn)
-
-  prove every job, place in @arc_of { place is none or is_drawn[job] } by {
-    unfold are_drawn(links, estimates, is_drawn)
-  }
 
   prove every marking: Marking {
     if suits(marking, estimates, is_drawn) {

@@ -89,26 +89,11 @@ spec fn is_finish_so_far(plan: Plan, durations: [Row], finish: Row, count: Int) 
   }
 }
 
-proof fn finish_grows(plan: Plan, durations: [Row], before: Row, time: Row, finish: Row, at: Int) {
-  require 0 <= at < plan.order.size, is_finish_so_far(plan, durations, before, at)
-  require is_done_at(plan, durations, time, plan.order[at])
-  require every k in 0..lanes { finish[k] == max(before[k], time[k]) }
-  claim is_finish_so_far(plan, durations, finish, at + 1)
-}
-
 proof fn finish_is_last(plan: Plan, durations: [Row], finish: Row, k: Int) {
   require 0 <= k < lanes, is_finish_so_far(plan, durations, finish, plan.order.size)
   claim finish[k] == finish_of(plan, column(durations, k))
 
-  unfold is_finish_so_far(plan, durations, finish, plan.order.size)
   last_of_is_last(plan, column(durations, k), plan.order, plan.order.size)
-  chains.ends_with_last_job(plan, column(durations, k))
-  prove every at in 0..plan.order.size { plan.has_job(plan.order[at]) } by { plan.turn_of(at) }
-  prove every job in 0..plan.order.size {
-    done_at(plan, column(durations, k), job) <= finish[k]
-  } by {
-    prove plan.order[plan.turn(job)] == job
-  }
 }
 
 proof fn no_slack_is_critical(

@@ -61,8 +61,8 @@ spec fn Times.has_last_arc(self, arcs: [Arc], event: Int) -> Bool {
 
 spec fn Builder.fits(self, times: Times) -> Bool { times.fit(@arcs, @ends.size, @links) }
 
-spec fn is_link(last: u32?, count: Int) -> Bool {
-  if last is some(link) { link < count } else { true }
+spec fn is_below(position: u32?, count: Int) -> Bool {
+  if position is some(at) { at < count } else { true }
 }
 
 spec fn least_on(links: [Link], last: u32?) -> Int {
@@ -72,14 +72,9 @@ spec fn least_on(links: [Link], last: u32?) -> Int {
 spec fn know_their_shortest(arcs: [Arc], links: [Link]) -> Bool {
   opaque
   every arc in arcs {
-    is_link(arc.last_drawn, links.size)
+    is_below(arc.last_drawn, links.size)
       and arc.shortest == (arc.guessed_minutes else 0) + least_on(links, arc.last_drawn)
   }
-}
-
-proof fn Times.arrive_once(self, paths: [Path], a: Span, b: Span) {
-  require @arrive_at(paths, a), @arrive_at(paths, b)
-  claim a == b
 }
 
 // If each path gets longer by the same span, so does the last.
@@ -103,20 +98,6 @@ spec fn are_longest_of(kept: [Path], paths: [Path]) -> Bool {
   }
 }
 
-proof fn Times.longest_arrive_last(self, paths: [Path], kept: [Path], span: Span) {
-  require @arrive_at(paths, span), are_longest_of(kept, paths)
-  claim @arrive_at(kept, span)
-
-  unfold @arrive_at(paths, span)
-  unfold are_longest_of(kept, paths)
-  prove every path in kept { @arrival(path).is_within(span) }
-  prove every path in paths {
-    if @arrival(path) == span {
-      any other in kept { @arrival(other) == span }
-    }
-  }
-}
-
 spec fn is_sorted_by_route(paths: [Path]) -> Bool {
   every at in 1..paths.size {
     if paths[at].route() == paths[at - 1].route() { paths[at].gives_way_to(paths[at - 1]) }
@@ -131,8 +112,6 @@ proof fn first_of_each_route_is_longest(paths: [Path]) {
   if paths.size > 0 {
     rest = paths[..paths.size - 1]
     first_of_each_route_is_longest(rest)
-    unfold are_longest_of(rest.deduped_by(path => path.route()), rest)
-    unfold paths.deduped_by(path => path.route())
   }
 }
 
@@ -143,55 +122,9 @@ spec fn Times.are_in_time(self, least: [Int], oldest: Int, span: Span) -> Bool {
   }
 }
 
-spec fn Builder.are_in_time(self, paths: [Path], least: [Int], oldest: Int) -> Bool {
-  every times: Times {
-    every span: Span {
-      if @fits(times) and times.arrive_at(paths, span) { times.are_in_time(least, oldest, span) }
-    }
-  }
-}
-
-proof fn Builder.path_is_long_enough(self, times: Times, paths: [Path], span: Span, at: Int) {
-  require @fits(times), times.arrive_at(paths, span), 0 <= at < paths.size
-  require is_link(paths[at].last_drawn, @links.size)
-  claim times.event(paths[at].from).minutes
-      + (paths[at].guessed_minutes else 0)
-      + least_on(@links, paths[at].last_drawn)
-    <= span.minutes
-
-  unfold times.fit(@arcs, @ends.size, @links)
-  unfold times.fit_links(@links)
-  unfold times.arrive_at(paths, span)
-}
-
 proof fn Builder.arcs_are_long_enough(self, times: Times) {
   require @fits(times)
   claim every arc in @arcs {
     times.event(arc.from).minutes + arc.shortest <= times.event(arc.to).minutes
   }
-
-  unfold times.fit(@arcs, @ends.size, @links)
-  unfold times.fit_links(@links)
-  unfold times.fit_arcs(@arcs, @ends.size)
-  unfold know_their_shortest(@arcs, @links)
-}
-
-proof fn Times.outrun_paths_are_early(
-  self,
-  paths: [Path],
-  kept: [Path],
-  least: [Int],
-  oldest: Int,
-  span: Span,
-) {
-  require @arrive_at(paths, span), @are_in_time(least, oldest, span)
-  require every path in kept { paths.has(path) }
-  require every path in paths {
-    kept.has(path)
-      or (path.last_drawn is none
-        and 0 <= path.from - oldest < least.size
-        and (path.guessed_minutes else 0) < least[path.from - oldest])
-  }
-
-  claim @arrive_at(kept, span)
 }

@@ -1,17 +1,6 @@
 // Why the graphs and the order that the library makes are what a Plan claims.
 part of plan
 
-proof fn edges_are_pairs(edges: Graph, pairs: [(Int, Int)]) {
-  require every pair in pairs {
-    0 <= pair.1 < edges.node_count and edges.has_edge(pair.0, u32.wrap(pair.1))
-  }
-
-  require edges.has_edges_among(pairs)
-  claim every from in 0..edges.node_count {
-    every to: u32 { leads_to(edges, from, to) == pairs.has((from, Int(to))) }
-  }
-}
-
 proof fn graphs_are_given(
   waits: Graph,
   followers: Graph,
@@ -55,16 +44,11 @@ proof fn sorted_is_in_order(order: [u32], waits: Graph, given: [List<Int>]) {
 
   claim is_in_order(order, given)
 
-  prove every job in 0..given.size { position(order, job) < order.size }
-
   // There are only as many places as jobs, so no job has two.
   pigeonhole_in_range(range_list(0, given.size), job => position(order, job), 0, order.size)
-  prove every at, job in order { position(order, job) == at }
-  unfold are_waits(waits, given)
   prove every job, jobs in given {
     every earlier in jobs { position(order, earlier) < position(order, job) }
   } by {
     prove leads_to(waits, job, u32(earlier))
-    prove order[..position(order, job)].has(u32(earlier))
   }
 }

@@ -81,20 +81,6 @@ spec fn are_draws(
     and every at in 0..list.size { is_draw(list, at, arc_of, estimates, rows, arc_count) }
 }
 
-proof fn skip_job(
-  list: [Draw],
-  arc_of: [u32?],
-  estimates: [Estimate],
-  rows: [u16],
-  arc_count: Int,
-  job: Int,
-) {
-  require 0 <= job < arc_of.size,
-    arc_of[job] is none,
-    are_draws(list, arc_of, estimates, rows, arc_count, job)
-  claim are_draws(list, arc_of, estimates, rows, arc_count, job + 1)
-}
-
 proof fn draw_job(
   list: [Draw],
   before: [Draw],
@@ -119,13 +105,6 @@ proof fn draw_job(
   }
 
   claim are_draws(list, arc_of, estimates, rows, arc_count, added.job + 1)
-
-  unfold are_draws(before, arc_of, estimates, rows_before, arc_count, added.job)
-  prove every at in 0..before.size { is_draw(list, at, arc_of, estimates, rows, arc_count) } by {
-    unfold is_draw(before, at, arc_of, estimates, rows_before, arc_count)
-  }
-
-  prove is_draw(list, before.size, arc_of, estimates, rows, arc_count)
 }
 
 // The rows that no draw writes to still have their guessed minutes.
@@ -163,38 +142,11 @@ proof fn Shortcut.draw_is_valid(self, at: Int) {
   spec this = @draws[at]
   claim this.job == job_before(@draws, at) + this.steps
   claim this.job < @estimates.size and draws.stands_for(this.triangle, @estimates[this.job])
-
-  unfold are_draws(@draws, @arc_of, @estimates, @guessed_minutes, @sources.size, @arc_of.size)
-  unfold is_draw(@draws, at, @arc_of, @estimates, @guessed_minutes, @sources.size)
-}
-
-proof fn guessed_jobs_add_nothing(arc_of: [u32?], durations: [u32], arc: Int, from: Int, to: Int) {
-  require from >= 0, are_guessed(arc_of, from, to)
-  decreases to - from
-  claim has_draw(arc_of, arc, to) == has_draw(arc_of, arc, from)
-  claim drawn_minutes(arc_of, durations, arc, to) == drawn_minutes(arc_of, durations, arc, from)
-
-  if to > from {
-    guessed_jobs_add_nothing(arc_of, durations, arc, from, to - 1)
-  }
 }
 
 proof fn Shortcut.skip_guessed(self, lengths: [Minutes], first_trial: Int, from: Int, to: Int) {
   require from >= 0, are_guessed(@arc_of, from, to), @has_drawn(lengths, first_trial, from)
   claim @has_drawn(lengths, first_trial, to)
-
-  prove every arc, row in lengths {
-    if has_draw(@arc_of, arc, to) { @is_length(row, first_trial, arc, to) }
-  } by {
-    guessed_jobs_add_nothing(@arc_of, [], arc, from, to)
-    unfold @is_length(row, first_trial, arc, from)
-    prove every k in 0..width {
-      drawn_minutes(@arc_of, drawn(@estimates, @seed, first_trial + k), arc, to)
-        == drawn_minutes(@arc_of, drawn(@estimates, @seed, first_trial + k), arc, from)
-    } by {
-      guessed_jobs_add_nothing(@arc_of, drawn(@estimates, @seed, first_trial + k), arc, from, to)
-    }
-  }
 }
 
 proof fn has_its_draw(arc_of: [u32?], job: Int, arc: Int, count: Int) {
@@ -234,22 +186,8 @@ proof fn Shortcut.draw_one_more(
   claim keeps_constants(lengths, self)
   claim @has_drawn(lengths, first_trial, this.job + 1)
 
-  unfold are_draws(@draws, @arc_of, @estimates, @guessed_minutes, @sources.size, @arc_of.size)
-  unfold is_draw(@draws, at, @arc_of, @estimates, @guessed_minutes, @sources.size)
   has_its_draw(@arc_of, this.job, this.arc, @arc_of.size)
   @skip_guessed(before, first_trial, next_job(@draws, at), this.job)
-  prove @is_length(before[this.onto], first_trial, this.arc, this.job)
-  prove @is_length(lengths[this.arc], first_trial, this.arc, this.job + 1) by {
-    unfold @is_length(before[this.onto], first_trial, this.arc, this.job)
-  }
-
-  prove every arc, row in lengths {
-    if arc != this.arc and has_draw(@arc_of, arc, this.job + 1) {
-      @is_length(row, first_trial, arc, this.job + 1)
-    }
-  } by {
-    unfold @is_length(before[arc], first_trial, arc, this.job)
-  }
 }
 
 proof fn Shortcut.all_drawn(self, lengths: [Minutes], first_trial: Int, arc: Int) {
@@ -257,6 +195,5 @@ proof fn Shortcut.all_drawn(self, lengths: [Minutes], first_trial: Int, arc: Int
   require @has_drawn(lengths, first_trial, next_job(@draws, @draws.size))
   claim @is_length(lengths[arc], first_trial, arc, @arc_of.size)
 
-  unfold are_draws(@draws, @arc_of, @estimates, @guessed_minutes, @sources.size, @arc_of.size)
   @skip_guessed(lengths, first_trial, next_job(@draws, @draws.size), @arc_of.size)
 }

@@ -66,28 +66,11 @@ proof fn Trials.arrive_by_adding(self, row: Minutes, start: Minutes, lengths: [M
   require @happen_at(start, @network.arcs[arc].from)
   require every k in 0..width { row[k] == capped(start[k] + lengths[arc][k]) }
   claim @arrive_at(row, arc)
-
-  unfold @have_lengths(lengths)
-  unfold @happen_at(start, @network.arcs[arc].from)
-  prove every k in 0..width { row[k] == @arrival(arc, k) } by { unfold @arrival(arc, k) }
 }
 
 proof fn Trials.first_arrives_last(self, row: Minutes, arc: Int) {
   require @arrive_at(row, arc)
   claim @last_arrive_at(row, arc, arc + 1)
-}
-
-proof fn Trials.one_more_arrives(
-  self,
-  row: Minutes,
-  before: Minutes,
-  other: Minutes,
-  first: Int,
-  arc: Int,
-) {
-  require first <= arc, @last_arrive_at(before, first, arc), @arrive_at(other, arc)
-  require every k in 0..width { row[k] == max(before[k], other[k]) }
-  claim @last_arrive_at(row, first, arc + 1)
 }
 
 // In 16 bits too, an event happens when the last of its arcs arrives.
@@ -98,11 +81,7 @@ proof fn Trials.time_is_last(self, event: Int, k: Int) {
   claim every arc in first..end { @arrival(arc, k) <= @time(event, k) }
   claim any arc in first..end { @arrival(arc, k) == @time(event, k) }
 
-  @network.arcs_into(event)
   @network.happens_after_arcs(@lane(k), event)
-  prove every arc in 0..@network.arcs.size {
-    @arrival(arc, k) == capped(@network.arrival(@lane(k), arc).minutes)
-  }
 }
 
 proof fn Trials.happen_with_last(self, row: Minutes, event: Int) {
@@ -110,7 +89,6 @@ proof fn Trials.happen_with_last(self, row: Minutes, event: Int) {
   require @last_arrive_at(row, @network.ends[event - 1], @network.ends[event])
   claim @happen_at(row, event)
 
-  unfold @last_arrive_at(row, @network.ends[event - 1], @network.ends[event])
   prove every k in 0..width { row[k] == @time(event, k) } by { @time_is_last(event, k) }
 }
 
@@ -194,28 +172,17 @@ proof fn Trials.trace_none(self, events: [TrialSet], arcs: [TrialSet]) {
   }
 
   claim @are_traced_back_to(events, arcs, events.size)
-
-  @network.arcs_into(1)
-  prove every k in 0..width { has_bit(every_trial, k) and not has_bit(0, k) }
 }
 
 proof fn Trials.begin_event(self, events: [TrialSet], arcs: [TrialSet], event: Int) {
   require 1 <= event < @network.ends.size, @are_traced_back_to(events, arcs, event + 1)
-  claim every k in 0..width { @is_traced(events, arcs, event, @network.ends[event - 1], k) } by {
-    unfold @is_traced(events, arcs, event, 0, k)
-  }
-
-  @network.arcs_into(event)
+  claim every k in 0..width { @is_traced(events, arcs, event, @network.ends[event - 1], k) }
 }
 
 proof fn Trials.end_event(self, events: [TrialSet], arcs: [TrialSet], event: Int) {
   require 1 <= event < @network.ends.size,
     @are_traced_into(events, arcs, event, @network.ends[event])
-  claim every k in 0..width { @is_traced(events, arcs, event - 1, 0, k) } by {
-    unfold @is_traced(events, arcs, event, @network.ends[event], k)
-  }
-
-  @network.arcs_into(event)
+  claim every k in 0..width { @is_traced(events, arcs, event - 1, 0, k) }
 }
 
 proof fn Trials.trace_one_more(
@@ -244,6 +211,5 @@ proof fn Trials.trace_one_more(
 
   claim every k in 0..width { @is_traced(events, arcs, event, arc + 1, k) } by {
     prove has_bit(events[from], k) == (has_bit(events_before[from], k) or has_bit(arcs[arc], k))
-    unfold @is_traced(events_before, arcs_before, event, arc, k)
   }
 }

@@ -52,13 +52,6 @@ spec fn is_sure(
     and every arc in 0..count { not (has_arc(guesses, arc, k) and has_arc(critical, arc, k)) }
 }
 
-proof fn Shortcut.only_drawn_jobs_are_placed(self) {
-  claim @is_drawn.size == @estimates.size
-  claim every job, place in @arc_of { place is none or @is_drawn[job] }
-
-  unfold @network.stands_for(@plan, @estimates, @is_drawn)
-}
-
 proof fn drawn_on_has_minutes(
   arc_of: [u32?],
   marking: Marking,
@@ -92,13 +85,11 @@ proof fn Shortcut.lengths_are_drawn(self, lengths: [Minutes], first_trial: Int) 
   spec trials = @trials(first_trial)
   claim trials.have_lengths(lengths)
 
-  @only_drawn_jobs_are_placed()
   prove every arc, row in lengths {
     every k in 0..width {
       row[k] == capped(@network.length(trials.lane(k), arc).minutes)
     }
   } by {
-    unfold @is_length(row, first_trial, arc, @arc_of.size)
     drawn_on_has_minutes(
       @arc_of,
       trials.lane(k),
@@ -123,7 +114,6 @@ proof fn same_times(net: Network, a: Marking, b: Marking, event: Int) {
   decreases event
   claim net.happens(a, event).minutes == net.happens(b, event).minutes
 
-  net.arcs_into(1)
   net.happens_after_arcs(a, event)
   net.happens_after_arcs(b, event)
   prove every at, arc in net.arcs {
@@ -140,12 +130,9 @@ proof fn Trials.is_last_when(self, marking: Marking, arc: Int, k: Int) {
     == (capped(@network.arrival(marking, arc).minutes)
       == capped(@network.happens(marking, @network.arcs[arc].to).minutes))
 
-  @network.arcs_into(1)
   same_times(@network, marking, @lane(k), @network.arcs[arc].from)
   same_times(@network, marking, @lane(k), @network.arcs[arc].to)
   same_lengths(@network, marking, @lane(k), arc)
-  unfold @is_last(arc, k)
-  unfold @arrival(arc, k)
 }
 
 // The span isn't after the finish, and the finish has its mark, if it has one.
@@ -173,9 +160,6 @@ proof fn Trials.mark_carries(
   claim carries_to(@network.arrival(marking, arc), finish)
 
   spec event = Int(@network.arcs[arc].to)
-  @network.arcs_into(1)
-  unfold @is_traced(events, arcs, 0, 0, k)
-  prove @is_last(arc, k) and has_bit(events[event], k)
   prove every at, next in @network.arcs {
     if next.from == event and has_bit(arcs[at], k) {
       carries_to(@network.happens(marking, event), finish)
@@ -184,7 +168,6 @@ proof fn Trials.mark_carries(
     @mark_carries(events, arcs, marking, at, k)
   }
 
-  prove carries_to(@network.happens(marking, event), finish)
   @is_last_when(marking, arc, k)
   @network.happens_after_arcs(marking, event)
 }
@@ -209,7 +192,6 @@ proof fn Trials.mark_has_arc(
   decreases event
   claim has_marked_arc(@network, arcs, marking, k)
 
-  @network.arcs_into(1)
   @network.happens_after_arcs(marking, event)
   prove every at, arc in @network.arcs {
     if arc.to == event and @network.arrival(marking, at) == @network.happens(marking, event) {
@@ -217,9 +199,6 @@ proof fn Trials.mark_has_arc(
     }
   } by {
     @is_last_when(marking, at, k)
-    prove has_arc(arcs, at, k) and has_arc(events, arc.from, k) by {
-      unfold @is_traced(events, arcs, 0, 0, k)
-    }
 
     if not @network.length(marking, at).is_marked {
       @mark_has_arc(events, arcs, marking, arc.from, k)
@@ -261,14 +240,9 @@ proof fn Shortcut.marks_agree(
     marking.has(job) and chains.is_critical(@plan, marking.durations, job)
   }
 
-  @only_drawn_jobs_are_placed()
   prove network.suits(marking, @estimates, @is_drawn)
-  prove @network.happens(marking, last) == marking.finish(@plan) by {
-    unfold @network.stands_for(@plan, @estimates, @is_drawn)
-  }
 
   same_times(@network, marking, trials.lane(k), last)
-  prove has_arc(events, last, k) by { unfold trials.is_traced(events, arcs, 0, 0, k) }
   if marking.finish(@plan).is_marked { trials.mark_has_arc(events, arcs, marking, last, k) }
   prove every arc in 0..@network.arcs.size {
     if has_arc(arcs, arc, k) and @network.length(marking, arc).is_marked {
@@ -277,8 +251,6 @@ proof fn Shortcut.marks_agree(
   } by {
     trials.mark_carries(events, arcs, marking, arc, k)
   }
-
-  unfold marking.finish(@plan)
 }
 
 // Mark the guessed jobs: none of them is critical if no arc with a guess is.
@@ -299,14 +271,12 @@ proof fn Shortcut.guesses_have_slack(
     @draws_job(job) or not chains.is_critical(@plan, durations, job)
   }
 
-  @only_drawn_jobs_are_placed()
   spec marking = Marking {
     durations,
     marks: @is_drawn.map(drawn => not drawn),
     marks_guesses: true,
   }
 
-  prove every job in 0..@estimates.size { marking.has(job) != @draws_job(job) }
   @marks_agree(events, arcs, first_trial, k, marking)
   prove has_bit(every_trial, k)
   prove every arc in 0..@network.arcs.size {
@@ -333,15 +303,12 @@ proof fn Shortcut.job_follows_arc(
 
   spec marks = range_list(0, @estimates.size).map(other => other == job)
   spec marking = Marking { durations, marks, marks_guesses: false }
-  prove every other in 0..@estimates.size { marking.has(other) == (other == job) }
   @marks_agree(events, arcs, first_trial, k, marking)
   prove every arc in 0..@network.arcs.size {
     @network.length(marking, arc).is_marked == is_on(@arc_of, job, arc)
   } by {
     drawn_on_has_marks(@arc_of, marking, arc, @arc_of.size)
   }
-
-  prove marking.has(job)
 }
 
 proof fn Shortcut.sure_trial_is_right(
@@ -360,8 +327,6 @@ proof fn Shortcut.sure_trial_is_right(
   claim @is_right(finish, arcs, first_trial, k)
 
   spec (real, guessed) = (drawn(@estimates, @seed, first_trial + k), @guessing(first_trial + k))
-  unfold trials.happen_at(finish, @ends.size - 1)
-  @only_drawn_jobs_are_placed()
   @guesses_have_slack(events, arcs, finish, first_trial, k)
   chains.slack_is_harmless(@plan, real, guessed)
   prove every job, place in @arc_of {

@@ -49,10 +49,6 @@ proof fn one_more_day(
   claim every day: Day {
     on_day(finishes, day)
       == on_day(first, day) + count_lanes(model, batch, lane + 1, :finished_on(day))
-  } by {
-    questions.has_one_day(batch.finish[lane], model.hours, day.number)
-    unfold count_lanes(model, batch, lane + 1, :finished_on(day))
-    unfold count_lanes(model, batch, lane, :finished_on(day))
   }
 }
 
@@ -90,10 +86,6 @@ proof fn count_lanes_by_bits(
     or count_lanes(model, batch, count, question) == wanted.count_ones()
 
   if question is :finished_on(_) { return }
-  unfold count_lanes(model, batch, count, question)
-  prove every k in 0..lanes {
-    has_bit32(wanted, k) == (k < count and lane_answer(model, batch, k, question))
-  }
 
   prove wanted.count_ones() == range_list(0, lanes).count(k => has_bit32(wanted, k))
   count_first(lanes, count, k => has_bit32(wanted, k), k => lane_answer(model, batch, k, question))

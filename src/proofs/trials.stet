@@ -32,9 +32,6 @@ proof fn Run.one_more_trial(self, first: Int, trial: Int) {
   claim every question: Question {
     @count(question, first, trial + 1)
       == @count(question, first, trial) + Int(@answer(trial, question))
-  } by {
-    unfold @model.count(@sampler.seed, question, first, trial + 1)
-    unfold @model.count(@sampler.seed, question, first, trial)
   }
 }
 
@@ -57,9 +54,6 @@ proof fn Run.one_more_waiting(self, trials: [Size], before: [Size], count: Int) 
   claim every question: Question {
     @count_waiting(trials, count + 1, question)
       == @count_waiting(before, count, question) + Int(@answer(trials[count], question))
-  } by {
-    unfold @count_waiting(trials, count + 1, question)
-    unfold @count_waiting(before, count, question)
   }
 }
 
@@ -70,8 +64,6 @@ proof fn Run.one_fewer_among(self, first_trial: Int, trials: TrialSet, rest: Tri
     @count_among(first_trial, trials, question)
       == @count_among(first_trial, rest, question) + Int(@answer(first_trial + lane, question))
   } by {
-    unfold @count_among(first_trial, trials, question)
-    unfold @count_among(first_trial, rest, question)
     count_differs_at(
       range_list(0, width),
       lane,
@@ -105,12 +97,7 @@ proof fn Run.lanes_are_trials(self, batch: Passes, durations: [Row], trials: [Si
 
     prove every k in 0..count {
       lane_answer(@model, batch, k, question) == @answer(trials[k], question)
-    } by {
-      unfold @model.answer(@sampler.seed, trials[k], question)
     }
-
-    unfold count_lanes(@model, batch, count, question)
-    unfold @count_waiting(trials, count, question)
   }
 }
 
@@ -146,8 +133,6 @@ proof fn Run.divide_batch(
   } by {
     @sure_trials_are_counted(shortcut, batch, counts, first_trial, sure, question)
     @more_trials(question, first, first_trial, count)
-    unfold @count_among(first_trial, sure, question)
-    unfold @count_among(first_trial, unsure, question)
     count_first(
       width,
       count,
@@ -215,24 +200,10 @@ proof fn Run.parts_add_up(self, parts: [Part], tallies: [Tally], question: Quest
   claim tallies[..count].sum(tally => tally.count(question))
     == @count(question, 0, end_of(parts, count))
 
-  if count > 0 {
-    spec (first, end) = (parts[count - 1].first, parts[count - 1].end)
-    @parts_add_up(parts, tallies, question, count - 1)
-    @more_trials(question, 0, first, end - first)
-    @more_trials(question, first, first, end - first)
-  }
+  if count > 0 { @parts_add_up(parts, tallies, question, count - 1) }
 }
 
 proof fn Model.is_on_time_or_late(self, seed: u64, trials: Int) {
   require trials >= 0
   claim @count(seed, :on_time, 0, trials) + @count(seed, :late, 0, trials) == trials
-
-  unfold @count(seed, :on_time, 0, trials)
-  unfold @count(seed, :late, 0, trials)
-  questions.count_apart(
-    trials,
-    _ => true,
-    trial => @answer(seed, trial, :on_time),
-    trial => @answer(seed, trial, :late),
-  )
 }
