@@ -13,7 +13,7 @@ critical path when the show runs late.
 | `-n`, `--trials N` | Simulates N schedules. The default is 200,000. |
 | `--seed N` | Chooses the random durations. The default is 1, and a seed always reproduces its report. |
 | `--all` | Lists every job, and not just the 20 worst threats. |
-| `--check` | Works out every trial again without vectors, and stops if the two differ. |
+| `--check` | Works out and counts every trial again without vectors, and stops if a trial or a count differs. |
 
 It exits with 0 after a report, 1 for a mistake in the file (such as a circle of jobs), 2 for a wrong
 option or a file that can't be read, and 3 if the report couldn't be written.
@@ -108,26 +108,45 @@ takes 65,535 working minutes or more (136 days of eight hours), or a job that ma
 days over or under its likeliest. So does a run that's too short for a useful pilot.
 
 ## How sure it is
+The proofs run from a file's jobs, once they're read, to the counts that the report is written from.
+They hold for every plan, seed and number of trials, in any run that doesn't stop with a panic.
+src/chains.stet says what a finish and a critical job are, and src/questions.stet what is counted.
+The longer arguments are in src/proofs/.
+
 **Proved:**
-- The formula for a duration never gives less than the job's shortest or more than its longest, and
-  its 32-bit form gives the same minutes as its 64-bit form. Giving each job its own random number
-  is only tested.
-- A plan's order has every job, each after all that it waits for, so no plan has a circle in it.
-  Building the plan from the file is only tested.
-- In the plain version, each job starts at the moment that all it waits for is done, and the show is
-  ready when its last job is. Which jobs are critical is only tested.
+- A job waits for just the jobs that its line names, and its followers are the reverse of that. If
+  there's a circle, no plan is made, and a file that's refused gets no report.
+- Each job starts at the moment that all it waits for is done, and the show is ready when its last
+  job is. A job is critical just if one more minute on it would delay the show.
+- The plain version gives that finish and those critical jobs. So does every lane of the full passes,
+  and so does the shortcut in every trial that it keeps, whichever jobs the pilot run chooses. That
+  includes its premise: shortening jobs that aren't critical changes neither.
+- A trial's durations depend only on the estimates, the seed and the trial's number, and each is
+  within its own job's estimate. The full passes draw just those, and so does the shortcut for the
+  jobs that it draws.
+- Each trial that was asked for is counted once, whichever way it's worked out. It's on time just if
+  it takes no more than the working minutes before opening. The counts of finishes on each working
+  day, and of each job being critical when late and when on time, are exact too. So a seed always
+  gives the same counts, and those are the ones that the report is given.
+- If a file is accepted, every trial's finish fits in 32 bits, and has a date.
+
+The proofs rely on the claims of Stet's libraries, and on its fold over the cores giving a plain
+loop's result. They don't say that a run ends, or never panics.
 
 **Only tested:**
-- The full passes agree with the plain version in every lane, and so does the shortcut in every trial
-  that it keeps, whichever jobs it draws. That's tested on generated plans, and in the built program
-  on all 200,000 trials of the large sample.
-- The generator gives xoshiro128++'s numbers, however many it skips.
-- The large sample's reports are those of a version with no shortcut, for 200,000 trials, and in
-  slow/long-run.sh for 100,000,000.
-- A seed gives the same report on any number of cores, and each trial is counted once.
-- Exactly the jobs in circles are named.
-- The shape of the distribution, the calendar, the ranges, reading the file and the report's text.
+- Reading the file: its lines, settings and durations, which spellings are the same name, and
+  reporting its mistakes. Generated files read back, and slips that are put in them are reported.
+- The calendar: how many working minutes there are before opening, and each working day's date. Those
+  are compared with a walk through the real days.
+- That a plan with no circle is accepted, and that exactly the jobs in circles are named.
+- That the random numbers are xoshiro128++'s, and that the durations are triangular. The proofs only
+  hold the vector code to the plain formulas.
+- Turning the counts into the report: its percentages, ranges, dates, ranking and text.
+- That the shortcut gives up a trial only when it has to. Giving up more would only be slower.
+- The built program, with its real vectors and threads. The large sample's report is that of a
+  version with no shortcut, on 1, 3 and 4 cores, and passes `--check`. slow/long-run.sh compares
+  100,000,000 trials.
 
-**Checked as it runs:** a sum that overflowed a 32-bit lane would stop the program. A file whose
-longest schedule could do that is refused first. A trial that fills a 16-bit lane is done again in
-32 bits.
+**Checked as it runs:** the program stops if a sum overflows, or if the shortcut's network has an
+event with no arcs, an arc from a later event, or a job on two arcs. Only a bug could cause those.
+A trial that fills a 16-bit lane is done again in 32 bits.
