@@ -58,3 +58,10 @@ test "a lone carriage return can't hide a job or a setting" {
   expect problems(each("// Set\rBuild | 9d | 9d | 9d", "show: Lear\rclosed: 2027-02-02"))
     == ["line 1: a carriage return splits this line in two"]
 }
+
+test "nor can the other characters that an editor shows as a line break" {
+  expect problems("// Set\u{2028}Build | 9d | 9d | 9d")
+    == ["line 1: a line separator splits this line in two"]
+  expect problems("show: Lear\u{b}closed: 2027-02-02")
+    == ["line 1: a vertical tab splits this line in two"]
+}
