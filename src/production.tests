@@ -196,3 +196,53 @@ test "a trial is on time just if the wall clock says so, and the report has its 
   month = time.month_names[dates[day].month - 1][..3]
   expect text.contains("50% chance by {Weekday.all[day % 7].short_name} {dates[day].day} {month}")
 }
+
+// The odds that a file gets, as its whole report, or none if it's refused.
+fn report_for(text: Str) -> Text? {
+  show = Production.parse(text) catch _ { return none }
+  report.write(show, simulation.simulate(show.model, 1, 20), 1, true)
+}
+
+// The lines of a file with every setting, and a comment above each job.
+fn any_lines(edit rng: random.Rng) -> List<Text> {
+  var lines: List<Text> = [
+    "show: Lear",
+    "starts: 2027-02-01",
+    "opens: 2027-02-19 19:30",
+    "days: Mon Tue Thu",
+    "hours: 10:00-17:00",
+    "closed: 2027-02-02",
+  ]
+  rng.shuffle(edit lines)
+  for job in any_file(edit rng, 7 * 60).jobs { lines.append(["// Next", job.join(" | ")]) }
+  lines
+}
+
+// These are the mandatory breaks of Unicode's line breaking algorithm (UAX #14).
+const line_endings: List<Text> = [
+  "\n",
+  "\r\n",
+  "\r",
+  "\u{b}",
+  "\u{c}",
+  "\u{85}",
+  "\u{2028}",
+  "\u{2029}",
+]
+
+test "however a line ends, the next is read as it's shown, or the file is refused" (seed: u32) {
+  var rng = random.new(seed)
+  lines = any_lines(edit rng)
+  expected = report_for(lines.join("\n")) else panic("the file has no mistake")
+  at = 1 + rng.below(lines.size - 1)
+  (above, below) = (lines[..at].join("\n"), lines[at..].join("\n"))
+  for ending in line_endings {
+    text = above + ending + below
+    if ending.has('\n') {
+      expect report_for(text) == expected
+    } else {
+      [problem] = problems(text) else panic("line {at} hid the next")
+      expect problem.starts_with("line {at}: ") and problem.ends_with("splits this line in two")
+    }
+  }
+}
