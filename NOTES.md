@@ -29,8 +29,8 @@
   stretch within a day, with no breaks or clock changes.
 - Each part of a duration, such as `0.33h`, is rounded to the nearest minute. A job may take `0`.
 - A file is refused if it has no jobs, no working time before opening, a repeated job, setting or
-  weekday, a carriage return inside a line, or a longest schedule of over 2^32 - 1 working minutes or
-  past the year 9999.
+  weekday, a line break other than LF or CR LF inside a line, or a longest schedule of over
+  2^32 - 1 working minutes or past the year 9999.
 - All circles are reported at once, each as one ring and any other jobs caught in it. A job that
   only waits for a circle isn't named. Of other mistakes, just the first one found is reported.
 - A trial's durations depend on the seed, the trial's number and the order of the jobs in the file.

@@ -1,4 +1,5 @@
 // Divides a production file into its settings and its jobs, whose values are still text.
+import unicode
 
 // Why a file can't be used. Each problem is one line for the user.
 pub data Refusal { problems: List<Text> }
@@ -37,8 +38,8 @@ pub fn Outline.parse(text: Str) -> Outline {
     (line, content) = (index + 1, written.trim())
 
     // An editor may show this as two lines, of which a comment or a title would hide the second.
-    if content.has('\r') {
-      fail mistake(line, "a carriage return splits this line in two")
+    if unicode.trim(content).chars.filter_map(line_break_name).first() is some(name) {
+      fail mistake(line, "{name} splits this line in two")
     }
 
     if content.is_empty() or content.starts_with("//") { continue }
@@ -63,6 +64,17 @@ pub fn Outline.parse(text: Str) -> Outline {
   }
 
   Outline { settings, jobs }
+}
+
+// Unicode's line breaks, other than the line feed.
+table line_break_name(char: Char) -> Str? {
+  '\r'       => "a carriage return"
+  '\u{b}'    => "a vertical tab"
+  '\u{c}'    => "a form feed"
+  '\u{85}'   => "a next-line character"
+  '\u{2028}' => "a line separator"
+  '\u{2029}' => "a paragraph separator"
+  else       => none
 }
 
 fn parse_job(line: Int, content: Str) -> JobLine {

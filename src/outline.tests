@@ -65,3 +65,7 @@ test "nor can the other characters that an editor shows as a line break" {
   expect problems("show: Lear\u{b}closed: 2027-02-02")
     == ["line 1: a vertical tab splits this line in two"]
 }
+
+test "a break at either end of a line hides nothing, so it's allowed" {
+  expect problems("\u{c}// Page 2\u{2028}\nstarts: 2027-02-01\r\r\n") == []
+}
