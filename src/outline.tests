@@ -69,3 +69,8 @@ test "nor can the other characters that an editor shows as a line break" {
 test "a break at either end of a line hides nothing, so it's allowed" {
   expect problems("\u{c}// Page 2\u{2028}\nstarts: 2027-02-01\r\r\n") == []
 }
+
+test "a job stays commented out after a no-break space, or a second file's byte-order mark" {
+  outline = Outline.parse("show: Lear\n{each("\u{a0}", "\u{feff}")}// Rebuild | 20d | 20d | 20d")
+  expect outline.jobs.is_empty()
+}
