@@ -246,3 +246,18 @@ test "however a line ends, the next is read as it's shown, or the file is refuse
     }
   }
 }
+
+test "commenting out a job is the same as deleting it, whatever blanks come first" (seed: u32) {
+  var rng = random.new(seed)
+  var lines = any_lines(edit rng)
+  expected = report_for(lines.join("\n")) else panic("the file has no mistake")
+  for property in ["White_Space", "Default_Ignorable_Code_Point", "Control"] {
+    ranges = unicode.property_ranges(property) else panic("Unicode has that property")
+    for range in ranges.chunks(2) {
+      blank = Char.of(u32(range[0] + rng.below(range[1] - range[0] + 1))) else panic("it's a Char")
+      lines.insert(rng.below(lines.size), "{blank} // Cut {lines.size} | 9d | 9d | 9d")
+    }
+  }
+
+  expect report_for(lines.join("\n")) == expected
+}
