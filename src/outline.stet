@@ -31,7 +31,6 @@ pub data JobLine {
 
 pub type Outline { settings: Map<Key, SettingLine>, pub readonly jobs: List<JobLine> }
 
-// Comments begin with // and not #, since "#2 electric" is a good name for a job.
 pub fn Outline.parse(text: Str) -> Outline {
   var settings = Map<Key, SettingLine>(), jobs = List<JobLine>()
   for index, written in text.trim_prefix("\u{feff}").lines() {
@@ -42,7 +41,7 @@ pub fn Outline.parse(text: Str) -> Outline {
       fail mistake(line, "{name} splits this line in two")
     }
 
-    if content.is_empty() or content.starts_with("//") { continue }
+    if content.is_empty() or is_comment(content) { continue }
     if content.has('|') {
       jobs.push(parse_job(line, content))
       continue
@@ -64,6 +63,16 @@ pub fn Outline.parse(text: Str) -> Outline {
   }
 
   Outline { settings, jobs }
+}
+
+// Comments begin with // and not #, since "#2 electric" is a good name for a job. Pasted text may
+// have characters before that which nobody can see.
+fn is_comment(content: Str) -> Bool {
+  (_, visible) = unicode.split_prefix_where(content, char => {
+    char.is_space() or char.is_unsafe_to_print() or unicode.is_default_ignorable(char)
+  })
+
+  visible.starts_with("//")
 }
 
 // Unicode's line breaks, other than the line feed.
