@@ -74,3 +74,8 @@ test "a job stays commented out after a no-break space, or a second file's byte-
   outline = Outline.parse("show: Lear\n{each("\u{a0}", "\u{feff}")}// Rebuild | 20d | 20d | 20d")
   expect outline.jobs.is_empty()
 }
+
+test "a setting that runs into the next job isn't taken for that job's name" {
+  expect problems("closed: 2027-02-15 Print posters | 1d | 1d | 2d")
+    == [`line 1: this has both the setting "closed" and a job. Give each its own line`]
+}
