@@ -261,3 +261,21 @@ test "commenting out a job is the same as deleting it, whatever blanks come firs
 
   expect report_for(lines.join("\n")) == expected
 }
+
+// Only a title or a comment can be any text, so only those may swallow what follows.
+test "a calendar setting or a job that runs into the next line is refused" (seed: u32) {
+  var rng = random.new(seed)
+  var lines = any_lines(edit rng).filter(line => not line.starts_with("//"))
+  lines.push("Print posters | 1h | 2h | 3h")  // Nothing waits for this, so it wouldn't be missed.
+  gap = each("", " ")
+  for first, line in lines {
+    if line.starts_with("show:") { continue }
+    for second in [rng.below(lines.size), lines.size - 1] {
+      if second == first { continue }
+      var joined = copy lines
+      joined[first] += gap + lines[second]
+      joined.remove(second)
+      expect report_for(joined.join("\n")) is none
+    }
+  }
+}
