@@ -40,7 +40,8 @@ option or a file that can't be read, and 3 if the report couldn't be written.
 - `starts` and `opens` are required. `days` and `hours` are the working week, and default to those
   above. `closed` lists any dates off.
 - A duration is working time, such as `45m`, `1.5d` or `2h 30m`. A day is as long as `hours` says.
-- Jobs can be in any order. Names ignore case, and can't contain `,` or `|`.
+- Jobs can be in any order. Names ignore case, and can't contain `,` or `|`. A name can't begin
+  with one of the calendar's settings, such as `closed:`.
 - A line that begins with `//` is a comment.
 
 ## The report

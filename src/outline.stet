@@ -51,7 +51,7 @@ pub fn Outline.parse(text: Str) -> Outline {
       line,
       "expected a setting, as in \"starts: 2027-02-01\", or a job, as in \"Paint | 1d | 2d | 4d\"",
     )
-    key = Key.from_name(name.trim().lower_ascii()) else fail mistake(
+    key = key_named(name) else fail mistake(
       line,
       "\"{name.trim()}\" isn't a setting. They are {Key.all.map(known => known.name).join(", ")}",
     )
@@ -86,7 +86,14 @@ table line_break_name(char: Char) -> Str? {
   else       => none
 }
 
+fn key_named(name: Str) -> Key? { Key.from_name(name.trim().lower_ascii()) }
+
 fn parse_job(line: Int, content: Str) -> JobLine {
+  // "Show: run-through" is a fair name for a job, and a lost title doesn't change the odds.
+  if key_named(content.cut(':').0) is some(key) and key != :show {
+    fail mistake(line, "this has both the setting \"{key.name}\" and a job. Give each its own line")
+  }
+
   var cells = content.split('|').map(cell => cell.trim())
   if cells.size == 4 { cells.push("") }
   [name, shortest, likeliest, longest, waits] = cells else fail mistake(
