@@ -79,3 +79,14 @@ test "if no trial is late, jobs are ranked by the others" {
 test "a duration in the report reads back as the same minutes" (minutes: u32, hours: Hours) {
   expect values.duration(duration_text(minutes, hours), hours) == minutes
 }
+
+test "for a matinee, being done by the end of opening day is late" {
+  show = Production.parse("starts: 2027-02-01\nopens: 2027-02-05 14:00\nA | 1d | 5d | 9d")
+  tally = Tally { on_time: 10, late: 90, finishes: Map.of_pairs([(3, 10), (4, 90)]), jobs: [] }
+  expect finish_chart(show, tally) == """
+      Done by the end of  Chance        Range
+      Thu 4 Feb 2027       10.0%    5.5-17.5%        ####
+      Fri 5 Feb 2027        100%  96.3-100.0%  late  ##############################
+
+    """
+}
