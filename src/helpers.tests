@@ -54,3 +54,5 @@ pub fn any_estimates(edit rng: random.Rng, job_count: Size, limit: Int) -> List<
     Estimate { shortest: minutes[0], likeliest: minutes[1], longest: minutes[2] }
   })
 }
+
+pub fn clock_text(minutes: Int) -> Text { "{(minutes / 60).zero_pad(2)}:{(minutes % 60).zero_pad(2)}" }

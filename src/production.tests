@@ -1,6 +1,6 @@
 import random
 import ./calendar { Weekday }
-import ./helpers
+import ./helpers { clock_text }
 import ./report
 import ./simulation
 
@@ -147,8 +147,6 @@ test "a slip in any job's line is reported, with that line's number" (seed: u32)
   expect problem.starts_with("line {job + 3}: ")
     or problem.contains("circle: \"Job {job}\" (line {job + 3})")
 }
-
-fn clock_text(minutes: Int) -> Text { "{(minutes / 60).zero_pad(2)}:{(minutes % 60).zero_pad(2)}" }
 
 // This walks the real days, and uses nothing from the calendar module but the days' names.
 test "a trial is on time just if the wall clock says so, and the report has its date" (seed: u32) {

@@ -1,3 +1,6 @@
+import random
+import ./calendar { ClockTime }
+import ./helpers { clock_text }
 import ./simulation { Criticality }
 import ./values
 
@@ -89,4 +92,28 @@ test "for a matinee, being done by the end of opening day is late" {
       Fri 5 Feb 2027        100%  96.3-100.0%  late  ##############################
 
     """
+}
+
+test "no row that isn't marked late has a better chance than the show's odds" (
+  hours: Hours,
+  opens_at: ClockTime,
+  seed: u32,
+) {
+  var rng = random.new(seed)
+  longest = [6, 60][rng.below(2)]  // At 60 days, each row stands for several.
+  show = Production.parse("""
+    starts: 2027-02-01
+    opens: 2027-02-{(2 + rng.below(8)).zero_pad(2)} {clock_text(opens_at)}
+    hours: {clock_text(hours.start)}-{clock_text(hours.end)}
+    A | 0 | 3d | {longest}d
+    """)
+
+  tally = simulation.simulate(show.model, seed, 200)
+  odds_of_being_ready = Share { count: tally.on_time, total: 200 }.percent()
+  for row in finish_chart(show, tally).lines()[1..] {
+    day = show.dates.find_where(date => row.contains(long_date(date))) else panic("it has a date")
+    expect row.contains("late") == ((show.dates[day], hours.end) > (show.opens_on, opens_at))
+    expect row.contains("late") or tally.finished_by(day) <= tally.on_time
+    if row.contains("opening") { expect row.words().get(4) == odds_of_being_ready }
+  }
 }
