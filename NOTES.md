@@ -23,8 +23,9 @@
 7. A mistake in my file is reported, and never quietly changes the odds.
 
 ## Other rules
-- A finish on the very minute of opening is on time. The chart counts whole days, so if the show
-  opens during working hours, the opening day's row can be higher than the odds of being ready.
+- A finish on the very minute of opening is on time. Finish dates count whole days. So a row of the
+  chart is marked "late" if its day's work ends after the opening, as on the day of a matinee, and a
+  row that's marked "opening" has just the odds of being ready.
 - Work begins at the start of the first working day on or after `starts`. Working hours are one
   stretch within a day, with no breaks or clock changes.
 - Each part of a duration, such as `0.33h`, is rounded to the nearest minute. A job may take `0`.

@@ -55,4 +55,6 @@ pub fn any_estimates(edit rng: random.Rng, job_count: Size, limit: Int) -> List<
   })
 }
 
-pub fn clock_text(minutes: Int) -> Text { "{(minutes / 60).zero_pad(2)}:{(minutes % 60).zero_pad(2)}" }
+pub fn clock_text(minutes: Int) -> Text {
+  "{(minutes / 60).zero_pad(2)}:{(minutes % 60).zero_pad(2)}"
+}

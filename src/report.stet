@@ -67,14 +67,10 @@ fn finish_chart(show: Production, tally: Tally) -> Text {
   for row, day in days {
     done = Share { count: tally.finished_by(day), total: tally.trials() }
     date = show.dates[day]
-    note = if date == show.opens_on {
-      "opening"
-    } else if date > show.opens_on {
-      "late"
-    } else {
-      ""
-    }
 
+    // The opening day is late too, if the curtain rises before that day's work ends.
+    is_late = (day + 1) * show.model.hours.minutes() > show.model.deadline
+    note = if is_late { "late" } else if date == show.opens_on { "opening" } else { "" }
     bar = "#".repeat((counts[row] * bar_width).ceil_div(tallest))
     rows.push(["  {long_date(date)}", done.percent(), done.range(), note, bar])
   }
