@@ -64,3 +64,18 @@ test "a missing file or a wrong option exits with 2" with scenarios {
     }
   })
 }
+
+test "a closed date in the wrong year, or a job waited for twice, gets a warning" with scenarios {
+  with_tool(() => {
+    jobs = "Sew 1 | 1h | 1h | 1h\nSew 2 | 2d | 2d | 2d\nFit | 1h | 1h | 1h | Sew 1, sew 1"
+    write_file("typos", heading + "closed: 2026-02-01\n{jobs}")
+    result = run_command("typos -n 40")
+    expect result.stderr == """
+      odds: typos: warning: line 3: check these closed dates, which change nothing: 2026-02-01
+      odds: typos: warning: line 6: check this job's waits, which name "sew 1" again
+
+      """
+    expect result.exit_code == 0 and result.stdout.contains("0 trials on time, 40 late")
+    expect run_command("one-act -n 40").stderr == ""
+  })
+}
