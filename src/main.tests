@@ -1,4 +1,6 @@
 // These tests run the real main on a simulated machine.
+import random
+import time { Date }
 import server/scenarios { CommandResult, run_command, write_file }
 
 const one_act: [u8] = embed "../samples/one-act.txt"
@@ -77,5 +79,46 @@ test "a closed date in the wrong year, or a job waited for twice, gets a warning
       """
     expect result.exit_code == 0 and result.stdout.contains("0 trials on time, 40 late")
     expect run_command("one-act -n 40").stderr == ""
+  })
+}
+
+// The calendar and the last job's waits, as the simulation gets them.
+fn meaning(text: Str) -> (Size, List<Date>, Set<u32>) {
+  show = Production.parse(text)
+  (show.model.deadline, show.dates, Set.of(show.model.plan.waits_for(3)))
+}
+
+fn file_with(opens: Int, closed: [Text], waits: [Text]) -> Text {
+  """
+    starts: 2027-02-01
+    opens: 2027-02-{opens} 19:30
+    closed: {closed.join(" ")}
+    A | 1d | 2d | 3d
+    B | 1d | 2d | 6d
+    C | 1d | 2d | 9d
+    D | 1d | 1d | 2d | {waits.join(", ")}
+    """
+}
+
+fn without(items: [Text], at: Int) -> List<Text> { items[..at] + items[at + 1..] }
+
+test "a closed date or a wait gets a warning just if it could be left out" (seed: u32)
+    with scenarios {
+  var rng = random.new(seed)
+  (opens, first) = (10 + rng.below(15), Date { year: 2027, month: 1, day: 28 }.day_number())
+  closed = List.filled_by(rng.below(6), _ => "{Date.from_day_number(first + rng.below(32))}")
+  waits: List<Text> = List.filled_by(rng.below(4), _ => ["A", "a", "B", "C"][rng.below(4)])
+  text = file_with(opens, closed, waits)
+  with_tool(() => {
+    write_file("show", text)
+    warnings = run_command("show -n 1").stderr
+    for at, date in closed {
+      is_needless = meaning(file_with(opens, without(closed, at), waits)) == meaning(text)
+      expect warnings.contains(date) == is_needless
+    }
+
+    expect warnings.contains("line 7") == List
+      .filled_by(waits.size, at => at)
+      .any(at => meaning(file_with(opens, closed, without(waits, at))) == meaning(text))
   })
 }
