@@ -8,9 +8,8 @@
   the whole company. Paint doesn't dry, and deliveries don't travel, on a day off.
 - **Do jobs compete for crew, or run late together?** The spec mentions neither, so here a job starts
   as soon as all that it waits for is done, and each duration is drawn by itself.
-- **Is a closed date that has no effect a mistake?** One that's repeated, or is before `starts`, may
-  be a typo, which rule 7 would have reported. Here it's accepted, so that a company can paste in its
-  whole list of holidays. So is a job that's waited for twice.
+- **Should a closed date or a wait that does nothing be refused?** Here it only gets a warning, so
+  that a company can paste in its whole list of holidays. A refusal would be harder to overlook.
 
 ## Rules that must always hold
 1. No job starts before all that it waits for is done, and the show isn't ready until every job is.
@@ -32,6 +31,8 @@
 - A file is refused if it has no jobs, no working time before opening, a repeated job, setting or
   weekday, a line break other than LF or CR LF inside a line, or a longest schedule of over
   2^32 - 1 working minutes or past the year 9999.
+- A closed date gets a warning if it's repeated, on a weekday that isn't worked, before `starts`, or
+  after both the opening and the longest schedule's finish.
 - All circles are reported at once, each as one ring and any other jobs caught in it. A job that
   only waits for a circle isn't named. Of other mistakes, just the first one found is reported.
 - A trial's durations depend on the seed, the trial's number and the order of the jobs in the file.

@@ -43,6 +43,8 @@ option or a file that can't be read, and 3 if the report couldn't be written.
 - Jobs can be in any order. Names ignore case, and can't contain `,` or `|`. A name can't begin
   with one of the calendar's settings, such as `closed:`.
 - A line that begins with `//` is a comment.
+- A closed date that changes nothing, or a job that's waited for twice, may be a typo. It gets a
+  warning on standard error, and the report is still written.
 
 ## The report
 

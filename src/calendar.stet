@@ -35,6 +35,19 @@ fn Calendar.is_working_day(self, date: Date) -> Bool {
   @weekdays.has(weekday_of(date)) and not @closed.has(date)
 }
 
+// Of these closed dates, those that take away no working day up to `last`. A repeat is one of them.
+pub fn Calendar.needless_closures(self, dates: [Date], last: Date) -> List<Date> {
+  var seen = Set<Date>(), needless = List<Date>()
+  for date in dates {
+    is_repeat = not seen.add(date)
+    if is_repeat or date < @first_day or date > last or not @weekdays.has(weekday_of(date)) {
+      needless.push(date)
+    }
+  }
+
+  needless
+}
+
 // How many minutes can be worked before this time on this date.
 pub fn Calendar.minutes_before(self, date: Date, clock: ClockTime) -> Size {
   var minutes = 0

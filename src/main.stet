@@ -36,12 +36,11 @@ fn main() -> u8 {
   options = cli.read<Options>("odds") catch e { return cli.report(e) }
   text = io.read_text(options.file.path()) catch e { return io.report(2, "odds: {e}") }
   show = Production.parse(text) catch refusal {
-    for problem in refusal.problems {
-      io.print_error(printf.replace_control_chars("odds: {options.file.text()}: {problem}"))
-    }
-
+    for problem in refusal.problems { print_about(options.file, problem) }
     return 1
   }
+
+  for warning in show.warnings { print_about(options.file, "warning: {warning}") }
 
   tally = simulation.simulate(show.model, options.seed, options.trials, options.check)
   if options.check {
@@ -53,4 +52,8 @@ fn main() -> u8 {
   }
 
   0
+}
+
+fn print_about(file: cli.File, message: Str) {
+  io.print_error(printf.replace_control_chars("odds: {file.text()}: {message}"))
 }

@@ -112,6 +112,8 @@ fn parse_job(line: Int, content: Str) -> JobLine {
   JobLine { line, name, shortest, likeliest, longest, waits_for }
 }
 
+pub fn Outline.line_of(self, key: Key) -> Int? { @settings.get(key)?.line }
+
 // Returns a setting's value, or its default, as `read` reads it.
 pub fn Outline.setting<T: Owned>(self, key: Key, read: fn(Str) -> T?) -> T {
   example = "as in \"{key.name}: {key.example}\""

@@ -18,6 +18,8 @@ pub data Production {
   model: Model,
   // The date of each working day, up to the last on which a trial could finish.
   dates: List<Date>,
+  // Lines for the user about what does nothing, and so may be a typo for something that would.
+  warnings: List<Text>,
 } where job_names.size == model.estimates.size
 
 pub fn Production.parse(text: Str) -> Production {
@@ -25,11 +27,12 @@ pub fn Production.parse(text: Str) -> Production {
   claim if succeeds { has_room(result.model, result.dates.size) }
 
   file = Outline.parse(text)
+  closed = file.setting(:closed, values.dates)
   calendar = Calendar {
     first_day: file.setting(:starts, value => Date.parse(value)),
     weekdays: file.setting(:days, values.weekdays),
     hours: file.setting(:hours, values.hours),
-    closed: file.setting(:closed, values.dates),
+    closed: Set.of(closed),
   }
 
   (opens_on, opens_at) = file.setting(:opens, values.date_and_time)
@@ -48,6 +51,10 @@ pub fn Production.parse(text: Str) -> Production {
     ],
   }
 
+  last_day = max(opens_on, dates[dates.size - 1])
+  warnings = closure_warnings(file, calendar.needless_closures(closed, last_day))
+    + file.jobs.flat_map(wait_warnings)
+
   Production {
     title: file.setting(:show, value => some("{value}")),
     opens_on,
@@ -55,7 +62,27 @@ pub fn Production.parse(text: Str) -> Production {
     job_names: file.jobs.map(job => "{job.name}"),
     model,
     dates,
+    warnings,
   }
+}
+
+// A company may paste in all its holidays, so these get just one line.
+fn closure_warnings(file: Outline, needless: [Date]) -> List<Text> {
+  if needless.is_empty() { return [] }
+  line = file.line_of(:closed) else panic("by default no date is closed")
+  listed = needless.map(date => "{date}").join(", ")
+  ["line {line}: check these closed dates, which change nothing: {listed}"]
+}
+
+fn wait_warnings(job: JobLine) -> List<Text> {
+  var seen = Set<Text>(), warnings = List<Text>()
+  for name in job.waits_for {
+    if not seen.add(unicode.name_key(name)) {
+      warnings.push("line {job.line}: check this job's waits, which name \"{name}\" again")
+    }
+  }
+
+  warnings
 }
 
 fn read_estimate(job: JobLine, hours: Hours) -> Estimate {

@@ -59,9 +59,9 @@ pub fn weekdays(text: Str) -> Set<Weekday>? {
 }
 
 // Reads any number of dates, such as 2027-02-15 2027-03-26.
-pub fn dates(text: Str) -> Set<Date>? {
-  var all = Set<Date>()
-  for word in list_items(text) { all.add(try Date.parse(word)) }
+pub fn dates(text: Str) -> List<Date>? {
+  var all = List<Date>()
+  for word in list_items(text) { all.push(try Date.parse(word)) }
   all
 }
 
