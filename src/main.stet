@@ -7,6 +7,7 @@ import io
 import printf
 import ./production { Production }
 import ./questions { Question }
+import ./recount { Recount }
 import ./report
 import ./simulation { TrialCount }
 
@@ -31,6 +32,16 @@ fn main() -> u8 {
           tally.count(question) == show.model.count(seed, question, 0, asked.trials)
         }
       }
+  }
+
+  // With --check, there's no report until the plain version's recount has confirmed its tally.
+  claim before report.write(_, tally, _, _) {
+    every cli.read<Options>(_, _, _, _, _) returned asked {
+      not asked.check
+        or any Recount.confirms(_, confirmed, trials) returned true {
+          identical(confirmed, tally) and trials == asked.trials
+        }
+    }
   }
 
   options = cli.read<Options>("odds") catch e { return cli.report(e) }
