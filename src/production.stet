@@ -26,6 +26,16 @@ pub fn Production.parse(text: Str) -> Production {
   // Any trial's finish fits in a lane of the full passes, and has a date.
   claim if succeeds { has_room(result.model, result.dates.size) }
 
+  // The plan and the names are those of the file's own lines, in their order.
+  claim if succeeds {
+    any Outline.parse(given) returned outline {
+      given == text
+        and follows_lines(result.model.plan, outline.jobs)
+        and result.job_names.size == outline.jobs.size
+        and every job, line in outline.jobs { result.job_names[job] == line.name }
+    }
+  }
+
   file = Outline.parse(text)
   closed = file.setting(:closed, values.dates)
   calendar = Calendar {
@@ -103,16 +113,18 @@ fn read_duration(line: Int, text: Str, hours: Hours) -> u32 {
   )
 }
 
-fn make_plan(jobs: [JobLine]) -> Plan {
-  // A job waits for just the jobs that its line names.
-  claim if succeeds {
-    every job, line in jobs {
-      every earlier, other in jobs {
-        result.needs(job, earlier)
-          == any name in line.waits_for { unicode.name_key(name) == unicode.name_key(other.name) }
-      }
+// A job waits for just the jobs that its line names.
+spec fn follows_lines(plan: Plan, jobs: [JobLine]) -> Bool {
+  every job, line in jobs {
+    every earlier, other in jobs {
+      plan.needs(job, earlier)
+        == any name in line.waits_for { unicode.name_key(name) == unicode.name_key(other.name) }
     }
   }
+}
+
+fn make_plan(jobs: [JobLine]) -> Plan {
+  claim if succeeds { follows_lines(result, jobs) }
 
   var numbers = Map<Text, Int>()
   for number, job in jobs {
