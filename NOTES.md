@@ -10,6 +10,12 @@
   as soon as all that it waits for is done, and each duration is drawn by itself.
 - **Should a closed date or a wait that does nothing be refused?** Here it only gets a warning, so
   that a company can paste in its whole list of holidays. A refusal would be harder to overlook.
+- **Should a job's name be allowed to begin with `#` and a space?** Here it is, since `#2 electric`
+  is a good name. So `# Rebuild | 20d | 20d | 20d` is a job, though its writer may have meant to
+  comment it out. The alternative is to refuse it, or to warn.
+- **Should the report repeat the calendar that it used?** Rule 7 can't catch a slip that leaves a
+  sensible file: one working day typed for another, or a title or a comment that runs into the next
+  line. Here the report shows only the title, the opening and the number of jobs.
 
 ## Rules that must always hold
 1. No job starts before all that it waits for is done, and the show isn't ready until every job is.

@@ -13,7 +13,7 @@ critical path when the show runs late.
 | `-n`, `--trials N` | Simulates N schedules. The default is 200,000. |
 | `--seed N` | Chooses the random durations. The default is 1, and a seed always reproduces its report. |
 | `--all` | Lists every job, and not just the 20 worst threats. |
-| `--check` | Works out and counts every trial again without vectors, and stops if a trial or a count differs. |
+| `--check` | Works out and counts every trial again from the same durations, without vectors, and stops if a trial or a count differs. |
 
 It exits with 0 after a report, 1 for a mistake in the file (such as a circle of jobs), 2 for a wrong
 option or a file that can't be read, and 3 if the report couldn't be written.
@@ -83,8 +83,9 @@ option or a file that can't be read, and 3 if the report couldn't be written.
     trials reduce, and not any error in the estimates.
 
 Each duration is drawn from a triangular distribution, and rounded to a whole minute. The ranges are
-Wilson intervals. "May overrun" is a job's longest duration minus its likeliest. Look first at jobs
-that are critical more often when the show is late than when it's on time, and may overrun by a lot.
+Wilson intervals. A finish date means the end of that day's work, which is too late on the day of a
+matinee. "May overrun" is a job's longest duration minus its likeliest. Look first at jobs that are
+critical more often when the show is late than when it's on time, and may overrun by a lot.
 
 ## Speed
 Each vector lane carries one trial, and all cores are used. These times are for the 300 jobs of
@@ -132,19 +133,22 @@ The longer arguments are in src/proofs/.
   day, and of each job being critical when late and when on time, are exact too. So a seed always
   gives the same counts, and those are the ones that the report is given.
 - If a file is accepted, every trial's finish fits in 32 bits, and has a date.
+- With `--check`, no report is written until the recount has agreed with its counts.
 
 The proofs rely on the claims of Stet's libraries, and on its fold over the cores giving a plain
 loop's result. They don't say that a run ends, or never panics.
 
 **Only tested:**
-- Reading the file: its lines, settings and durations, which spellings are the same name, and
-  reporting its mistakes. Generated files read back, and slips that are put in them are reported.
+- Reading the file: its lines, comments and settings, that each job's estimate is the one on its
+  line, which spellings are the same name, and its mistakes and warnings. Generated files read back,
+  and slips that are put in them are reported.
 - The calendar: how many working minutes there are before opening, and each working day's date. Those
   are compared with a walk through the real days.
 - That a plan with no circle is accepted, and that exactly the jobs in circles are named.
 - That the random numbers are xoshiro128++'s, and that the durations are triangular. The proofs only
   hold the vector code to the plain formulas.
 - Turning the counts into the report: its percentages, ranges, dates, ranking and text.
+- That the recount for `--check` notices a wrong trial or count.
 - That the shortcut gives up a trial only when it has to. Giving up more would only be slower.
 - The built program, with its real vectors and threads. The large sample's report is that of a
   version with no shortcut, on 1, 3 and 4 cores, and passes `--check`. slow/long-run.sh compares
