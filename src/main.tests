@@ -122,3 +122,23 @@ test "a closed date or a wait gets a warning just if it could be left out" (seed
       .any(at => meaning(file_with(opens, closed, without(waits, at))) == meaning(text))
   })
 }
+
+fn one_act_text() -> Text { one_act.utf8() else panic("the sample is text") }
+
+test "a line that's commented out with # is refused, and gets no report" with scenarios {
+  week = "starts: 2027-02-01\nopens: 2027-02-05 19:30\n"
+  (text, line) = each(
+    (one_act_text().replace("Dress rehearsal", "# Dress rehearsal"), 17),
+    (one_act_text() + "# Build the set | 6d | 9d | 16d | Design\n", 18),
+    (week + "Build | 1d | 2d | 3d\n \u{a0}#Build | 6d | 9d | 16d\n", 4),
+    (week + "# closed: 2027-02-03\nBuild | 1d | 2d | 3d\n", 3),
+  )
+
+  with_tool(() => {
+    write_file("show.txt", text)
+    expect run_command("show.txt -n 100") == CommandResult {
+      exit_code: 1,
+      stderr: "odds: show.txt: line {line}: comments begin with //, not #\n",
+    }
+  })
+}
