@@ -245,19 +245,52 @@ test "however a line ends, the next is read as it's shown, or the file is refuse
   }
 }
 
-test "commenting out a job is the same as deleting it, whatever blanks come first" (seed: u32) {
-  var rng = random.new(seed)
-  var lines = any_lines(edit rng)
-  expected = report_for(lines.join("\n")) else panic("the file has no mistake")
+// A character from each of Unicode's ranges of those that can't be seen.
+fn any_blanks(edit rng: random.Rng) -> List<Text> {
+  var blanks = List<Text>()
   for property in ["White_Space", "Default_Ignorable_Code_Point", "Control"] {
     ranges = unicode.property_ranges(property) else panic("Unicode has that property")
     for range in ranges.chunks(2) {
       blank = Char.of(u32(range[0] + rng.below(range[1] - range[0] + 1))) else panic("it's a Char")
-      lines.insert(rng.below(lines.size), "{blank} // Cut {lines.size} | 9d | 9d | 9d")
+      blanks.push("{blank}")
     }
   }
 
+  blanks
+}
+
+test "commenting out a job is the same as deleting it, whatever blanks come first" (seed: u32) {
+  var rng = random.new(seed)
+  var lines = any_lines(edit rng)
+  expected = report_for(lines.join("\n")) else panic("the file has no mistake")
+  for blank in any_blanks(edit rng) {
+    lines.insert(rng.below(lines.size), "{blank} // Cut {lines.size} | 9d | 9d | 9d")
+  }
+
   expect report_for(lines.join("\n")) == expected
+}
+
+test "any line that begins with # and no digit is refused, whatever blanks come first" (seed: u32) {
+  var rng = random.new(seed)
+  lines = any_lines(edit rng)
+  contents = lines + ["", "LIGHTING", "#2 electric | 1h | 2h | 3h", "Set\rProps"]
+
+  // The neighbors of 0 to 9, digits that aren't directly after the #, and other kinds of digit.
+  mark = each("#", "# ", "##", "#/", "#:", "# 2", "#\u{200b}2", "#\u{ff12}", "#\u{662}")
+  for blank in any_blanks(edit rng) + [""] {
+    var marked = copy lines
+    at = rng.below(lines.size + 1)
+    marked.insert(at, "{blank}{mark}{contents[rng.below(contents.size)]}")
+    line = at + 1 + blank.count("\n")
+    expect problems(marked.join("\n")) == ["line {line}: comments begin with //, not #"]
+  }
+}
+
+test "a job's name may begin with # and a digit, or have a # further on" {
+  name = each("#{each(0..=9)} electric", "#2nd coat", "#2", "Hang the # 1 boom")
+  show = Production.parse("{heading}// # Lights\n{name} | 1d | 1d | 2d\nFocus | 0 | 0 | 0 | {name}")
+  expect show.job_names == [name, "Focus"]
+  expect show.model.plan.waits_for(1) == [0]
 }
 
 // Only a title or a comment can be any text, so only those may swallow what follows.
