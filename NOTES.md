@@ -10,9 +10,6 @@
   as soon as all that it waits for is done, and each duration is drawn by itself.
 - **Should a closed date or a wait that does nothing be refused?** Here it only gets a warning, so
   that a company can paste in its whole list of holidays. A refusal would be harder to overlook.
-- **Should a job's name be allowed to begin with `#` and a space?** Here it is, since `#2 electric`
-  is a good name. So `# Rebuild | 20d | 20d | 20d` is a job, though its writer may have meant to
-  comment it out. The alternative is to refuse it, or to warn.
 - **Should the report repeat the calendar that it used?** Rule 7 can't catch a slip that leaves a
   sensible file: one working day typed for another, or a title or a comment that runs into the next
   line. Here the report shows only the title, the opening and the number of jobs.
@@ -26,6 +23,7 @@
 5. A job never takes less than my shortest estimate, or more than my longest.
 6. Every trial that I asked for is counted once, and is on time only if it's done by opening.
 7. A mistake in my file is reported, and never quietly changes the odds.
+8. A line that begins with `#` and no digit is never counted as a job.
 
 ## Other rules
 - A finish on the very minute of opening is on time. Finish dates count whole days. So a row of the
@@ -37,6 +35,8 @@
 - A file is refused if it has no jobs, no working time before opening, a repeated job, setting or
   weekday, a line break other than LF or CR LF inside a line, or a longest schedule of over
   2^32 - 1 working minutes or past the year 9999.
+- A line's first visible character, for `//` and `#`, is the first that isn't one of Unicode's
+  spaces, controls or default-ignorable characters. The digit after `#` can have nothing before it.
 - A closed date gets a warning if it's repeated, on a weekday that isn't worked, before `starts`, or
   after both the opening and the longest schedule's finish.
 - All circles are reported at once, each as one ring and any other jobs caught in it. A job that

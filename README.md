@@ -43,6 +43,9 @@ option or a file that can't be read, and 3 if the report couldn't be written.
 - Jobs can be in any order. Names ignore case, and can't contain `,` or `|`. A name can't begin
   with one of the calendar's settings, such as `closed:`.
 - A line that begins with `//` is a comment.
+- A line whose first visible character is `#` is refused, unless a digit from 0 to 9 comes directly
+  after the `#`. So `#2 electric` and `Hang the # 1 boom` are good names. But that also makes
+  `#2nd coat | 1d | 1d | 2d` a job, even if you meant to comment out `2nd coat`.
 - A closed date that changes nothing, or a job that's waited for twice, may be a typo. It gets a
   warning on standard error, and the report is still written.
 
@@ -118,6 +121,7 @@ src/chains.stet says what a finish and a critical job are, and src/questions.ste
 The longer arguments are in src/proofs/.
 
 **Proved:**
+- If the very first character of a job's name is `#`, a digit comes next.
 - A job waits for just the jobs that its line names, and its followers are the reverse of that. If
   there's a circle, no plan is made, and a file that's refused gets no report.
 - Each job starts at the moment that all it waits for is done, and the show is ready when its last
@@ -141,7 +145,8 @@ loop's result. They don't say that a run ends, or never panics.
 **Only tested:**
 - Reading the file: its lines, comments and settings, that each job's estimate is the one on its
   line, which spellings are the same name, and its mistakes and warnings. Generated files read back,
-  and slips that are put in them are reported.
+  and slips that are put in them are reported. That includes the refusal of a line that begins with
+  `#`, and finding that `#` after characters that can't be seen.
 - The calendar: how many working minutes there are before opening, and each working day's date. Those
   are compared with a walk through the real days.
 - That a plan with no circle is accepted, and that exactly the jobs in circles are named.

@@ -32,16 +32,27 @@ pub data JobLine {
 pub type Outline { settings: Map<Key, SettingLine>, pub readonly jobs: List<JobLine> }
 
 pub fn Outline.parse(text: Str) -> Outline {
+  // What's commented out with # is never a job.
+  claim if succeeds {
+    every job in result.jobs {
+      if job.name.starts_with("#") { job.name.size > 1 and job.name[1].is_digit() }
+    }
+  }
+
   var settings = Map<Key, SettingLine>(), jobs = List<JobLine>()
   for index, written in text.trim_prefix("\u{feff}").lines() {
+    invariant every job in jobs { not is_hash_comment(job.name) }
+
     (line, content) = (index + 1, written.trim())
+    visible = from_first_visible(content)
+    if is_hash_comment(visible) { fail mistake(line, "comments begin with //, not #") }
 
     // An editor may show this as two lines, of which a comment or a title would hide the second.
     if unicode.trim(content).chars.filter_map(line_break_name).first() is some(name) {
       fail mistake(line, "{name} splits this line in two")
     }
 
-    if content.is_empty() or is_comment(content) { continue }
+    if content.is_empty() or visible.starts_with("//") { continue }
     if content.has('|') {
       jobs.push(parse_job(line, content))
       continue
@@ -65,14 +76,20 @@ pub fn Outline.parse(text: Str) -> Outline {
   Outline { settings, jobs }
 }
 
-// Comments begin with // and not #, since "#2 electric" is a good name for a job. Pasted text may
-// have characters before that which nobody can see.
-fn is_comment(content: Str) -> Bool {
+// Pasted text may begin with characters that nobody can see.
+fn from_first_visible(content: Str) -> Str {
+  claim if content.starts_with("#") { result == content }
+
   (_, visible) = unicode.split_prefix_where(content, char => {
     char.is_space() or char.is_unsafe_to_print() or unicode.is_default_ignorable(char)
   })
 
-  visible.starts_with("//")
+  visible
+}
+
+// A comment as other formats write it. With a digit, as in "#2 electric", it's a job's name.
+fn is_hash_comment(visible: Str) -> Bool {
+  visible.starts_with("#") and visible.get(1) is not some('0'..='9')
 }
 
 // Unicode's line breaks, other than the line feed.
