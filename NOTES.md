@@ -1,18 +1,7 @@
 # Notes
 
 ## Open questions
-- **What does "on the critical path" mean when paths tie?** Here a job is critical in a trial if it
-  has no slack against that trial's own finish, so every job on a tied path counts. Slack against
-  opening night would instead count every job on any path that is late.
-- **Are durations working time or elapsed time?** Here they are working time, on one calendar for
-  the whole company. Paint doesn't dry, and deliveries don't travel, on a day off.
-- **Do jobs compete for crew, or run late together?** The spec mentions neither, so here a job starts
-  as soon as all that it waits for is done, and each duration is drawn by itself.
-- **Should a closed date or a wait that does nothing be refused?** Here it only gets a warning, so
-  that a company can paste in its whole list of holidays. A refusal would be harder to overlook.
-- **Should the report repeat the calendar that it used?** Rule 7 can't catch a slip that leaves a
-  sensible file: one working day typed for another, or a title or a comment that runs into the next
-  line. Here the report shows only the title, the opening and the number of jobs.
+None.
 
 ## Rules that must always hold
 1. No job starts before all that it waits for is done, and the show isn't ready until every job is.
@@ -24,8 +13,18 @@
 6. Every trial that I asked for is counted once, and is on time only if it's done by opening.
 7. A mistake in my file is reported, and never quietly changes the odds.
 8. A line that begins with `#` and no digit is never counted as a job.
+9. The calendar in my report is the one that my odds were worked out on.
 
 ## Other rules
+- A job is critical in a trial if it has no slack against that trial's own finish. So every job on a
+  tied longest path is critical.
+- Durations are working time, on one calendar for the whole company. Paint doesn't dry, and
+  deliveries don't travel, on a day off.
+- Jobs don't compete for crew, so a job starts as soon as all that it waits for is done. Each
+  duration is drawn by itself.
+- A closed date or a wait that does nothing gets a warning, and isn't refused.
+- A slip that leaves a sensible file, such as a stray working day or a `closed` line that runs onto
+  a comment, can't be refused under rule 7. So the report shows its calendar, before the odds.
 - A finish on the very minute of opening is on time. Finish dates count whole days. So a row of the
   chart is marked "late" if its day's work ends after the opening, as on the day of a matinee, and a
   row that's marked "opening" has just the odds of being ready.
