@@ -54,6 +54,12 @@ option or a file that can't be read, and 3 if the report couldn't be written.
     The Bear opens on Thu 18 Feb 2027 at 19:30.
     8 jobs, 200,000 trials, seed 1
 
+    CALENDAR
+      Work begins: Mon 1 Feb 2027
+      Working week: Mon Tue Wed Thu Fri, 09:00-17:00
+      Closed: Mon 15 Feb 2027
+      Working time before opening: 13d
+
     ODDS OF BEING READY: 81.3% (range 81.0-81.5%)
     162,522 trials on time, 37,478 late
 
@@ -84,6 +90,11 @@ option or a file that can't be read, and 3 if the report couldn't be written.
 
     Each range is a 95% confidence interval. It covers only the luck of the draw, which more
     trials reduce, and not any error in the estimates.
+
+Check the calendar first, since a stray working day or a lost day off changes the odds and can't be
+refused. "Work begins" is the first working day on or after `starts`. "Closed" has each closed date
+on a worked weekday, from `starts` to the later of opening day and the longest schedule's finish.
+"Working time before opening" is the most that a trial can take and be on time.
 
 Each duration is drawn from a triangular distribution, and rounded to a whole minute. The ranges are
 Wilson intervals. A finish date means the end of that day's work, which is too late on the day of a

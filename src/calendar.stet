@@ -35,14 +35,22 @@ fn Calendar.is_working_day(self, date: Date) -> Bool {
   @weekdays.has(weekday_of(date)) and not @closed.has(date)
 }
 
+// Whether closing on this date takes away a working day, up to `last`.
+fn Calendar.is_worked_if_open(self, date: Date, last: Date) -> Bool {
+  @first_day <= date <= last and @weekdays.has(weekday_of(date))
+}
+
+// The closed dates that take away a working day up to `last`, in order.
+pub fn Calendar.closures(self, last: Date) -> List<Date> {
+  @closed.keys().filter(date => @is_worked_if_open(date, last)).sorted()
+}
+
 // Of these closed dates, those that take away no working day up to `last`. A repeat is one of them.
 pub fn Calendar.needless_closures(self, dates: [Date], last: Date) -> List<Date> {
   var seen = Set<Date>(), needless = List<Date>()
   for date in dates {
     is_repeat = not seen.add(date)
-    if is_repeat or date < @first_day or date > last or not @weekdays.has(weekday_of(date)) {
-      needless.push(date)
-    }
+    if is_repeat or not @is_worked_if_open(date, last) { needless.push(date) }
   }
 
   needless

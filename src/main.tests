@@ -22,6 +22,12 @@ test "a show is ready if its work ends as the curtain rises, and not a minute la
       The show opens on Tue 2 Feb 2027 at 12:00.
       2 jobs, 40 trials, seed 1
 
+      CALENDAR
+        Work begins: Mon 1 Feb 2027
+        Working week: Mon Tue Wed Thu Fri, 09:00-17:00
+        Closed: none
+        Working time before opening: 1d 3h
+
       ODDS OF BEING READY: 100% (range 91.2-100.0%)
       40 trials on time, 0 late
       """)
@@ -34,7 +40,8 @@ test "a seed reproduces its report, and another seed has other odds" with scenar
     first = run_command("one-act -n 1000 --seed 7")
     expect first.exit_code == 0
     expect run_command("one-act -n 1000 --seed 7") == first
-    expect run_command("one-act -n 1000 --seed 8").stdout.lines()[3] != first.stdout.lines()[3]
+    expect first.stdout.lines()[9].starts_with("ODDS OF BEING READY")
+    expect run_command("one-act -n 1000 --seed 8").stdout.lines()[9] != first.stdout.lines()[9]
   })
 }
 
@@ -140,5 +147,255 @@ test "a line that's commented out with # is refused, and gets no report" with sc
       exit_code: 1,
       stderr: "odds: show.txt: line {line}: comments begin with //, not #\n",
     }
+  })
+}
+
+test "the small sample's report has its calendar before the odds" with scenarios {
+  with_tool(() => {
+    result = run_command("one-act -n 1000")
+    expect result.exit_code == 0 and result.stderr == ""
+    expect result.stdout == """
+      The Bear opens on Thu 18 Feb 2027 at 19:30.
+      8 jobs, 1,000 trials, seed 1
+
+      CALENDAR
+        Work begins: Mon 1 Feb 2027
+        Working week: Mon Tue Wed Thu Fri, 09:00-17:00
+        Closed: Mon 15 Feb 2027
+        Working time before opening: 13d
+
+      ODDS OF BEING READY: 81.3% (range 78.7-83.6%)
+      813 trials on time, 187 late
+
+      LIKELY FINISH
+        10% chance by Tue 16 Feb 2027
+        50% chance by Wed 17 Feb 2027
+        80% chance by Thu 18 Feb 2027
+        95% chance by Fri 19 Feb 2027
+
+        Done by the end of  Chance       Range
+        Thu 11 Feb 2027       1.0%    0.5-1.9%           ##
+        Fri 12 Feb 2027       6.4%    5.0-8.1%           ######
+        Tue 16 Feb 2027      27.1%  24.4-30.0%           #######################
+        Wed 17 Feb 2027      54.8%  51.7-57.9%           ##############################
+        Thu 18 Feb 2027      81.3%  78.7-83.6%  opening  #############################
+        Fri 19 Feb 2027      95.3%  93.8-96.5%  late     ################
+        Mon 22 Feb 2027      99.5%  98.8-99.8%  late     #####
+
+      HOW OFTEN EACH JOB IS ON THE CRITICAL PATH
+        Job              When late        Range  When on time        Range  May overrun
+        Dress rehearsal       100%  97.9-100.0%          100%  99.5-100.0%        1d 4h
+        Design                100%  97.9-100.0%          100%  99.5-100.0%           1d
+        Sew costumes         66.8%   59.8-73.2%         55.7%   52.2-59.1%           4d
+        Fit costumes         66.8%   59.8-73.2%         55.7%   52.2-59.1%           1d
+        Build the set        33.2%   26.8-40.2%         44.3%   40.9-47.8%           4d
+        Paint the set        33.2%   26.8-40.2%         44.3%   40.9-47.8%        1d 4h
+        Focus lights         33.2%   26.8-40.2%         44.3%   40.9-47.8%           4h
+        Add --all to see the other 1 job.
+
+      Each range is a 95% confidence interval. It covers only the luck of the draw, which more
+      trials reduce, and not any error in the estimates.
+
+      """
+  })
+}
+
+test "the report shows a default calendar, and jobs with # in their names" with scenarios {
+  with_tool(() => {
+    write_file(
+      "show",
+      """
+        starts: 2027-02-01
+        opens: 2027-02-05 19:30
+        // # Lighting closed: 2027-02-03
+        #2 electric | 2d | 2d | 2d
+        Hang the # 1 boom | 3d | 3d | 3d | #2 electric
+        """,
+    )
+    result = run_command("show -n 100")
+    expect result.exit_code == 0 and result.stderr == ""
+    expect result.stdout == """
+      The show opens on Fri 5 Feb 2027 at 19:30.
+      2 jobs, 100 trials, seed 1
+
+      CALENDAR
+        Work begins: Mon 1 Feb 2027
+        Working week: Mon Tue Wed Thu Fri, 09:00-17:00
+        Closed: none
+        Working time before opening: 5d
+
+      ODDS OF BEING READY: 100% (range 96.3-100.0%)
+      100 trials on time, 0 late
+
+      LIKELY FINISH
+        10% chance by Fri 5 Feb 2027
+        50% chance by Fri 5 Feb 2027
+        80% chance by Fri 5 Feb 2027
+        95% chance by Fri 5 Feb 2027
+
+        Done by the end of  Chance        Range
+        Fri 5 Feb 2027        100%  96.3-100.0%  opening  ##############################
+
+      HOW OFTEN EACH JOB IS ON THE CRITICAL PATH
+        Job                When late  Range  When on time        Range  May overrun
+        #2 electric                -      -          100%  96.3-100.0%            0
+        Hang the # 1 boom          -      -          100%  96.3-100.0%            0
+
+      Each range is a 95% confidence interval. It covers only the luck of the draw, which more
+      trials reduce, and not any error in the estimates.
+
+      """
+  })
+}
+
+test "the calendar has its days in order, and counts part of a matinee's day" with scenarios {
+  with_tool(() => {
+    write_file(
+      "show",
+      """
+        show: Matinee
+        starts: 2027-01-31
+        opens: 2027-02-06 14:30
+        days: sat, WED, Tue, fri
+        hours: 10:00-18:00
+        closed: 2027-02-02
+        Fit up | 2d 4h 30m | 2d 4h 30m | 2d 4h 30m
+        """,
+    )
+    result = run_command("show -n 100")
+    expect result.exit_code == 0 and result.stderr == ""
+    expect result.stdout == """
+      Matinee opens on Sat 6 Feb 2027 at 14:30.
+      1 job, 100 trials, seed 1
+
+      CALENDAR
+        Work begins: Wed 3 Feb 2027
+        Working week: Tue Wed Fri Sat, 10:00-18:00
+        Closed: Tue 2 Feb 2027
+        Working time before opening: 2d 4h 30m
+
+      ODDS OF BEING READY: 100% (range 96.3-100.0%)
+      100 trials on time, 0 late
+
+      LIKELY FINISH
+        10% chance by Sat 6 Feb 2027
+        50% chance by Sat 6 Feb 2027
+        80% chance by Sat 6 Feb 2027
+        95% chance by Sat 6 Feb 2027
+
+        Done by the end of  Chance        Range
+        Sat 6 Feb 2027        100%  96.3-100.0%  late  ##############################
+
+      HOW OFTEN EACH JOB IS ON THE CRITICAL PATH
+        Job     When late  Range  When on time        Range  May overrun
+        Fit up          -      -          100%  96.3-100.0%            0
+
+      Each range is a 95% confidence interval. It covers only the luck of the draw, which more
+      trials reduce, and not any error in the estimates.
+
+      """
+  })
+}
+
+test "the calendar has each closed date that matters once, in order" with scenarios {
+  with_tool(() => {
+    write_file(
+      "show",
+      """
+        starts: 2027-02-01
+        opens: 2027-02-05 19:30
+        closed: 2027-12-24 2027-02-09 2027-02-06 2027-02-05 2026-02-02 2027-02-01 2027-02-05
+        Build | 2d | 3d | 6d
+        """,
+    )
+    result = run_command("show -n 100")
+    expect result.exit_code == 0
+    expect result.stderr
+      == "odds: show: warning: line 3: check these closed dates, which "
+        + "change nothing: 2027-12-24, 2027-02-06, 2026-02-02, 2027-02-05\n"
+    expect result.stdout == """
+      The show opens on Fri 5 Feb 2027 at 19:30.
+      1 job, 100 trials, seed 1
+
+      CALENDAR
+        Work begins: Tue 2 Feb 2027
+        Working week: Mon Tue Wed Thu Fri, 09:00-17:00
+        Closed: Mon 1 Feb 2027, Fri 5 Feb 2027, Tue 9 Feb 2027
+        Working time before opening: 3d
+
+      ODDS OF BEING READY: 22.0% (range 15.0-31.1%)
+      22 trials on time, 78 late
+
+      LIKELY FINISH
+        10% chance by Thu 4 Feb 2027
+        50% chance by Mon 8 Feb 2027
+        80% chance by Wed 10 Feb 2027
+        95% chance by Thu 11 Feb 2027
+
+        Done by the end of  Chance        Range
+        Thu 4 Feb 2027       22.0%   15.0-31.1%        ################
+        Mon 8 Feb 2027       64.0%   54.2-72.8%  late  ##############################
+        Wed 10 Feb 2027      91.0%   83.7-95.2%  late  ####################
+        Thu 11 Feb 2027       100%  96.3-100.0%  late  #######
+
+      HOW OFTEN EACH JOB IS ON THE CRITICAL PATH
+        Job    When late        Range  When on time        Range  May overrun
+        Build       100%  95.3-100.0%          100%  85.1-100.0%           3d
+
+      Each range is a 95% confidence interval. It covers only the luck of the draw, which more
+      trials reduce, and not any error in the estimates.
+
+      """
+  })
+}
+
+test "the calendar may end its days at 24:00, and be closed on opening day" with scenarios {
+  with_tool(() => {
+    write_file(
+      "show",
+      """
+        starts: 2027-02-01
+        opens: 2027-02-07 19:30
+        days: Sun Mon Tue Wed Thu Fri Sat
+        hours: 18:00-24:00
+        closed: 2027-02-08 2027-02-07
+        Focus | 1d | 1d | 1d
+        """,
+    )
+    result = run_command("show -n 100")
+    expect result.exit_code == 0
+    expect result.stderr
+      == "odds: show: warning: line 5: check these closed dates, which "
+        + "change nothing: 2027-02-08\n"
+    expect result.stdout == """
+      The show opens on Sun 7 Feb 2027 at 19:30.
+      1 job, 100 trials, seed 1
+
+      CALENDAR
+        Work begins: Mon 1 Feb 2027
+        Working week: Mon Tue Wed Thu Fri Sat Sun, 18:00-24:00
+        Closed: Sun 7 Feb 2027
+        Working time before opening: 6d
+
+      ODDS OF BEING READY: 100% (range 96.3-100.0%)
+      100 trials on time, 0 late
+
+      LIKELY FINISH
+        10% chance by Mon 1 Feb 2027
+        50% chance by Mon 1 Feb 2027
+        80% chance by Mon 1 Feb 2027
+        95% chance by Mon 1 Feb 2027
+
+        Done by the end of  Chance        Range
+        Mon 1 Feb 2027        100%  96.3-100.0%    ##############################
+
+      HOW OFTEN EACH JOB IS ON THE CRITICAL PATH
+        Job    When late  Range  When on time        Range  May overrun
+        Focus          -      -          100%  96.3-100.0%            0
+
+      Each range is a 95% confidence interval. It covers only the luck of the draw, which more
+      trials reduce, and not any error in the estimates.
+
+      """
   })
 }

@@ -16,6 +16,9 @@ pub data Production {
   opens_at: ClockTime,
   job_names: List<Text>,
   model: Model,
+  calendar: Calendar,
+  // The closed dates that take away a working day, up to the opening or the last possible finish.
+  closures: List<Date>,
   // The date of each working day, up to the last on which a trial could finish.
   dates: List<Date>,
   // Lines for the user about what does nothing, and so may be a typo for something that would.
@@ -71,6 +74,8 @@ pub fn Production.parse(text: Str) -> Production {
     opens_at,
     job_names: file.jobs.map(job => "{job.name}"),
     model,
+    calendar,
+    closures: calendar.closures(last_day),
     dates,
     warnings,
   }

@@ -2,7 +2,7 @@
 import printf
 import time { Date }
 import unicode
-import ./calendar { Hours, weekday_of }
+import ./calendar { ClockTime, Hours, Weekday, weekday_of }
 import ./odds { Share }
 import ./production { Production }
 import ./simulation { Tally }
@@ -11,6 +11,7 @@ import ./simulation { Tally }
 pub fn write(show: Production, tally: Tally, seed: u64, all_jobs: Bool) -> Text {
   [
     heading(show, tally, seed),
+    calendar_used(show),
     readiness(tally),
     finish_dates(show, tally),
     threats(show, tally, all_jobs),
@@ -25,10 +26,24 @@ const footnote: Text = """
   """
 
 fn heading(show: Production, tally: Tally, seed: u64) -> Text {
-  clock = "{(show.opens_at / 60).zero_pad(2)}:{(show.opens_at % 60).zero_pad(2)}"
+  clock = clock_time(show.opens_at)
   """
     {printf.replace_control_chars(show.title)} opens on {long_date(show.opens_on)} at {clock}.
     {counted(show.job_names.size, "job")}, {counted(tally.trials(), "trial")}, seed {seed}
+
+    """
+}
+
+fn calendar_used(show: Production) -> Text {
+  hours = show.calendar.hours
+  days = Weekday.all.filter(day => show.calendar.weekdays.has(day)).map(day => day.short_name)
+  closed = if show.closures.is_empty() { "none" } else { show.closures.map(long_date).join(", ") }
+  """
+    CALENDAR
+      Work begins: {long_date(show.dates[0])}
+      Working week: {days.join(" ")}, {clock_time(hours.start)}-{clock_time(hours.end)}
+      Closed: {closed}
+      Working time before opening: {duration_text(show.model.deadline, hours)}
 
     """
 }
@@ -127,6 +142,9 @@ fn duration_text(minutes: Size, hours: Hours) -> Text {
 fn counted(count: Int, noun: Str) -> Text {
   "{count.with_commas()} {noun}{if count == 1 { "" } else { "s" }}"
 }
+
+// As in 09:00, or 24:00 for the end of the day.
+fn clock_time(clock: ClockTime) -> Text { "{(clock / 60).zero_pad(2)}:{(clock % 60).zero_pad(2)}" }
 
 // As in Fri 19 Mar 2027.
 fn long_date(date: Date) -> Text {

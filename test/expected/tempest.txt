@@ -1,6 +1,12 @@
 The Tempest opens on Fri 19 Mar 2027 at 19:30.
 300 jobs, 200,000 trials, seed 1
 
+CALENDAR
+  Work begins: Mon 1 Feb 2027
+  Working week: Mon Tue Wed Thu Fri Sat, 10:00-18:00
+  Closed: Mon 15 Feb 2027, Mon 8 Mar 2027
+  Working time before opening: 39d
+
 ODDS OF BEING READY: 81.5% (range 81.3-81.7%)
 162,978 trials on time, 37,022 late
 
