@@ -117,3 +117,60 @@ test "no row that isn't marked late has a better chance than the show's odds" (
     if row.contains("opening") { expect row.words().get(4) == odds_of_being_ready }
   }
 }
+
+// Days are numbered from Monday 20 Dec 2027, so that they cross into a new year.
+fn nth_date(day: Int) -> Date {
+  Date.from_day_number(Date { year: 2027, month: 12, day: 20 }.day_number() + day)
+}
+
+// This walks the real days, and uses nothing from the calendar module but the days' names.
+test "the calendar in the report is the file's, and the one behind its odds" (
+  hours: Hours,
+  opens_at: ClockTime,
+  seed: u32,
+) {
+  var rng = random.new(seed)
+  (starts, opens) = (rng.below(7), 7 + rng.below(21))
+  weekdays = Set.of(List.filled_by(1 + rng.below(9), _ => rng.below(7))).keys()
+  closed = List.filled_by(rng.below(20), _ => rng.below(40))
+  worked = List.filled_by(400, day => day).filter(day => day >= starts and weekdays.has(day % 7))
+  open = worked.filter(day => not closed.has(day))
+  on_opening_day = if open.has(opens) {
+    (opens_at - hours.start).clamp(0, hours.minutes())
+  } else {
+    0
+  }
+
+  allowed = open.count(day => day < opens) * hours.minutes() + on_opening_day
+
+  minutes = each(1, allowed, allowed + 1, allowed + 5 * hours.minutes())
+  show = Production.parse("""
+    starts: {nth_date(starts)}
+    opens: {nth_date(opens)} {clock_text(opens_at)}
+    days: {weekdays.map(day => Weekday.all[day].short_name.upper_ascii()).join(",")}
+    hours: {clock_text(hours.start)} - {clock_text(hours.end)}
+    closed: {closed.map(day => "{nth_date(day)}").join(" ")}
+    Build | {minutes}m | {minutes}m | {minutes}m
+    """) catch _ {
+    expect allowed == 0
+    return
+  }
+
+  finish = open[(minutes - 1) / hours.minutes()]
+  week = weekdays.sorted().map(day => Weekday.all[day].short_name).join(" ")
+  lost = worked.filter(day => closed.has(day) and day <= max(opens, finish))
+  listed = lost.map(day => long_date(nth_date(day))).join(", ")
+  text = write(show, simulation.simulate(show.model, 1, 1), 1, false)
+  expect text.contains("50% chance by {long_date(nth_date(finish))}\n")
+  expect text.contains("""
+    seed 1
+
+    CALENDAR
+      Work begins: {long_date(nth_date(open[0]))}
+      Working week: {week}, {clock_text(hours.start)}-{clock_text(hours.end)}
+      Closed: {if lost.is_empty() { "none" } else { listed }}
+      Working time before opening: {duration_text(allowed, hours)}
+
+    ODDS OF BEING READY: {if minutes <= allowed { 100 } else { 0 }}%
+    """)
+}
