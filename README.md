@@ -148,6 +148,10 @@ The longer arguments are in src/proofs/.
   day, and of each job being critical when late and when on time, are exact too. So a seed always
   gives the same counts, and those are the ones that the report is given.
 - If a file is accepted, every trial's finish fits in 32 bits, and has a date.
+- The calendar that the report is given is the one from which the day's length, the working minutes
+  before opening and the finish dates were worked out. The dates that it's given for "Closed" are
+  just that calendar's closed dates on worked weekdays, from its start to the later of opening day
+  and the last of those finish dates.
 - With `--check`, no report is written until the recount has agreed with its counts.
 
 The proofs rely on the claims of Stet's libraries, and on its fold over the cores giving a plain
@@ -159,7 +163,8 @@ loop's result. They don't say that a run ends, or never panics.
   and slips that are put in them are reported. That includes the refusal of a line that begins with
   `#`, and finding that `#` after characters that can't be seen.
 - The calendar: how many working minutes there are before opening, and each working day's date. Those
-  are compared with a walk through the real days.
+  are compared with a walk through the real days. So is the text of the report's calendar, including
+  that it's the file's, and that "Closed" has each date once, in order, and stops where it should.
 - That a plan with no circle is accepted, and that exactly the jobs in circles are named.
 - That the random numbers are xoshiro128++'s, and that the durations are triangular. The proofs only
   hold the vector code to the plain formulas.

@@ -1,7 +1,7 @@
 // Reads a production file, and checks that it can be simulated.
 import time { Date }
 import unicode
-import ./calendar { Calendar, ClockTime, Hours }
+import ./calendar { Calendar, ClockTime, Hours, weekday_of }
 import ./chains { finish_of }
 import ./draws { Estimate, drawn }
 import ./outline { JobLine, Outline, Refusal, mistake }
@@ -36,6 +36,25 @@ pub fn Production.parse(text: Str) -> Production {
         and follows_lines(result.model.plan, outline.jobs)
         and result.job_names.size == outline.jobs.size
         and every job, line in outline.jobs { result.job_names[job] == line.name }
+    }
+  }
+
+  // The calendar that the report shows is the one that gave the hours, the deadline and the dates.
+  claim if succeeds {
+    result.model.hours == result.calendar.hours
+      and result.model.deadline == result.calendar.minutes_before(result.opens_on, result.opens_at)
+      and result.calendar.working_days(result.dates.size) == result.dates
+  }
+
+  // The report lists just those days of the working week that weren't worked, up to the opening or
+  // the last possible finish.
+  claim if succeeds {
+    every date: Date {
+      result.closures.has(date)
+        == (result.calendar.closed.has(date)
+          and result.calendar.weekdays.has(weekday_of(date))
+          and result.calendar.first_day <= date
+          and (date <= result.opens_on or date <= result.dates[result.dates.size - 1]))
     }
   }
 
