@@ -29,28 +29,30 @@ pub fn Hours.day_of(self, finish: u32) -> Size {
   max(Int(finish) - 1, 0) / @minutes()
 }
 
+// Working time counts from `first_day`.
 pub data Calendar { first_day: Date, weekdays: Set<Weekday>, hours: Hours, closed: Set<Date> }
 
 fn Calendar.is_working_day(self, date: Date) -> Bool {
   @weekdays.has(weekday_of(date)) and not @closed.has(date)
 }
 
-// Whether closing on this date takes away a working day, up to `last`.
-fn Calendar.is_worked_if_open(self, date: Date, last: Date) -> Bool {
-  @first_day <= date <= last and @weekdays.has(weekday_of(date))
+// Whether closing on this date takes away a working day, from `first` to `last`.
+fn Calendar.is_worked_if_open(self, date: Date, first: Date, last: Date) -> Bool {
+  first <= date <= last and @weekdays.has(weekday_of(date))
 }
 
 // The closed dates that take away a working day up to `last`, in order.
 pub fn Calendar.closures(self, last: Date) -> List<Date> {
-  @closed.keys().filter(date => @is_worked_if_open(date, last)).sorted()
+  @closed.keys().filter(date => @is_worked_if_open(date, @first_day, last)).sorted()
 }
 
-// Of these closed dates, those that take away no working day up to `last`. A repeat is one of them.
-pub fn Calendar.needless_closures(self, dates: [Date], last: Date) -> List<Date> {
+// Of these closed dates, those that take away no working day from `first` to `last`. A repeat is
+// one of them.
+pub fn Calendar.needless_closures(self, dates: [Date], first: Date, last: Date) -> List<Date> {
   var seen = Set<Date>(), needless = List<Date>()
   for date in dates {
     is_repeat = not seen.add(date)
-    if is_repeat or not @is_worked_if_open(date, last) { needless.push(date) }
+    if is_repeat or not @is_worked_if_open(date, first, last) { needless.push(date) }
   }
 
   needless

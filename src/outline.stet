@@ -8,7 +8,7 @@ pub fn mistake(line: Int, message: Str) -> Refusal {
   Refusal { problems: ["line {line}: {message}"] }
 }
 
-// A setting that has no default is required.
+// A setting that has no default is required, apart from `today`.
 pub table Key | default: Str?         | example: Str {
   show        | "The show"            | "The Tempest"
   starts      | none                  | "2027-02-01"
@@ -16,6 +16,7 @@ pub table Key | default: Str?         | example: Str {
   days        | "Mon Tue Wed Thu Fri" | "Mon Tue Wed Thu Fri Sat"
   hours       | "09:00-17:00"         | "10:00-18:00"
   closed      | ""                    | "2027-02-15 2027-03-26"
+  today       | none                  | "2027-02-09"
 }
 
 data SettingLine { line: Int, value: Str }
@@ -133,12 +134,19 @@ pub fn Outline.line_of(self, key: Key) -> Int? { @settings.get(key)?.line }
 
 // Returns a setting's value, or its default, as `read` reads it.
 pub fn Outline.setting<T: Owned>(self, key: Key, read: fn(Str) -> T?) -> T {
-  example = "as in \"{key.name}: {key.example}\""
-  if @settings.get(key) is some(given) {
-    return read(given.value)
-      else fail mistake(given.line, "can't read this setting. Write it {example}")
-  }
+  if @optional_setting(key, read) is some(value) { return value }
 
-  default = key.default else fail Refusal { problems: ["\"{key.name}\" has to be set, {example}"] }
+  default = key.default
+    else fail Refusal { problems: ["\"{key.name}\" has to be set, {as_in(key)}"] }
   read(default) else panic("every default can be read")
 }
+
+// Returns none if the file doesn't have the setting.
+pub fn Outline.optional_setting<T: Owned>(self, key: Key, read: fn(Str) -> T?) -> T? {
+  given = try @settings.get(key)
+  value = read(given.value)
+    else fail mistake(given.line, "can't read this setting. Write it {as_in(key)}")
+  value
+}
+
+fn as_in(key: Key) -> Text { "as in \"{key.name}: {key.example}\"" }

@@ -39,7 +39,7 @@ test "a setting can't be missing, unreadable, unknown or repeated" {
   expect problems("\nstarts: soon")
     == [`line 2: can't read this setting. Write it as in "starts: 2027-02-01"`]
   expect problems("start: 2027-02-01")
-    == [`line 1: "start" isn't a setting. They are show, starts, opens, days, hours, closed`]
+    == [`line 1: "start" isn't a setting. They are show, starts, opens, days, hours, closed, today`]
   expect problems("show: A\nshow: B") == [`line 2: "show" is already set on line 1`]
 }
 
@@ -80,7 +80,12 @@ test "a setting that runs into the next job isn't taken for that job's name" {
     == [`line 1: this has both the setting "closed" and a job. Give each its own line`]
 }
 
+test "nor is today" {
+  expect problems("Today: 2027-02-09 Print posters | 1d | 1d | 2d")
+    == [`line 1: this has both the setting "today" and a job. Give each its own line`]
+}
+
 test "a job's name may still have a colon, or be a setting's word" {
-  name = each("Show: run-through", "Act 1: closed", "Closed rehearsal", "Hours")
+  name = each("Show: run-through", "Act 1: closed", "Closed rehearsal", "Hours", "Today")
   expect Outline.parse("{name} | 1d | 1d | 2d").jobs[0].name == name
 }

@@ -12,6 +12,9 @@ import ./values
 
 pub data Production {
   title: Text,
+  starts: Date,
+  // The file tells how things stand before this day's work.
+  today: Date?,
   opens_on: Date,
   opens_at: ClockTime,
   job_names: List<Text>,
@@ -60,8 +63,10 @@ pub fn Production.parse(text: Str) -> Production {
 
   file = Outline.parse(text)
   closed = file.setting(:closed, values.dates)
+  starts = file.setting(:starts, value => Date.parse(value))
+  today = file.optional_setting(:today, value => Date.parse(value))
   calendar = Calendar {
-    first_day: file.setting(:starts, value => Date.parse(value)),
+    first_day: max(starts, today else starts),
     weekdays: file.setting(:days, values.weekdays),
     hours: file.setting(:hours, values.hours),
     closed: Set.of(closed),
@@ -70,7 +75,8 @@ pub fn Production.parse(text: Str) -> Production {
   (opens_on, opens_at) = file.setting(:opens, values.date_and_time)
   deadline = calendar.minutes_before(opens_on, opens_at)
   if deadline == 0 {
-    fail Refusal { problems: ["there's no working time between the start and opening"] }
+    counting = if calendar.first_day > starts { ", counting from \"today\"" } else { "" }
+    fail Refusal { problems: ["there's no working time between the start and opening{counting}"] }
   }
 
   if file.jobs.is_empty() { fail Refusal { problems: ["there are no jobs"] } }
@@ -84,11 +90,13 @@ pub fn Production.parse(text: Str) -> Production {
   }
 
   last_day = max(opens_on, dates[dates.size - 1])
-  warnings = closure_warnings(file, calendar.needless_closures(closed, last_day))
+  warnings = closure_warnings(file, calendar.needless_closures(closed, starts, last_day))
     + file.jobs.flat_map(wait_warnings)
 
   Production {
     title: file.setting(:show, value => some("{value}")),
+    starts,
+    today,
     opens_on,
     opens_at,
     job_names: file.jobs.map(job => "{job.name}"),

@@ -67,6 +67,28 @@ test "there has to be work to do, and time to do it in" {
     == ["there's no working time between the start and opening"]
 }
 
+test "today has to be a date, with working time between it and opening" {
+  expect problems(heading + "today: {each("", "Tuesday", "2027-02-02 12:00")}\nSew | 1h | 2h | 3h")
+    == [`line 3: can't read this setting. Write it as in "today: 2027-02-09"`]
+  expect problems(heading + "today: 2027-02-06\nSew | 1h | 2h | 3h")
+    == [`there's no working time between the start and opening, counting from "today"`]
+  expect Production.parse(heading + "today: 2027-02-05\nSew | 1h | 2h | 3h").model.deadline == 180
+}
+
+test "a closed date gets no warning just for being before today" {
+  show = Production.parse("""
+    starts: 2027-02-01
+    today: 2027-02-09
+    opens: 2027-02-12 19:30
+    closed: 2027-01-29 2027-02-01 2027-02-06 2027-02-08 2027-02-09
+    Sew | 1h | 2h | 3h
+    """)
+
+  expect show.closures.map(date => date.day) == [9]
+  expect show.warnings
+    == ["line 4: check these closed dates, which change nothing: 2027-01-29, 2027-02-06"]
+}
+
 test "a schedule that could overflow a lane or the calendar is refused" {
   text = each(
     heading + "A | 0 | 0 | 4294967295m\nB | 0 | 0 | 1m | A",
@@ -210,6 +232,7 @@ fn any_lines(edit rng: random.Rng) -> List<Text> {
     "days: Mon Tue Thu",
     "hours: 10:00-17:00",
     "closed: 2027-02-02",
+    "today: 2027-02-04",
   ]
   rng.shuffle(edit lines)
   for job in any_file(edit rng, 7 * 60).jobs { lines.append(["// Next", job.join(" | ")]) }

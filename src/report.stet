@@ -38,9 +38,11 @@ fn calendar_used(show: Production) -> Text {
   hours = show.calendar.hours
   days = Weekday.all.filter(day => show.calendar.weekdays.has(day)).map(day => day.short_name)
   closed = if show.closures.is_empty() { "none" } else { show.closures.map(long_date).join(", ") }
+  today = if show.today is some(date) { "  Today: {long_date(date)}\n" } else { "" }
+  begins = if show.calendar.first_day > show.starts { "resumes" } else { "begins" }
   """
     CALENDAR
-      Work begins: {long_date(show.dates[0])}
+    {today}  Work {begins}: {long_date(show.dates[0])}
       Working week: {days.join(" ")}, {clock_time(hours.start)}-{clock_time(hours.end)}
       Closed: {closed}
       Working time before opening: {duration_text(show.model.deadline, hours)}

@@ -131,9 +131,11 @@ test "the calendar in the report is the file's, and the one behind its odds" (
 ) {
   var rng = random.new(seed)
   (starts, opens) = (rng.below(7), 7 + rng.below(21))
+  today: Int? = each(none, some(rng.below(14)))
+  first = max(starts, today else 0)
   weekdays = Set.of(List.filled_by(1 + rng.below(9), _ => rng.below(7))).keys()
   closed = List.filled_by(rng.below(20), _ => rng.below(40))
-  worked = List.filled_by(400, day => day).filter(day => day >= starts and weekdays.has(day % 7))
+  worked = List.filled_by(400, day => day).filter(day => day >= first and weekdays.has(day % 7))
   open = worked.filter(day => not closed.has(day))
   on_opening_day = if open.has(opens) {
     (opens_at - hours.start).clamp(0, hours.minutes())
@@ -146,6 +148,7 @@ test "the calendar in the report is the file's, and the one behind its odds" (
   minutes = each(1, allowed, allowed + 1, allowed + 5 * hours.minutes())
   show = Production.parse("""
     starts: {nth_date(starts)}
+    {if today is some(day) { "today: {nth_date(day)}" } else { "" }}
     opens: {nth_date(opens)} {clock_text(opens_at)}
     days: {weekdays.map(day => Weekday.all[day].short_name.upper_ascii()).join(",")}
     hours: {clock_text(hours.start)} - {clock_text(hours.end)}
@@ -165,8 +168,8 @@ test "the calendar in the report is the file's, and the one behind its odds" (
   expect text.contains("""
     seed 1
 
-    CALENDAR
-      Work begins: {long_date(nth_date(open[0]))}
+    CALENDAR{if today is some(day) { "\n  Today: {long_date(nth_date(day))}" } else { "" }}
+      Work {if first > starts { "resumes" } else { "begins" }}: {long_date(nth_date(open[0]))}
       Working week: {week}, {clock_text(hours.start)}-{clock_text(hours.end)}
       Closed: {if lost.is_empty() { "none" } else { listed }}
       Working time before opening: {duration_text(allowed, hours)}
