@@ -399,3 +399,82 @@ test "the calendar may end its days at 24:00, and be closed on opening day" with
       """
   })
 }
+
+test "work may be done or under way before the start" with scenarios {
+  with_tool(() => {
+    write_file(
+      "show.txt",
+      """
+        starts: 2027-02-01
+        today: 2027-01-25
+        opens: 2027-02-03 19:30
+        Design | 5d | 6d | 9d | | done
+        Build  | 1d | 1d | 2d | Design | left 1d, 3d, 4d
+        Props  | 1h | 2h | 3h | Design | left 0, 0, 0
+        """,
+    )
+    result = run_command("show.txt -n 100")
+    expect result.exit_code == 0 and result.stderr == ""
+    expect result.stdout == """
+      The show opens on Wed 3 Feb 2027 at 19:30.
+      3 jobs (1 done, 2 under way), 100 trials, seed 1
+
+      CALENDAR
+        Today: Mon 25 Jan 2027
+        Work begins: Mon 1 Feb 2027
+        Working week: Mon Tue Wed Thu Fri, 09:00-17:00
+        Closed: none
+        Working time before opening: 3d
+
+      ODDS OF BEING READY: 72.0% (range 62.5-79.9%)
+      72 trials on time, 28 late
+
+      LIKELY FINISH
+        10% chance by Tue 2 Feb 2027
+        50% chance by Wed 3 Feb 2027
+        80% chance by Thu 4 Feb 2027
+        95% chance by Thu 4 Feb 2027
+
+        Done by the end of  Chance        Range
+        Tue 2 Feb 2027       19.0%   12.5-27.8%           ###########
+        Wed 3 Feb 2027       72.0%   62.5-79.9%  opening  ##############################
+        Thu 4 Feb 2027        100%  96.3-100.0%  late     ################
+
+      HOW OFTEN EACH JOB IS ON THE CRITICAL PATH
+        Job    When late        Range  When on time        Range  May overrun
+        Build       100%  87.9-100.0%          100%  94.9-100.0%           1d
+        Add --all to see the other 1 job.
+
+      Each range is a 95% confidence interval. It covers only the luck of the draw, which more
+      trials reduce, and not any error in the estimates.
+
+      """
+  })
+}
+
+test "progress that can't be right is refused, and gets no report" with scenarios {
+  today = "starts: 2027-02-01\ntoday: 2027-02-03\nopens: 2027-02-12 19:30\n"
+  (text, problem) = each(
+    (
+      today + "Design | 1d | 2d | 3d | | left 1h, 2h, 4h\nBuild | 1d | 2d | 3d | Design | done\n",
+      `line 5: "Build" is done, but waits for "Design" (line 4), which isn't done`,
+    ),
+    (
+      "starts: 2027-02-01\nopens: 2027-02-12 19:30\n"
+        + "Design | 1d | 2d | 3d | | done\nBuild | 1d | 2d | 3d | Design\n",
+      `line 3: "Design" is done, so "today" is needed, as in "today: 2027-02-09"`,
+    ),
+    (
+      today
+        + "Design | 1d | 2d | 3d | Budget | done\nBudget | 1d | 2d | 3d | Design | done\n"
+        + "Build | 1d | 2d | 3d | Design\n",
+      `jobs wait on each other in a circle: "Design" (line 4) waits for "Budget" (line 5), which waits for "Design"`,
+    ),
+  )
+
+  with_tool(() => {
+    write_file("show.txt", text)
+    expect run_command("show.txt -n 100")
+      == CommandResult { exit_code: 1, stderr: "odds: show.txt: {problem}\n" }
+  })
+}

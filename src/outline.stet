@@ -28,6 +28,7 @@ pub data JobLine {
   likeliest: Str,
   longest: Str,
   waits_for: List<Str>,
+  status: Str,
 }
 
 pub type Outline { settings: Map<Key, SettingLine>, pub readonly jobs: List<JobLine> }
@@ -113,10 +114,10 @@ fn parse_job(line: Int, content: Str) -> JobLine {
   }
 
   var cells = content.split('|').map(cell => cell.trim())
-  if cells.size == 4 { cells.push("") }
-  [name, shortest, likeliest, longest, waits] = cells else fail mistake(
+  if cells.size >= 4 { cells.grow_to(6, "") }
+  [name, shortest, likeliest, longest, waits, status] = cells else fail mistake(
     line,
-    "a job is written as: name | shortest | likeliest | longest | jobs that it waits for",
+    "a job is written as: name | shortest | likeliest | longest | jobs that it waits for | status",
   )
   if name.is_empty() { fail mistake(line, "the job has no name") }
   if name.has(',') { fail mistake(line, "a job's name can't have a comma in it") }
@@ -127,7 +128,7 @@ fn parse_job(line: Int, content: Str) -> JobLine {
     waits.split(',').map(other => other.trim())
   }
 
-  JobLine { line, name, shortest, likeliest, longest, waits_for }
+  JobLine { line, name, shortest, likeliest, longest, waits_for, status }
 }
 
 pub fn Outline.line_of(self, key: Key) -> Int? { @settings.get(key)?.line }
@@ -149,4 +150,4 @@ pub fn Outline.optional_setting<T: Owned>(self, key: Key, read: fn(Str) -> T?) -
   value
 }
 
-fn as_in(key: Key) -> Text { "as in \"{key.name}: {key.example}\"" }
+pub fn as_in(key: Key) -> Text { "as in \"{key.name}: {key.example}\"" }

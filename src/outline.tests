@@ -10,7 +10,7 @@ fn problems(text: Str) -> List<Text> {
 
 test "settings and jobs are found among comments, blank lines and Windows line endings" {
   outline = Outline.parse(
-    "\u{feff}// A | B\r\n\r\n Show : Act 1: Storm\r\n#2 boom|1h|2h|3h\r\nFocus | 1m | 2m | 3m | a, b c\r\n"
+    "\u{feff}// A | B\r\n\r\n Show : Act 1: Storm\r\n#2 boom|1h|2h|3h\r\nFocus | 1m | 2m | 3m | a, b c | Done \r\n"
   )
   expect outline.setting(:show, value => some("{value}")) == "Act 1: Storm"
   expect outline.setting(:hours, value => some("{value}")) == "09:00-17:00"
@@ -22,6 +22,7 @@ test "settings and jobs are found among comments, blank lines and Windows line e
       likeliest: "2h",
       longest: "3h",
       waits_for: [],
+      status: "",
     },
     JobLine {
       line: 5,
@@ -30,6 +31,7 @@ test "settings and jobs are found among comments, blank lines and Windows line e
       likeliest: "2m",
       longest: "3m",
       waits_for: ["a", "b c"],
+      status: "Done",
     },
   ]
 }
@@ -47,8 +49,8 @@ test "a line that isn't a whole job is refused" {
   expect problems("Paint 1d 2d 4d") == [
     `line 1: expected a setting, as in "starts: 2027-02-01", or a job, as in "Paint | 1d | 2d | 4d"`,
   ]
-  expect problems(each("Paint | 1d | 2d", "Paint | 1d | 2d | 4d | Build | Buy")) == [
-    "line 1: a job is written as: name | shortest | likeliest | longest | jobs that it waits for",
+  expect problems(each("Paint | 1d | 2d", "Paint | 1d | 2d | 4d | Build | done | Buy")) == [
+    "line 1: a job is written as: name | shortest | likeliest | longest | jobs that it waits for | status",
   ]
   expect problems(" | 1d | 2d | 4d") == ["line 1: the job has no name"]
   expect problems("Cut, sew | 1d | 2d | 4d") == ["line 1: a job's name can't have a comma in it"]

@@ -7,6 +7,7 @@ import ./draws { Estimate, drawn }
 import ./outline { JobLine, Outline, Refusal, mistake }
 import ./plain
 import ./plan { Circle, Plan }
+import ./progress { Status }
 import ./simulation { Model }
 import ./values
 
@@ -18,6 +19,8 @@ pub data Production {
   opens_on: Date,
   opens_at: ClockTime,
   job_names: List<Text>,
+  statuses: List<Status>,
+  // The work that's left.
   model: Model,
   calendar: Calendar,
   // The closed dates that take away a working day, up to the opening or the last possible finish.
@@ -26,7 +29,7 @@ pub data Production {
   dates: List<Date>,
   // Lines for the user about what does nothing, and so may be a typo for something that would.
   warnings: List<Text>,
-} where job_names.size == model.estimates.size
+} where job_names.size == model.estimates.size, statuses.size == job_names.size
 
 pub fn Production.parse(text: Str) -> Production {
   // Any trial's finish fits in a lane of the full passes, and has a date.
@@ -81,8 +84,16 @@ pub fn Production.parse(text: Str) -> Production {
 
   if file.jobs.is_empty() { fail Refusal { problems: ["there are no jobs"] } }
 
-  estimates = file.jobs.map(job => read_estimate(job, calendar.hours))
-  model = Model { plan: make_plan(file.jobs), estimates, deadline, hours: calendar.hours }
+  planned = file.jobs.map(job => {
+    read_estimate(job.line, [job.shortest, job.likeliest, job.longest], calendar.hours)
+  })
+
+  statuses = file.jobs.map(job => read_status(job, calendar.hours))
+  plan = make_plan(file.jobs)
+  check_progress(file.jobs, statuses, plan, today)
+
+  estimates = List.filled_by(planned.size, job => statuses[job].time_left(planned[job]))
+  model = Model { plan, estimates, deadline, hours: calendar.hours }
   dates = possible_dates(model, calendar) else fail Refusal {
     problems: [
       "at their longest, the jobs would take thousands of years, or run past the year 9999",
@@ -100,12 +111,18 @@ pub fn Production.parse(text: Str) -> Production {
     opens_on,
     opens_at,
     job_names: file.jobs.map(job => "{job.name}"),
+    statuses,
     model,
     calendar,
     closures: calendar.closures(last_day),
     dates,
     warnings,
   }
+}
+
+// The jobs that can still threaten the show, in the file's order.
+pub fn Production.unfinished_jobs(self) -> List<Int> {
+  List.filled_by(@statuses.size, job => job).filter(job => @statuses[job] is not :done)
 }
 
 // A company may paste in all its holidays, so these get just one line.
@@ -127,12 +144,47 @@ fn wait_warnings(job: JobLine) -> List<Text> {
   warnings
 }
 
-fn read_estimate(job: JobLine, hours: Hours) -> Estimate {
-  shortest = read_duration(job.line, job.shortest, hours)
-  likeliest = read_duration(job.line, job.likeliest, hours)
-  longest = read_duration(job.line, job.longest, hours)
+fn read_status(job: JobLine, hours: Hours) -> Status {
+  if job.status.is_empty() { return :not_begun }
+  if job.status.equals_no_case_ascii("done") { return :done }
+
+  if values.after_word(job.status, "left") is some(rest)
+      and rest.split(',').map(text => text.trim()) is [shortest, likeliest, longest] {
+    return :left(read_estimate(job.line, [shortest, likeliest, longest], hours))
+  }
+
+  fail mistake(job.line, "can't use \"{job.status}\" as a status. {status_examples}")
+}
+
+const status_examples = `Write one such as "done" or "left 1d, 2d 4h, 4d"`
+
+// Refuses progress that has no date or can't have been made, and a file with nothing left to do.
+fn check_progress(jobs: [JobLine], statuses: [Status], plan: Plan, today: Date?) {
+  for job, status in statuses {
+    if not status.has_begun() { continue }
+    line = jobs[job].line
+    begun = "\"{jobs[job].name}\" is {if status is :done { "done" } else { "under way" }}"
+    if today is none {
+      fail mistake(line, "{begun}, so \"today\" is needed, {outline.as_in(:today)}")
+    }
+
+    for earlier in plan.waits_for(job) {
+      if statuses[earlier] is :done { continue }
+      fail mistake(line, "{begun}, but waits for {name_and_line(jobs[earlier])}, which isn't done")
+    }
+  }
+
+  if statuses.all(status => status is :done) {
+    fail Refusal { problems: ["all the jobs are done, so there are no odds to give"] }
+  }
+}
+
+fn read_estimate(line: Int, texts: [Str; 3], hours: Hours) -> Estimate {
+  shortest = read_duration(line, texts[0], hours)
+  likeliest = read_duration(line, texts[1], hours)
+  longest = read_duration(line, texts[2], hours)
   if not (shortest <= likeliest <= longest) {
-    fail mistake(job.line, "the durations have to be in the order shortest, likeliest, longest")
+    fail mistake(line, "the durations have to be in the order shortest, likeliest, longest")
   }
 
   Estimate { shortest, likeliest, longest }

@@ -89,6 +89,75 @@ test "a closed date gets no warning just for being before today" {
     == ["line 4: check these closed dates, which change nothing: 2027-01-29, 2027-02-06"]
 }
 
+const midway = "{heading}today: 2027-02-02\n"
+
+fn status_of(text: Str) -> Status {
+  Production.parse("{midway}Sew | 1h | 2h | 3h | | {text}\nFit | 1h | 1h | 1h").statuses[0]
+}
+
+test "a status may be empty, and its words may be in any case" {
+  expect status_of("") == :not_begun
+  expect status_of(each("done", "DONE")) == :done
+  expect status_of(each("left 0, 1d 4h, 2d", "Left\t 0,12h ,2d"))
+    == :left(Estimate { shortest: 0, likeliest: 720, longest: 960 })
+}
+
+test "anything else in the last column is refused" {
+  text = each("Cut", "done 2027-02-01", "left", "left 1h, 2h", "left 1h, 2h, 3h,", "left0, 0, 0")
+  expect problems("{midway}Sew | 1h | 2h | 3h | | {text}")
+    == ["line 4: can't use \"{text}\" as a status. {status_examples}"]
+}
+
+test "the time that's left has to be readable and in order, and so do a begun job's estimates" {
+  expect problems(
+    midway + each("Sew | 1h | 2h | 3h | | left 1h, 2, 3h", "Sew | 1h | 2 | 3h | | done")
+  ) == [`line 4: can't use "2" as a duration. Write one such as 45m, 1.5d or 2h 30m`]
+  expect problems("{midway}Sew | 1h | 2h | 3h | | left {each("2h, 1h, 3h", "1h, 1d, 7h")}")
+    == ["line 4: the durations have to be in the order shortest, likeliest, longest"]
+}
+
+test "progress needs today" {
+  (status, words) = each(("done", "done"), ("left 0, 1h, 2h", "under way"))
+  expect problems("{heading}Sew | 1h | 2h | 3h | | {status}\nFit | 1h | 2h | 3h | Sew")
+    == ["line 3: \"Sew\" is {words}, so \"today\" is needed, as in \"today: 2027-02-09\""]
+}
+
+test "a job can't have begun before all that it waits for is done" {
+  (status, words) = each(("done", "done"), ("left 0, 1h, 2h", "under way"))
+  jobs = """
+    Cut | 1h | 2h | 3h | | done
+    Fit | 1h | 2h | 3h | Cut, Sew | {status}
+    Sew | 1h | 2h | 3h | | {each("", "left 0, 0, 0")}
+    """
+
+  expect problems(midway + jobs)
+    == ["line 5: \"Fit\" is {words}, but waits for \"Sew\" (line 6), which isn't done"]
+}
+
+test "some job has to be left" {
+  expect problems(midway + "Sew | 1h | 2h | 3h | | done\nFit | 1h | 2h | 3h | Sew | done")
+    == ["all the jobs are done, so there are no odds to give"]
+}
+
+test "a circle is named whichever of its jobs are done" {
+  jobs = """
+    Sew | 1h | 2h | 3h | Fit | done
+    Fit | 1h | 2h | 3h | Sew | {each("done", "left 0, 1h, 2h", "")}
+    {each("", "Parade | 1h | 2h | 3h | Fit")}
+    """
+
+  expect problems(midway + jobs) == [
+    `jobs wait on each other in a circle: "Sew" (line 4) waits for "Fit" (line 5), which waits for "Sew"`,
+  ]
+}
+
+test "the longest schedule is of the time that's left" {
+  sew = "Sew | 0 | 0 | 4294967295m"
+  expect problems("{midway}{sew} | | {each("done", "left 0, 0, 1h")}\nFit | 0 | 0 | 1m | Sew") == []
+  expect problems("{midway}Sew | 0 | 0 | 0 | | left 0, 0, 4294967295m")
+    == ["at their longest, the jobs would take thousands of years, or run past the year 9999"]
+}
+
 test "a schedule that could overflow a lane or the calendar is refused" {
   text = each(
     heading + "A | 0 | 0 | 4294967295m\nB | 0 | 0 | 1m | A",

@@ -29,9 +29,18 @@ fn heading(show: Production, tally: Tally, seed: u64) -> Text {
   clock = clock_time(show.opens_at)
   """
     {printf.replace_control_chars(show.title)} opens on {long_date(show.opens_on)} at {clock}.
-    {counted(show.job_names.size, "job")}, {counted(tally.trials(), "trial")}, seed {seed}
+    {job_count(show)}, {counted(tally.trials(), "trial")}, seed {seed}
 
     """
+}
+
+fn job_count(show: Production) -> Text {
+  jobs = counted(show.job_names.size, "job")
+  if show.today is none { return jobs }
+
+  done = show.statuses.count(status => status is :done)
+  under_way = show.statuses.count(status => status is :left(_))
+  "{jobs} ({done.with_commas()} done, {under_way.with_commas()} under way)"
 }
 
 fn calendar_used(show: Production) -> Text {
@@ -102,8 +111,8 @@ const max_threats = 20
 fn threats(show: Production, tally: Tally, all_jobs: Bool) -> Text {
   counts = tally.jobs.map(job => if tally.late > 0 { job.when_late } else { job.when_on_time })
   overruns = show.model.estimates.map(estimate => Int(estimate.longest - estimate.likeliest))
-  ranked = List.filled_by(counts.size, job => job).sorted_by(job => (-counts[job], -overruns[job]))
-  ever_critical = counts.count(count => count > 0)
+  ranked = show.unfinished_jobs().sorted_by(job => (-counts[job], -overruns[job]))
+  ever_critical = ranked.count(job => counts[job] > 0)
   listed = ranked.first_items(if all_jobs { ranked.size } else { min(ever_critical, max_threats) })
 
   var rows: List<List<Text>> = [

@@ -79,6 +79,27 @@ test "if no trial is late, jobs are ranked by the others" {
     """
 }
 
+test "a job that's done is never listed or counted, even if the tally has it as critical" {
+  show = show_with("""
+    today: 2027-02-02
+    Cut | 1d | 2d | 9d | | done
+    Sew | 1d | 2d | 9d | Cut | left 0, 1h, 3h
+    Buy | 0 | 0 | 0
+    """)
+
+  tally = Tally { late: 100, jobs: critical_in([(100, 0), (100, 0), (0, 0)]) }
+  expect threats(show, tally, all_jobs: false) == """
+    HOW OFTEN EACH JOB IS ON THE CRITICAL PATH
+      Job  When late        Range  When on time  Range  May overrun
+      Sew       100%  96.3-100.0%             -      -           2h
+      Add --all to see the other 1 job.
+
+    """
+
+  rows = threats(show, tally, all_jobs: true).lines()[2..].map(row => "{row[2..5]}")
+  expect rows == ["Sew", "Buy"]
+}
+
 test "a duration in the report reads back as the same minutes" (minutes: u32, hours: Hours) {
   expect values.duration(duration_text(minutes, hours), hours) == minutes
 }

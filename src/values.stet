@@ -65,6 +65,13 @@ pub fn dates(text: Str) -> List<Date>? {
   all
 }
 
+// What follows the text's first word, if that's this word in any case.
+pub fn after_word(text: Str, word: Str) -> Str? {
+  first = try text.words().first()
+  if not first.equals_no_case_ascii(word) { return none }
+  text.trim_start()[first.size..].trim_start()
+}
+
 // Items are separated by spaces, commas or both.
 fn list_items(text: Str) -> List<Str> {
   text.split(',').list().flat_map(part => part.words().list())
