@@ -60,15 +60,30 @@ pub fn Calendar.needless_closures(self, dates: [Date], first: Date, last: Date) 
 
 // How many minutes can be worked before this time on this date.
 pub fn Calendar.minutes_before(self, date: Date, clock: ClockTime) -> Size {
-  var minutes = 0
-  for number in @first_day.day_number()..=date.day_number() {
-    day = Date.from_day_number(number)
-    if not @is_working_day(day) { continue }
-    end = if day == date { clock.clamp(@hours.start, @hours.end) } else { @hours.end }
-    minutes += end - @hours.start
+  @minutes_before_each([(date, clock)])[0]
+}
+
+// The same for many times, with just one walk through the days.
+pub fn Calendar.minutes_before_each(self, times: [(Date, ClockTime)]) -> List<Size> {
+  first = @first_day.day_number()
+  last = times.map(((date, _)) => date.day_number()).max() else first
+
+  // The minutes before each day begins.
+  var before_day: List<Size> = [0]
+  for number in first..last {
+    whole_day = @minutes_on(Date.from_day_number(number), @hours.end)
+    before_day.push(before_day[number - first] + whole_day)
   }
 
-  minutes
+  times.map(((date, clock)) => {
+    day = date.day_number() - first
+    if day < 0 { 0 } else { before_day[day] + @minutes_on(date, clock) }
+  })
+}
+
+// How many minutes of this one day can be worked before this time.
+fn Calendar.minutes_on(self, date: Date, clock: ClockTime) -> Size {
+  if @is_working_day(date) { clock.clamp(@hours.start, @hours.end) - @hours.start } else { 0 }
 }
 
 const last_date = Date { year: 9999, month: 12, day: 31 }

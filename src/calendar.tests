@@ -22,6 +22,18 @@ test "only the working hours before a time count" {
   expect office().minutes_before(date("2027-02-15"), 12 * 60) == 960
 }
 
+test "many times may be asked about at once, in any order" {
+  times: [(Date, ClockTime); 4] = [
+    (date("2027-02-16"), 10 * 60),
+    (date("2026-02-16"), 10 * 60),
+    (date("2027-02-11"), 24 * 60),
+    (date("2027-02-16"), 0),
+  ]
+
+  expect office().minutes_before_each(times) == [1020, 0, 480, 960]
+  expect office().minutes_before_each([]) == []
+}
+
 test "the calendar ends with the year 9999" {
   last_days = Calendar { ..office(), first_day: date("9999-12-30") }
   expect last_days.working_days(2) == [date("9999-12-30"), date("9999-12-31")]

@@ -452,7 +452,7 @@ test "work may be done or under way before the start" with scenarios {
   })
 }
 
-test "progress that can't be right is refused, and gets no report" with scenarios {
+test "a status that can't be right is refused, and gets no report" with scenarios {
   today = "starts: 2027-02-01\ntoday: 2027-02-03\nopens: 2027-02-12 19:30\n"
   (text, problem) = each(
     (
@@ -469,6 +469,10 @@ test "progress that can't be right is refused, and gets no report" with scenario
         + "Design | 1d | 2d | 3d | Budget | done\nBudget | 1d | 2d | 3d | Design | done\n"
         + "Build | 1d | 2d | 3d | Design\n",
       `jobs wait on each other in a circle: "Design" (line 4) waits for "Budget" (line 5), which waits for "Design"`,
+    ),
+    (
+      today + "Build | 1d | 2d | 3d\nSteel arrives | 0 | 0 | 1h | | not before 2027-02-15\n",
+      `line 5: a job with "not before" needs a shortest duration above 0`,
     ),
   )
 

@@ -7,7 +7,7 @@ import ./draws { Estimate, drawn }
 import ./outline { JobLine, Outline, Refusal, mistake }
 import ./plain
 import ./plan { Circle, Plan }
-import ./progress { Status }
+import ./progress { Hold, NotBefore, Status }
 import ./simulation { Model }
 import ./values
 
@@ -20,7 +20,8 @@ pub data Production {
   opens_at: ClockTime,
   job_names: List<Text>,
   statuses: List<Status>,
-  // The work that's left.
+  holds: List<Hold>,
+  // The work that's left. Its jobs are the file's, and then the holds.
   model: Model,
   calendar: Calendar,
   // The closed dates that take away a working day, up to the opening or the last possible finish.
@@ -29,7 +30,7 @@ pub data Production {
   dates: List<Date>,
   // Lines for the user about what does nothing, and so may be a typo for something that would.
   warnings: List<Text>,
-} where job_names.size == model.estimates.size, statuses.size == job_names.size
+} where job_names.size + holds.size == model.estimates.size, statuses.size == job_names.size
 
 pub fn Production.parse(text: Str) -> Production {
   // Any trial's finish fits in a lane of the full passes, and has a date.
@@ -90,19 +91,23 @@ pub fn Production.parse(text: Str) -> Production {
 
   statuses = file.jobs.map(job => read_status(job, calendar.hours))
   plan = make_plan(file.jobs)
+  check_dates(file.jobs, statuses, planned)
   check_progress(file.jobs, statuses, plan, today)
 
-  estimates = List.filled_by(planned.size, job => statuses[job].time_left(planned[job]))
-  model = Model { plan, estimates, deadline, hours: calendar.hours }
-  dates = possible_dates(model, calendar) else fail Refusal {
-    problems: [
-      "at their longest, the jobs would take thousands of years, or run past the year 9999",
-    ],
+  holds = progress.find_holds(statuses, calendar) else fail too_long()
+  model = Model {
+    plan: progress.plan_left(plan, holds),
+    estimates: progress.estimates_left(planned, statuses, holds),
+    deadline,
+    hours: calendar.hours,
   }
+
+  dates = possible_dates(model, calendar) else fail too_long()
 
   last_day = max(opens_on, dates[dates.size - 1])
   warnings = closure_warnings(file, calendar.needless_closures(closed, starts, last_day))
     + file.jobs.flat_map(wait_warnings)
+    + date_warnings(file.jobs, statuses, starts)
 
   Production {
     title: file.setting(:show, value => some("{value}")),
@@ -112,6 +117,7 @@ pub fn Production.parse(text: Str) -> Production {
     opens_at,
     job_names: file.jobs.map(job => "{job.name}"),
     statuses,
+    holds,
     model,
     calendar,
     closures: calendar.closures(last_day),
@@ -123,6 +129,14 @@ pub fn Production.parse(text: Str) -> Production {
 // The jobs that can still threaten the show, in the file's order.
 pub fn Production.unfinished_jobs(self) -> List<Int> {
   List.filled_by(@statuses.size, job => job).filter(job => @statuses[job] is not :done)
+}
+
+fn too_long() -> Refusal {
+  Refusal {
+    problems: [
+      "at their longest, the jobs would take thousands of years, or run past the year 9999",
+    ],
+  }
 }
 
 // A company may paste in all its holidays, so these get just one line.
@@ -144,6 +158,18 @@ fn wait_warnings(job: JobLine) -> List<Text> {
   warnings
 }
 
+fn date_warnings(jobs: [JobLine], statuses: [Status], starts: Date) -> List<Text> {
+  var warnings = List<Text>()
+  for job, status in statuses {
+    if status is :not_before(until) and until.date < starts {
+      problem = "which is earlier than \"starts\": {until.date}"
+      warnings.push("line {jobs[job].line}: check this job's \"not before\", {problem}")
+    }
+  }
+
+  warnings
+}
+
 fn read_status(job: JobLine, hours: Hours) -> Status {
   if job.status.is_empty() { return :not_begun }
   if job.status.equals_no_case_ascii("done") { return :done }
@@ -153,10 +179,30 @@ fn read_status(job: JobLine, hours: Hours) -> Status {
     return :left(read_estimate(job.line, [shortest, likeliest, longest], hours))
   }
 
+  if read_not_before(job.status) is some(until) { return :not_before(until) }
+
   fail mistake(job.line, "can't use \"{job.status}\" as a status. {status_examples}")
 }
 
-const status_examples = `Write one such as "done" or "left 1d, 2d 4h, 4d"`
+const status_examples =
+  `Write one such as "done", "left 1d, 2d 4h, 4d" or "not before 2027-03-01 14:00"`
+
+fn read_not_before(status: Str) -> NotBefore? {
+  text = try values.after_word(try values.after_word(status, "not"), "before")
+  if Date.parse(text) is some(date) { return NotBefore { date, clock: none } }
+
+  (date, clock) = try values.date_and_time(text)
+  NotBefore { date, clock }
+}
+
+// A job that starts on its date and takes no time would seem to finish on the working day before.
+fn check_dates(jobs: [JobLine], statuses: [Status], planned: [Estimate]) {
+  for job, status in statuses {
+    if status is :not_before(_) and planned[job].shortest == 0 {
+      fail mistake(jobs[job].line, "a job with \"not before\" needs a shortest duration above 0")
+    }
+  }
+}
 
 // Refuses progress that has no date or can't have been made, and a file with nothing left to do.
 fn check_progress(jobs: [JobLine], statuses: [Status], plan: Plan, today: Date?) {

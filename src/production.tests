@@ -108,6 +108,76 @@ test "anything else in the last column is refused" {
     == ["line 4: can't use \"{text}\" as a status. {status_examples}"]
 }
 
+test "a not before is a date, with or without a time" {
+  date = Date { year: 2027, month: 3, day: 1 }
+  expect status_of("not before 2027-03-01") == :not_before(NotBefore { date, clock: none })
+  expect status_of("NOT  Before\t2027-03-01  00:00") == :not_before(NotBefore { date, clock: 0 })
+
+  text = each(
+    "not before",
+    "before 2027-03-01",
+    "notbefore 2027-03-01",
+    "not before2027-03-01",
+    "not after 2027-03-01",
+    "not before 2027-02-29",
+    "not before 14:00",
+    "not before 2027-03-01 2pm",
+    "not before 2027-03-01 14:00 done",
+    "done, not before 2027-03-01",
+  )
+
+  expect problems("{midway}Sew | 1h | 2h | 3h | | {text}")
+    == ["line 4: can't use \"{text}\" as a status. {status_examples}"]
+}
+
+test "a job with a date has to take some time, even once the date has passed" {
+  job = "Steel | {each("0", "0.1m")} | 1h | 1h | | not before {each("2027-02-01", "2027-02-15")}"
+  expect problems(midway + job)
+    == [`line 4: a job with "not before" needs a shortest duration above 0`]
+}
+
+test "a not before gets a warning if it's earlier than starts, but not just than today" {
+  show = Production.parse("""
+    {midway}A | 1h | 1h | 1h | | not before 2027-01-31 23:59
+    B | 1h | 1h | 1h | | not before 2027-02-01
+    C | 1h | 1h | 1h | | not before 2027-03-01
+    """)
+
+  expect show.warnings
+    == [`line 4: check this job's "not before", which is earlier than "starts": 2027-01-31`]
+}
+
+test "a job waits for the later of its date and its waits, in working time from today" {
+  (date, start) = each(
+    ("2027-02-01", 60),
+    ("2027-02-02 10:01", 61),
+    ("2027-02-03", 480),
+    ("2027-02-05 19:00", 4 * 480),
+    ("2027-02-07 12:00", 4 * 480),
+    ("2027-02-08 09:30", 4 * 480 + 30),
+  )
+
+  model =
+    Production.parse("{midway}A | 1h | 1h | 1h\nB | 5m | 5m | 5m | A | not before {date}").model
+  longest = model.estimates.map(estimate => estimate.longest)
+  expect plain.schedule(model.plan, longest).earliest_finish[..2] == [60, start + 5]
+}
+
+test "the longest schedule includes waiting for dates" {
+  all_hours = "days: Mon Tue Wed Thu Fri Sat Sun\nhours: 00:00-24:00\n"
+  last_days = "starts: 9999-12-01\nopens: 9999-12-02 12:00\nA | 1m | 1m | 1h | | not before"
+  expect problems("{last_days} 9999-12-31 16:00") == []
+
+  text = each(
+    "{last_days} 9999-12-31 16:01",
+    "{heading}A | 1m | 1m | 4294967295m | | not before 2027-02-01 09:01",
+    "starts: 1800-01-01\nopens: 1800-01-02 12:00\n{all_hours}A | 1m | 1m | 1m | | not before 9999-01-01",
+  )
+
+  expect problems(text)
+    == ["at their longest, the jobs would take thousands of years, or run past the year 9999"]
+}
+
 test "the time that's left has to be readable and in order, and so do a begun job's estimates" {
   expect problems(
     midway + each("Sew | 1h | 2h | 3h | | left 1h, 2, 3h", "Sew | 1h | 2 | 3h | | done")
@@ -127,7 +197,7 @@ test "a job can't have begun before all that it waits for is done" {
   jobs = """
     Cut | 1h | 2h | 3h | | done
     Fit | 1h | 2h | 3h | Cut, Sew | {status}
-    Sew | 1h | 2h | 3h | | {each("", "left 0, 0, 0")}
+    Sew | 1h | 2h | 3h | | {each("", "left 0, 0, 0", "not before 2027-02-01")}
     """
 
   expect problems(midway + jobs)
