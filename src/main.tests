@@ -482,3 +482,190 @@ test "a status that can't be right is refused, and gets no report" with scenario
       == CommandResult { exit_code: 1, stderr: "odds: show.txt: {problem}\n" }
   })
 }
+
+test "a show in mid-production has its odds from today, and they pass the check" with scenarios {
+  with_tool(() => {
+    write_file(
+      "show.txt",
+      """
+        show:   The Bear
+        starts: 2027-02-01
+        today:  2027-02-09
+        opens:  2027-02-18 19:30
+        closed: 2027-02-03 2027-02-15
+
+        Design          | 1d | 2d   | 3d    |                            | done
+        Build the set   | 3d | 4d   | 8d    | Design                     | Done
+        Paint the set   | 1d | 1.5d | 3d    | Build the set              | left 2h, 4h, 1d 4h
+        Hang lights     | 6h | 1d   | 2d    | Design                     | not before 2027-02-11 13:00
+        Focus lights    | 3h | 4h   | 1d    | Hang lights, Paint the set |
+        Sew costumes    | 4d | 6d   | 10d   | Design                     | left 1d, 2d 4h, 5d
+        Fit costumes    | 4h | 1d   | 2d    | Sew costumes
+        Dress rehearsal | 1d | 1d   | 2d 4h | Focus lights, Fit costumes
+        """,
+    )
+    result = run_command("show.txt -n 5000 --check")
+    expect result.exit_code == 0
+      and result.stderr == "odds: every trial agrees with the plain version\n"
+    expect result.stdout == """
+      The Bear opens on Thu 18 Feb 2027 at 19:30.
+      8 jobs (2 done, 2 under way), 5,000 trials, seed 1
+
+      CALENDAR
+        Today: Tue 9 Feb 2027
+        Work resumes: Tue 9 Feb 2027
+        Working week: Mon Tue Wed Thu Fri, 09:00-17:00
+        Closed: Mon 15 Feb 2027
+        Working time before opening: 7d
+
+      ODDS OF BEING READY: 92.6% (range 91.8-93.4%)
+      4,632 trials on time, 368 late
+
+      LIKELY FINISH
+        10% chance by Wed 17 Feb 2027
+        50% chance by Thu 18 Feb 2027
+        80% chance by Thu 18 Feb 2027
+        95% chance by Fri 19 Feb 2027
+
+        Done by the end of  Chance       Range
+        Wed 17 Feb 2027      48.4%  46.9-49.8%           ##############################
+        Thu 18 Feb 2027      92.6%  91.8-93.4%  opening  ############################
+        Fri 19 Feb 2027      99.7%  99.4-99.8%  late     #####
+
+      HOW OFTEN EACH JOB IS ON THE CRITICAL PATH
+        Job              When late        Range  When on time        Range  May overrun
+        Dress rehearsal       100%  98.9-100.0%          100%  99.9-100.0%        1d 4h
+        Sew costumes         82.9%   78.6-86.4%         29.2%   27.8-30.5%        2d 4h
+        Fit costumes         82.9%   78.6-86.4%         29.2%   27.8-30.5%           1d
+        Hang lights          17.1%   13.6-21.4%         70.9%   69.5-72.2%           1d
+        Focus lights         17.1%   13.6-21.4%         70.9%   69.5-72.2%           4h
+        Add --all to see the other 1 job.
+
+      HOW OFTEN EACH DATE IS ON THE CRITICAL PATH
+        Job          Not before             When late       Range  When on time       Range
+        Hang lights  Thu 11 Feb 2027 13:00      17.1%  13.6-21.4%         70.9%  69.5-72.2%
+
+      Each range is a 95% confidence interval. It covers only the luck of the draw, which more
+      trials reduce, and not any error in the estimates.
+
+      """
+  })
+}
+
+test "a date that ties with its job's waits is critical, and so are they" with scenarios {
+  with_tool(() => {
+    write_file(
+      "show.txt",
+      """
+        starts: 2027-02-01
+        opens: 2027-02-05 13:00
+        Build   | 2d | 2d | 2d
+        Plot    | 1d | 1d | 1d
+        Fit up  | 2d | 2d | 2d | Build, Plot | not before 2027-02-03
+        Tech    | 4h | 4h | 4h | Fit up      | NOT BEFORE 2027-02-04 19:00
+        Posters | 1d | 1d | 1d |             | not before 2027-02-02 10:30
+        """,
+    )
+    result = run_command("show.txt -n 100 --all")
+    expect result.exit_code == 0 and result.stderr == ""
+    expect result.stdout == """
+      The show opens on Fri 5 Feb 2027 at 13:00.
+      5 jobs, 100 trials, seed 1
+
+      CALENDAR
+        Work begins: Mon 1 Feb 2027
+        Working week: Mon Tue Wed Thu Fri, 09:00-17:00
+        Closed: none
+        Working time before opening: 4d 4h
+
+      ODDS OF BEING READY: 100% (range 96.3-100.0%)
+      100 trials on time, 0 late
+
+      LIKELY FINISH
+        10% chance by Fri 5 Feb 2027
+        50% chance by Fri 5 Feb 2027
+        80% chance by Fri 5 Feb 2027
+        95% chance by Fri 5 Feb 2027
+
+        Done by the end of  Chance        Range
+        Fri 5 Feb 2027        100%  96.3-100.0%  late  ##############################
+
+      HOW OFTEN EACH JOB IS ON THE CRITICAL PATH
+        Job      When late  Range  When on time        Range  May overrun
+        Build            -      -          100%  96.3-100.0%            0
+        Fit up           -      -          100%  96.3-100.0%            0
+        Tech             -      -          100%  96.3-100.0%            0
+        Plot             -      -            0%     0.0-3.7%            0
+        Posters          -      -            0%     0.0-3.7%            0
+
+      HOW OFTEN EACH DATE IS ON THE CRITICAL PATH
+        Job      Not before            When late  Range  When on time        Range
+        Fit up   Wed 3 Feb 2027                -      -          100%  96.3-100.0%
+        Tech     Thu 4 Feb 2027 19:00          -      -          100%  96.3-100.0%
+        Posters  Tue 2 Feb 2027 10:30          -      -            0%     0.0-3.7%
+
+      Each range is a 95% confidence interval. It covers only the luck of the draw, which more
+      trials reduce, and not any error in the estimates.
+
+      """
+  })
+}
+
+test "a date may be after opening, and one with no working time before it has no row"
+    with scenarios {
+  with_tool(() => {
+    write_file(
+      "show.txt",
+      """
+        starts: 2027-02-01
+        today: 2027-02-06
+        opens: 2027-02-12 19:30
+        closed: 2027-02-15 2027-02-17
+        Design | 1d | 2d | 3d | | done
+        Build  | 1d | 2d | 3d | Design | not before 2027-02-02
+        Sew    | 1d | 2d | 3d | Design | not before 2027-02-08 09:00
+        Get in | 4h | 1d | 2d | Build, Sew | not before 2027-02-13
+        """,
+    )
+    result = run_command("show.txt -n 100 --seed 7 --all")
+    expect result.exit_code == 0 and result.stderr == ""
+    expect result.stdout == """
+      The show opens on Fri 12 Feb 2027 at 19:30.
+      4 jobs (1 done, 0 under way), 100 trials, seed 7
+
+      CALENDAR
+        Today: Sat 6 Feb 2027
+        Work resumes: Mon 8 Feb 2027
+        Working week: Mon Tue Wed Thu Fri, 09:00-17:00
+        Closed: Mon 15 Feb 2027, Wed 17 Feb 2027
+        Working time before opening: 5d
+
+      ODDS OF BEING READY: 0% (range 0.0-3.7%)
+      0 trials on time, 100 late
+
+      LIKELY FINISH
+        10% chance by Tue 16 Feb 2027
+        50% chance by Thu 18 Feb 2027
+        80% chance by Thu 18 Feb 2027
+        95% chance by Thu 18 Feb 2027
+
+        Done by the end of  Chance        Range
+        Tue 16 Feb 2027      34.0%   25.4-43.8%  late  ################
+        Thu 18 Feb 2027       100%  96.3-100.0%  late  ##############################
+
+      HOW OFTEN EACH JOB IS ON THE CRITICAL PATH
+        Job     When late        Range  When on time  Range  May overrun
+        Get in       100%  96.3-100.0%             -      -           1d
+        Build          0%     0.0-3.7%             -      -           1d
+        Sew            0%     0.0-3.7%             -      -           1d
+
+      HOW OFTEN EACH DATE IS ON THE CRITICAL PATH
+        Job     Not before       When late        Range  When on time  Range
+        Get in  Sat 13 Feb 2027       100%  96.3-100.0%             -      -
+
+      Each range is a 95% confidence interval. It covers only the luck of the draw, which more
+      trials reduce, and not any error in the estimates.
+
+      """
+  })
+}

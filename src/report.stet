@@ -9,14 +9,16 @@ import ./simulation { Tally }
 
 // Lists every job if `all_jobs` is set, and otherwise just the worst threats.
 pub fn write(show: Production, tally: Tally, seed: u64, all_jobs: Bool) -> Text {
-  [
+  var sections: List<Text> = [
     heading(show, tally, seed),
     calendar_used(show),
     readiness(tally),
     finish_dates(show, tally),
     threats(show, tally, all_jobs),
-    footnote,
-  ].join("\n")
+  ]
+  if not show.holds.is_empty() { sections.push(critical_dates(show, tally)) }
+  sections.push(footnote)
+  sections.join("\n")
 }
 
 const footnote: Text = """
@@ -120,8 +122,7 @@ fn threats(show: Production, tally: Tally, all_jobs: Bool) -> Text {
   ]
   for job in listed {
     var row: List<Text> = ["  {show.job_names[job]}"]
-    row.append(share_cells(tally.jobs[job].when_late, tally.late))
-    row.append(share_cells(tally.jobs[job].when_on_time, tally.on_time))
+    row.append(critical_cells(tally, job))
     row.push(duration_text(overruns[job], show.model.hours))
     rows.push(row)
   }
@@ -133,6 +134,27 @@ fn threats(show: Production, tally: Tally, all_jobs: Bool) -> Text {
   }
 
   text
+}
+
+fn critical_dates(show: Production, tally: Tally) -> Text {
+  var rows: List<List<Text>> = [
+    ["  Job", "Not before", "When late", "Range", "When on time", "Range"],
+  ]
+  for at, hold in show.holds {
+    clock = if hold.until.clock is some(given) { " {clock_time(given)}" } else { "" }
+    var row: List<Text> = ["  {show.job_names[hold.job]}", "{long_date(hold.until.date)}{clock}"]
+    row.append(critical_cells(tally, show.job_names.size + at))
+    rows.push(row)
+  }
+
+  "HOW OFTEN EACH DATE IS ON THE CRITICAL PATH\n"
+    + unicode.format_table(rows, [:left, :left, :right, :right, :right, :right])
+}
+
+// How often a job or a hold is critical when late, and when on time.
+fn critical_cells(tally: Tally, job: Size) -> List<Text> {
+  share_cells(tally.jobs[job].when_late, tally.late)
+    + share_cells(tally.jobs[job].when_on_time, tally.on_time)
 }
 
 // A share and its range, or dashes if there were no such trials.

@@ -100,6 +100,22 @@ test "a job that's done is never listed or counted, even if the tally has it as 
   expect rows == ["Sew", "Buy"]
 }
 
+test "a date is shown as it's given, even at midnight" {
+  show = show_with("""
+    A | 1d | 1d | 1d | | not before 2027-02-03 00:00
+    B | 1d | 1d | 1d | | not before 2027-02-01 24:00
+    """)
+
+  tally = Tally { on_time: 100, jobs: critical_in([(0, 0), (0, 0), (0, 100), (0, 0)]) }
+  expect critical_dates(show, tally) == """
+    HOW OFTEN EACH DATE IS ON THE CRITICAL PATH
+      Job  Not before            When late  Range  When on time        Range
+      A    Wed 3 Feb 2027 00:00          -      -          100%  96.3-100.0%
+      B    Mon 1 Feb 2027 24:00          -      -            0%     0.0-3.7%
+
+    """
+}
+
 test "a duration in the report reads back as the same minutes" (minutes: u32, hours: Hours) {
   expect values.duration(duration_text(minutes, hours), hours) == minutes
 }
