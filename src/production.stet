@@ -96,7 +96,7 @@ pub fn Production.parse(text: Str) -> Production {
 
   holds = progress.find_holds(statuses, calendar) else fail too_long()
   model = Model {
-    plan: progress.plan_left(plan, holds),
+    plan: progress.plan_left(plan, statuses, holds),
     estimates: progress.estimates_left(planned, statuses, holds),
     deadline,
     hours: calendar.hours,

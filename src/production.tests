@@ -1,6 +1,7 @@
 import random
 import ./calendar { Weekday }
 import ./helpers { clock_text }
+import ./pilot
 import ./report
 import ./simulation
 
@@ -202,6 +203,17 @@ test "a job can't have begun before all that it waits for is done" {
 
   expect problems(midway + jobs)
     == ["line 5: \"Fit\" is {words}, but waits for \"Sew\" (line 6), which isn't done"]
+}
+
+test "a job that's done is off the critical path, so the shortcut needn't draw it" {
+  model = Production.parse("""
+    {midway}Cut | 1h | 2h | 3h | | done
+    Sew | 1h | 2h | 3h | Cut | done
+    Fit | 1h | 2h | 3h | Sew
+    """).model
+
+  sampler = draws.Sampler.new(model.estimates, 1)
+  expect pilot.choose(model.plan, model.estimates, sampler, 320) == [false, false, true]
 }
 
 test "some job has to be left" {

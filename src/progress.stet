@@ -57,12 +57,14 @@ pub fn estimates_left(planned: [Estimate], statuses: [Status], holds: [Hold]) ->
     + holds.map(hold => exactly(hold.minutes))
 }
 
-// Takes the plan of the file's jobs, and adds the holds.
-pub fn plan_left(take whole: Plan, holds: [Hold]) -> Plan {
-  if holds.is_empty() { return whole }
+// Takes the plan of the file's jobs, and adds the holds. Nothing waits for a job that's done any
+// more. Otherwise many such jobs would tie for the critical path, and the shortcut would draw them.
+pub fn plan_left(take whole: Plan, statuses: [Status], holds: [Hold]) -> Plan {
+  if holds.is_empty() and not statuses.has(:done) { return whole }
 
-  var waits_for =
-    List.filled_by(whole.job_count(), job => { whole.waits_for(job).map(earlier => Int(earlier)) })
+  var waits_for = List.filled_by(whole.job_count(), job => {
+    whole.waits_for(job).map(earlier => Int(earlier)).filter(earlier => statuses[earlier] != :done)
+  })
 
   for hold in holds {
     waits_for[hold.job].push(waits_for.size)
