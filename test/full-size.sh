@@ -41,3 +41,24 @@ Carve | 20000m | 25000m | 33500m | Quarry, Haul
 END
 "$PROGRAM" edge --trials 2000000 --check > report 2> err
 grep -q 'every trial agrees' err
+
+# So do the large sample's trials if the theater isn't free until 1 March, or until long after
+# opening, which is too far off for the shortcut.
+sed '/^Strike the previous show/s/$/ | not before 2027-03-01/' "$tempest" > theater
+"$PROGRAM" theater --check > report 2> err
+grep -q 'every trial agrees' err
+grep -q 'ODDS OF BEING READY: 31.4%' report
+
+sed 's/not before 2027-03-01/not before 2027-12-01/' theater > december
+"$PROGRAM" december --trials 20000 --check > report 2> err
+grep -q 'every trial agrees' err
+grep -q '^  Strike the previous show  Wed 1 Dec 2027  *100%' report
+
+# Many dates that are thousands of years off don't each take a walk through the days.
+{
+  printf 'starts: 2027-02-01\nopens: 2027-07-30 19:30\n'
+  seq 3000 8999 | sed 's/.*/Job & | 1h | 2h | 3h | | not before &-01-01/'
+} > distant
+"$PROGRAM" distant --trials 100 --check > report 2> err
+grep -q 'every trial agrees' err
+grep -q '^  Job 8999  ... 1 Jan 8999  *100%' report
