@@ -6,13 +6,14 @@ critical path when the show runs late.
 
     stet build -o tmp/odds
     tmp/odds samples/one-act.txt
+    tmp/odds samples/one-act-midway.txt
     tmp/odds samples/tempest.txt --trials 1000000 --seed 7 --all --check
 
 | Option | What it does |
 |-|-|
 | `-n`, `--trials N` | Simulates N schedules. The default is 200,000. |
 | `--seed N` | Chooses the random durations. The default is 1, and a seed always reproduces its report. |
-| `--all` | Lists every job, and not just the 20 worst threats. |
+| `--all` | Lists every job that isn't done, and not just the 20 worst threats. |
 | `--check` | Works out and counts every trial again from the same durations, without vectors, and stops if a trial or a count differs. |
 
 It exits with 0 after a report, 1 for a mistake in the file (such as a circle of jobs), 2 for a wrong
@@ -38,7 +39,8 @@ option or a file that can't be read, and 3 if the report couldn't be written.
     Dress rehearsal | 1d       | 1d        | 2d 4h   | Focus lights, Fit costumes
 
 - `starts` and `opens` are required. `days` and `hours` are the working week, and default to those
-  above. `closed` lists any dates off.
+  above. `closed` lists any dates off. `today` and a sixth column are for
+  [a show that's under way](#mid-production).
 - A duration is working time, such as `45m`, `1.5d` or `2h 30m`. A day is as long as `hours` says.
 - Jobs can be in any order. Names ignore case, and can't contain `,` or `|`. A name can't begin
   with one of the calendar's settings, such as `closed:`.
@@ -101,6 +103,63 @@ Wilson intervals. A finish date means the end of that day's work, which is too l
 matinee. "May overrun" is a job's longest duration minus its likeliest. Look first at jobs that are
 critical more often when the show is late than when it's on time, and may overrun by a lot.
 
+## Mid-production
+With `today`, the file tells how things stand before that day's work, and working time counts from
+the later of `starts` and `today`. This is samples/one-act-midway.txt:
+
+    show:   The Bear
+    starts: 2027-02-01
+    today:  2027-02-09
+    opens:  2027-02-18 19:30
+    closed: 2027-02-15
+
+    // job          | shortest | likeliest | longest | waits for                  | status
+    Design          | 1d       | 2d        | 3d      |                            | done
+    Build the set   | 3d       | 4d        | 8d      | Design                     | done
+    Paint the set   | 1d       | 1.5d      | 3d      | Build the set              | left 2h, 4h, 1d 4h
+    Hang lights     | 6h       | 1d        | 2d      | Design                     | not before 2027-02-11 13:00
+    Focus lights    | 3h       | 4h        | 1d      | Hang lights, Paint the set
+    Sew costumes    | 4d       | 6d        | 10d     | Design                     | left 1d, 2d 4h, 5d
+    Fit costumes    | 4h       | 1d        | 2d      | Sew costumes
+    Dress rehearsal | 1d       | 1d        | 2d 4h   | Focus lights, Fit costumes
+
+| Status | What it means |
+|-|-|
+| none | The job hasn't begun. |
+| `done` | It takes no more time, and is never listed as a threat. |
+| `left 1d, 2d 4h, 4d` | It's under way. These are the shortest, likeliest and longest time remaining, and stand in for its estimates. |
+| `not before 2027-03-01`, `not before 2027-03-01 14:00` | It starts once its waits are done, and the first working moment at or after that time has come. A date alone means 00:00. |
+
+- The words of a status ignore case. No status changes another job's drawn durations.
+- `done` and `left` need `today`, and all that the job waits for has to be done. Some job has to be
+  left to do.
+- `not before` works with or without `today`, and may be after opening. Its job's shortest duration
+  can't be 0. It gets a warning if it's earlier than `starts`.
+
+The report then counts the progress, its calendar runs from today, and it shows which date to
+renegotiate:
+
+    The Bear opens on Thu 18 Feb 2027 at 19:30.
+    8 jobs (2 done, 2 under way), 200,000 trials, seed 1
+
+    CALENDAR
+      Today: Tue 9 Feb 2027
+      Work resumes: Tue 9 Feb 2027
+      Working week: Mon Tue Wed Thu Fri, 09:00-17:00
+      Closed: Mon 15 Feb 2027
+      Working time before opening: 7d
+
+    ODDS OF BEING READY: 92.5% (range 92.3-92.6%)
+    ...
+
+    HOW OFTEN EACH DATE IS ON THE CRITICAL PATH
+      Job          Not before             When late       Range  When on time       Range
+      Hang lights  Thu 11 Feb 2027 13:00      13.0%  12.4-13.6%         70.6%  70.4-70.9%
+
+A date is critical if holding its job one working minute longer would delay the show. Each
+`not before` that still has working time before it gets a row. A job whose only follower is left
+waiting for a date isn't critical.
+
 ## Speed
 Each vector lane carries one trial, and all cores are used. These times are for the 300 jobs of
 samples/tempest.txt on four cores, in about 3 MB of memory.
@@ -124,6 +183,11 @@ Most trials take a shortcut, which changes no result:
 A run does all its trials in that last way, which is about five times slower, if the production often
 takes 65,535 working minutes or more (136 days of eight hours), or a job that matters may run 68 such
 days over or under its likeliest. So does a run that's too short for a useful pilot.
+
+The wait for a date is simulated as one more job, of a fixed length (src/progress.stet). So it counts
+toward those 136 days, and `--check` covers it like any other job. Progress or a few dates don't slow
+the large sample down. With a date that matters on every one of its jobs, it takes nearly twice as
+long.
 
 ## How sure it is
 The proofs run from a file's jobs, once they're read, to the counts that the report is written from.

@@ -23,6 +23,10 @@ samples=$(dirname "$0")/../samples
 expect_exit 0 "$PROGRAM" "$samples/one-act.txt"
 expect_text out '8 jobs, 200,000 trials, seed 1'
 
+expect_exit 0 "$PROGRAM" "$samples/one-act-midway.txt" --check
+expect_text out '8 jobs (2 done, 2 under way), 200,000 trials, seed 1'
+expect_text out 'Hang lights  Thu 11 Feb 2027 13:00      13.0%'
+
 printf 'starts: 2027-02-01\nopens: 2027-03-01 19:30\nA | 1h | 2h | 3h | B\nB | 1h | 2h | 3h | A\n' > circle
 expect_exit 1 "$PROGRAM" circle
 expect_text err '"A" (line 3) waits for "B" (line 4), which waits for "A"'
