@@ -197,10 +197,17 @@ The longer arguments are in src/proofs/.
 
 **Proved:**
 - If the very first character of a job's name is `#`, a digit comes next.
-- A job waits for just the jobs that its line names, and its followers are the reverse of that. If
-  there's a circle, no plan is made, and a file that's refused gets no report.
+- A job waits for just the jobs that its line names and that aren't marked `done`, and for its date.
+  Its followers are the reverse of that. If there's a circle, even among jobs that are done, no plan
+  is made, and a file that's refused gets no report.
 - Each job starts at the moment that all it waits for is done, and the show is ready when its last
   job is. A job is critical just if one more minute on it would delay the show.
+- No job starts until the working minutes before its `not before` have passed, and only its waits can
+  make it start later. Just the dates that have working time before them are simulated and given to
+  the report, in the file's order. Each is critical, and is counted, as a job of that length would be.
+- A job that's done ends at minute 0, and nothing waits for it. One that's under way starts at minute
+  0, and takes a time within its `left`. No status changes another job's draws.
+- The calendar begins on the later of `starts` and `today`, and no working day is before that.
 - The plain version gives that finish and those critical jobs. So does every lane of the full passes,
   and so does the shortcut in every trial that it keeps, whichever jobs the pilot run chooses. That
   includes its premise: shortening jobs that aren't critical changes neither.
@@ -214,7 +221,7 @@ The longer arguments are in src/proofs/.
 - If a file is accepted, every trial's finish fits in 32 bits, and has a date.
 - The calendar that the report is given is the one from which the day's length, the working minutes
   before opening and the finish dates were worked out. The dates that it's given for "Closed" are
-  just that calendar's closed dates on worked weekdays, from its start to the later of opening day
+  just that calendar's closed dates on worked weekdays, from its first day to the later of opening day
   and the last of those finish dates.
 - With `--check`, no report is written until the recount has agreed with its counts.
 
@@ -222,17 +229,22 @@ The proofs rely on the claims of Stet's libraries, and on its fold over the core
 loop's result. They don't say that a run ends, or never panics.
 
 **Only tested:**
-- Reading the file: its lines, comments and settings, that each job's estimate is the one on its
-  line, which spellings are the same name, and its mistakes and warnings. Generated files read back,
-  and slips that are put in them are reported. That includes the refusal of a line that begins with
-  `#`, and finding that `#` after characters that can't be seen.
-- The calendar: how many working minutes there are before opening, and each working day's date. Those
-  are compared with a walk through the real days. So is the text of the report's calendar, including
-  that it's the file's, and that "Closed" has each date once, in order, and stops where it should.
+- Reading the file: its lines, comments and settings, that each job's estimate, `left` and
+  `not before` are the ones on its line, which spellings are the same name, and its mistakes and
+  warnings. Generated files read back, and slips that are put in them are reported. That includes the
+  refusal of a line that begins with `#`, and finding that `#` after characters that can't be seen.
+- The calendar: how many working minutes there are before opening or a `not before`, and each working
+  day's date. Those are compared with a walk through the real days. So is the text of the report's
+  calendar, including that it's the file's, and that "Closed" has each date once, in order, and stops
+  where it should.
+- The whole way from a file with progress and dates to its counts. Generated files are compared with
+  a model that goes by the wall clock, and tries one more minute on each job and date. `--check`
+  doesn't repeat that, since it starts from the same working minutes as the vectors do.
 - That a plan with no circle is accepted, and that exactly the jobs in circles are named.
 - That the random numbers are xoshiro128++'s, and that the durations are triangular. The proofs only
   hold the vector code to the plain formulas.
-- Turning the counts into the report: its percentages, ranges, dates, ranking and text.
+- Turning the counts into the report: its percentages, ranges, dates, ranking and text. That
+  includes leaving out the jobs that are done, and giving each date its own row's counts.
 - That the recount for `--check` notices a wrong trial or count.
 - That the shortcut gives up a trial only when it has to. Giving up more would only be slower.
 - The built program, with its real vectors and threads. The large sample's report is that of a
@@ -240,5 +252,6 @@ loop's result. They don't say that a run ends, or never panics.
   100,000,000 trials.
 
 **Checked as it runs:** the program stops if a sum overflows, or if the shortcut's network has an
-event with no arcs, an arc from a later event, or a job on two arcs. Only a bug could cause those.
-A trial that fills a 16-bit lane is done again in 32 bits.
+event with no arcs, an arc from a later event, or a job on two arcs, or if adding the dates to
+the plan makes a circle. Only a bug could cause those. A trial that fills a 16-bit lane is done again
+in 32 bits.

@@ -43,6 +43,10 @@ fn Calendar.is_worked_if_open(self, date: Date, first: Date, last: Date) -> Bool
 
 // The closed dates that take away a working day up to `last`, in order.
 pub fn Calendar.closures(self, last: Date) -> List<Date> {
+  claim every date: Date {
+    result.has(date) == (@closed.has(date) and @is_worked_if_open(date, @first_day, last))
+  }
+
   @closed.keys().filter(date => @is_worked_if_open(date, @first_day, last)).sorted()
 }
 
@@ -58,19 +62,45 @@ pub fn Calendar.needless_closures(self, dates: [Date], first: Date, last: Date) 
   needless
 }
 
+// The working minutes from the first day until this time on this date.
+pub spec fn Calendar.time_until(self, date: Date, clock: ClockTime) -> Int {
+  opaque
+
+  claim result >= 0
+
+  if date.day_number() < @first_day.day_number() { return 0 }
+  @whole_days_until(date.day_number()) + @minutes_on(date, clock)
+}
+
+spec fn Calendar.whole_days_until(self, number: time.DayNumber) -> Int {
+  decreases max(number - @first_day.day_number(), 0)
+  claim result >= 0
+
+  if number <= @first_day.day_number() { return 0 }
+  @whole_days_until(number - 1) + @minutes_on(Date.from_day_number(number - 1), @hours.end)
+}
+
 // How many minutes can be worked before this time on this date.
 pub fn Calendar.minutes_before(self, date: Date, clock: ClockTime) -> Size {
+  claim result == @time_until(date, clock)
+
   @minutes_before_each([(date, clock)])[0]
 }
 
 // The same for many times, with just one walk through the days.
 pub fn Calendar.minutes_before_each(self, times: [(Date, ClockTime)]) -> List<Size> {
+  claim result.size == times.size
+  claim every at, when in times { result[at] == @time_until(when.0, when.1) }
+
   first = @first_day.day_number()
   last = times.map(((date, _)) => date.day_number()).max() else first
 
   // The minutes before each day begins.
   var before_day: List<Size> = [0]
   for number in first..last {
+    invariant before_day.size == number - first + 1
+    invariant every day, minutes in before_day { minutes == @whole_days_until(first + day) }
+
     whole_day = @minutes_on(Date.from_day_number(number), @hours.end)
     before_day.push(before_day[number - first] + whole_day)
   }
@@ -90,6 +120,10 @@ const last_date = Date { year: 9999, month: 12, day: 31 }
 
 // The dates of the first `count` working days, or none if they go past the year 9999.
 pub fn Calendar.working_days(self, count: Size) -> List<Date>? {
+  claim if result is some(dates) {
+    dates.size == count and every date in dates { date.day_number() >= @first_day.day_number() }
+  }
+
   var days = List<Date>()
   for number in @first_day.day_number()..=last_date.day_number() {
     if days.size == count { break }

@@ -40,10 +40,31 @@ pub fn Production.parse(text: Str) -> Production {
   claim if succeeds {
     any Outline.parse(given) returned outline {
       given == text
-        and follows_lines(result.model.plan, outline.jobs)
+        and follows_unfinished_lines(result.model.plan, outline.jobs)
         and result.job_names.size == outline.jobs.size
-        and every job, line in outline.jobs { result.job_names[job] == line.name }
+        and every job, line in outline.jobs {
+          result.job_names[job] == line.name and (result.statuses[job] is :done) == says_done(line)
+        }
     }
+  }
+
+  // Each date with working time before it has a hold in the plan, and the report is told which.
+  claim if succeeds {
+    progress.are_holds(result.holds, result.statuses, result.calendar)
+      and progress.has_holds(
+        result.model.plan, result.model.estimates, result.statuses.size, result.holds,
+      )
+  }
+
+  // No job starts before its date, and one that's done adds no time.
+  claim if succeeds {
+    keeps_to_statuses(result.model, result.statuses, result.calendar)
+  }
+
+  // No remaining work is done before today.
+  claim if succeeds {
+    result.calendar.first_day == max(result.starts, result.today else result.starts)
+      and every date in result.dates { date.day_number() >= result.calendar.first_day.day_number() }
   }
 
   // The calendar that the report shows is the one that gave the hours, the deadline and the dates.
@@ -95,13 +116,7 @@ pub fn Production.parse(text: Str) -> Production {
   check_progress(file.jobs, statuses, plan, today)
 
   holds = progress.find_holds(statuses, calendar) else fail too_long()
-  model = Model {
-    plan: progress.plan_left(plan, statuses, holds),
-    estimates: progress.estimates_left(planned, statuses, holds),
-    deadline,
-    hours: calendar.hours,
-  }
-
+  model = work_left(plan, planned, statuses, holds, calendar, deadline)
   dates = possible_dates(model, calendar) else fail too_long()
 
   last_day = max(opens_on, dates[dates.size - 1])
@@ -126,8 +141,51 @@ pub fn Production.parse(text: Str) -> Production {
   }
 }
 
+fn work_left(
+  take whole: Plan,
+  planned: [Estimate],
+  statuses: [Status],
+  holds: [Hold],
+  calendar: Calendar,
+  deadline: Size,
+) -> Model {
+  proved require progress.are_holds(holds, statuses, calendar), began_in_order(whole, statuses)
+  claim result.deadline == deadline and result.hours == calendar.hours
+  claim every job in 0..statuses.size {
+    every earlier, status in statuses {
+      result.plan.needs(job, earlier) == ((old whole).needs(job, earlier) and status is not :done)
+    }
+  }
+
+  claim progress.has_holds(result.plan, result.estimates, statuses.size, holds)
+  claim keeps_to_statuses(result, statuses, calendar)
+
+  plan = progress.plan_left(whole, statuses, holds)
+  estimates = progress.estimates_left(planned, statuses, holds)
+  prove every seed: u64 {
+    every trial: Size {
+      progress.keeps_to(plan, drawn(estimates, seed, trial), statuses, calendar)
+    }
+  } by {
+    progress.trial_keeps_to_statuses(plan, estimates, statuses, holds, calendar, seed, trial)
+  }
+
+  Model { plan, estimates, deadline, hours: calendar.hours }
+}
+
+spec fn keeps_to_statuses(model: Model, statuses: [Status], calendar: Calendar) -> Bool {
+  opaque
+  every seed: u64 {
+    every trial: Size {
+      progress.keeps_to(model.plan, drawn(model.estimates, seed, trial), statuses, calendar)
+    }
+  }
+}
+
 // The jobs that can still threaten the show, in the file's order.
 pub fn Production.unfinished_jobs(self) -> List<Int> {
+  claim every job, status in @statuses { result.has(job) == (status is not :done) }
+
   List.filled_by(@statuses.size, job => job).filter(job => @statuses[job] is not :done)
 }
 
@@ -170,7 +228,11 @@ fn date_warnings(jobs: [JobLine], statuses: [Status], starts: Date) -> List<Text
   warnings
 }
 
+spec fn says_done(job: JobLine) -> Bool { job.status.equals_no_case_ascii("done") }
+
 fn read_status(job: JobLine, hours: Hours) -> Status {
+  claim if succeeds { (result is :done) == says_done(job) }
+
   if job.status.is_empty() { return :not_begun }
   if job.status.equals_no_case_ascii("done") { return :done }
 
@@ -204,8 +266,20 @@ fn check_dates(jobs: [JobLine], statuses: [Status], planned: [Estimate]) {
   }
 }
 
+// All that a job waits for is done before it begins.
+spec fn began_in_order(plan: Plan, statuses: [Status]) -> Bool {
+  opaque
+  every job, status in statuses {
+    every earlier, other in statuses {
+      if status.has_begun() and plan.needs(job, earlier) { other is :done }
+    }
+  }
+}
+
 // Refuses progress that has no date or can't have been made, and a file with nothing left to do.
 fn check_progress(jobs: [JobLine], statuses: [Status], plan: Plan, today: Date?) {
+  claim if succeeds { began_in_order(plan, statuses) }
+
   for job, status in statuses {
     if not status.has_begun() { continue }
     line = jobs[job].line
@@ -249,6 +323,17 @@ spec fn follows_lines(plan: Plan, jobs: [JobLine]) -> Bool {
     every earlier, other in jobs {
       plan.needs(job, earlier)
         == any name in line.waits_for { unicode.name_key(name) == unicode.name_key(other.name) }
+    }
+  }
+}
+
+// The same, apart from those that are done.
+spec fn follows_unfinished_lines(plan: Plan, jobs: [JobLine]) -> Bool {
+  every job, line in jobs {
+    every earlier, other in jobs {
+      plan.needs(job, earlier)
+        == (not says_done(other)
+          and any name in line.waits_for { unicode.name_key(name) == unicode.name_key(other.name) })
     }
   }
 }
@@ -298,6 +383,7 @@ fn name_and_line(job: JobLine) -> Text { "\"{job.name}\" (line {job.line})" }
 // date, and fits in a lane, then they all do.
 fn possible_dates(model: Model, calendar: Calendar) -> List<Date>? {
   claim if result is some(dates) { has_room(model, dates.size) }
+  claim if result is some(dates) { calendar.working_days(dates.size) == dates }
 
   longest = model.estimates.map(estimate => estimate.longest)
   slowest = plain.schedule(model.plan, longest)

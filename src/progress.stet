@@ -6,8 +6,11 @@
 // jobs, since a job's number chooses its draws.
 import time { Date }
 import ./calendar { Calendar, ClockTime }
-import ./draws { Estimate }
+import ./chains { done_at, minutes_of }
+import ./draws { Estimate, drawn }
 import ./plan { Plan }
+
+part proofs/progress
 
 // A date as the file gives it, with or without a time.
 pub data NotBefore { date: Date, clock: ClockTime? }
@@ -28,11 +31,34 @@ fn Status.time_left(self, planned: Estimate) -> Estimate {
   }
 }
 
+// The working minutes before the job's date, if it has one.
+pub spec fn Status.wait(self, calendar: Calendar) -> Int {
+  if self is :not_before(until) { calendar.time_until(until.date, until.clock else 0) } else { 0 }
+}
+
 // A job's `not before` that still has some working minutes before it.
 pub data Hold { job: Size, until: NotBefore, minutes: u32 }
 
+// There's a hold for just the dates that have working time before them, in the file's order.
+pub spec fn are_holds(holds: [Hold], statuses: [Status], calendar: Calendar) -> Bool {
+  opaque
+  (every hold in holds {
+    hold.job < statuses.size
+      and statuses[hold.job] is :not_before(until)
+      and until == hold.until
+      and hold.minutes == statuses[hold.job].wait(calendar)
+      and hold.minutes > 0
+  })
+    and (every at in 1..holds.size { holds[at - 1].job < holds[at].job })
+    and every job, status in statuses {
+      status.wait(calendar) == 0 or any hold in holds { hold.job == job }
+    }
+}
+
 // The holds in the file's order, or none if one is too long for a lane.
 pub fn find_holds(statuses: [Status], calendar: Calendar) -> List<Hold>? {
+  claim if result is some(holds) { are_holds(holds, statuses, calendar) }
+
   minutes = calendar.minutes_before_each(statuses.map(status => {
     if status is :not_before(until) {
       (until.date, until.clock else 0)
@@ -41,8 +67,13 @@ pub fn find_holds(statuses: [Status], calendar: Calendar) -> List<Hold>? {
     }
   }))
 
+  prove every job, status in statuses { minutes[job] == status.wait(calendar) }
+
   var holds = List<Hold>()
   for job, status in statuses {
+    invariant every hold in holds { hold.job < job }
+    invariant are_holds(holds, statuses[..job], calendar)
+
     if status is :not_before(until) and minutes[job] > 0 {
       holds.push(Hold { job, until, minutes: try u32.of(minutes[job]) })
     }
@@ -53,6 +84,11 @@ pub fn find_holds(statuses: [Status], calendar: Calendar) -> List<Hold>? {
 
 // The time left for each of the file's jobs, and then for each hold.
 pub fn estimates_left(planned: [Estimate], statuses: [Status], holds: [Hold]) -> List<Estimate> {
+  require planned.size == statuses.size
+  claim result.size == statuses.size + holds.size
+  claim every job, status in statuses { result[job] == status.time_left(planned[job]) }
+  claim every at, hold in holds { result[statuses.size + at] == exactly(hold.minutes) }
+
   List.filled_by(statuses.size, job => statuses[job].time_left(planned[job]))
     + holds.map(hold => exactly(hold.minutes))
 }
@@ -60,14 +96,34 @@ pub fn estimates_left(planned: [Estimate], statuses: [Status], holds: [Hold]) ->
 // Takes the plan of the file's jobs, and adds the holds. Nothing waits for a job that's done any
 // more. Otherwise many such jobs would tie for the critical path, and the shortcut would draw them.
 pub fn plan_left(take whole: Plan, statuses: [Status], holds: [Hold]) -> Plan {
+  require whole.job_count() == statuses.size, every hold in holds { hold.job < statuses.size }
+  claim result.job_count() == statuses.size + holds.size
+  claim every job in 0..statuses.size {
+    every earlier, status in statuses {
+      result.needs(job, earlier) == ((old whole).needs(job, earlier) and status is not :done)
+    }
+  }
+
+  claim waits_for_holds(result, statuses.size, holds)
+
   if holds.is_empty() and not statuses.has(:done) { return whole }
 
-  var waits_for = List.filled_by(whole.job_count(), job => {
-    whole.waits_for(job).map(earlier => Int(earlier)).filter(earlier => statuses[earlier] != :done)
-  })
+  var waits_for = List.filled_by(statuses.size, job => unfinished_waits(whole, statuses, job))
+  spec on_jobs = waits_for
+  for at, hold in holds {
+    invariant waits_for.size == statuses.size + at
+    invariant every job, jobs in waits_for {
+      every earlier: Int {
+        jobs.has(earlier)
+          == if earlier < statuses.size {
+            job < statuses.size and on_jobs[job].has(earlier)
+          } else {
+            earlier < statuses.size + at and holds[earlier - statuses.size].job == job
+          }
+      }
+    }
 
-  for hold in holds {
-    waits_for[hold.job].push(waits_for.size)
+    waits_for[hold.job].push(statuses.size + at)
     waits_for.push([])
   }
 
@@ -75,6 +131,67 @@ pub fn plan_left(take whole: Plan, statuses: [Status], holds: [Hold]) -> Plan {
   Plan.new(waits_for) catch _ {
     panic("a hold waits for nothing, so it can't close a circle")
   }
+}
+
+fn unfinished_waits(whole: Plan, statuses: [Status], job: Size) -> List<Int> {
+  require whole.job_count() == statuses.size
+  claim every earlier: Int {
+    result.has(earlier) == (whole.needs(job, earlier) and statuses[earlier] is not :done)
+  }
+
+  whole.waits_for(job).map(earlier => Int(earlier)).filter(earlier => statuses[earlier] != :done)
+}
+
+// A hold waits for nothing, and just its own job waits for it.
+pub spec fn waits_for_holds(plan: Plan, first_hold: Int, holds: [Hold]) -> Bool {
+  every at, hold in holds {
+    every job in 0..plan.order.size {
+      plan.needs(job, first_hold + at) == (job == hold.job) and not plan.needs(first_hold + at, job)
+    }
+  }
+}
+
+// The holds are the plan's last jobs, and each always takes its minutes.
+pub spec fn has_holds(plan: Plan, estimates: [Estimate], first_hold: Int, holds: [Hold]) -> Bool {
+  opaque
+  first_hold >= 0
+    and plan.order.size == first_hold + holds.size
+    and estimates.size == plan.order.size
+    and waits_for_holds(plan, first_hold, holds)
+    and every at, hold in holds { estimates[first_hold + at] == exactly(hold.minutes) }
+}
+
+// What the statuses promise of a trial with these durations.
+pub spec fn keeps_to(plan: Plan, durations: [u32], statuses: [Status], calendar: Calendar) -> Bool {
+  opaque
+  every job, status in statuses {
+    start = done_at(plan, durations, job) - minutes_of(durations, job)
+
+    // No job starts before its date, and only its waits can make it start later.
+    start >= status.wait(calendar)
+      and (start == status.wait(calendar) or any earlier in 0..statuses.size {
+        plan.needs(job, earlier) and done_at(plan, durations, earlier) == start
+      })
+      and match status {
+        :not_begun | :not_before(_) => true
+        :done => done_at(plan, durations, job) == 0
+        :left(left) => start == 0 and left.shortest <= minutes_of(durations, job) <= left.longest
+      }
+  }
+}
+
+// No status changes another job's drawn durations.
+pub proof fn draws_ignore_other_statuses(
+  planned: [Estimate],
+  statuses: [Status],
+  holds: [Hold],
+  seed: u64,
+  trial: Int,
+  job: Size,
+) {
+  require job < planned.size, statuses.size == planned.size
+  claim drawn(estimates_left(planned, statuses, holds), seed, trial)[job]
+    == statuses[job].time_left(planned[job]).duration(draws.bits_for(seed, trial, job))
 }
 
 fn exactly(minutes: u32) -> Estimate {

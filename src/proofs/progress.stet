@@ -1,0 +1,53 @@
+// Why the holds, and the estimates of the time that's left, do what the statuses promise.
+part of progress
+
+pub proof fn trial_keeps_to_statuses(
+  plan: Plan,
+  estimates: [Estimate],
+  statuses: [Status],
+  holds: [Hold],
+  calendar: Calendar,
+  seed: u64,
+  trial: Int,
+) {
+  require are_holds(holds, statuses, calendar), has_holds(plan, estimates, statuses.size, holds)
+  require have_progress(plan, estimates, statuses)
+
+  spec durations = drawn(estimates, seed, trial)
+  claim keeps_to(plan, durations, statuses, calendar)
+
+  unfold are_holds(holds, statuses, calendar)
+  unfold has_holds(plan, estimates, statuses.size, holds)
+  unfold have_progress(plan, estimates, statuses)
+  prove every at, hold in holds {
+    done_at(plan, durations, statuses.size + at) == hold.minutes
+  } by {
+    chains.starts_after_waits(plan, durations, statuses.size + at)
+  }
+
+  prove every job, status in statuses {
+    done_at(plan, durations, job) - minutes_of(durations, job) >= status.wait(calendar)
+  } by {
+    chains.starts_after_waits(plan, durations, job)
+  }
+
+  prove every job, status in statuses {
+    start = done_at(plan, durations, job) - minutes_of(durations, job)
+    start == status.wait(calendar) or any earlier in 0..statuses.size {
+      plan.needs(job, earlier) and done_at(plan, durations, earlier) == start
+    }
+  } by {
+    chains.starts_after_waits(plan, durations, job)
+  }
+}
+
+// A job that has begun waits for no other, and takes just the time that it has left.
+pub spec fn have_progress(plan: Plan, estimates: [Estimate], statuses: [Status]) -> Bool {
+  opaque
+  estimates.size >= statuses.size and every job, status in statuses {
+    if status.has_begun() {
+      estimates[job] == status.time_left(estimates[job])
+        and every earlier in 0..statuses.size { not plan.needs(job, earlier) }
+    }
+  }
+}
