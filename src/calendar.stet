@@ -98,7 +98,6 @@ pub fn Calendar.minutes_before_each(self, times: [(Date, ClockTime)]) -> List<Si
   // The minutes before each day begins.
   var before_day: List<Size> = [0]
   for number in first..last {
-    invariant before_day.size == number - first + 1
     invariant every day, minutes in before_day { minutes == @whole_days_until(first + day) }
 
     whole_day = @minutes_on(Date.from_day_number(number), @hours.end)

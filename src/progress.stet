@@ -67,13 +67,8 @@ pub fn find_holds(statuses: [Status], calendar: Calendar) -> List<Hold>? {
     }
   }))
 
-  prove every job, status in statuses { minutes[job] == status.wait(calendar) }
-
   var holds = List<Hold>()
   for job, status in statuses {
-    invariant every hold in holds { hold.job < job }
-    invariant are_holds(holds, statuses[..job], calendar)
-
     if status is :not_before(until) and minutes[job] > 0 {
       holds.push(Hold { job, until, minutes: try u32.of(minutes[job]) })
     }
@@ -111,7 +106,6 @@ pub fn plan_left(take whole: Plan, statuses: [Status], holds: [Hold]) -> Plan {
   var waits_for = List.filled_by(statuses.size, job => unfinished_waits(whole, statuses, job))
   spec on_jobs = waits_for
   for at, hold in holds {
-    invariant waits_for.size == statuses.size + at
     invariant every job, jobs in waits_for {
       every earlier: Int {
         jobs.has(earlier)

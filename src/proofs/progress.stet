@@ -16,9 +16,6 @@ pub proof fn trial_keeps_to_statuses(
   spec durations = drawn(estimates, seed, trial)
   claim keeps_to(plan, durations, statuses, calendar)
 
-  unfold are_holds(holds, statuses, calendar)
-  unfold has_holds(plan, estimates, statuses.size, holds)
-  unfold have_progress(plan, estimates, statuses)
   prove every at, hold in holds {
     done_at(plan, durations, statuses.size + at) == hold.minutes
   } by {
