@@ -48,6 +48,13 @@ pub fn Production.parse(text: Str) -> Production {
     }
   }
 
+  // All the file's waits fit in one plan, so there's no circle even among jobs that are done.
+  claim if succeeds {
+    any Outline.parse(given) returned outline {
+      given == text and any make_plan(_) returned whole { follows_lines(whole, outline.jobs) }
+    }
+  }
+
   // Each date with working time before it has a hold in the plan, and the report is told which.
   claim if succeeds {
     progress.are_holds(result.holds, result.statuses, result.calendar)
