@@ -1,7 +1,11 @@
 # Notes
 
 ## Open questions
-None.
+- Should a what-if be allowed outside its job's estimates, as overtime might beat the shortest? Its
+  ticket sets no range, but doesn't lift rule 5 or 11 either. So for now it's refused, and to try it
+  you have to widen the estimate in the file. Allowing it needs three more decisions: a what-if of 0
+  on a job with `not before` (rule 10), closed dates that only a longer schedule reaches (rule 9),
+  and a schedule that becomes too long.
 
 ## Rules that must always hold
 1. No job starts before all that it waits for is done, and the show isn't ready until every job is.
@@ -19,6 +23,8 @@ None.
 11. A job that's done never adds time or shows as a threat.
 12. With progress and dates, every trial and count still agrees exactly with the plain version.
 13. No status changes another job's drawn durations.
+14. The what-ifs that a report shows are just those that its odds were worked out with.
+15. A what-if changes no other job's drawn durations, so that two reports compare fairly.
 
 ## Other rules
 - A job is critical in a trial if it has no slack against that trial's own finish. So every job on a
@@ -51,6 +57,11 @@ None.
   after both the opening and the longest schedule's finish.
 - All circles are reported at once, each as one ring and any other jobs caught in it. A job that
   only waits for a circle isn't named. Of other mistakes, just the first one found is reported.
+- A what-if is a wrong option if it's below its job's shortest or above its longest, by rule 5. For a
+  job that's under way those are the ones after `left`, and one that's done can only be given 0.
+- What-ifs are read after the file, so its refusal or its warnings come first. Just the first
+  what-if that can't be used is reported.
+- "Closed" and the warnings go by the file's own longest schedule, even if a what-if shortens it.
 - A trial's durations depend on the seed, the trial's number and the order of the jobs in the file.
   So more trials extend a run, while reordering the jobs changes the draws.
 - Jobs are ranked by how often they're critical when late, or when on time if no trial is late. Ties
