@@ -318,10 +318,11 @@ fn read_estimate(line: Int, texts: [Str; 3], hours: Hours) -> Estimate {
 }
 
 fn read_duration(line: Int, text: Str, hours: Hours) -> u32 {
-  values.duration(text, hours) else fail mistake(
-    line,
-    "can't use \"{text}\" as a duration. Write one such as 45m, 1.5d or 2h 30m",
-  )
+  values.duration(text, hours) else fail mistake(line, duration_problem(text))
+}
+
+pub fn duration_problem(text: Str) -> Text {
+  "can't use \"{text}\" as a duration. Write one such as 45m, 1.5d or 2h 30m"
 }
 
 // A job waits for just the jobs that its line names.

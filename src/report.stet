@@ -165,7 +165,7 @@ fn share_cells(count: Size, total: Size) -> List<Text> {
 }
 
 // As a production file would have it, such as 2d 4h.
-fn duration_text(minutes: Size, hours: Hours) -> Text {
+pub fn duration_text(minutes: Size, hours: Hours) -> Text {
   if minutes == 0 { return "0" }
   rest = minutes % hours.minutes()
   parts = [(minutes / hours.minutes(), "d"), (rest / 60, "h"), (rest % 60, "m")]
