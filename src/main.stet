@@ -10,6 +10,7 @@ import ./questions { Question }
 import ./recount { Recount }
 import ./report
 import ./simulation { TrialCount }
+import ./what_ifs
 
 // Estimates the odds that a production is ready by opening night, and which jobs threaten that.
 data Options {
@@ -18,9 +19,12 @@ data Options {
   seed: u64 = 1,                 // the same seed gives the same report
   all: Bool,                     // list every job, and not just the 20 worst threats
   check: Bool,                   // confirm each trial and count, by working it out without vectors
+  what_if: List<cli.AnyText>,    // have a job take just this long, as in "Build the revolve=7d 4h"
 }
 
-Options is cli.Cli { file as "FILE", trials as "-n --trials" }
+Options is cli.Cli {
+  file as "FILE", trials as "-n --trials", what_if as "--what-if JOB=TIME"
+}
 
 fn main() -> u8 {
   // A report is only written for a file that wasn't refused, from just the trials that were asked
@@ -46,12 +50,17 @@ fn main() -> u8 {
 
   options = cli.read<Options>("odds") catch e { return cli.report(e) }
   text = io.read_text(options.file.path()) catch e { return io.report(2, "odds: {e}") }
-  show = Production.parse(text) catch refusal {
+  planned = Production.parse(text) catch refusal {
     for problem in refusal.problems { print_about(options.file, problem) }
     return 1
   }
 
-  for warning in show.warnings { print_about(options.file, "warning: {warning}") }
+  for warning in planned.warnings { print_about(options.file, "warning: {warning}") }
+
+  show = what_ifs.apply(planned, options.what_if.map(given => given.text())) catch e {
+    io.print_error(printf.replace_control_chars("odds: --what-if \"{e.given}\": {e.reason}"))
+    return 2
+  }
 
   tally = simulation.simulate(show.model, options.seed, options.trials, options.check)
   if options.check {

@@ -4,6 +4,7 @@ import time { Date }
 import server/scenarios { CommandResult, run_command, write_file }
 
 const one_act: [u8] = embed "../samples/one-act.txt"
+const midway: [u8] = embed "../samples/one-act-midway.txt"
 const heading = "starts: 2027-02-01\nopens: 2027-02-02 12:00\n"
 
 fn with_tool(scene: fn()) {
@@ -667,5 +668,279 @@ test "a date may be after opening, and one with no working time before it has no
       trials reduce, and not any error in the estimates.
 
       """
+  })
+}
+
+test "a what-if fixes a job's time, is shown in the heading, and passes the check" with scenarios {
+  with_tool(() => {
+    result = run_command(`one-act -n 5000 --check --what-if "Sew costumes=6d"`)
+    expect result.exit_code == 0
+      and result.stderr == "odds: every trial agrees with the plain version\n"
+    expect result.stdout == """
+      The Bear opens on Thu 18 Feb 2027 at 19:30.
+      8 jobs, 5,000 trials, seed 1
+      What if: Sew costumes takes 6d
+
+      CALENDAR
+        Work begins: Mon 1 Feb 2027
+        Working week: Mon Tue Wed Thu Fri, 09:00-17:00
+        Closed: Mon 15 Feb 2027
+        Working time before opening: 13d
+
+      ODDS OF BEING READY: 93.3% (range 92.5-94.0%)
+      4,664 trials on time, 336 late
+
+      LIKELY FINISH
+        10% chance by Tue 16 Feb 2027
+        50% chance by Wed 17 Feb 2027
+        80% chance by Thu 18 Feb 2027
+        95% chance by Fri 19 Feb 2027
+
+        Done by the end of  Chance        Range
+        Fri 12 Feb 2027       6.8%     6.1-7.6%           ######
+        Tue 16 Feb 2027      43.7%   42.3-45.1%           ##############################
+        Wed 17 Feb 2027      77.4%   76.2-78.6%           ############################
+        Thu 18 Feb 2027      93.3%   92.5-94.0%  opening  #############
+        Fri 19 Feb 2027      98.7%   98.3-99.0%  late     #####
+        Mon 22 Feb 2027      99.9%  99.8-100.0%  late     ##
+
+      HOW OFTEN EACH JOB IS ON THE CRITICAL PATH
+        Job              When late        Range  When on time        Range  May overrun
+        Build the set         100%  98.8-100.0%         51.4%   50.0-52.9%           4d
+        Paint the set         100%  98.8-100.0%         51.4%   50.0-52.9%        1d 4h
+        Dress rehearsal       100%  98.8-100.0%          100%  99.9-100.0%        1d 4h
+        Design                100%  98.8-100.0%          100%  99.9-100.0%           1d
+        Focus lights          100%  98.8-100.0%         51.4%   50.0-52.9%           4h
+        Add --all to see the other 3 jobs.
+
+      Each range is a 95% confidence interval. It covers only the luck of the draw, which more
+      trials reduce, and not any error in the estimates.
+
+      """
+  })
+}
+
+test "what-ifs are shown in the order given, and spelled as the report would" with scenarios {
+  with_tool(() => {
+    result = run_command(
+      `one-act -n 2000 --seed 7 --all --what-if " SEW COSTUMES = 5.5d " `
+        + `--what-if "build the set=30h"`
+    )
+    expect result.exit_code == 0 and result.stderr == ""
+    expect result.stdout == """
+      The Bear opens on Thu 18 Feb 2027 at 19:30.
+      8 jobs, 2,000 trials, seed 7
+      What if: Sew costumes takes 5d 4h
+      What if: Build the set takes 3d 6h
+
+      CALENDAR
+        Work begins: Mon 1 Feb 2027
+        Working week: Mon Tue Wed Thu Fri, 09:00-17:00
+        Closed: Mon 15 Feb 2027
+        Working time before opening: 13d
+
+      ODDS OF BEING READY: 100% (range 99.8-100.0%)
+      2,000 trials on time, 0 late
+
+      LIKELY FINISH
+        10% chance by Fri 12 Feb 2027
+        50% chance by Tue 16 Feb 2027
+        80% chance by Tue 16 Feb 2027
+        95% chance by Wed 17 Feb 2027
+
+        Done by the end of  Chance       Range
+        Thu 11 Feb 2027       1.6%    1.1-2.3%    #
+        Fri 12 Feb 2027      36.7%  34.6-38.9%    #####################
+        Tue 16 Feb 2027      88.4%  86.8-89.7%    ##############################
+        Wed 17 Feb 2027      99.6%  99.2-99.8%    #######
+
+      HOW OFTEN EACH JOB IS ON THE CRITICAL PATH
+        Job              When late  Range  When on time        Range  May overrun
+        Dress rehearsal          -      -          100%  99.8-100.0%        1d 4h
+        Design                   -      -          100%  99.8-100.0%           1d
+        Fit costumes             -      -         79.6%   77.7-81.3%           1d
+        Sew costumes             -      -         79.6%   77.7-81.3%            0
+        Paint the set            -      -         20.6%   18.8-22.4%        1d 4h
+        Focus lights             -      -         20.6%   18.8-22.4%           4h
+        Build the set            -      -         20.6%   18.8-22.4%            0
+        Hang lights              -      -            0%     0.0-0.2%           1d
+
+      Each range is a 95% confidence interval. It covers only the luck of the draw, which more
+      trials reduce, and not any error in the estimates.
+
+      """
+  })
+}
+
+test "a what-if is the time left for a job under way, and a job still keeps to its date"
+    with scenarios {
+  with_tool(() => {
+    write_file("midway", midway)
+    result = run_command(
+      `midway -n 5000 --all --check --what-if "Sew costumes=3d" --what-if "Hang lights=1d 4h"`
+    )
+    expect result.exit_code == 0
+      and result.stderr == "odds: every trial agrees with the plain version\n"
+    expect result.stdout == """
+      The Bear opens on Thu 18 Feb 2027 at 19:30.
+      8 jobs (2 done, 2 under way), 5,000 trials, seed 1
+      What if: Sew costumes takes 3d
+      What if: Hang lights takes 1d 4h
+
+      CALENDAR
+        Today: Tue 9 Feb 2027
+        Work resumes: Tue 9 Feb 2027
+        Working week: Mon Tue Wed Thu Fri, 09:00-17:00
+        Closed: Mon 15 Feb 2027
+        Working time before opening: 7d
+
+      ODDS OF BEING READY: 98.0% (range 97.5-98.4%)
+      4,899 trials on time, 101 late
+
+      LIKELY FINISH
+        10% chance by Wed 17 Feb 2027
+        50% chance by Thu 18 Feb 2027
+        80% chance by Thu 18 Feb 2027
+        95% chance by Thu 18 Feb 2027
+
+        Done by the end of  Chance        Range
+        Wed 17 Feb 2027      41.6%   40.2-43.0%           #######################
+        Thu 18 Feb 2027      98.0%   97.5-98.4%  opening  ##############################
+        Fri 19 Feb 2027       100%  99.9-100.0%  late     ##
+
+      HOW OFTEN EACH JOB IS ON THE CRITICAL PATH
+        Job              When late        Range  When on time        Range  May overrun
+        Dress rehearsal       100%  96.3-100.0%          100%  99.9-100.0%        1d 4h
+        Focus lights         80.2%   71.3-86.8%         88.9%   88.0-89.8%           4h
+        Hang lights          80.2%   71.3-86.8%         88.9%   88.0-89.8%            0
+        Fit costumes         19.8%   13.2-28.7%         11.1%   10.2-12.1%           1d
+        Sew costumes         19.8%   13.2-28.7%         11.1%   10.2-12.1%            0
+        Paint the set           0%     0.0-3.7%            0%     0.0-0.1%           1d
+
+      HOW OFTEN EACH DATE IS ON THE CRITICAL PATH
+        Job          Not before             When late       Range  When on time       Range
+        Hang lights  Thu 11 Feb 2027 13:00      80.2%  71.3-86.8%         88.9%  88.0-89.8%
+
+      Each range is a 95% confidence interval. It covers only the luck of the draw, which more
+      trials reduce, and not any error in the estimates.
+
+      """
+  })
+}
+
+test "every job may have a what-if, even one with = in its name" with scenarios {
+  with_tool(() => {
+    write_file(
+      "show",
+      """
+        show:   Relativity
+        starts: 2027-03-01
+        opens:  2027-03-04 19:30
+        hours:  10:00-16:00
+
+        Build the wall    | 1d | 2d | 3d
+        Paint the E=mc2   | 1d | 1d | 2d | Build the wall
+        Hang the #1 boom  | 2d | 3d | 5d
+        Notes             | 0  | 2h | 1d | Paint the E=mc2, Hang the #1 boom
+        """,
+    )
+    result = run_command(
+      `show -n 100 --what-if "Paint the E=mc2=9h" --what-if Notes=0 `
+        + `--what-if "Build the wall=2d" --what-if "Hang the #1 boom=3.5d"`
+    )
+    expect result.exit_code == 0 and result.stderr == ""
+    expect result.stdout == """
+      Relativity opens on Thu 4 Mar 2027 at 19:30.
+      4 jobs, 100 trials, seed 1
+      What if: Paint the E=mc2 takes 1d 3h
+      What if: Notes takes 0
+      What if: Build the wall takes 2d
+      What if: Hang the #1 boom takes 3d 3h
+
+      CALENDAR
+        Work begins: Mon 1 Mar 2027
+        Working week: Mon Tue Wed Thu Fri, 10:00-16:00
+        Closed: none
+        Working time before opening: 4d
+
+      ODDS OF BEING READY: 100% (range 96.3-100.0%)
+      100 trials on time, 0 late
+
+      LIKELY FINISH
+        10% chance by Thu 4 Mar 2027
+        50% chance by Thu 4 Mar 2027
+        80% chance by Thu 4 Mar 2027
+        95% chance by Thu 4 Mar 2027
+
+        Done by the end of  Chance        Range
+        Thu 4 Mar 2027        100%  96.3-100.0%  opening  ##############################
+
+      HOW OFTEN EACH JOB IS ON THE CRITICAL PATH
+        Job               When late  Range  When on time        Range  May overrun
+        Build the wall            -      -          100%  96.3-100.0%            0
+        Paint the E=mc2           -      -          100%  96.3-100.0%            0
+        Hang the #1 boom          -      -          100%  96.3-100.0%            0
+        Notes                     -      -          100%  96.3-100.0%            0
+
+      Each range is a 95% confidence interval. It covers only the luck of the draw, which more
+      trials reduce, and not any error in the estimates.
+
+      """
+  })
+}
+
+test "a what-if that can't be used is quoted, and gets no report" with scenarios {
+  (earlier, given, reason) = each(
+    ("", "Sew curtains=6d", `there's no job named "Sew curtains"`),
+    (
+      "",
+      "Sew costumes=6 weeks",
+      `can't use "6 weeks" as a duration. Write one such as 45m, 1.5d or 2h 30m`,
+    ),
+    ("", "Sew costumes", `it has no "=". Write it as in "Build the revolve=7d 4h"`),
+    (
+      `--what-if "Sew costumes=6d" --what-if Design=2d`,
+      "sew costumes=5d",
+      `"Sew costumes" already has a what-if`,
+    ),
+    ("", "Sew costumes=3d", `it's outside the estimates for "Sew costumes", which are 4d to 10d`),
+  )
+
+  with_tool(() => {
+    expect run_command("one-act -n 100 {earlier} --what-if '{given}'")
+      == CommandResult { exit_code: 2, stderr: "odds: --what-if \"{given}\": {reason}\n" }
+  })
+}
+
+test "a file that's refused is still refused, whatever its what-if" with scenarios {
+  with_tool(() => {
+    write_file("show", heading + "A | {each("3h | 2h | 1h", "0 | 1h | 4294967295m")}")
+    refusal = run_command("show")
+    expect refusal.exit_code == 1
+    expect run_command("show --what-if {each("A=1h", "B=1h", "A")}") == refusal
+  })
+}
+
+test "a what-if that shortens the longest schedule leaves the calendar and the warnings alone"
+    with scenarios {
+  with_tool(() => {
+    write_file("show", heading + "closed: 2027-02-04 2027-03-01\nBuild | 1d | 2d | 6d")
+    (before, after) = (run_command("show -n 40"), run_command("show -n 40 --what-if Build=1d"))
+    expect before.stdout.contains("Closed: Thu 4 Feb 2027\n")
+    expect before.stderr.ends_with("change nothing: 2027-03-01\n")
+    expect after.stdout.lines()[..2] == before.stdout.lines()[..2]
+    expect after.stdout.lines()[3..10] == before.stdout.lines()[2..9]
+    expect after.stderr == before.stderr
+  })
+}
+
+test "a what-if may begin with a dash, and can't send control codes to the terminal"
+    with scenarios {
+  with_tool(() => {
+    write_file("show", heading + "-A\u{1b}[2J | 1h | 2h | 3h")
+    expect run_command("show -n 40 --what-if '-A\u{1b}[2J=1h'").stdout.lines()[2]
+      == "What if: -A\u{fffd}[2J takes 1h"
+    expect run_command("show --what-if 'B\u{1b}=1h'").stderr
+      == "odds: --what-if \"B\u{fffd}=1h\": there's no job named \"B\u{fffd}\"\n"
   })
 }

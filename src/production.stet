@@ -10,6 +10,7 @@ import ./plan { Circle, Plan }
 import ./progress { Hold, NotBefore, Status }
 import ./simulation { Model }
 import ./values
+import ./what_ifs { WhatIf }
 
 pub data Production {
   title: Text,
@@ -23,6 +24,8 @@ pub data Production {
   holds: List<Hold>,
   // The work that's left. Its jobs are the file's, and then the holds.
   model: Model,
+  // Those that the model's estimates include, in the order given.
+  what_ifs: List<WhatIf> = [],
   calendar: Calendar,
   // The closed dates that take away a working day, up to the opening or the last possible finish.
   closures: List<Date>,

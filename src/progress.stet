@@ -188,6 +188,6 @@ pub proof fn draws_ignore_other_statuses(
     == statuses[job].time_left(planned[job]).duration(draws.bits_for(seed, trial, job))
 }
 
-fn exactly(minutes: u32) -> Estimate {
+pub fn exactly(minutes: u32) -> Estimate {
   Estimate { shortest: minutes, likeliest: minutes, longest: minutes }
 }

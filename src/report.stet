@@ -10,7 +10,7 @@ import ./simulation { Tally }
 // Lists every job if `all_jobs` is set, and otherwise just the worst threats.
 pub fn write(show: Production, tally: Tally, seed: u64, all_jobs: Bool) -> Text {
   var sections: List<Text> = [
-    heading(show, tally, seed),
+    heading(show, tally, seed) + what_if_lines(show),
     calendar_used(show),
     readiness(tally),
     finish_dates(show, tally),
@@ -43,6 +43,16 @@ fn job_count(show: Production) -> Text {
   done = show.statuses.count(status => status is :done)
   under_way = show.statuses.count(status => status is :left(_))
   "{jobs} ({done.with_commas()} done, {under_way.with_commas()} under way)"
+}
+
+fn what_if_lines(show: Production) -> Text {
+  var text = ""
+  for what_if in show.what_ifs {
+    name = printf.replace_control_chars(show.job_names[what_if.job])
+    text += "What if: {name} takes {duration_text(what_if.minutes, show.model.hours)}\n"
+  }
+
+  text
 }
 
 fn calendar_used(show: Production) -> Text {

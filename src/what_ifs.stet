@@ -1,7 +1,9 @@
 // What-ifs, each of which fixes one job's time for a run, without a change to the file.
 import unicode
 import ./production { Production }
+import ./progress { exactly }
 import ./report { duration_text }
+import ./simulation { Model }
 import ./values
 
 // The job takes exactly this long. If it's under way, that's the time remaining.
@@ -9,6 +11,16 @@ pub data WhatIf { job: Size, minutes: u32 }
 
 // A what-if as it was given, and why it can't be used.
 pub data Unusable { given: Text, reason: Text }
+
+// Changes only those jobs' estimates. So every job keeps its number, which chooses its draws, and
+// the calendar and the warnings are still the file's.
+pub fn apply(take show: Production, texts: [Text]) -> Production {
+  what_ifs = read_all(show, texts)
+  var estimates = copy show.model.estimates
+  for what_if in what_ifs { estimates[what_if.job] = exactly(what_if.minutes) }
+
+  Production { ..show, model: Model { ..show.model, estimates }, what_ifs }
+}
 
 // Reads what-ifs such as "Build the revolve=7d 4h", and fails at the first that can't be used.
 fn read_all(show: Production, texts: [Text]) -> List<WhatIf> {
