@@ -5,6 +5,7 @@ import ./calendar { Weekday }
 import ./helpers { clock_text }
 import ./production { Production }
 import ./simulation { Criticality }
+import ./what_ifs
 
 // Days are numbered from a Monday. They're ten minutes long, so that ties are common.
 data When { day: Int, clock: Int }
@@ -24,7 +25,14 @@ fn any_when(edit rng: random.Rng, day: Int) -> When {
   When { day, clock: [0, day_start - 2 + rng.below(15), 24 * 60][rng.below(3)] }
 }
 
-data Job { planned: Estimate, waits: List<Int>, is_done: Bool, left: Estimate?, not_before: When? }
+data Job {
+  planned: Estimate,
+  waits: List<Int>,
+  is_done: Bool,
+  left: Estimate?,
+  not_before: When?,
+  what_if: Int? = none,
+}
 
 // A file's text, its jobs, and when each of its working minutes begins.
 data Show { text: Text, jobs: List<Job>, minutes: List<When>, opens: When }
@@ -97,11 +105,27 @@ fn any_show(edit rng: random.Rng) -> Show {
   Show { text, jobs, minutes, opens }
 }
 
-// Each job has the random bits that it would have if the file had no statuses.
+// Gives about half of the unfinished jobs a what-if, and returns those as options, in any order.
+fn Show.add_what_ifs(edit self, edit rng: random.Rng) -> List<Text> {
+  var options = List<Text>()
+  for number, edit job in @jobs {
+    if job.is_done or rng.below(2) == 0 { continue }
+    estimate = job.left else job.planned
+    minutes = Int(estimate.shortest) + rng.below(Int(estimate.longest - estimate.shortest) + 1)
+    job.what_if = minutes
+    options.push("job {number}={minutes}m")
+  }
+
+  rng.shuffle(edit options)
+  options
+}
+
+// Each job has the random bits that it would have if there were no statuses or what-ifs.
 fn Show.durations(self, seed: u64, trial: Size) -> List<Int> {
   bits = helpers.plain_bits(seed, trial, @jobs.size)
   List.filled_by(@jobs.size, number => {
     job = @jobs[number]
+    if job.what_if is some(minutes) { return minutes }
     if job.is_done { 0 } else { Int((job.left else job.planned).duration(bits[number])) }
   })
 }
@@ -132,9 +156,10 @@ fn count_one(edit counts: Criticality, is_late: Bool) {
   if is_late { counts.when_late += 1 } else { counts.when_on_time += 1 }
 }
 
-test "with progress and dates, every count is what the wall clock gives" (seed: u32) {
+test "with progress, dates and what-ifs, every count is what the wall clock gives" (seed: u32) {
   var rng = random.new(seed)
-  show = any_show(edit rng)
+  var show = any_show(edit rng)
+  options: List<Text> = if each(false, true) { show.add_what_ifs(edit rng) } else { [] }
   (releases, trials) = (show.releases(), 70)
 
   var late = 0, finishes = Map<Date, Int>()
@@ -157,7 +182,9 @@ test "with progress and dates, every count is what the wall clock gives" (seed: 
     }
   }
 
-  parsed = Production.parse(show.text)
+  parsed = what_ifs.apply(Production.parse(show.text), options)
+  expect parsed.what_ifs.map(what_if => "job {what_if.job}={what_if.minutes}m") == options
+
   tally = simulation.simulate(parsed.model, seed, trials, check: true)
   expect tally.late == late and tally.on_time == trials - late
   expect Map.of_pairs(tally.finishes.map((day, count) => (parsed.dates[day], count))) == finishes

@@ -62,3 +62,24 @@ grep -q '^  Strike the previous show  Wed 1 Dec 2027  *100%' report
 "$PROGRAM" distant --trials 100 --check > report 2> err
 grep -q 'every trial agrees' err
 grep -q '^  Job 8999  ... 1 Jan 8999  *100%' report
+
+# A what-if gives the odds that editing the file would, and passes the check.
+"$PROGRAM" "$tempest" --all --check --what-if 'Build the revolve=7d 4h' > report 2> err
+grep -q 'every trial agrees' err
+grep -q 'ODDS OF BEING READY: 94.6%' report
+sed '/^Build the revolve/s/4d 7h | 7d 4h | 14d 5h/7d 4h | 7d 4h | 7d 4h/' "$tempest" > edited
+"$PROGRAM" edited --all | sed '2a\
+What if: Build the revolve takes 7d 4h' | diff - report
+
+"$PROGRAM" "$tempest" --what-if 'Dress rehearsal=1d' > report
+grep -q 'ODDS OF BEING READY: 85.0%' report
+
+# Each of thousands of jobs may have one, and then no trial is left to chance.
+{
+  printf 'starts: 2027-02-01\nopens: 2027-02-01 11:00\n'
+  seq 6000 | sed 's/.*/Job& | 1h | 2h | 3h/'
+} > many
+"$PROGRAM" many --trials 1000 --check $(seq 6000 | sed 's/.*/--what-if Job&=2h/') > report 2> err
+grep -q 'every trial agrees' err
+grep -q '1,000 trials on time, 0 late' report
+test "$(grep -c '^What if: Job[0-9]* takes 2h$' report)" = 6000
