@@ -39,6 +39,12 @@ pub spec fn drawn(estimates: [Estimate], seed: u64, trial: Int) -> [u32] {
   drawn(estimates[..last], seed, trial) + [estimates[last].duration(bits_for(seed, trial, last))]
 }
 
+// Each job takes a time within its estimate, as it does in every trial.
+pub spec fn are_within(durations: [u32], estimates: [Estimate]) -> Bool {
+  durations.size == estimates.size
+    and every job, estimate in estimates { estimate.shortest <= durations[job] <= estimate.longest }
+}
+
 pub spec fn bits_for(seed: u64, trial: Int, job: Int) -> u32 {
   opaque
   first_state(seed, trial).after(job).number()

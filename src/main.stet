@@ -30,12 +30,27 @@ fn main() -> u8 {
   // A report is only written for a file that wasn't refused, from just the trials that were asked
   // for.
   claim before report.write(show, tally, seed, _) {
-    (last Production.parse returned parsed and identical(parsed, show))
+    (last Production.parse returned parsed and what_ifs.changes_only_estimates(show, parsed))
       and any cli.read<Options>(_, _, _, _, _) returned asked {
         seed == asked.seed and every question: Question {
           tally.count(question) == show.model.count(seed, question, 0, asked.trials)
         }
       }
+  }
+
+  // It shows just the what-ifs that were asked for, and they're all that changes its trials.
+  claim before report.write(show, _, _, _) {
+    last Production.parse returned parsed
+      and what_ifs.draws_as_shown(show, parsed)
+      and any cli.read<Options>(_, _, _, _, _) returned asked {
+        what_ifs.are_given(show.what_ifs, asked.what_if.map(given => given.text()), parsed)
+      }
+  }
+
+  // With what-ifs too, every trial has a finish date, and keeps to the file's dates and progress.
+  claim before report.write(show, _, _, _) {
+    production.has_room(show.model, show.dates.size)
+      and production.keeps_to_statuses(show.model, show.statuses, show.calendar)
   }
 
   // With --check, there's no report until the plain version's recount has confirmed its tally.

@@ -3,7 +3,7 @@ import time { Date }
 import unicode
 import ./calendar { Calendar, ClockTime, Hours, weekday_of }
 import ./chains { finish_of }
-import ./draws { Estimate, drawn }
+import ./draws { Estimate, are_within }
 import ./outline { JobLine, Outline, Refusal, mistake }
 import ./plain
 import ./plan { Circle, Plan }
@@ -172,22 +172,20 @@ fn work_left(
 
   plan = progress.plan_left(whole, statuses, holds)
   estimates = progress.estimates_left(planned, statuses, holds)
-  prove every seed: u64 {
-    every trial: Size {
-      progress.keeps_to(plan, drawn(estimates, seed, trial), statuses, calendar)
-    }
+  prove every durations: [u32] {
+    if are_within(durations, estimates) { progress.keeps_to(plan, durations, statuses, calendar) }
   } by {
-    progress.trial_keeps_to_statuses(plan, estimates, statuses, holds, calendar, seed, trial)
+    progress.trial_keeps_to_statuses(plan, estimates, statuses, holds, calendar, durations)
   }
 
   Model { plan, estimates, deadline, hours: calendar.hours }
 }
 
-spec fn keeps_to_statuses(model: Model, statuses: [Status], calendar: Calendar) -> Bool {
+pub spec fn keeps_to_statuses(model: Model, statuses: [Status], calendar: Calendar) -> Bool {
   opaque
-  every seed: u64 {
-    every trial: Size {
-      progress.keeps_to(model.plan, drawn(model.estimates, seed, trial), statuses, calendar)
+  every durations: [u32] {
+    if are_within(durations, model.estimates) {
+      progress.keeps_to(model.plan, durations, statuses, calendar)
     }
   }
 }
@@ -398,22 +396,19 @@ fn possible_dates(model: Model, calendar: Calendar) -> List<Date>? {
 
   longest = model.estimates.map(estimate => estimate.longest)
   slowest = plain.schedule(model.plan, longest)
-  prove every seed: u64 {
-    every trial: Size {
-      finish_of(model.plan, drawn(model.estimates, seed, trial)) <= slowest.finish
-    }
+  prove every durations: [u32] {
+    if are_within(durations, model.estimates) { finish_of(model.plan, durations) <= slowest.finish }
   } by {
-    chains.finishes_no_later(model.plan, drawn(model.estimates, seed, trial), longest)
+    chains.finishes_no_later(model.plan, durations, longest)
   }
 
   calendar.working_days(model.hours.day_of(try u32.of(slowest.finish)) + 1)
 }
 
-spec fn has_room(model: Model, days: Int) -> Bool {
-  every seed: u64 {
-    every trial: Size {
-      finish_of(model.plan, drawn(model.estimates, seed, trial))
-        <= min(u32.max_value(), days * model.hours.minutes())
+pub spec fn has_room(model: Model, days: Int) -> Bool {
+  every durations: [u32] {
+    if are_within(durations, model.estimates) {
+      finish_of(model.plan, durations) <= min(u32.max_value(), days * model.hours.minutes())
     }
   }
 }

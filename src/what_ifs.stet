@@ -1,5 +1,7 @@
 // What-ifs, each of which fixes one job's time for a run, without a change to the file.
 import unicode
+import ./chains
+import ./draws { drawn }
 import ./production { Production }
 import ./progress { exactly }
 import ./report { duration_text }
@@ -15,22 +17,99 @@ pub data Unusable { given: Text, reason: Text }
 // Changes only those jobs' estimates. So every job keeps its number, which chooses its draws, and
 // the calendar and the warnings are still the file's.
 pub fn apply(take show: Production, texts: [Text]) -> Production {
+  claim if succeeds { are_given(result.what_ifs, texts, old show) }
+  claim if succeeds { changes_only_estimates(result, old show) }
+  claim if succeeds { draws_as_shown(result, old show) }
+
+  // What was checked of the file's schedules still holds.
+  claim if succeeds and production.has_room((old show).model, (old show).dates.size) {
+    production.has_room(result.model, result.dates.size)
+  }
+
+  claim if succeeds
+      and production.keeps_to_statuses((old show).model, (old show).statuses, (old show).calendar) {
+    production.keeps_to_statuses(result.model, result.statuses, result.calendar)
+  }
+
+  // Without the option, nothing is refused.
+  claim succeeds or not texts.is_empty()
+
   what_ifs = read_all(show, texts)
   var estimates = copy show.model.estimates
-  for what_if in what_ifs { estimates[what_if.job] = exactly(what_if.minutes) }
+  for at, what_if in what_ifs {
+    invariant every seen in 0..at {
+      estimates[what_ifs[seen].job] == exactly(what_ifs[seen].minutes)
+    }
+
+    invariant every job, estimate in estimates {
+      estimate == show.model.estimates[job] or any seen in 0..at { what_ifs[seen].job == job }
+    }
+
+    estimates[what_if.job] = exactly(what_if.minutes)
+  }
 
   Production { ..show, model: Model { ..show.model, estimates }, what_ifs }
 }
 
+// There's a what-if for each text, in order, with the job and the duration that it gives.
+pub spec fn are_given(what_ifs: [WhatIf], texts: [Text], show: Production) -> Bool {
+  what_ifs.size == texts.size
+    and every at, what_if in what_ifs { is_given(what_if, texts[at], show) }
+}
+
+spec fn is_given(what_if: WhatIf, text: Str, show: Production) -> Bool {
+  what_if.job < show.job_names.size
+    and text.cut_last('=') is (name, some(duration))
+    and unicode.name_key(name) == unicode.name_key(show.job_names[what_if.job])
+    and values.duration(unicode.trim(duration), show.model.hours) == what_if.minutes
+}
+
+// The plan, the calendar, the statuses and the warnings are all the file's.
+pub spec fn changes_only_estimates(show: Production, planned: Production) -> Bool {
+  identical(show.model.plan, planned.model.plan)
+    and show.model.deadline == planned.model.deadline
+    and show.model.hours == planned.model.hours
+    and show.model.estimates.size == planned.model.estimates.size
+    and identical(planned, Production { ..show, model: planned.model, what_ifs: planned.what_ifs })
+}
+
+// In every trial, each what-if's job takes just that long, and every other job or date takes what
+// it would without the option. None is outside the file's estimate.
+pub spec fn draws_as_shown(show: Production, planned: Production) -> Bool {
+  every seed: u64 {
+    every trial: Size {
+      durations = drawn(show.model.estimates, seed, trial)
+      draws.are_within(durations, planned.model.estimates)
+        and (every what_if in show.what_ifs {
+          chains.minutes_of(durations, what_if.job) == what_if.minutes
+        })
+        and every job, minutes in drawn(planned.model.estimates, seed, trial) {
+          durations[job] == minutes or any what_if in show.what_ifs { what_if.job == job }
+        }
+    }
+  }
+}
+
 // Reads what-ifs such as "Build the revolve=7d 4h", and fails at the first that can't be used.
 fn read_all(show: Production, texts: [Text]) -> List<WhatIf> {
+  claim if succeeds { are_given(result, texts, show) }
+  claim if succeeds { are_usable(result, show) }
+  claim succeeds or not texts.is_empty()
+
   if texts.is_empty() { return [] }
 
   var numbers = Map<Text, Size>()
-  for job, name in show.job_names { numbers[unicode.name_key(name)] = job }
+  for job, name in show.job_names {
+    invariant are_job_numbers(numbers, show)
+
+    numbers[unicode.name_key(name)] = job
+  }
 
   var what_ifs = List<WhatIf>(), seen = Set<Size>()
-  for given in texts {
+  for at, given in texts {
+    invariant are_given(what_ifs, texts[..at], show) and are_usable(what_ifs, show)
+    invariant every what_if in what_ifs { seen.has(what_if.job) }
+
     what_if = read_one(show, numbers, given)
     if not seen.add(what_if.job) {
       fail Unusable { given, reason: "\"{show.job_names[what_if.job]}\" already has a what-if" }
@@ -43,7 +122,26 @@ fn read_all(show: Production, texts: [Text]) -> List<WhatIf> {
   what_ifs
 }
 
+spec fn are_job_numbers(numbers: Map<Text, Size>, show: Production) -> Bool {
+  every key, job in numbers {
+    job < show.job_names.size and key == unicode.name_key(show.job_names[job])
+  }
+}
+
+// Each is within its job's estimate, and no two are for the same job.
+spec fn are_usable(what_ifs: [WhatIf], show: Production) -> Bool {
+  every at, what_if in what_ifs {
+    what_if.job < show.job_names.size
+      and show.model.estimates[what_if.job].shortest <= what_if.minutes
+      and what_if.minutes <= show.model.estimates[what_if.job].longest
+      and every earlier in 0..at { what_ifs[earlier].job != what_if.job }
+  }
+}
+
 fn read_one(show: Production, numbers: Map<Text, Size>, given: Str) -> WhatIf {
+  proved require are_job_numbers(numbers, show)
+  claim if succeeds { is_given(result, given, show) }
+
   (name, some(rest)) = given.cut_last('=')
     else fail Unusable { given, reason: `it has no "=". Write it as in "Build the revolve=7d 4h"` }
 

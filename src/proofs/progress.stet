@@ -7,13 +7,10 @@ pub proof fn trial_keeps_to_statuses(
   statuses: [Status],
   holds: [Hold],
   calendar: Calendar,
-  seed: u64,
-  trial: Int,
+  durations: [u32],
 ) {
   require are_holds(holds, statuses, calendar), has_holds(plan, estimates, statuses.size, holds)
-  require have_progress(plan, estimates, statuses)
-
-  spec durations = drawn(estimates, seed, trial)
+  require have_progress(plan, estimates, statuses), draws.are_within(durations, estimates)
   claim keeps_to(plan, durations, statuses, calendar)
 
   prove every at, hold in holds {
