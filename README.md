@@ -14,6 +14,7 @@ critical path when the show runs late.
 | `-n`, `--trials N` | Simulates N schedules. The default is 200,000. |
 | `--seed N` | Chooses the random durations. The default is 1, and a seed always reproduces its report. |
 | `--all` | Lists every job that isn't done, and not just the 20 worst threats. |
+| `--what-if "JOB=TIME"` | Has that job take exactly that long, as in [What if](#what-if). It may be given for several jobs. |
 | `--check` | Works out and counts every trial again from the same durations, without vectors, and stops if a trial or a count differs. |
 
 It exits with 0 after a report, 1 for a mistake in the file (such as a circle of jobs), 2 for a wrong
@@ -160,6 +161,28 @@ A date is critical if holding its job one working minute longer would delay the 
 `not before` that still has working time before it gets a row. A job whose only follower is left
 waiting for a date isn't critical.
 
+## What if
+To see what a promise would buy, fix a job's time for one run. The Tempest's odds are 81.5% as the
+file stands, and with the revolve pinned down:
+
+    $ tmp/odds samples/tempest.txt --what-if "Build the revolve=7d 4h"
+    The Tempest opens on Fri 19 Mar 2027 at 19:30.
+    300 jobs, 200,000 trials, seed 1
+    What if: Build the revolve takes 7d 4h
+    ...
+
+    ODDS OF BEING READY: 94.6% (range 94.4-94.7%)
+
+- The job takes exactly that long in every trial, so its "May overrun" is 0. For a job that's under
+  way, it's the time remaining. The job still keeps to its waits and its `not before`.
+- Every other job has the same drawn durations, so two reports with one seed compare fairly. The
+  calendar, the counts of jobs and the warnings don't change.
+- The name is all that comes before the last `=`, and ignores case. The duration is written as in the
+  file. A job can have only one what-if.
+- **The time has to be from the job's shortest to its longest,** or within its `left` if it's under
+  way. To try less or more, widen the estimate in the file. A job that's done can't be given any time.
+- A what-if that can't be used is a wrong option. The message quotes it and says why.
+
 ## Speed
 Each vector lane carries one trial, and all cores are used. These times are for the 300 jobs of
 samples/tempest.txt on four cores, in about 3 MB of memory.
@@ -207,6 +230,10 @@ The longer arguments are in src/proofs/.
   the report, in the file's order. Each is critical, and is counted, as a job of that length would be.
 - A job that's done ends at minute 0, and nothing waits for it. One that's under way starts at minute
   0, and takes a time within its `left`. No status changes another job's draws.
+- The report is given one what-if for each that was asked for, in order. In every trial that it
+  counts, each of those jobs takes just that long, and every other job takes what it would without
+  the option. None goes outside the file's estimate. The plan, the calendar, the statuses and the
+  warnings stay the file's, so the rest of this list holds with what-ifs too.
 - The calendar begins on the later of `starts` and `today`, and no working day is before that.
 - The plain version gives that finish and those critical jobs. So does every lane of the full passes,
   and so does the shortcut in every trial that it keeps, whichever jobs the pilot run chooses. That
@@ -237,9 +264,11 @@ loop's result. They don't say that a run ends, or never panics.
   day's date. Those are compared with a walk through the real days. So is the text of the report's
   calendar, including that it's the file's, and that "Closed" has each date once, in order, and stops
   where it should.
-- The whole way from a file with progress and dates to its counts. Generated files are compared with
-  a model that goes by the wall clock, and tries one more minute on each job and date. `--check`
-  doesn't repeat that, since it starts from the same working minutes as the vectors do.
+- A what-if's text: what its duration comes to, which spellings are the same name, that a good one is
+  accepted, and the message for one that isn't. So is the wording of the report's "What if" lines.
+- The whole way from a file with progress, dates and what-ifs to its counts. Generated files are
+  compared with a model that goes by the wall clock, and tries one more minute on each job and date.
+  `--check` doesn't repeat that, since it starts from the same working minutes as the vectors do.
 - That a plan with no circle is accepted, and that exactly the jobs in circles are named.
 - That the random numbers are xoshiro128++'s, and that the durations are triangular. The proofs only
   hold the vector code to the plain formulas.
