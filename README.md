@@ -214,62 +214,62 @@ long.
 
 ## How sure it is
 The proofs run from a file's jobs, once they're read, to the counts that the report is written from.
-They hold for every plan, seed and number of trials, in any run that doesn't stop with a panic.
-src/chains.stet says what a finish and a critical job are, and src/questions.stet what is counted.
-The longer arguments are in src/proofs/.
+**Reading the file, counting working time on the calendar and printing the report are only tested,**
+so each rule below relies on those tests too. The proofs hold for every plan, seed and number of
+trials, with or without what-ifs, in any run that doesn't stop with a panic. src/chains.stet says
+what a finish and a critical job are, and src/questions.stet what is counted. The longer arguments
+are in src/proofs/.
 
 **Proved:**
 - If the very first character of a job's name is `#`, a digit comes next.
-- A job waits for just the jobs that its line names and that aren't marked `done`, and for its date.
-  Its followers are the reverse of that. If there's a circle, even among jobs that are done, no plan
-  is made, and a file that's refused gets no report.
-- Each job starts at the moment that all it waits for is done, and the show is ready when its last
-  job is. A job is critical just if one more minute on it would delay the show.
-- No job starts until the working minutes before its `not before` have passed, and only its waits can
-  make it start later. Just the dates that have working time before them are simulated and given to
-  the report, in the file's order. Each is critical, and is counted, as a job of that length would be.
-- A job that's done ends at minute 0, and nothing waits for it. One that's under way starts at minute
-  0, and takes a time within its `left`. No status changes another job's draws.
-- The report is given one what-if for each that was asked for, in order. In every trial that it
-  counts, each of those jobs takes just that long, and every other job takes what it would without
-  the option. None goes outside the file's estimate. The plan, the calendar, the statuses and the
-  warnings stay the file's, so the rest of this list holds with what-ifs too.
-- The calendar begins on the later of `starts` and `today`, and no working day is before that.
-- The plain version gives that finish and those critical jobs. So does every lane of the full passes,
-  and so does the shortcut in every trial that it keeps, whichever jobs the pilot run chooses. That
-  includes its premise: shortening jobs that aren't critical changes neither.
-- A trial's durations depend only on the estimates, the seed and the trial's number, and each is
-  within its own job's estimate. The full passes draw just those, and so does the shortcut for the
-  jobs that it draws.
-- Each trial that was asked for is counted once, whichever way it's worked out. It's on time just if
-  it takes no more than the working minutes before opening. The counts of finishes on each working
-  day, and of each job being critical when late and when on time, are exact too. So a seed always
-  gives the same counts, and those are the ones that the report is given.
-- If a file is accepted, every trial's finish fits in 32 bits, and has a date.
-- The calendar that the report is given is the one from which the day's length, the working minutes
-  before opening and the finish dates were worked out. The dates that it's given for "Closed" are
-  just that calendar's closed dates on worked weekdays, from its first day to the later of opening day
-  and the last of those finish dates.
+- A job waits for just the jobs that its line names and that aren't marked `done`, and for its
+  `not before`. A file with a circle, even among jobs that are done, gets no report. Nor does any other
+  file that's refused.
+- Each job starts as soon as its waits are done and its `not before` has come, and no sooner. The show
+  is ready when its last job is. A job is critical just if one more minute on it would delay the show.
+- Just the `not before` dates that still have working time before them are simulated. Each is critical
+  just when a job that filled that time would be.
+- A job that's done takes no time, and nothing waits for it. One that's under way carries on at once,
+  and takes a time within its `left`.
+- Each what-if's job takes exactly the time asked for, in every trial, and that's within its estimate.
+  Every other job takes what it would without the option, and the waits, the calendar, the statuses
+  and the warnings don't change. The report is written from just those what-ifs, in the order given.
+- No work is done before the later of `starts` and `today`.
+- Every trial has the same finish and critical jobs as in the plain version, which works through one
+  schedule at a time. That holds whether or not it takes [the shortcut](#speed).
+- A job's drawn duration is within its estimate. It depends only on that estimate, the job's place
+  among the file's jobs, the seed and the trial's number.
+- Each trial that was asked for is counted once. It's on time just if it takes no more than the
+  working time before opening. The counts of finishes on each working day, and of each job and date
+  being critical when late and when on time, are exact too. So a seed always gives the same counts,
+  and the report is written from those.
+- If a file is accepted, no trial's finish is too late to count or to have a date.
+- The report is written from the same calendar as the odds and the finish dates. "Closed" is written
+  from just that calendar's closed dates on worked weekdays, from its first day to the later of
+  opening day and the last finish date that was allowed for.
 - With `--check`, no report is written until the recount has agreed with its counts.
 
 The proofs rely on the claims of Stet's libraries, and on its fold over the cores giving a plain
 loop's result. They don't say that a run ends, or never panics.
 
 **Only tested:**
-- Reading the file: its lines, comments and settings, that each job's estimate, `left` and
-  `not before` are the ones on its line, which spellings are the same name, and its mistakes and
-  warnings. Generated files read back, and slips that are put in them are reported. That includes the
-  refusal of a line that begins with `#`, and finding that `#` after characters that can't be seen.
+- Reading the file: its lines, comments and settings, which spellings are the same name, and its
+  mistakes and warnings. Generated files read back, and slips that are put in them are reported. That
+  includes the refusal of a line that begins with `#`, even after characters that can't be seen.
+- That the waits, estimates, `left` and `not before` that are simulated are the ones on each job's
+  line. So the rule that no status changes another job's drawn durations is only partly proved: the
+  same estimate gives the same draws, but that the estimate stays the same is only tested.
 - The calendar: how many working minutes there are before opening or a `not before`, and each working
   day's date. Those are compared with a walk through the real days. So is the text of the report's
   calendar, including that it's the file's, and that "Closed" has each date once, in order, and stops
   where it should.
-- A what-if's text: what its duration comes to, which spellings are the same name, that a good one is
-  accepted, and the message for one that isn't. So is the wording of the report's "What if" lines.
+- Reading a what-if: what its duration comes to, which spellings are the same name, that a good one is
+  accepted, and the message for one that isn't.
+- That the report prints a "What if" line for each what-if, with the right job and time.
 - The whole way from a file with progress, dates and what-ifs to its counts. Generated files are
   compared with a model that goes by the wall clock, and tries one more minute on each job and date.
   `--check` doesn't repeat that, since it starts from the same working minutes as the vectors do.
-- That a plan with no circle is accepted, and that exactly the jobs in circles are named.
+- That a file with no mistake is accepted, and that exactly the jobs in circles are named.
 - That the random numbers are xoshiro128++'s, and that the durations are triangular. The proofs only
   hold the vector code to the plain formulas.
 - Turning the counts into the report: its percentages, ranges, dates, ranking and text. That
