@@ -1,12 +1,5 @@
 # Notes
 
-## Open questions
-- Should a what-if be allowed outside its job's estimates, as overtime might beat the shortest? Its
-  ticket sets no range, but doesn't lift rule 5 or 11 either. So for now it's refused, and to try it
-  you have to widen the estimate in the file. Allowing it needs three more decisions: a what-if of 0
-  on a job with `not before` (rule 10), closed dates that only a longer schedule reaches (rule 9),
-  and a schedule that becomes too long.
-
 ## Rules that must always hold
 1. No job starts before all that it waits for is done, and the show isn't ready until every job is.
 2. Given the same durations, every trial has the same finish and the same critical jobs as it has
@@ -25,6 +18,7 @@
 13. No status changes another job's drawn durations.
 14. The what-ifs that a report shows are just those that its odds were worked out with.
 15. A what-if changes no other job's drawn durations, so that two reports compare fairly.
+16. Jobs that can't overrun never push a job that can off the list of threats.
 
 ## Other rules
 - A job is critical in a trial if it has no slack against that trial's own finish. So every job on a
@@ -34,7 +28,8 @@
 - Jobs don't compete for crew, so a job starts as soon as all that it waits for is done, and its
   `not before` has come. Each duration is drawn by itself.
 - A closed date or a wait that does nothing gets a warning, and isn't refused. So does a
-  `not before` whose date is earlier than `starts`. Nothing gets one just for being before `today`.
+  `not before` whose date is earlier than `starts`, and a `today` that's earlier than `starts` once
+  any job is done or under way. Nothing gets one just for being before `today`.
 - A slip that leaves a sensible file, such as a stray working day or a `closed` line that runs onto
   a comment, can't be refused under rule 7. So the report shows its calendar, before the odds.
 - A finish on the very minute of opening is on time. Finish dates count whole days. So a row of the
@@ -43,6 +38,7 @@
 - Work begins at the start of the first working day on or after the later of `starts` and `today`.
   Working hours are one stretch within a day, with no breaks or clock changes.
 - Each part of a duration, such as `0.33h`, is rounded to the nearest minute. A job may take `0`.
+  A point directly after a unit's letter, as in `2d.4h`, is taken for a slip and refused.
 - A file is refused if it has no jobs, no working time before opening, a repeated job, setting or
   weekday, a line break other than LF or CR LF inside a line, or a longest schedule of over
   2^32 - 1 working minutes or past the year 9999. That schedule is of the work that's left, and
@@ -65,6 +61,7 @@
 - A trial's durations depend on the seed, the trial's number and the order of the jobs in the file.
   So more trials extend a run, while reordering the jobs changes the draws.
 - Jobs are ranked by how often they're critical when late, or when on time if no trial is late. Ties
-  go to the job that may overrun by more. Without `--all`, a job with a share of 0% isn't listed.
+  go to the job that may overrun by more. Without `--all`, a job with a share of 0% isn't listed,
+  and the list ends with the 20th job that may overrun, even if the next job can't.
 - The chart leaves out the earliest and latest 1% of trials, and has at most 20 rows.
 - 0% and 100% mean none and all of the trials. Ranges are rounded outward.
