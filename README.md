@@ -104,6 +104,11 @@ Wilson intervals. A finish date means the end of that day's work, which is too l
 matinee. "May overrun" is a job's longest duration minus its likeliest. Look first at jobs that are
 critical more often when the show is late than when it's on time, and may overrun by a lot.
 
+The list of jobs ends with the 20th that may overrun. A job whose "May overrun" is 0, such as a
+milestone or one with a what-if, is ranked and listed like any other, but uses up no place. If there
+are fewer than 20, the list has every job whose share of the late trials isn't 0%, or of all the
+trials if none is late.
+
 ## Mid-production
 With `today`, the file tells how things stand before that day's work, and working time counts from
 the later of `starts` and `today`. This is samples/one-act-midway.txt:

@@ -50,7 +50,8 @@ HOW OFTEN EACH JOB IS ON THE CRITICAL PATH
   Get the permit for haze and flame      14.2%   14.1-14.2%          7.9%     7.9-8.0%          12d
   Fire inspection                        14.2%   14.1-14.2%          7.9%     7.9-8.0%        2d 4h
   Focus the #3 electric                  11.8%   11.7-11.8%          5.8%     5.8-5.9%           5h
-  Add --all to see the other 280 jobs.
+  Focus the #2 electric                  11.4%   11.3-11.4%          6.1%     6.0-6.2%           3h
+  Add --all to see the other 279 jobs.
 
 Each range is a 95% confidence interval. It covers only the luck of the draw, which more
 trials reduce, and not any error in the estimates.

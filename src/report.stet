@@ -124,8 +124,8 @@ fn threats(show: Production, tally: Tally, all_jobs: Bool) -> Text {
   counts = tally.jobs.map(job => if tally.late > 0 { job.when_late } else { job.when_on_time })
   overruns = show.model.estimates.map(estimate => Int(estimate.longest - estimate.likeliest))
   ranked = show.unfinished_jobs().sorted_by(job => (-counts[job], -overruns[job]))
-  ever_critical = ranked.count(job => counts[job] > 0)
-  listed = ranked.first_items(if all_jobs { ranked.size } else { min(ever_critical, max_threats) })
+  ever_critical = ranked.filter(job => counts[job] > 0)
+  listed = if all_jobs { ranked[..] } else { worst_threats(ever_critical, overruns) }
 
   var rows: List<List<Text>> = [
     ["  Job", "When late", "Range", "When on time", "Range", "May overrun"],
@@ -144,6 +144,17 @@ fn threats(show: Production, tally: Tally, all_jobs: Bool) -> Text {
   }
 
   text
+}
+
+// The ranked jobs, as far as the last place. A job that can't overrun uses up no place.
+fn worst_threats(ranked: [Int], overruns: [Int]) -> [Int] {
+  var places_used = 0
+  for at, job in ranked {
+    if overruns[job] > 0 { places_used += 1 }
+    if places_used == max_threats { return ranked[..at + 1] }
+  }
+
+  ranked
 }
 
 fn critical_dates(show: Production, tally: Tally) -> Text {

@@ -79,6 +79,47 @@ test "if no trial is late, jobs are ranked by the others" {
     """
 }
 
+// The words of each row of threats, and of any line below them.
+fn threat_rows(show: Production, tally: Tally, all_jobs: Bool) -> List<List<Text>> {
+  threats(show, tally, all_jobs).lines()[2..].map(row => row.words().map(word => "{word}"))
+}
+
+test "the list is the top of --all's, down to the 20th job that may overrun" (seed: u32) {
+  var rng = random.new(seed)
+  var lines = List<Text>(), jobs = List<Criticality>()
+  for job in 0..each(0, 19, 20, 21, 45) {
+    lines.push("Risk{job} | 1h | 1h | {61 + rng.below(3)}m")
+    jobs.push(Criticality { when_late: 1 + rng.below(5), when_on_time: 1 + rng.below(5) })
+  }
+
+  // These can't overrun, or are never critical.
+  for job in 0..1 + rng.below(60) {
+    (estimate, most) = [("0 | 0 | 0", 7), ("1h | 2h | 2h", 7), ("0 | 1h | 9d", 1)][rng.below(3)]
+    at = rng.below(lines.size + 1)
+    lines.insert(at, "Other{job} | {estimate}")
+    jobs.insert(at, Criticality { when_late: rng.below(most), when_on_time: rng.below(most) })
+  }
+
+  (late, share_column) = each((10, 1), (0, 3))
+  (show, tally) = (show_with(lines.join("\n")), Tally { on_time: 10, late, jobs })
+  var expected = List<List<Text>>()
+  for row in threat_rows(show, tally, all_jobs: true) {
+    if row[share_column] == "0%" or expected.count(above => above[0].starts_with("Risk")) == 20 {
+      break
+    }
+
+    expected.push(row)
+  }
+
+  others = lines.size - expected.size
+  if others > 0 {
+    last_line = "Add --all to see the other {others} {if others == 1 { "job" } else { "jobs" }}."
+    expected.push(last_line.words().map(word => "{word}"))
+  }
+
+  expect threat_rows(show, tally, all_jobs: false) == expected
+}
+
 test "a job that's done is never listed or counted, even if the tally has it as critical" {
   show = show_with("""
     today: 2027-02-02

@@ -83,3 +83,16 @@ grep -q 'ODDS OF BEING READY: 85.0%' report
 grep -q 'every trial agrees' err
 grep -q '1,000 trials on time, 0 late' report
 test "$(grep -c '^What if: Job[0-9]* takes 2h$' report)" = 6000
+
+# However many milestones there are, the large sample lists the same jobs that may overrun.
+may_overrun() { sed -n '/^HOW OFTEN EACH JOB/,/^$/p' | grep -v ' 0$' | tr -s ' '; }
+"$PROGRAM" "$tempest" | may_overrun > threats
+grep -q '^ Build the revolve ' threats
+grep -q '^ Focus the #2 electric ' threats
+grep -q 'the other 279 jobs' threats
+for count in 14 3000; do
+  { cat "$tempest"; seq "$count" | sed 's/.*/Sign-off & | 0 | 0 | 0 | Preview/'; } > milestones
+  "$PROGRAM" milestones > report
+  may_overrun < report | diff threats -
+  test "$(grep -c '^  Sign-off' report)" = "$count"
+done
