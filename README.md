@@ -139,6 +139,8 @@ the later of `starts` and `today`. This is samples/one-act-midway.txt:
 - The words of a status ignore case. No status changes another job's drawn durations.
 - `done` and `left` need `today`, and all that the job waits for has to be done. Some job has to be
   left to do.
+- A `today` that's earlier than `starts` gets a warning if any job is done or under way, since one of
+  the dates may be in the wrong year. The report is still written.
 - `not before` works with or without `today`, and may be after opening. Its job's shortest duration
   can't be 0. It gets a warning if it's earlier than `starts`.
 

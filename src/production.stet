@@ -133,6 +133,7 @@ pub fn Production.parse(text: Str) -> Production {
   warnings = closure_warnings(file, calendar.needless_closures(closed, starts, last_day))
     + file.jobs.flat_map(wait_warnings)
     + date_warnings(file.jobs, statuses, starts)
+    + today_warnings(file, statuses, starts, today)
 
   Production {
     title: file.setting(:show, value => some("{value}")),
@@ -234,6 +235,15 @@ fn date_warnings(jobs: [JobLine], statuses: [Status], starts: Date) -> List<Text
   }
 
   warnings
+}
+
+// Work may begin ahead of the start, but it's likelier that one of the two dates is wrong.
+fn today_warnings(file: Outline, statuses: [Status], starts: Date, today: Date?) -> List<Text> {
+  date = today else return []
+  if date >= starts or not statuses.any(status => status.has_begun()) { return [] }
+
+  line = file.line_of(:today) else panic("today has no default")
+  ["line {line}: check \"today\", which is earlier than \"starts\" though work has begun: {date}"]
 }
 
 spec fn says_done(job: JobLine) -> Bool { job.status.equals_no_case_ascii("done") }

@@ -148,6 +148,23 @@ test "a not before gets a warning if it's earlier than starts, but not just than
     == [`line 4: check this job's "not before", which is earlier than "starts": 2027-01-31`]
 }
 
+test "today gets one warning just if it's earlier than starts, and some job has begun" {
+  (today, is_earlier) =
+    each(("2026-02-03", true), ("2027-01-31", true), ("2027-02-01", false), ("2027-02-02", false))
+  statuses = [("", false), ("not before 2027-02-03", false), ("done", true), ("left 0, 0, 0", true)]
+  (first, second) = (statuses[each(0..4)], statuses[each(0..4)])
+  show = Production.parse("""
+    {heading}A | 1h | 1h | 1h | | {first.0}
+    B | 1h | 1h | 1h
+    today: {today}
+    C | 1h | 1h | 1h | | {second.0}
+    """)
+
+  warning = `line 5: check "today", which is earlier than "starts" though work has begun`
+  expect show.warnings
+    == if is_earlier and (first.1 or second.1) { ["{warning}: {today}"] } else { List<Text>() }
+}
+
 test "a job waits for the later of its date and its waits, in working time from today" {
   (date, start) = each(
     ("2027-02-01", 60),
