@@ -43,6 +43,8 @@ option or a file that can't be read, and 3 if the report couldn't be written.
   above. `closed` lists any dates off. `today` and a sixth column are for
   [a show that's under way](#mid-production).
 - A duration is working time, such as `45m`, `1.5d` or `2h 30m`. A day is as long as `hours` says.
+  A point can't come directly after a unit's letter, so `2d.4h` is refused. Write `2d 4h` or `2d4h`,
+  or for a fraction of an hour, `2d .4h` or `2d0.4h`.
 - Jobs can be in any order. Names ignore case, and can't contain `,` or `|`. A name can't begin
   with one of the calendar's settings, such as `closed:`.
 - A line that begins with `//` is a comment.

@@ -1084,3 +1084,20 @@ test "nor does a job with a what-if, or one whose likeliest is its longest" with
       """)
   })
 }
+
+test "a point in place of a space is refused in an estimate, after left, and in a what-if"
+    with scenarios {
+  problem = `can't use "2d.4h" as a duration. Write one such as 45m, 1.5d or 2h 30m`
+  with_tool(() => {
+    write_file("estimate", one_act.replace("2d 4h", "2d.4h"))
+    write_file("left", midway.replace("left 1d, 2d 4h", "left 1d, 2d.4h"))
+    expect run_command("estimate -n 100")
+      == CommandResult { exit_code: 1, stderr: "odds: estimate: line 17: {problem}\n" }
+    expect run_command("left -n 100")
+      == CommandResult { exit_code: 1, stderr: "odds: left: line 14: {problem}\n" }
+    expect run_command(`one-act -n 100 --what-if "Dress rehearsal=2d.4h"`) == CommandResult {
+      exit_code: 2,
+      stderr: "odds: --what-if \"Dress rehearsal=2d.4h\": {problem}\n",
+    }
+  })
+}

@@ -16,6 +16,8 @@ pub fn duration(text: Str, hours: Hours) -> u32? {
   for (unit, unit_minutes) in [("d", hours.minutes()), ("h", 60), ("m", 1)] {
     number_end = rest.skip(0, number_chars)
     after_unit = rest[number_end..].strip_prefix(unit) else continue
+    if after_unit.starts_with(".") { return none }  // 2d.4h is likelier 2d 4h than 2d 0.4h.
+
     amount = try Amount.read(rest[..number_end])
     minutes = try amount.mul_div(unit_minutes, 1, :half_up)
     total = try u32.of(Int(total) + minutes.to_int(:half_up))

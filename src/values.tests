@@ -11,6 +11,10 @@ test minutes {
   "1h30m"       => 90
   "2d 1h 5m"    => 905
   "0.33h"       => 20
+  ".5d"         => 210
+  "2d .4h"      => 864
+  "2d0.4h"      => 864
+  "2d4h"        => 1080
   "4294967295m" => 4_294_967_295
 }
 
@@ -20,6 +24,22 @@ test "a duration that's unclear or too large isn't read" {
   expect minutes(text) is none
   expect minutes(each("4294967296m", "1h 4294967295m", "9000000000000d", "{"9".repeat(30)}m"))
     is none
+}
+
+test "a point is never read in place of a space, or after the last unit" {
+  amounts = ["", "0", "4", "30", "1.5", ".5", "2."]
+  var parts = List<Text>()
+  for unit in ["d", "h", "m"] {
+    amount = amounts[each(0..7)]
+    if not amount.is_empty() { parts.push("{amount}{unit}") }
+  }
+
+  for at in 1..=parts.size {
+    (before, after) = (parts[..at].join(" "), parts[at..].join(" "))
+    expect minutes("{before} {after}") is not none
+    expect minutes("{before}.{after}") is none
+    expect minutes("{before}. {after}") is none
+  }
 }
 
 test "working hours run forward within a day" {
