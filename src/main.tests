@@ -1101,3 +1101,14 @@ test "a point in place of a space is refused in an estimate, after left, and in 
     }
   })
 }
+
+test "a closed line that runs into a job is refused, even with an unseen character" with scenarios {
+  start = each("closed:", "\u{a0}closed:", "\u{feff}closed:", "closed\u{a0}:")
+  line = "{start} 2027-02-15 Print posters | 1d | 1d | 2d"
+  problem = `this has both the setting "closed" and a job. Give each its own line`
+  with_tool(() => {
+    write_file("show.txt", one_act.replace("closed: 2027-02-15", line))
+    expect run_command("show.txt -n 100")
+      == CommandResult { exit_code: 1, stderr: "odds: show.txt: line 7: {problem}\n" }
+  })
+}
