@@ -501,3 +501,40 @@ test "a calendar setting or a job that runs into the next line is refused" (seed
     }
   }
 }
+
+// A line break is seen in an editor, and has its own refusal.
+fn blanks_in_a_line(edit rng: random.Rng) -> List<Text> {
+  any_blanks(edit rng).filter(blank => not line_endings.has(blank))
+}
+
+test "no unseen character turns a calendar setting into a job, wherever it is" (seed: u32) {
+  var rng = random.new(seed)
+  blanks = blanks_in_a_line(edit rng)
+  key = each(outline.Key.all.filter(known => known != :show))
+  word = if rng.below(2) == 0 { "{key.name}" } else { key.name.upper_ascii() }
+
+  var spellings: List<Text> = ["{blanks.join("")}{word}{blanks.reversed().join("")}"]
+  for blank in blanks {
+    spellings.append(["{blank}{word}", "{word}{blank}"])
+
+    // A plain space makes two words of it, as anyone can see.
+    at = 1 + rng.below(word.size - 1)
+    if blank != " " { spellings.push("{word[..at]}{blank}{word[at..]}") }
+  }
+
+  for spelling in spellings {
+    expect problems("{heading}{spelling}: {key.example} Print posters | 1d | 1d | 2d")
+      == ["line 3: this has both the setting \"{key.name}\" and a job. Give each its own line"]
+  }
+}
+
+test "a name that only resembles a calendar setting is a job's, whatever blanks it has" (
+  seed: u32,
+) {
+  var rng = random.new(seed)
+  word = each("Show", "Closed set", "Act 1: closed", "Day s", "Clösed")
+  for blank in blanks_in_a_line(edit rng) {
+    name = "{blank}{word}{blank}: run-through"
+    expect Production.parse("{heading}{name} | 1d | 1d | 2d").job_names == [name.trim()]
+  }
+}
