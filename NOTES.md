@@ -19,6 +19,7 @@
 14. The what-ifs that a report shows are just those that its odds were worked out with.
 15. A what-if changes no other job's drawn durations, so that two reports compare fairly.
 16. Jobs that can't overrun never push a job that can off the list of threats.
+17. A character that I can't see never turns a calendar setting into a job.
 
 ## Other rules
 - A job is critical in a trial if it has no slack against that trial's own finish. So every job on a
@@ -47,8 +48,10 @@
   jobs. A circle is named ahead of a job that began too soon, or a file whose jobs are all done.
 - The words of a status ignore case, but the units after `left` are lower case, as in any duration.
 - A `not before` on a job whose shortest is 0 is refused even once its date has passed.
-- A line's first visible character, for `//` and `#`, is the first that isn't one of Unicode's
-  spaces, controls or default-ignorable characters. The digit after `#` can have nothing before it.
+- The unseen characters are Unicode's spaces, controls and default-ignorable characters. They're
+  skipped before `//` and `#`, but the digit after `#` can have nothing before it.
+- By rule 17, they're also skipped inside a setting's word at the start of a job's name, apart from a
+  plain space. A line break inside the line is still refused as a line break.
 - A closed date gets a warning if it's repeated, on a weekday that isn't worked, before `starts`, or
   after both the opening and the longest schedule's finish.
 - All circles are reported at once, each as one ring and any other jobs caught in it. A job that

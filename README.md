@@ -46,7 +46,8 @@ option or a file that can't be read, and 3 if the report couldn't be written.
   A point can't come directly after a unit's letter, so `2d.4h` is refused. Write `2d 4h` or `2d4h`,
   or for a fraction of an hour, `2d .4h` or `2d0.4h`.
 - Jobs can be in any order. Names ignore case, and can't contain `,` or `|`. A name can't begin
-  with one of the calendar's settings, such as `closed:`.
+  with one of the calendar's settings, such as `closed:`, even with characters that can't be seen,
+  such as a no-break space, around or inside the word.
 - A line that begins with `//` is a comment.
 - A line whose first visible character is `#` is refused, unless a digit from 0 to 9 comes directly
   after the `#`. So `#2 electric` and `Hang the # 1 boom` are good names. But that also makes

@@ -78,15 +78,26 @@ pub fn Outline.parse(text: Str) -> Outline {
   Outline { settings, jobs }
 }
 
-// Pasted text may begin with characters that nobody can see.
+// Pasted text may have characters that nobody can see.
+fn is_unseen(char: Char) -> Bool {
+  char.is_space() or char.is_unsafe_to_print() or unicode.is_default_ignorable(char)
+}
+
 fn from_first_visible(content: Str) -> Str {
   claim if content.starts_with("#") { result == content }
 
-  (_, visible) = unicode.split_prefix_where(content, char => {
-    char.is_space() or char.is_unsafe_to_print() or unicode.is_default_ignorable(char)
-  })
-
+  (_, visible) = unicode.split_prefix_where(content, is_unseen)
   visible
+}
+
+// Plain spaces stay, since they can be seen between two words.
+fn as_seen(text: Str) -> Text {
+  var seen = ""
+  for char in text.chars {
+    if char == ' ' or not is_unseen(char) { seen.push_char(char) }
+  }
+
+  seen
 }
 
 // A comment as other formats write it. With a digit, as in "#2 electric", it's a job's name.
@@ -109,7 +120,9 @@ fn key_named(name: Str) -> Key? { Key.from_name(name.trim().lower_ascii()) }
 
 fn parse_job(line: Int, content: Str) -> JobLine {
   // "Show: run-through" is a fair name for a job, and a lost title doesn't change the odds.
-  if key_named(content.cut(':').0) is some(key) and key != :show {
+  if content.cut(':') is (word, some(_))
+      and key_named(as_seen(word)) is some(key)
+      and key != :show {
     fail mistake(line, "this has both the setting \"{key.name}\" and a job. Give each its own line")
   }
 
