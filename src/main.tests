@@ -1112,3 +1112,12 @@ test "a closed line that runs into a job is refused, even with an unseen charact
       == CommandResult { exit_code: 1, stderr: "odds: show.txt: line 7: {problem}\n" }
   })
 }
+
+test "a job whose name can't be seen has no name" with scenarios {
+  name = each(" ", "\u{a0}", "\u{3000}", "\u{200b}")
+  with_tool(() => {
+    write_file("show.txt", one_act_text() + "{name}| 6d | 9d | 16d | Design\n")
+    expect run_command("show.txt -n 100")
+      == CommandResult { exit_code: 1, stderr: "odds: show.txt: line 18: the job has no name\n" }
+  })
+}
