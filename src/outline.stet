@@ -41,6 +41,11 @@ pub fn Outline.parse(text: Str) -> Outline {
     }
   }
 
+  // Every job has a name that can be seen.
+  claim if succeeds {
+    every job in result.jobs { job.name.chars.any(char => not is_unseen(char)) }
+  }
+
   var settings = Map<Key, SettingLine>(), jobs = List<JobLine>()
   for index, written in text.trim_prefix("\u{feff}").lines() {
     invariant every job in jobs { not is_hash_comment(job.name) }

@@ -538,3 +538,15 @@ test "a name that only resembles a calendar setting is a job's, whatever blanks 
     expect Production.parse("{heading}{name} | 1d | 1d | 2d").job_names == [name.trim()]
   }
 }
+
+test "any number of unseen characters is no name, until one that's seen is added" (seed: u32) {
+  var rng = random.new(seed)
+  var blanks = blanks_in_a_line(edit rng)
+  rng.shuffle(edit blanks)
+  for blank in blanks + [blanks.join(""), blanks[..2].join(" ")] {
+    expect problems("{heading}{blank}| 6d | 9d | 16d") == ["line 3: the job has no name"]
+
+    seen = ["A", "7", "-", "é", "幕"][rng.below(5)]
+    expect problems("{heading}{blank}{seen}{blank}| 6d | 9d | 16d") == []
+  }
+}
