@@ -19,7 +19,7 @@
 14. The what-ifs that a report shows are just those that its odds were worked out with.
 15. A what-if changes no other job's drawn durations, so that two reports compare fairly.
 16. Jobs that can't overrun never push a job that can off the list of threats.
-17. A character that I can't see never turns a calendar setting into a job.
+17. A character that I can't see never turns a calendar setting, or a line with no name, into a job.
 
 ## Other rules
 - A job is critical in a trial if it has no slack against that trial's own finish. So every job on a

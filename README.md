@@ -47,7 +47,7 @@ option or a file that can't be read, and 3 if the report couldn't be written.
   or for a fraction of an hour, `2d .4h` or `2d0.4h`.
 - Jobs can be in any order. Names ignore case, and can't contain `,` or `|`. A name can't begin
   with one of the calendar's settings, such as `closed:`, even with characters that can't be seen,
-  such as a no-break space, around or inside the word.
+  such as a no-break space, around or inside the word. A name with only such characters is refused.
 - A line that begins with `//` is a comment.
 - A line whose first visible character is `#` is refused, unless a digit from 0 to 9 comes directly
   after the `#`. So `#2 electric` and `Hang the # 1 boom` are good names. But that also makes
@@ -232,6 +232,7 @@ are in src/proofs/.
 
 **Proved:**
 - If the very first character of a job's name is `#`, a digit comes next.
+- Every job's name has a character that can be seen. Which characters can't be is only tested.
 - A job waits for just the jobs that its line names and that aren't marked `done`, and for its
   `not before`. A file with a circle, even among jobs that are done, gets no report. Nor does any other
   file that's refused.
@@ -265,7 +266,9 @@ loop's result. They don't say that a run ends, or never panics.
 **Only tested:**
 - Reading the file: its lines, comments and settings, which spellings are the same name, and its
   mistakes and warnings. Generated files read back, and slips that are put in them are reported. That
-  includes the refusal of a line that begins with `#`, even after characters that can't be seen.
+  includes the refusal of a line that begins with `#`, even after characters that can't be seen, and
+  that no such character turns a calendar setting into a job. It also includes the refusal of a point
+  after a unit, and the warning for an early `today`.
 - That the waits, estimates, `left` and `not before` that are simulated are the ones on each job's
   line. So the rule that no status changes another job's drawn durations is only partly proved: the
   same estimate gives the same draws, but that the estimate stays the same is only tested.

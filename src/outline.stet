@@ -137,7 +137,7 @@ fn parse_job(line: Int, content: Str) -> JobLine {
     line,
     "a job is written as: name | shortest | likeliest | longest | jobs that it waits for | status",
   )
-  if name.is_empty() { fail mistake(line, "the job has no name") }
+  if name.chars.all(is_unseen) { fail mistake(line, "the job has no name") }
   if name.has(',') { fail mistake(line, "a job's name can't have a comma in it") }
 
   waits_for = if waits.is_empty() {
