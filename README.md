@@ -232,7 +232,7 @@ are in src/proofs/.
 
 **Proved:**
 - If the very first character of a job's name is `#`, a digit comes next.
-- Every job's name has a character that can be seen. Which characters can't be is only tested.
+- Every job's name has a character that can be seen. Which characters count as unseen is only tested.
 - A job waits for just the jobs that its line names and that aren't marked `done`, and for its
   `not before`. A file with a circle, even among jobs that are done, gets no report. Nor does any other
   file that's refused.
@@ -258,6 +258,9 @@ are in src/proofs/.
 - The report is written from the same calendar as the odds and the finish dates. "Closed" is written
   from just that calendar's closed dates on worked weekdays, from its first day to the later of
   opening day and the last finish date that was allowed for.
+- Cutting the ranked jobs down to the worst threats keeps the same jobs that may overrun as it would
+  if there were no others, and every job that's ranked above the last of those. Ranking them, working
+  out which may overrun, and that there are 20 places are only tested.
 - With `--check`, no report is written until the recount has agreed with its counts.
 
 The proofs rely on the claims of Stet's libraries, and on its fold over the cores giving a plain

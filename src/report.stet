@@ -148,6 +148,18 @@ fn threats(show: Production, tally: Tally, all_jobs: Bool) -> Text {
 
 // The ranked jobs, as far as the last place. A job that can't overrun uses up no place.
 fn worst_threats(ranked: [Int], overruns: [Int]) -> [Int] {
+  require every job in ranked { 0 <= job < overruns.size }
+
+  // A job is listed just if the jobs above it that may overrun leave a place.
+  claim result.size <= ranked.size and result == ranked[..result.size]
+  claim every at in 0..ranked.size {
+    (at < result.size) == (ranked[..at].count(job => overruns[job] > 0) < max_threats)
+  }
+
+  // The same jobs that may overrun are listed as if there were no others.
+  claim result.filter(job => overruns[job] > 0)
+    == ranked.filter(job => overruns[job] > 0).first_items(max_threats)
+
   var places_used = 0
   for at, job in ranked {
     if overruns[job] > 0 { places_used += 1 }
