@@ -14,6 +14,21 @@ fn with_tool(scene: fn()) {
   })
 }
 
+const saved_reports = embed "../test/reports/"
+
+const footnote: Text = """
+  Each range is a 95% confidence interval. It covers only the luck of the draw, which more
+  trials reduce, and not any error in the estimates.
+
+  """
+
+// A whole report. Its file in test/reports/ has all but the footnote.
+fn saved_report(name: Str) -> Text {
+  (_, bytes) = saved_reports.first_where(file => file.0 == "{name}.txt")
+    else panic("no report is saved as {name}")
+  "{bytes.utf8_lossy()}\n{footnote}"
+}
+
 test "a show is ready if its work ends as the curtain rises, and not a minute later"
     with scenarios {
   with_tool(() => {
@@ -155,10 +170,7 @@ test "the small sample's report has its calendar before the odds" with scenarios
   with_tool(() => {
     result = run_command("one-act -n 1000")
     expect result.exit_code == 0 and result.stderr == ""
-    expect result.stdout == """
-      The Bear opens on Thu 18 Feb 2027 at 19:30.
-      8 jobs, 1,000 trials, seed 1
-
+    expect result.stdout.contains("""
       CALENDAR
         Work begins: Mon 1 Feb 2027
         Working week: Mon Tue Wed Thu Fri, 09:00-17:00
@@ -166,38 +178,8 @@ test "the small sample's report has its calendar before the odds" with scenarios
         Working time before opening: 13d
 
       ODDS OF BEING READY: 81.3% (range 78.7-83.6%)
-      813 trials on time, 187 late
-
-      LIKELY FINISH
-        10% chance by Tue 16 Feb 2027
-        50% chance by Wed 17 Feb 2027
-        80% chance by Thu 18 Feb 2027
-        95% chance by Fri 19 Feb 2027
-
-        Done by the end of  Chance       Range
-        Thu 11 Feb 2027       1.0%    0.5-1.9%           ##
-        Fri 12 Feb 2027       6.4%    5.0-8.1%           ######
-        Tue 16 Feb 2027      27.1%  24.4-30.0%           #######################
-        Wed 17 Feb 2027      54.8%  51.7-57.9%           ##############################
-        Thu 18 Feb 2027      81.3%  78.7-83.6%  opening  #############################
-        Fri 19 Feb 2027      95.3%  93.8-96.5%  late     ################
-        Mon 22 Feb 2027      99.5%  98.8-99.8%  late     #####
-
-      HOW OFTEN EACH JOB IS ON THE CRITICAL PATH
-        Job              When late        Range  When on time        Range  May overrun
-        Dress rehearsal       100%  97.9-100.0%          100%  99.5-100.0%        1d 4h
-        Design                100%  97.9-100.0%          100%  99.5-100.0%           1d
-        Sew costumes         66.8%   59.8-73.2%         55.7%   52.2-59.1%           4d
-        Fit costumes         66.8%   59.8-73.2%         55.7%   52.2-59.1%           1d
-        Build the set        33.2%   26.8-40.2%         44.3%   40.9-47.8%           4d
-        Paint the set        33.2%   26.8-40.2%         44.3%   40.9-47.8%        1d 4h
-        Focus lights         33.2%   26.8-40.2%         44.3%   40.9-47.8%           4h
-        Add --all to see the other 1 job.
-
-      Each range is a 95% confidence interval. It covers only the luck of the draw, which more
-      trials reduce, and not any error in the estimates.
-
-      """
+      """)
+    expect result.stdout == saved_report("one-act")
   })
 }
 
@@ -215,37 +197,18 @@ test "the report shows a default calendar, and jobs with # in their names" with 
     )
     result = run_command("show -n 100")
     expect result.exit_code == 0 and result.stderr == ""
-    expect result.stdout == """
-      The show opens on Fri 5 Feb 2027 at 19:30.
-      2 jobs, 100 trials, seed 1
-
+    expect result.stdout.contains("""
       CALENDAR
         Work begins: Mon 1 Feb 2027
         Working week: Mon Tue Wed Thu Fri, 09:00-17:00
         Closed: none
         Working time before opening: 5d
-
-      ODDS OF BEING READY: 100% (range 96.3-100.0%)
-      100 trials on time, 0 late
-
-      LIKELY FINISH
-        10% chance by Fri 5 Feb 2027
-        50% chance by Fri 5 Feb 2027
-        80% chance by Fri 5 Feb 2027
-        95% chance by Fri 5 Feb 2027
-
-        Done by the end of  Chance        Range
-        Fri 5 Feb 2027        100%  96.3-100.0%  opening  ##############################
-
-      HOW OFTEN EACH JOB IS ON THE CRITICAL PATH
-        Job                When late  Range  When on time        Range  May overrun
+      """)
+    expect result.stdout.contains("""
         #2 electric                -      -          100%  96.3-100.0%            0
         Hang the # 1 boom          -      -          100%  96.3-100.0%            0
-
-      Each range is a 95% confidence interval. It covers only the luck of the draw, which more
-      trials reduce, and not any error in the estimates.
-
-      """
+      """)
+    expect result.stdout == saved_report("default-calendar")
   })
 }
 
@@ -265,36 +228,14 @@ test "the calendar has its days in order, and counts part of a matinee's day" wi
     )
     result = run_command("show -n 100")
     expect result.exit_code == 0 and result.stderr == ""
-    expect result.stdout == """
-      Matinee opens on Sat 6 Feb 2027 at 14:30.
-      1 job, 100 trials, seed 1
-
+    expect result.stdout.contains("""
       CALENDAR
         Work begins: Wed 3 Feb 2027
         Working week: Tue Wed Fri Sat, 10:00-18:00
         Closed: Tue 2 Feb 2027
         Working time before opening: 2d 4h 30m
-
-      ODDS OF BEING READY: 100% (range 96.3-100.0%)
-      100 trials on time, 0 late
-
-      LIKELY FINISH
-        10% chance by Sat 6 Feb 2027
-        50% chance by Sat 6 Feb 2027
-        80% chance by Sat 6 Feb 2027
-        95% chance by Sat 6 Feb 2027
-
-        Done by the end of  Chance        Range
-        Sat 6 Feb 2027        100%  96.3-100.0%  late  ##############################
-
-      HOW OFTEN EACH JOB IS ON THE CRITICAL PATH
-        Job     When late  Range  When on time        Range  May overrun
-        Fit up          -      -          100%  96.3-100.0%            0
-
-      Each range is a 95% confidence interval. It covers only the luck of the draw, which more
-      trials reduce, and not any error in the estimates.
-
-      """
+      """)
+    expect result.stdout == saved_report("matinee")
   })
 }
 
@@ -314,39 +255,11 @@ test "the calendar has each closed date that matters once, in order" with scenar
     expect result.stderr
       == "odds: show: warning: line 3: check these closed dates, which "
         + "change nothing: 2027-12-24, 2027-02-06, 2026-02-02, 2027-02-05\n"
-    expect result.stdout == """
-      The show opens on Fri 5 Feb 2027 at 19:30.
-      1 job, 100 trials, seed 1
-
-      CALENDAR
-        Work begins: Tue 2 Feb 2027
-        Working week: Mon Tue Wed Thu Fri, 09:00-17:00
+    expect result.stdout.contains("""
         Closed: Mon 1 Feb 2027, Fri 5 Feb 2027, Tue 9 Feb 2027
         Working time before opening: 3d
-
-      ODDS OF BEING READY: 22.0% (range 15.0-31.1%)
-      22 trials on time, 78 late
-
-      LIKELY FINISH
-        10% chance by Thu 4 Feb 2027
-        50% chance by Mon 8 Feb 2027
-        80% chance by Wed 10 Feb 2027
-        95% chance by Thu 11 Feb 2027
-
-        Done by the end of  Chance        Range
-        Thu 4 Feb 2027       22.0%   15.0-31.1%        ################
-        Mon 8 Feb 2027       64.0%   54.2-72.8%  late  ##############################
-        Wed 10 Feb 2027      91.0%   83.7-95.2%  late  ####################
-        Thu 11 Feb 2027       100%  96.3-100.0%  late  #######
-
-      HOW OFTEN EACH JOB IS ON THE CRITICAL PATH
-        Job    When late        Range  When on time        Range  May overrun
-        Build       100%  95.3-100.0%          100%  85.1-100.0%           3d
-
-      Each range is a 95% confidence interval. It covers only the luck of the draw, which more
-      trials reduce, and not any error in the estimates.
-
-      """
+      """)
+    expect result.stdout == saved_report("closed-dates")
   })
 }
 
@@ -368,36 +281,12 @@ test "the calendar may end its days at 24:00, and be closed on opening day" with
     expect result.stderr
       == "odds: show: warning: line 5: check these closed dates, which "
         + "change nothing: 2027-02-08\n"
-    expect result.stdout == """
-      The show opens on Sun 7 Feb 2027 at 19:30.
-      1 job, 100 trials, seed 1
-
-      CALENDAR
-        Work begins: Mon 1 Feb 2027
+    expect result.stdout.contains("""
         Working week: Mon Tue Wed Thu Fri Sat Sun, 18:00-24:00
         Closed: Sun 7 Feb 2027
         Working time before opening: 6d
-
-      ODDS OF BEING READY: 100% (range 96.3-100.0%)
-      100 trials on time, 0 late
-
-      LIKELY FINISH
-        10% chance by Mon 1 Feb 2027
-        50% chance by Mon 1 Feb 2027
-        80% chance by Mon 1 Feb 2027
-        95% chance by Mon 1 Feb 2027
-
-        Done by the end of  Chance        Range
-        Mon 1 Feb 2027        100%  96.3-100.0%    ##############################
-
-      HOW OFTEN EACH JOB IS ON THE CRITICAL PATH
-        Job    When late  Range  When on time        Range  May overrun
-        Focus          -      -          100%  96.3-100.0%            0
-
-      Each range is a 95% confidence interval. It covers only the luck of the draw, which more
-      trials reduce, and not any error in the estimates.
-
-      """
+      """)
+    expect result.stdout == saved_report("closed-on-opening-day")
   })
 }
 
@@ -409,46 +298,11 @@ test "a today in the wrong year gets a warning, and the report is still written"
     result = run_command("show.txt -n 2000")
     expect result.exit_code == 0
     expect result.stderr == "odds: show.txt: warning: line 4: {early_today}: 2026-02-09\n"
-    expect result.stdout == """
-      The Bear opens on Thu 18 Feb 2027 at 19:30.
-      8 jobs (2 done, 2 under way), 2,000 trials, seed 1
-
-      CALENDAR
+    expect result.stdout.contains("""
         Today: Mon 9 Feb 2026
         Work begins: Mon 1 Feb 2027
-        Working week: Mon Tue Wed Thu Fri, 09:00-17:00
-        Closed: Mon 15 Feb 2027
-        Working time before opening: 13d
-
-      ODDS OF BEING READY: 98.6% (range 97.9-99.0%)
-      1,971 trials on time, 29 late
-
-      LIKELY FINISH
-        10% chance by Wed 17 Feb 2027
-        50% chance by Wed 17 Feb 2027
-        80% chance by Thu 18 Feb 2027
-        95% chance by Thu 18 Feb 2027
-
-        Done by the end of  Chance        Range
-        Wed 17 Feb 2027      63.2%   61.0-65.3%           ##############################
-        Thu 18 Feb 2027      98.6%   97.9-99.0%  opening  ##################
-        Fri 19 Feb 2027       100%  99.8-100.0%  late     #
-
-      HOW OFTEN EACH JOB IS ON THE CRITICAL PATH
-        Job              When late        Range  When on time        Range  May overrun
-        Dress rehearsal       100%  88.3-100.0%          100%  99.8-100.0%        1d 4h
-        Hang lights           100%  88.3-100.0%          100%  99.8-100.0%           1d
-        Focus lights          100%  88.3-100.0%          100%  99.8-100.0%           4h
-        Add --all to see the other 3 jobs.
-
-      HOW OFTEN EACH DATE IS ON THE CRITICAL PATH
-        Job          Not before             When late        Range  When on time        Range
-        Hang lights  Thu 11 Feb 2027 13:00       100%  88.3-100.0%          100%  99.8-100.0%
-
-      Each range is a 95% confidence interval. It covers only the luck of the draw, which more
-      trials reduce, and not any error in the estimates.
-
-      """
+      """)
+    expect result.stdout == saved_report("today-in-the-wrong-year")
   })
 }
 
@@ -468,40 +322,14 @@ test "work may be done or under way before the start, with a warning" with scena
     result = run_command("show.txt -n 100")
     expect result.exit_code == 0
     expect result.stderr == "odds: show.txt: warning: line 2: {early_today}: 2027-01-25\n"
-    expect result.stdout == """
-      The show opens on Wed 3 Feb 2027 at 19:30.
+    expect result.stdout.contains("""
       3 jobs (1 done, 2 under way), 100 trials, seed 1
 
       CALENDAR
         Today: Mon 25 Jan 2027
         Work begins: Mon 1 Feb 2027
-        Working week: Mon Tue Wed Thu Fri, 09:00-17:00
-        Closed: none
-        Working time before opening: 3d
-
-      ODDS OF BEING READY: 72.0% (range 62.5-79.9%)
-      72 trials on time, 28 late
-
-      LIKELY FINISH
-        10% chance by Tue 2 Feb 2027
-        50% chance by Wed 3 Feb 2027
-        80% chance by Thu 4 Feb 2027
-        95% chance by Thu 4 Feb 2027
-
-        Done by the end of  Chance        Range
-        Tue 2 Feb 2027       19.0%   12.5-27.8%           ###########
-        Wed 3 Feb 2027       72.0%   62.5-79.9%  opening  ##############################
-        Thu 4 Feb 2027        100%  96.3-100.0%  late     ################
-
-      HOW OFTEN EACH JOB IS ON THE CRITICAL PATH
-        Job    When late        Range  When on time        Range  May overrun
-        Build       100%  87.9-100.0%          100%  94.9-100.0%           1d
-        Add --all to see the other 1 job.
-
-      Each range is a 95% confidence interval. It covers only the luck of the draw, which more
-      trials reduce, and not any error in the estimates.
-
-      """
+      """)
+    expect result.stdout == saved_report("begun-before-the-start")
   })
 }
 
@@ -560,8 +388,7 @@ test "a show in mid-production has its odds from today, and they pass the check"
     result = run_command("show.txt -n 5000 --check")
     expect result.exit_code == 0
       and result.stderr == "odds: every trial agrees with the plain version\n"
-    expect result.stdout == """
-      The Bear opens on Thu 18 Feb 2027 at 19:30.
+    expect result.stdout.contains("""
       8 jobs (2 done, 2 under way), 5,000 trials, seed 1
 
       CALENDAR
@@ -572,36 +399,8 @@ test "a show in mid-production has its odds from today, and they pass the check"
         Working time before opening: 7d
 
       ODDS OF BEING READY: 92.6% (range 91.8-93.4%)
-      4,632 trials on time, 368 late
-
-      LIKELY FINISH
-        10% chance by Wed 17 Feb 2027
-        50% chance by Thu 18 Feb 2027
-        80% chance by Thu 18 Feb 2027
-        95% chance by Fri 19 Feb 2027
-
-        Done by the end of  Chance       Range
-        Wed 17 Feb 2027      48.4%  46.9-49.8%           ##############################
-        Thu 18 Feb 2027      92.6%  91.8-93.4%  opening  ############################
-        Fri 19 Feb 2027      99.7%  99.4-99.8%  late     #####
-
-      HOW OFTEN EACH JOB IS ON THE CRITICAL PATH
-        Job              When late        Range  When on time        Range  May overrun
-        Dress rehearsal       100%  98.9-100.0%          100%  99.9-100.0%        1d 4h
-        Sew costumes         82.9%   78.6-86.4%         29.2%   27.8-30.5%        2d 4h
-        Fit costumes         82.9%   78.6-86.4%         29.2%   27.8-30.5%           1d
-        Hang lights          17.1%   13.6-21.4%         70.9%   69.5-72.2%           1d
-        Focus lights         17.1%   13.6-21.4%         70.9%   69.5-72.2%           4h
-        Add --all to see the other 1 job.
-
-      HOW OFTEN EACH DATE IS ON THE CRITICAL PATH
-        Job          Not before             When late       Range  When on time       Range
-        Hang lights  Thu 11 Feb 2027 13:00      17.1%  13.6-21.4%         70.9%  69.5-72.2%
-
-      Each range is a 95% confidence interval. It covers only the luck of the draw, which more
-      trials reduce, and not any error in the estimates.
-
-      """
+      """)
+    expect result.stdout == saved_report("mid-production")
   })
 }
 
@@ -621,28 +420,7 @@ test "a date that ties with its job's waits is critical, and so are they" with s
     )
     result = run_command("show.txt -n 100 --all")
     expect result.exit_code == 0 and result.stderr == ""
-    expect result.stdout == """
-      The show opens on Fri 5 Feb 2027 at 13:00.
-      5 jobs, 100 trials, seed 1
-
-      CALENDAR
-        Work begins: Mon 1 Feb 2027
-        Working week: Mon Tue Wed Thu Fri, 09:00-17:00
-        Closed: none
-        Working time before opening: 4d 4h
-
-      ODDS OF BEING READY: 100% (range 96.3-100.0%)
-      100 trials on time, 0 late
-
-      LIKELY FINISH
-        10% chance by Fri 5 Feb 2027
-        50% chance by Fri 5 Feb 2027
-        80% chance by Fri 5 Feb 2027
-        95% chance by Fri 5 Feb 2027
-
-        Done by the end of  Chance        Range
-        Fri 5 Feb 2027        100%  96.3-100.0%  late  ##############################
-
+    expect result.stdout.contains("""
       HOW OFTEN EACH JOB IS ON THE CRITICAL PATH
         Job      When late  Range  When on time        Range  May overrun
         Build            -      -          100%  96.3-100.0%            0
@@ -656,11 +434,8 @@ test "a date that ties with its job's waits is critical, and so are they" with s
         Fit up   Wed 3 Feb 2027                -      -          100%  96.3-100.0%
         Tech     Thu 4 Feb 2027 19:00          -      -          100%  96.3-100.0%
         Posters  Tue 2 Feb 2027 10:30          -      -            0%     0.0-3.7%
-
-      Each range is a 95% confidence interval. It covers only the luck of the draw, which more
-      trials reduce, and not any error in the estimates.
-
-      """
+      """)
+    expect result.stdout == saved_report("tied-date")
   })
 }
 
@@ -682,44 +457,12 @@ test "a date may be after opening, and one with no working time before it has no
     )
     result = run_command("show.txt -n 100 --seed 7 --all")
     expect result.exit_code == 0 and result.stderr == ""
-    expect result.stdout == """
-      The show opens on Fri 12 Feb 2027 at 19:30.
-      4 jobs (1 done, 0 under way), 100 trials, seed 7
-
-      CALENDAR
-        Today: Sat 6 Feb 2027
-        Work resumes: Mon 8 Feb 2027
-        Working week: Mon Tue Wed Thu Fri, 09:00-17:00
-        Closed: Mon 15 Feb 2027, Wed 17 Feb 2027
-        Working time before opening: 5d
-
-      ODDS OF BEING READY: 0% (range 0.0-3.7%)
-      0 trials on time, 100 late
-
-      LIKELY FINISH
-        10% chance by Tue 16 Feb 2027
-        50% chance by Thu 18 Feb 2027
-        80% chance by Thu 18 Feb 2027
-        95% chance by Thu 18 Feb 2027
-
-        Done by the end of  Chance        Range
-        Tue 16 Feb 2027      34.0%   25.4-43.8%  late  ################
-        Thu 18 Feb 2027       100%  96.3-100.0%  late  ##############################
-
-      HOW OFTEN EACH JOB IS ON THE CRITICAL PATH
-        Job     When late        Range  When on time  Range  May overrun
-        Get in       100%  96.3-100.0%             -      -           1d
-        Build          0%     0.0-3.7%             -      -           1d
-        Sew            0%     0.0-3.7%             -      -           1d
-
+    expect result.stdout.contains("""
       HOW OFTEN EACH DATE IS ON THE CRITICAL PATH
         Job     Not before       When late        Range  When on time  Range
         Get in  Sat 13 Feb 2027       100%  96.3-100.0%             -      -
-
-      Each range is a 95% confidence interval. It covers only the luck of the draw, which more
-      trials reduce, and not any error in the estimates.
-
-      """
+      """)
+    expect result.stdout == saved_report("date-after-opening")
   })
 }
 
@@ -728,47 +471,12 @@ test "a what-if fixes a job's time, is shown in the heading, and passes the chec
     result = run_command(`one-act -n 5000 --check --what-if "Sew costumes=6d"`)
     expect result.exit_code == 0
       and result.stderr == "odds: every trial agrees with the plain version\n"
-    expect result.stdout == """
-      The Bear opens on Thu 18 Feb 2027 at 19:30.
+    expect result.stdout.contains("""
       8 jobs, 5,000 trials, seed 1
       What if: Sew costumes takes 6d
-
-      CALENDAR
-        Work begins: Mon 1 Feb 2027
-        Working week: Mon Tue Wed Thu Fri, 09:00-17:00
-        Closed: Mon 15 Feb 2027
-        Working time before opening: 13d
-
-      ODDS OF BEING READY: 93.3% (range 92.5-94.0%)
-      4,664 trials on time, 336 late
-
-      LIKELY FINISH
-        10% chance by Tue 16 Feb 2027
-        50% chance by Wed 17 Feb 2027
-        80% chance by Thu 18 Feb 2027
-        95% chance by Fri 19 Feb 2027
-
-        Done by the end of  Chance        Range
-        Fri 12 Feb 2027       6.8%     6.1-7.6%           ######
-        Tue 16 Feb 2027      43.7%   42.3-45.1%           ##############################
-        Wed 17 Feb 2027      77.4%   76.2-78.6%           ############################
-        Thu 18 Feb 2027      93.3%   92.5-94.0%  opening  #############
-        Fri 19 Feb 2027      98.7%   98.3-99.0%  late     #####
-        Mon 22 Feb 2027      99.9%  99.8-100.0%  late     ##
-
-      HOW OFTEN EACH JOB IS ON THE CRITICAL PATH
-        Job              When late        Range  When on time        Range  May overrun
-        Build the set         100%  98.8-100.0%         51.4%   50.0-52.9%           4d
-        Paint the set         100%  98.8-100.0%         51.4%   50.0-52.9%        1d 4h
-        Dress rehearsal       100%  98.8-100.0%          100%  99.9-100.0%        1d 4h
-        Design                100%  98.8-100.0%          100%  99.9-100.0%           1d
-        Focus lights          100%  98.8-100.0%         51.4%   50.0-52.9%           4h
-        Add --all to see the other 3 jobs.
-
-      Each range is a 95% confidence interval. It covers only the luck of the draw, which more
-      trials reduce, and not any error in the estimates.
-
-      """
+      """)
+    expect result.stdout.contains("ODDS OF BEING READY: 93.3% (range 92.5-94.0%)")
+    expect result.stdout == saved_report("one-what-if")
   })
 }
 
@@ -779,48 +487,11 @@ test "what-ifs are shown in the order given, and spelled as the report would" wi
         + `--what-if "build the set=30h"`
     )
     expect result.exit_code == 0 and result.stderr == ""
-    expect result.stdout == """
-      The Bear opens on Thu 18 Feb 2027 at 19:30.
-      8 jobs, 2,000 trials, seed 7
+    expect result.stdout.contains("""
       What if: Sew costumes takes 5d 4h
       What if: Build the set takes 3d 6h
-
-      CALENDAR
-        Work begins: Mon 1 Feb 2027
-        Working week: Mon Tue Wed Thu Fri, 09:00-17:00
-        Closed: Mon 15 Feb 2027
-        Working time before opening: 13d
-
-      ODDS OF BEING READY: 100% (range 99.8-100.0%)
-      2,000 trials on time, 0 late
-
-      LIKELY FINISH
-        10% chance by Fri 12 Feb 2027
-        50% chance by Tue 16 Feb 2027
-        80% chance by Tue 16 Feb 2027
-        95% chance by Wed 17 Feb 2027
-
-        Done by the end of  Chance       Range
-        Thu 11 Feb 2027       1.6%    1.1-2.3%    #
-        Fri 12 Feb 2027      36.7%  34.6-38.9%    #####################
-        Tue 16 Feb 2027      88.4%  86.8-89.7%    ##############################
-        Wed 17 Feb 2027      99.6%  99.2-99.8%    #######
-
-      HOW OFTEN EACH JOB IS ON THE CRITICAL PATH
-        Job              When late  Range  When on time        Range  May overrun
-        Dress rehearsal          -      -          100%  99.8-100.0%        1d 4h
-        Design                   -      -          100%  99.8-100.0%           1d
-        Fit costumes             -      -         79.6%   77.7-81.3%           1d
-        Sew costumes             -      -         79.6%   77.7-81.3%            0
-        Paint the set            -      -         20.6%   18.8-22.4%        1d 4h
-        Focus lights             -      -         20.6%   18.8-22.4%           4h
-        Build the set            -      -         20.6%   18.8-22.4%            0
-        Hang lights              -      -            0%     0.0-0.2%           1d
-
-      Each range is a 95% confidence interval. It covers only the luck of the draw, which more
-      trials reduce, and not any error in the estimates.
-
-      """
+      """)
+    expect result.stdout == saved_report("two-what-ifs")
   })
 }
 
@@ -833,50 +504,16 @@ test "a what-if is the time left for a job under way, and a job still keeps to i
     )
     expect result.exit_code == 0
       and result.stderr == "odds: every trial agrees with the plain version\n"
-    expect result.stdout == """
-      The Bear opens on Thu 18 Feb 2027 at 19:30.
-      8 jobs (2 done, 2 under way), 5,000 trials, seed 1
+    expect result.stdout.contains("""
       What if: Sew costumes takes 3d
       What if: Hang lights takes 1d 4h
-
-      CALENDAR
-        Today: Tue 9 Feb 2027
-        Work resumes: Tue 9 Feb 2027
-        Working week: Mon Tue Wed Thu Fri, 09:00-17:00
-        Closed: Mon 15 Feb 2027
-        Working time before opening: 7d
-
-      ODDS OF BEING READY: 98.0% (range 97.5-98.4%)
-      4,899 trials on time, 101 late
-
-      LIKELY FINISH
-        10% chance by Wed 17 Feb 2027
-        50% chance by Thu 18 Feb 2027
-        80% chance by Thu 18 Feb 2027
-        95% chance by Thu 18 Feb 2027
-
-        Done by the end of  Chance        Range
-        Wed 17 Feb 2027      41.6%   40.2-43.0%           #######################
-        Thu 18 Feb 2027      98.0%   97.5-98.4%  opening  ##############################
-        Fri 19 Feb 2027       100%  99.9-100.0%  late     ##
-
-      HOW OFTEN EACH JOB IS ON THE CRITICAL PATH
-        Job              When late        Range  When on time        Range  May overrun
-        Dress rehearsal       100%  96.3-100.0%          100%  99.9-100.0%        1d 4h
-        Focus lights         80.2%   71.3-86.8%         88.9%   88.0-89.8%           4h
-        Hang lights          80.2%   71.3-86.8%         88.9%   88.0-89.8%            0
-        Fit costumes         19.8%   13.2-28.7%         11.1%   10.2-12.1%           1d
-        Sew costumes         19.8%   13.2-28.7%         11.1%   10.2-12.1%            0
-        Paint the set           0%     0.0-3.7%            0%     0.0-0.1%           1d
-
+      """)
+    expect result.stdout.contains("""
       HOW OFTEN EACH DATE IS ON THE CRITICAL PATH
         Job          Not before             When late       Range  When on time       Range
         Hang lights  Thu 11 Feb 2027 13:00      80.2%  71.3-86.8%         88.9%  88.0-89.8%
-
-      Each range is a 95% confidence interval. It covers only the luck of the draw, which more
-      trials reduce, and not any error in the estimates.
-
-      """
+      """)
+    expect result.stdout == saved_report("what-ifs-midway")
   })
 }
 
@@ -901,43 +538,13 @@ test "every job may have a what-if, even one with = in its name" with scenarios 
         + `--what-if "Build the wall=2d" --what-if "Hang the #1 boom=3.5d"`
     )
     expect result.exit_code == 0 and result.stderr == ""
-    expect result.stdout == """
-      Relativity opens on Thu 4 Mar 2027 at 19:30.
-      4 jobs, 100 trials, seed 1
+    expect result.stdout.contains("""
       What if: Paint the E=mc2 takes 1d 3h
       What if: Notes takes 0
       What if: Build the wall takes 2d
       What if: Hang the #1 boom takes 3d 3h
-
-      CALENDAR
-        Work begins: Mon 1 Mar 2027
-        Working week: Mon Tue Wed Thu Fri, 10:00-16:00
-        Closed: none
-        Working time before opening: 4d
-
-      ODDS OF BEING READY: 100% (range 96.3-100.0%)
-      100 trials on time, 0 late
-
-      LIKELY FINISH
-        10% chance by Thu 4 Mar 2027
-        50% chance by Thu 4 Mar 2027
-        80% chance by Thu 4 Mar 2027
-        95% chance by Thu 4 Mar 2027
-
-        Done by the end of  Chance        Range
-        Thu 4 Mar 2027        100%  96.3-100.0%  opening  ##############################
-
-      HOW OFTEN EACH JOB IS ON THE CRITICAL PATH
-        Job               When late  Range  When on time        Range  May overrun
-        Build the wall            -      -          100%  96.3-100.0%            0
-        Paint the E=mc2           -      -          100%  96.3-100.0%            0
-        Hang the #1 boom          -      -          100%  96.3-100.0%            0
-        Notes                     -      -          100%  96.3-100.0%            0
-
-      Each range is a 95% confidence interval. It covers only the luck of the draw, which more
-      trials reduce, and not any error in the estimates.
-
-      """
+      """)
+    expect result.stdout == saved_report("what-if-for-every-job")
   })
 }
 
