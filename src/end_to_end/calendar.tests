@@ -147,3 +147,29 @@ test "the calendar may end its days at 24:00, and be closed on opening day" with
     expect result.stdout == saved_report("closed-on-opening-day")
   })
 }
+
+test "a chart of four months has a row for every fourth working day" with scenarios {
+  with_tool(() => {
+    write_file(
+      "show.txt",
+      """
+        show: The Ring
+        starts: 2027-11-01
+        opens: 2028-02-29 19:30
+        closed: 2027-12-24 2027-12-31
+        Design | 10d | 20d | 45d
+        Build the dragon | 20d | 40d | 90d | Design
+        Cast the giants | 30d | 50d | 80d
+        Tech | 3d | 5d | 9d | Build the dragon, Cast the giants
+        """,
+    )
+    result = run_command("show.txt -n 3000 --seed 11 --check")
+    expect result.exit_code == 0
+      and result.stderr == "odds: every trial agrees with the plain version\n"
+    expect result.stdout.contains("""
+        Mon 28 Feb 2028      59.1%  57.3-60.9%        ###########################
+        Fri 3 Mar 2028       66.9%  65.1-68.6%  late  #######################
+      """)
+    expect result.stdout == saved_report("four-months")
+  })
+}

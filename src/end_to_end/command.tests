@@ -1,6 +1,6 @@
 // The command's options and exit codes, and what it may send to a terminal.
 import server/scenarios { CommandResult, run_command, write_file }
-import ./tool { opens_tuesday, with_tool }
+import ./tool { opens_tuesday, saved_report, with_tool }
 
 test "a seed reproduces its report, and another seed has other odds" with scenarios {
   with_tool(() => {
@@ -29,5 +29,23 @@ test "a file can't send control codes to the terminal" with scenarios {
     expect run_command("good -n 40").stdout.starts_with("\u{fffd}[31mRed opens")
     expect not run_command("good -n 40").stdout.contains("\u{1b}")
     expect run_command("bad").stderr.contains("named \"\u{fffd}[31mB\"")
+  })
+}
+
+test "a file that was saved on Windows is read, with its durations in any form" with scenarios {
+  with_tool(() => {
+    lines = [
+      "\u{feff}// Saved on Windows",
+      "Starts: 2027-02-01",
+      "OPENS: 2027-02-03 14:00",
+      "hours: 10:00-17:00",
+      "",
+      "Focus | 0.33h | .5d | 1d4h | HANG, patch",
+      "Hang | 1d | 2d .4h | 2d0.9h",
+      "Patch | 90m | 1.25d | 2d 1h 5m |",
+    ]
+    write_file("show.txt", lines.join("\r\n") + "\r\n")
+    expect run_command("show.txt -n 1000 --all")
+      == CommandResult { stdout: saved_report("saved-on-windows") }
   })
 }

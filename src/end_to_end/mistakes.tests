@@ -3,7 +3,7 @@ import random
 import time { Date }
 import server/scenarios { CommandResult, run_command, write_file }
 import ../production { Production }
-import ./tool { one_act, one_act_midway, one_act_text, opens_tuesday, with_tool }
+import ./tool { one_act, one_act_midway, one_act_text, opens_tuesday, saved_report, with_tool }
 
 test "a circle is named, and gets no report" with scenarios {
   with_tool(() => {
@@ -122,5 +122,57 @@ test "a closed date or a wait gets a warning just if it could be left out" (seed
     expect warnings.contains("line 7") == List
       .filled_by(waits.size, at => at)
       .any(at => meaning(file_with(opens, closed, without(waits, at))) == meaning(text))
+  })
+}
+
+test "warnings come by kind: closed dates, waits, not before, and then today" with scenarios {
+  with_tool(() => {
+    write_file(
+      "show.txt",
+      """
+        starts: 2027-02-01
+        today: 2027-01-29
+        opens: 2027-02-05 19:30
+        closed: 2027-02-06
+        Design | 1d | 2d | 3d | | done
+        Build | 2d | 3d | 5d | Design | not before 2027-01-15
+        Paint | 1d | 1d | 2d | Build, build
+        """,
+    )
+    result = run_command("show.txt -n 500")
+    expect result.stderr == """
+      odds: show.txt: warning: line 4: check these closed dates, which change nothing: 2027-02-06
+      odds: show.txt: warning: line 7: check this job's waits, which name "build" again
+      odds: show.txt: warning: line 6: check this job's "not before", which is earlier than "starts": 2027-01-15
+      odds: show.txt: warning: line 2: check "today", which is earlier than "starts" though work has begun: 2027-01-29
+
+      """
+    expect result.exit_code == 0 and result.stdout == saved_report("four-warnings")
+  })
+}
+
+test "each circle gets a line of its own, with the other jobs that are caught in it"
+    with scenarios {
+  with_tool(() => {
+    write_file(
+      "show.txt",
+      """
+        starts: 2027-02-01
+        opens: 2027-02-12 19:30
+        Sew | 1h | 2h | 3h | Fit
+        Fit | 1h | 2h | 3h | Sew, Alter
+        Alter | 1h | 2h | 3h | Fit
+        Parade | 1h | 2h | 3h | Alter
+        Focus | 1h | 2h | 3h | focus
+        """,
+    )
+    expect run_command("show.txt -n 100") == CommandResult {
+      exit_code: 1,
+      stderr: """
+        odds: show.txt: jobs wait on each other in a circle: "Sew" (line 3) waits for "Fit" (line 4), which waits for "Sew". Also caught in it: "Alter" (line 5)
+        odds: show.txt: jobs wait on each other in a circle: "Focus" (line 7) waits for "Focus"
+
+        """,
+    }
   })
 }

@@ -177,3 +177,22 @@ test "a date may be after opening, and one with no working time before it has no
     expect result.stdout == saved_report("date-after-opening")
   })
 }
+
+test "a show whose jobs are all done gets no report" with scenarios {
+  with_tool(() => {
+    write_file(
+      "show.txt",
+      """
+        starts: 2027-02-01
+        opens: 2027-02-12 19:30
+        today: 2027-02-10
+        Build | 1d | 2d | 3d | | done
+        Paint | 1d | 1d | 2d | Build | DONE
+        """,
+    )
+    expect run_command("show.txt -n 100") == CommandResult {
+      exit_code: 1,
+      stderr: "odds: show.txt: all the jobs are done, so there are no odds to give\n",
+    }
+  })
+}

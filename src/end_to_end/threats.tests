@@ -1,6 +1,6 @@
 // Which jobs a report lists as the worst threats.
 import server/scenarios { run_command, write_file }
-import ./tool { one_act_text, with_tool }
+import ./tool { one_act_text, saved_report, with_tool }
 
 test "milestones are listed, but use up none of the 20 places" with scenarios {
   with_tool(() => {
@@ -87,5 +87,24 @@ test "nor does a job with a what-if, or one whose likeliest is its longest" with
         Add --all to see the other 3 jobs.
 
       """)
+  })
+}
+
+test "two late trials are enough to rank the jobs, and to keep the odds below 100%" with scenarios {
+  with_tool(() => {
+    write_file(
+      "show.txt",
+      """
+        starts: 2027-02-01
+        opens: 2027-02-12 19:30
+        Build | 2d | 4d | 10d 1h 26m
+        Props | 1h | 2h | 3h
+        """,
+    )
+    result = run_command("show.txt -n 5000")
+    expect result.exit_code == 0 and result.stderr == ""
+    expect result.stdout.contains("READY: >99.9% (range 99.8-100.0%)\n4,998 trials on time, 2 late")
+    expect result.stdout.contains("Build       100%  34.2-100.0%")
+    expect result.stdout == saved_report("two-late-trials")
   })
 }

@@ -139,3 +139,22 @@ test "a what-if may begin with a dash, and can't send control codes to the termi
       == "odds: --what-if \"B\u{fffd}=1h\": there's no job named \"B\u{fffd}\"\n"
   })
 }
+
+test "a job that's done may have a what-if of 0" with scenarios {
+  with_tool(() => {
+    write_file("midway", one_act_midway)
+    result = run_command(`midway -n 1000 --what-if design=0 --what-if "Paint the set=1d 4h"`)
+    expect result.exit_code == 0 and result.stderr == ""
+    expect result.stdout.contains("What if: Design takes 0\nWhat if: Paint the set takes 1d 4h\n")
+    expect result.stdout == saved_report("what-if-for-a-done-job")
+  })
+}
+
+test "a what-if for a job under way is refused if it's outside the time left" with scenarios {
+  with_tool(() => {
+    write_file("midway", one_act_midway)
+    reason = `it's outside the time that "Sew costumes" has left, which is 1d to 5d`
+    expect run_command(`midway -n 100 --what-if "Sew costumes=6d"`)
+      == CommandResult { exit_code: 2, stderr: "odds: --what-if \"Sew costumes=6d\": {reason}\n" }
+  })
+}
