@@ -4,6 +4,7 @@ import unicode
 import ./calendar { Calendar, ClockTime, Hours, weekday_of }
 import ./chains { finish_of }
 import ./draws { Estimate, are_within }
+import ./durations { read_estimate }
 import ./outline { JobLine, Outline, Refusal, mistake }
 import ./plain
 import ./plan { Circle, Plan }
@@ -315,25 +316,6 @@ fn check_progress(jobs: [JobLine], statuses: [Status], plan: Plan, today: Date?)
   if statuses.all(status => status is :done) {
     fail Refusal { problems: ["all the jobs are done, so there are no odds to give"] }
   }
-}
-
-fn read_estimate(line: Int, texts: [Str; 3], hours: Hours) -> Estimate {
-  shortest = read_duration(line, texts[0], hours)
-  likeliest = read_duration(line, texts[1], hours)
-  longest = read_duration(line, texts[2], hours)
-  if not (shortest <= likeliest <= longest) {
-    fail mistake(line, "the durations have to be in the order shortest, likeliest, longest")
-  }
-
-  Estimate { shortest, likeliest, longest }
-}
-
-fn read_duration(line: Int, text: Str, hours: Hours) -> u32 {
-  values.duration(text, hours) else fail mistake(line, duration_problem(text))
-}
-
-pub fn duration_problem(text: Str) -> Text {
-  "can't use \"{text}\" as a duration. Write one such as 45m, 1.5d or 2h 30m"
 }
 
 // A job waits for just the jobs that its line names.

@@ -3,6 +3,7 @@ import printf
 import time { Date }
 import unicode
 import ./calendar { ClockTime, Hours, Weekday, weekday_of }
+import ./durations { duration_text }
 import ./odds { Share }
 import ./production { Production }
 import ./simulation { Tally }
@@ -195,14 +196,6 @@ fn share_cells(count: Size, total: Size) -> List<Text> {
   if total == 0 { return ["-", "-"] }
   share = Share { count, total }
   [share.percent(), share.range()]
-}
-
-// As a production file would have it, such as 2d 4h.
-pub fn duration_text(minutes: Size, hours: Hours) -> Text {
-  if minutes == 0 { return "0" }
-  rest = minutes % hours.minutes()
-  parts = [(minutes / hours.minutes(), "d"), (rest / 60, "h"), (rest % 60, "m")]
-  parts.filter(part => part.0 > 0).map(((count, unit)) => "{count}{unit}").join(" ")
 }
 
 fn counted(count: Int, noun: Str) -> Text {

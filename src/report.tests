@@ -2,7 +2,6 @@ import random
 import ./calendar { ClockTime }
 import ./helpers { clock_text }
 import ./simulation { Criticality }
-import ./values
 
 // It starts on a Monday, and opens on the Friday.
 fn show_with(jobs: Str) -> Production {
@@ -155,10 +154,6 @@ test "a date is shown as it's given, even at midnight" {
       B    Mon 1 Feb 2027 24:00          -      -            0%     0.0-3.7%
 
     """
-}
-
-test "a duration in the report reads back as the same minutes" (minutes: u32, hours: Hours) {
-  expect values.duration(duration_text(minutes, hours), hours) == minutes
 }
 
 test "for a matinee, being done by the end of opening day is late" {

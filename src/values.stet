@@ -2,31 +2,6 @@
 import time { Date }
 import ./calendar { ClockTime, Hours, Weekday }
 
-type Amount = Decimal(6)
-
-const number_chars = ascii_set("0123456789.")
-
-// Reads a duration such as 45m, 1.5d or 2h 30m, as minutes. A day is a working day. The units have
-// to go from large to small, and each part is rounded to the nearest minute.
-pub fn duration(text: Str, hours: Hours) -> u32? {
-  if text == "0" { return 0 }
-  if text.is_empty() { return none }
-
-  var rest = text, total: u32 = 0
-  for (unit, unit_minutes) in [("d", hours.minutes()), ("h", 60), ("m", 1)] {
-    number_end = rest.skip(0, number_chars)
-    after_unit = rest[number_end..].strip_prefix(unit) else continue
-    if after_unit.starts_with(".") { return none }  // 2d.4h is likelier 2d 4h than 2d 0.4h.
-
-    amount = try Amount.read(rest[..number_end])
-    minutes = try amount.mul_div(unit_minutes, 1, :half_up)
-    total = try u32.of(Int(total) + minutes.to_int(:half_up))
-    rest = after_unit.trim_start()
-  }
-
-  if rest.is_empty() { total } else { none }
-}
-
 // Reads HH:MM, from 00:00 to 24:00.
 fn clock_time(text: Str) -> ClockTime? {
   if text == "24:00" { return 24 * 60 }

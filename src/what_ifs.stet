@@ -2,11 +2,10 @@
 import unicode
 import ./chains
 import ./draws { drawn }
+import ./durations { duration_problem, duration_text, parse_duration }
 import ./production { Production }
 import ./progress { exactly }
-import ./report { duration_text }
 import ./simulation { Model }
-import ./values
 
 // The job takes exactly this long. If it's under way, that's the time remaining.
 pub data WhatIf { job: Size, minutes: u32 }
@@ -61,7 +60,7 @@ spec fn is_given(what_if: WhatIf, text: Str, show: Production) -> Bool {
   what_if.job < show.job_names.size
     and text.cut_last('=') is (name, some(duration))
     and unicode.name_key(name) == unicode.name_key(show.job_names[what_if.job])
-    and values.duration(unicode.trim(duration), show.model.hours) == what_if.minutes
+    and parse_duration(unicode.trim(duration), show.model.hours) == what_if.minutes
 }
 
 // The plan, the calendar, the statuses and the warnings are all the file's.
@@ -149,8 +148,8 @@ fn read_one(show: Production, numbers: Map<Text, Size>, given: Str) -> WhatIf {
     else fail Unusable { given, reason: "there's no job named \"{unicode.trim(name)}\"" }
 
   duration = unicode.trim(rest)
-  minutes = values.duration(duration, show.model.hours)
-    else fail Unusable { given, reason: production.duration_problem(duration) }
+  minutes = parse_duration(duration, show.model.hours)
+    else fail Unusable { given, reason: duration_problem(duration) }
 
   WhatIf { job, minutes }
 }
