@@ -7,6 +7,10 @@ import ./passes { Row, column, lanes }
 pub data Estimate { shortest: u32, likeliest: u32, longest: u32 }
   where shortest <= likeliest <= longest
 
+pub fn exactly(minutes: u32) -> Estimate {
+  Estimate { shortest: minutes, likeliest: minutes, longest: minutes }
+}
+
 // Turns 32 random bits into a duration, to the nearest minute.
 //
 // If u and v are uniform, then c * max(u, v) + (1 - c) * min(u, v) is triangular with its peak at c

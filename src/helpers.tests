@@ -43,10 +43,6 @@ pub fn any_waits(edit rng: random.Rng, job_count: Size) -> List<List<Int>> {
   waits_for
 }
 
-pub fn exactly(minutes: u32) -> Estimate {
-  Estimate { shortest: minutes, likeliest: minutes, longest: minutes }
-}
-
 // Estimates whose minutes are all below `limit`.
 pub fn any_estimates(edit rng: random.Rng, job_count: Size, limit: Int) -> List<Estimate> {
   List.filled_by(job_count, _ => {

@@ -7,7 +7,7 @@
 import time { Date }
 import ./calendar { Calendar, ClockTime }
 import ./chains { done_at, minutes_of }
-import ./draws { Estimate, drawn }
+import ./draws { Estimate, drawn, exactly }
 import ./plan { Plan }
 
 part proofs/progress
@@ -186,8 +186,4 @@ pub proof fn draws_ignore_other_statuses(
   require job < planned.size, statuses.size == planned.size
   claim drawn(estimates_left(planned, statuses, holds), seed, trial)[job]
     == statuses[job].time_left(planned[job]).duration(draws.bits_for(seed, trial, job))
-}
-
-pub fn exactly(minutes: u32) -> Estimate {
-  Estimate { shortest: minutes, likeliest: minutes, longest: minutes }
 }

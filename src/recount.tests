@@ -1,5 +1,5 @@
 import ./calendar { Hours }
-import ./helpers { exactly }
+import ./draws { exactly }
 import ./plan { Plan }
 
 // Counts two jobs side by side, with a schedule for each of these trials.

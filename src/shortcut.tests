@@ -1,5 +1,6 @@
 import random
-import ./helpers { exactly }
+import ./draws { exactly }
+import ./helpers
 import ./plain
 
 // Compares a batch with the plain version, and returns how many trials it was unsure of.

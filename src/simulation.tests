@@ -103,7 +103,7 @@ test "the check notices a wrong finish or a wrong critical job, in just that lan
 
 test "the check notices when the shortcut has a wrong finish or a wrong critical job" {
   plan = Plan.new([[], [], []])
-  estimates = [10, 5, 5].map(minutes => helpers.exactly(u32(minutes)))
+  estimates = [10, 5, 5].map(minutes => draws.exactly(u32(minutes)))
   shortcut = Shortcut.new(plan, estimates, [true, true, false], 1)
   var batch = Batch.new(shortcut)
   batch.run(shortcut, 0)

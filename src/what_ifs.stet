@@ -1,10 +1,9 @@
 // What-ifs, each of which fixes one job's time for a run, without a change to the file.
 import unicode
 import ./chains
-import ./draws { drawn }
+import ./draws { drawn, exactly }
 import ./durations { duration_problem, duration_text, parse_duration }
 import ./production { Production }
-import ./progress { exactly }
 import ./simulation { Model }
 
 // The job takes exactly this long. If it's under way, that's the time remaining.
