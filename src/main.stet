@@ -5,6 +5,7 @@
 import cli
 import io
 import printf
+import ./model { has_room }
 import ./production { Production }
 import ./questions { Question }
 import ./recount { Recount }
@@ -49,7 +50,7 @@ fn main() -> u8 {
 
   // With what-ifs too, every trial has a finish date, and keeps to the file's dates and progress.
   claim before report.write(show, _, _, _) {
-    production.has_room(show.model, show.dates.size)
+    has_room(show.model, show.dates.size)
       and production.keeps_to_statuses(show.model, show.statuses, show.calendar)
   }
 

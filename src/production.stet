@@ -5,11 +5,11 @@ import ./calendar { Calendar, ClockTime, Hours, weekday_of }
 import ./chains { finish_of }
 import ./draws { Estimate, are_within }
 import ./durations { read_estimate }
+import ./model { Model, has_room }
 import ./outline { JobLine, Outline, Refusal, mistake }
 import ./plain
 import ./plan { Circle, Plan }
 import ./progress { Hold, NotBefore, Status }
-import ./simulation { Model }
 import ./values
 import ./what_ifs { WhatIf }
 
@@ -395,12 +395,4 @@ fn possible_dates(model: Model, calendar: Calendar) -> List<Date>? {
   }
 
   calendar.working_days(model.hours.day_of(try u32.of(slowest.finish)) + 1)
-}
-
-pub spec fn has_room(model: Model, days: Int) -> Bool {
-  every durations: [u32] {
-    if are_within(durations, model.estimates) {
-      finish_of(model.plan, durations) <= min(u32.max_value(), days * model.hours.minutes())
-    }
-  }
 }

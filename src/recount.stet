@@ -1,7 +1,8 @@
 // For --check: counts the plain version's schedules one at a time, to compare with the tally that
 // the report prints. It shares none of the code that makes or adds up a tally.
+import ./model { Model }
 import ./plain { Schedule }
-import ./simulation { Criticality, Model, Tally }
+import ./simulation { Criticality, Tally }
 
 pub type Recount {
   on_time: Outcome = Outcome {},

@@ -1,44 +1,18 @@
 // Runs the trials on all cores, and counts what happens in them.
 import cores
 import masks
-import ./calendar { Hours }
 import ./chains
 import ./counts { Counts, count_at }
-import ./draws { Estimate, Sampler, drawn }
+import ./draws { Sampler, drawn }
+import ./model { Model }
 import ./passes { Lane, LaneSet, Passes, Row, has_lane, lanes }
 import ./pilot
 import ./plain { Schedule }
-import ./plan { Plan }
 import ./questions { Day, Question }
 import ./recount { Recount }
 import ./shortcut { Batch, Shortcut, TrialSet, every_trial, has_trial, too_long, width }
 
 part proofs/tally, proofs/trials
-
-pub data Model {
-  plan: Plan,
-  estimates: List<Estimate>,
-  // The working minutes before opening.
-  deadline: Size,
-  hours: Hours,
-} where estimates.size == plan.job_count()
-
-// A question's answer for one trial, from its durations' longest chains.
-pub spec fn Model.answer(self, seed: u64, trial: Int, question: Question) -> Bool {
-  opaque
-  (durations, job) = (drawn(@estimates, seed, trial), question.job())
-  is_critical = @plan.has_job(job) and chains.is_critical(@plan, durations, job)
-  question.answer(chains.finish_of(@plan, durations), is_critical, @deadline, @hours)
-}
-
-// In how many of the trials `first..end` the answer is yes.
-pub spec fn Model.count(self, seed: u64, question: Question, first: Int, end: Int) -> Int {
-  opaque
-
-  claim first < end or result == 0
-
-  range_list(first, end).count(trial => @answer(seed, trial, question))
-}
 
 // The largest counts that a float holds exactly, as the margins of error need.
 pub type TrialCount = Int where 1 <= it <= 1 << 53

@@ -1,5 +1,8 @@
 import random
+import ./calendar { Hours }
+import ./draws { Estimate }
 import ./helpers
+import ./plan { Plan }
 
 const short_days = Hours { start: 0, end: 10 }
 

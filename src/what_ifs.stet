@@ -3,8 +3,8 @@ import unicode
 import ./chains
 import ./draws { drawn, exactly }
 import ./durations { duration_problem, duration_text, parse_duration }
+import ./model { Model, has_room }
 import ./production { Production }
-import ./simulation { Model }
 
 // The job takes exactly this long. If it's under way, that's the time remaining.
 pub data WhatIf { job: Size, minutes: u32 }
@@ -20,8 +20,8 @@ pub fn apply(take show: Production, texts: [Text]) -> Production {
   claim if succeeds { draws_as_shown(result, old show) }
 
   // What was checked of the file's schedules still holds.
-  claim if succeeds and production.has_room((old show).model, (old show).dates.size) {
-    production.has_room(result.model, result.dates.size)
+  claim if succeeds and has_room((old show).model, (old show).dates.size) {
+    has_room(result.model, result.dates.size)
   }
 
   claim if succeeds

@@ -202,8 +202,3 @@ proof fn Run.parts_add_up(self, parts: [Part], tallies: [Tally], question: Quest
 
   if count > 0 { @parts_add_up(parts, tallies, question, count - 1) }
 }
-
-proof fn Model.is_on_time_or_late(self, seed: u64, trials: Int) {
-  require trials >= 0
-  claim @count(seed, :on_time, 0, trials) + @count(seed, :late, 0, trials) == trials
-}
