@@ -4,7 +4,8 @@ import random
 import ./calendar { Weekday }
 import ./helpers { clock_text }
 import ./production { Production }
-import ./simulation { Criticality }
+import ./simulation
+import ./tally { Criticality }
 import ./what_ifs
 
 // Days are numbered from a Monday. They're ten minutes long, so that ties are common.

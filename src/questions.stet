@@ -70,3 +70,10 @@ pub proof fn count_apart(
 
   if size > 0 { count_apart(size - 1, either, one, other) }
 }
+
+pub proof fn count_first(size: Int, count: Int, whole: fn(Int) -> Bool, first: fn(Int) -> Bool) {
+  require count >= 0, every k in 0..size { whole(k) == (k < count and first(k)) }
+  claim range_list(0, size).count(whole) == range_list(0, min(size, count)).count(first)
+
+  if size > 0 { count_first(size - 1, count, whole, first) }
+}

@@ -2,7 +2,7 @@
 // the report prints. It shares none of the code that makes or adds up a tally.
 import ./model { Model }
 import ./plain { Schedule }
-import ./simulation { Criticality, Tally }
+import ./tally { Criticality, Tally }
 
 pub type Recount {
   on_time: Outcome = Outcome {},

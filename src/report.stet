@@ -6,7 +6,7 @@ import ./calendar { ClockTime, Hours, Weekday, weekday_of }
 import ./durations { duration_text }
 import ./odds { Share }
 import ./production { Production }
-import ./simulation { Tally }
+import ./tally { Tally }
 
 // Lists every job if `all_jobs` is set, and otherwise just the worst threats.
 pub fn write(show: Production, tally: Tally, seed: u64, all_jobs: Bool) -> Text {

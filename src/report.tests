@@ -1,7 +1,8 @@
 import random
 import ./calendar { ClockTime }
 import ./helpers { clock_text }
-import ./simulation { Criticality }
+import ./simulation
+import ./tally { Criticality }
 
 // It starts on a Monday, and opens on the Friday.
 fn show_with(jobs: Str) -> Production {

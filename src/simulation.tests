@@ -3,6 +3,7 @@ import ./calendar { Hours }
 import ./draws { Estimate }
 import ./helpers
 import ./plan { Plan }
+import ./tally { Criticality }
 
 const short_days = Hours { start: 0, end: 10 }
 
@@ -83,12 +84,6 @@ test "two jobs side by side have the odds that probability gives" {
   // margins are three standard errors.
   expect (tally.on_time - 5000).abs() < 185
   expect tally.jobs.all(job => (job.when_late - 7500).abs() < 205)
-}
-
-test "a percentage is reached on the first day with that many trials done" {
-  tally = Tally { on_time: 7, late: 3, finishes: Map.of_pairs([(9, 3), (2, 1), (4, 6)]), jobs: [] }
-  expect [1, 10, 11, 70, 71, 100].map(percent => tally.day_reaching(percent)) == [2, 2, 4, 4, 9, 9]
-  expect [1, 2, 3, 4, 9].map(day => tally.finished_by(day)) == [0, 1, 1, 7, 10]
 }
 
 test "the check notices a wrong finish or a wrong critical job, in just that lane" {

@@ -1,17 +1,17 @@
 // Why each way of adding to a tally adds just the trials that it's meant to.
-part of simulation
+part of tally
 
 spec fn on_day(finishes: Map<Int, Int>, day: Day) -> Int { finishes.get(day.number) else 0 }
 
 // A question's answer for a lane of the full passes.
-spec fn lane_answer(model: Model, batch: Passes, lane: Int, question: Question) -> Bool {
+pub spec fn lane_answer(model: Model, batch: Passes, lane: Int, question: Question) -> Bool {
   job = question.job()
   is_critical = 0 <= job < batch.critical.size and has_bit32(batch.critical[job], lane)
   0 <= lane < lanes
     and question.answer(batch.finish[lane], is_critical, model.deadline, model.hours)
 }
 
-spec fn count_lanes(model: Model, batch: Passes, count: Int, question: Question) -> Int {
+pub spec fn count_lanes(model: Model, batch: Passes, count: Int, question: Question) -> Int {
   opaque
 
   claim count > 0 or result == 0
@@ -91,15 +91,8 @@ proof fn count_lanes_by_bits(
   count_first(lanes, count, k => has_bit32(wanted, k), k => lane_answer(model, batch, k, question))
 }
 
-proof fn count_first(size: Int, count: Int, whole: fn(Int) -> Bool, first: fn(Int) -> Bool) {
-  require count >= 0, every k in 0..size { whole(k) == (k < count and first(k)) }
-  claim range_list(0, size).count(whole) == range_list(0, min(size, count)).count(first)
-
-  if size > 0 { count_first(size - 1, count, whole, first) }
-}
-
 // The same question, about the arc that its job is on.
-spec fn about_arcs(question: Question, arc_of: [u32?]) -> Question {
+pub spec fn about_arcs(question: Question, arc_of: [u32?]) -> Question {
   job = question.job()
   arc = if 0 <= job < arc_of.size and arc_of[job] is some(place) { Int(place) } else { -1 }
   match question {
