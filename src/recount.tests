@@ -44,3 +44,28 @@ test "nor is one that lost a trial, even if it repeated another" {
   expect not recount([(2, [20, 5]), (0, [0, 0]), (1, [3, 21])]).confirms(three_trials(), 4)
   expect not recount([(1, [20, 5]), (0, [0, 0]), (1, [3, 21])]).confirms(three_trials(), 3)
 }
+
+test "the check notices a wrong finish or a wrong critical job, in just that lane" {
+  plan = Plan.new([[], []])
+  var durations = [[u32(10); lanes], [u32(5); lanes]], batch = Passes.new(2)
+  batch.run(plan, durations)
+
+  durations[0][3] = 11   // This changes only the finish.
+  durations[1][31] = 10  // This changes only which jobs are critical.
+  for lane in 0..lanes {
+    expected = plain.schedule(plan, durations.map(row => row[lane]))
+    expect passes_agree(expected, batch, lane) == (lane != 3 and lane != 31)
+  }
+}
+
+test "the check notices when the shortcut has a wrong finish or a wrong critical job" {
+  plan = Plan.new([[], [], []])
+  estimates = [10, 5, 5].map(minutes => exactly(u32(minutes)))
+  shortcut = Shortcut.new(plan, estimates, [true, true, false], 1)
+  var batch = Batch.new(shortcut)
+  batch.run(shortcut, 0)
+
+  expect shortcut_agrees(plain.schedule(plan, [10, 5, 5]), shortcut, batch, 63)
+  wrong: [u32; 3] = each([11, 5, 5], [10, 10, 5], [10, 5, 10])
+  expect not shortcut_agrees(plain.schedule(plan, wrong), shortcut, batch, 63)
+}

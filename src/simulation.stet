@@ -5,37 +5,18 @@ import ./chains
 import ./counts { Counts }
 import ./draws { Sampler, drawn }
 import ./model { Model }
-import ./passes { Lane, Passes, Row, has_lane, lanes }
+import ./passes { Passes, Row, lanes }
 import ./pilot
-import ./plain { Schedule }
 import ./questions { Question, count_first }
 import ./recount { Recount }
-import ./shortcut { Batch, Shortcut, TrialSet, every_trial, has_trial, too_long, width }
+import ./run { Run }
+import ./shortcut { Batch, Shortcut, TrialSet, every_trial, too_long, width }
 import ./tally { Tally, about_arcs, count_lanes, lane_answer }
 
 part proofs/trials
 
 // The largest counts that a float holds exactly, as the margins of error need.
 pub type TrialCount = Int where 1 <= it <= 1 << 53
-
-// What every core needs to know about a run.
-data Run { model: read Model, sampler: Sampler, shortcut: Shortcut?, check: Bool }
-
-// The sampler and the shortcut were made from the run's model, and from one seed.
-spec fn Run.is_sound(self) -> Bool {
-  @sampler.estimates == @model.estimates
-    and (@shortcut is none or (@shortcut is some(shortcut) and @has_made(shortcut)))
-}
-
-spec fn Run.has_made(self, shortcut: Shortcut) -> Bool {
-  identical(shortcut.plan, @model.plan)
-    and shortcut.estimates == @model.estimates
-    and shortcut.seed == @sampler.seed
-}
-
-spec fn Run.count(self, question: Question, first: Int, end: Int) -> Int {
-  @model.count(@sampler.seed, question, first, end)
-}
 
 // These keep the cores evenly busy to the end, and the list of parts short. The result doesn't
 // depend on them.
@@ -63,7 +44,7 @@ pub fn simulate(model: Model, seed: u64, trials: TrialCount, check: Bool = false
 
   // allow(slow-guard): the drawn jobs are checked once in a run.
   shortcut = is_drawn.map(jobs => Shortcut.new(model.plan, model.estimates, jobs, seed))
-  Run { model, sampler, shortcut, check }.tally(trials)
+  tally_on_all_cores(Run { model, sampler, shortcut, check }, trials)
 }
 
 // The sum of the parts that are done.
@@ -81,30 +62,32 @@ fn Total.add(edit self, part: Tally, recount: Recount) {
 }
 
 // Adds the parts in order, since a proof can't follow a fold that takes them as they finish.
-fn Run.tally(self, trials: TrialCount) -> Tally {
-  proved require @is_sound()
-  claim result.jobs.size == @model.estimates.size
-  claim every question: Question { result.count(question) == @count(question, 0, trials) }
+fn tally_on_all_cores(run: Run, trials: TrialCount) -> Tally {
+  proved require run.is_sound()
+  claim result.jobs.size == run.model.estimates.size
+  claim every question: Question { result.count(question) == run.count(question, 0, trials) }
 
   parts = divide(trials)
   total = cores.fold(
     parts,
     :in_order,
     Total {
-      tally: Tally.new(@model.estimates.size),
+      tally: Tally.new(run.model.estimates.size),
       recount: Recount.new(),
       parts: proof_only([]),
     },
-    part => @tally_part(part.first, part.end),
+    part => tally_part(run, part.first, part.end),
     (edit total, take done) => total.add(done.0, done.1),
   )
 
-  if @check and not total.recount.confirms(total.tally, trials) {
+  if run.check and not total.recount.confirms(total.tally, trials) {
     panic("the counts differ from the plain version's")
   }
 
-  prove every question: Question { total.tally.count(question) == @count(question, 0, trials) } by {
-    @parts_add_up(parts, total.parts, question, parts.size)
+  prove every question: Question {
+    total.tally.count(question) == run.count(question, 0, trials)
+  } by {
+    parts_add_up(run, parts, total.parts, question, parts.size)
   }
 
   take total.tally
@@ -129,52 +112,52 @@ fn divide(trials: TrialCount) -> List<Part> {
 }
 
 // The recount is empty, unless the run is checked.
-fn Run.tally_part(self, first: Size, end: Size) -> (Tally, Recount) {
-  proved require @is_sound()
-  claim result.0.jobs.size == @model.estimates.size
-  claim every question: Question { result.0.count(question) == @count(question, first, end) }
+fn tally_part(run: Run, first: Size, end: Size) -> (Tally, Recount) {
+  proved require run.is_sound()
+  claim result.0.jobs.size == run.model.estimates.size
+  claim every question: Question { result.0.count(question) == run.count(question, first, end) }
 
-  var tally = Tally.new(@model.estimates.size), queue = Queue.new(@model.estimates.size)
-  if @shortcut is some(shortcut) {
-    @take_shortcut(shortcut, first, end, edit queue, edit tally)
+  var tally = Tally.new(run.model.estimates.size), queue = Queue.new(run.model.estimates.size)
+  if run.shortcut is some(shortcut) {
+    take_shortcut(run, shortcut, first, end, edit queue, edit tally)
   } else {
     for trial in first..end {
       invariant every question: Question {
-        @taken(queue, tally, question) == @count(question, first, trial)
+        taken(run, queue, tally, question) == run.count(question, first, trial)
       }
 
-      queue.add(trial, self, edit tally)
-      proof @one_more_trial(first, trial)
+      queue.add(trial, run, edit tally)
+      proof run.one_more_trial(first, trial)
     }
   }
 
-  if queue.count > 0 { queue.flush(self, edit tally) }
+  if queue.count > 0 { queue.flush(run, edit tally) }
   (tally, take queue.recount)
 }
 
 // Counts the trials that the shortcut is sure of, and queues the rest.
-fn Run.take_shortcut(
-  self,
+fn take_shortcut(
+  run: Run,
   shortcut: Shortcut,
   first: Size,
   end: Size,
   edit queue: Queue,
   edit tally: Tally,
 ) {
-  proved require @is_sound(), @has_made(shortcut)
+  proved require run.is_sound(), run.has_made(shortcut)
   claim tally.jobs.size == old tally.jobs.size
   claim every question: Question {
-    @taken(queue, tally, question)
-      == @taken(old queue, old tally, question) + @count(question, first, end)
+    taken(run, queue, tally, question)
+      == taken(run, old queue, old tally, question) + run.count(question, first, end)
   }
 
   var batch = Batch.new(shortcut)
-  var counts = Counts.new(batch.critical.size, @model.deadline, @model.hours)
+  var counts = Counts.new(batch.critical.size, run.model.deadline, run.model.hours)
   var first_trial = first
   while first_trial < end {
     invariant every question: Question {
-      @taken(queue, tally, question) + counts.count(about_arcs(question, shortcut.arc_of))
-        == @taken(old queue, old tally, question) + @count(question, first, first_trial)
+      taken(run, queue, tally, question) + counts.count(about_arcs(question, shortcut.arc_of))
+        == taken(run, old queue, old tally, question) + run.count(question, first, first_trial)
     }
 
     batch.run(shortcut, first_trial)
@@ -183,13 +166,13 @@ fn Run.take_shortcut(
     count = min(end - first_trial, width)
     wanted = every_trial >> (width - count)
     (sure, unsure) = (wanted & ~batch.unsure, wanted & batch.unsure)
-    proof @divide_batch(shortcut, batch, counts, first, first_trial, count, sure, unsure)
+    proof divide_batch(run, shortcut, batch, counts, first, first_trial, count, sure, unsure)
     counts.add(sure, batch.finish, batch.critical)
-    if @check {
-      @check_shortcut(shortcut, batch, first_trial, sure, edit queue.recount)
+    if run.check {
+      queue.recount.check_shortcut(run, shortcut, batch, first_trial, sure)
     }
 
-    queue.add_all(first_trial, unsure, self, edit tally)
+    queue.add_all(first_trial, unsure, run, edit tally)
     first_trial += count
   }
 
@@ -220,13 +203,13 @@ inline fn Queue.add(edit self, trial: Size, run: Run, edit tally: Tally) {
   proved require run.is_sound()
   claim tally.jobs.size == old tally.jobs.size
   claim every question: Question {
-    run.taken(self, tally, question)
-      == run.taken(old self, old tally, question) + Int(run.answer(trial, question))
+    taken(run, self, tally, question)
+      == taken(run, old self, old tally, question) + Int(run.answer(trial, question))
   }
 
   @trials[@count] = trial
   @count += 1
-  proof run.one_more_waiting(@trials, old @trials, old @count)
+  proof one_more_waiting(run, @trials, old @trials, old @count)
   if @count == lanes { @flush(run, edit tally) }
 }
 
@@ -240,15 +223,16 @@ inline fn Queue.add_all(
   proved require run.is_sound()
   claim tally.jobs.size == old tally.jobs.size
   claim every question: Question {
-    run.taken(self, tally, question)
-      == run.taken(old self, old tally, question) + run.count_among(first_trial, trials, question)
+    taken(run, self, tally, question)
+      == taken(run, old self, old tally, question) + run.count_among(first_trial, trials, question)
   }
 
   var left = trials
   while left != 0 {
     invariant every question: Question {
-      run.taken(self, tally, question) + run.count_among(first_trial, left, question)
-        == run.taken(old self, old tally, question) + run.count_among(first_trial, trials, question)
+      taken(run, self, tally, question) + run.count_among(first_trial, left, question)
+        == taken(run, old self, old tally, question)
+          + run.count_among(first_trial, trials, question)
     }
 
     (lane, rest) = (masks.first_set_bit(left), masks.clear_first_set_bit(left))
@@ -262,59 +246,16 @@ fn Queue.flush(edit self, run: Run, edit tally: Tally) {
   proved require run.is_sound()
   claim @count == 0 and tally.jobs.size == old tally.jobs.size
   claim every question: Question {
-    tally.count(question) == run.taken(old self, old tally, question)
+    tally.count(question) == taken(run, old self, old tally, question)
   }
 
   run.sampler.draw(@trials, edit @durations)
   @batch.run(run.model.plan, @durations)
   tally.add_batch(run.model, @batch, @count)
-  proof run.lanes_are_trials(@batch, @durations, @trials, @count)
+  proof lanes_are_trials(run, @batch, @durations, @trials, @count)
   if run.check {
-    for lane in 0..@count {
-      expected = plain.schedule(run.model.plan, @durations.map(row => row[lane]))
-      if not passes_agree(expected, @batch, lane) { differs(@trials[lane]) }
-      @recount.add(run.model, @trials[lane], expected)
-    }
+    @recount.check_passes(run.model, @trials[..@count], @durations, @batch)
   }
 
   @count = 0
-}
-
-fn Run.check_shortcut(
-  self,
-  shortcut: Shortcut,
-  batch: Batch,
-  first_trial: Size,
-  sure: TrialSet,
-  edit recount: Recount,
-) {
-  var durations = List.filled(@model.estimates.size, [u32(0); lanes])
-  for first_lane in 0..width by lanes {
-    @sampler.draw(draws.trials_from(first_trial + first_lane), edit durations)
-    for lane in first_lane..first_lane + lanes {
-      if not has_trial(sure, lane) { continue }
-      expected = plain.schedule(@model.plan, durations.map(row => row[lane - first_lane]))
-      if not shortcut_agrees(expected, shortcut, batch, lane) { differs(first_trial + lane) }
-      recount.add(@model, first_trial + lane, expected)
-    }
-  }
-}
-
-fn differs(trial: Size) { panic("trial {trial + 1} differs from the plain version") }
-
-fn shortcut_agrees(expected: Schedule, shortcut: Shortcut, batch: Batch, lane: Size) -> Bool {
-  for job, place in shortcut.arc_of {
-    is_critical = place is some(arc) and has_trial(batch.critical[arc], lane)
-    if is_critical != expected.is_critical(job) { return false }
-  }
-
-  batch.finish[lane] == expected.finish
-}
-
-fn passes_agree(expected: Schedule, batch: Passes, lane: Lane) -> Bool {
-  for job, critical in batch.critical {
-    if has_lane(critical, lane) != expected.is_critical(job) { return false }
-  }
-
-  batch.finish[lane] == expected.finish
 }

@@ -2,6 +2,7 @@ import random
 import ./calendar { Hours }
 import ./draws { Estimate }
 import ./helpers
+import ./plain
 import ./plan { Plan }
 import ./tally { Criticality }
 
@@ -50,10 +51,10 @@ test "the tally is the same without the shortcut, and whichever jobs it draws" (
   shortcut = Shortcut.new(model.plan, model.estimates, is_drawn, seed)
 
   expected = plain_tally(model, seed, trials)
-  expect run.tally_part(0, trials).0 == expected
-  expect Run { ..run, shortcut, check: true }.tally_part(0, trials).0 == expected
-  expect Run { ..run, check: true }.tally(trials) == expected
-  expect Run { ..run, shortcut, check: true }.tally(trials) == expected
+  expect tally_part(run, 0, trials).0 == expected
+  expect tally_part(Run { ..run, shortcut, check: true }, 0, trials).0 == expected
+  expect tally_on_all_cores(Run { ..run, check: true }, trials) == expected
+  expect tally_on_all_cores(Run { ..run, shortcut, check: true }, trials) == expected
 }
 
 test "no trial is lost or repeated at the edge of a batch or a part" {
@@ -64,7 +65,7 @@ test "no trial is lost or repeated at the edge of a batch or a part" {
   // The pilot turns the shortcut down for the fewest of these.
   shortcut = Shortcut.new(model.plan, model.estimates, model.estimates.map(_ => true), 5)
   run = Run { model, sampler: Sampler.new(model.estimates, 5), shortcut, check: false }
-  expect run.tally(trials) == expected
+  expect tally_on_all_cores(run, trials) == expected
 }
 
 test "finishing on the last minute is on time, and a minute later is late" {
@@ -84,31 +85,6 @@ test "two jobs side by side have the odds that probability gives" {
   // margins are three standard errors.
   expect (tally.on_time - 5000).abs() < 185
   expect tally.jobs.all(job => (job.when_late - 7500).abs() < 205)
-}
-
-test "the check notices a wrong finish or a wrong critical job, in just that lane" {
-  plan = Plan.new([[], []])
-  var durations = [[u32(10); lanes], [u32(5); lanes]], batch = Passes.new(2)
-  batch.run(plan, durations)
-
-  durations[0][3] = 11   // This changes only the finish.
-  durations[1][31] = 10  // This changes only which jobs are critical.
-  for lane in 0..lanes {
-    expected = plain.schedule(plan, durations.map(row => row[lane]))
-    expect passes_agree(expected, batch, lane) == (lane != 3 and lane != 31)
-  }
-}
-
-test "the check notices when the shortcut has a wrong finish or a wrong critical job" {
-  plan = Plan.new([[], [], []])
-  estimates = [10, 5, 5].map(minutes => draws.exactly(u32(minutes)))
-  shortcut = Shortcut.new(plan, estimates, [true, true, false], 1)
-  var batch = Batch.new(shortcut)
-  batch.run(shortcut, 0)
-
-  expect shortcut_agrees(plain.schedule(plan, [10, 5, 5]), shortcut, batch, 63)
-  wrong: [u32; 3] = each([11, 5, 5], [10, 10, 5], [10, 5, 10])
-  expect not shortcut_agrees(plain.schedule(plan, wrong), shortcut, batch, 63)
 }
 
 test "the parts cover the trials end to end, and stay few however many trials there are" {
