@@ -1,6 +1,7 @@
 // Generated plans and plain versions, for the tests of several modules.
 import random
 import splitmix
+import time { Date }
 import ./draws { Estimate }
 
 // A trial's first random numbers, from xoshiro128++ as its authors wrote it.
@@ -53,4 +54,9 @@ pub fn any_estimates(edit rng: random.Rng, job_count: Size, limit: Int) -> List<
 
 pub fn clock_text(minutes: Int) -> Text {
   "{(minutes / 60).zero_pad(2)}:{(minutes % 60).zero_pad(2)}"
+}
+
+// Days are numbered from Monday 20 Dec 2027, so that they cross into a new year.
+pub fn nth_date(day: Int) -> Date {
+  Date.from_day_number(Date { year: 2027, month: 12, day: 20 }.day_number() + day)
 }

@@ -1,12 +1,4 @@
-import time { Date }
-
-fn problems(text: Str) -> List<Text> {
-  _ = Outline.parse(text).setting(:starts, value => Date.parse(value)) catch refusal {
-    return refusal.problems
-  }
-
-  []
-}
+import ./sample_files { problems }
 
 test "settings and jobs are found among comments, blank lines and Windows line endings" {
   outline = Outline.parse(
@@ -69,7 +61,8 @@ test "nor can the other characters that an editor shows as a line break" {
 }
 
 test "a break at either end of a line hides nothing, so it's allowed" {
-  expect problems("\u{c}// Page 2\u{2028}\nstarts: 2027-02-01\r\r\n") == []
+  rest = "opens: 2027-02-05 12:00\nSew | 1h | 2h | 3h"
+  expect problems("\u{c}// Page 2\u{2028}\nstarts: 2027-02-01\r\r\n{rest}") == []
 }
 
 test "a job stays commented out after a no-break space, or a second file's byte-order mark" {

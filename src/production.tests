@@ -3,14 +3,10 @@ import ./calendar { Weekday }
 import ./helpers { clock_text }
 import ./pilot
 import ./report
-import ./simulation
-
-const heading = "starts: 2027-02-01\nopens: 2027-02-05 12:00\n"
-
-fn problems(text: Str) -> List<Text> {
-  _ = Production.parse(text) catch refusal { return refusal.problems }
-  []
+import ./sample_files {
+  any_file, any_lines, job_lines, opens_friday, problems, report_for, with_today,
 }
+import ./simulation
 
 test "a production with every setting" {
   show = Production.parse("""
@@ -42,38 +38,40 @@ test "every circle is named" {
     Focus | 1h | 1h | 1h | focus
     """
 
-  expect problems(heading + jobs) == [
+  expect problems(opens_friday + jobs) == [
     `jobs wait on each other in a circle: "Sew" (line 3) waits for "Fit" (line 4), which waits for "Sew". Also caught in it: "Alter" (line 5)`,
     `jobs wait on each other in a circle: "Focus" (line 7) waits for "Focus"`,
   ]
 }
 
 test "a job can't be repeated, or wait for one that isn't there" {
-  expect problems(heading + "Sew | 1h | 1h | 1h\nsew | 2h | 2h | 2h")
+  expect problems(opens_friday + "Sew | 1h | 1h | 1h\nsew | 2h | 2h | 2h")
     == [`line 4: "sew" is already on line 3`]
-  expect problems(heading + "Sew | 1h | 1h | 1h | Cut")
+  expect problems(opens_friday + "Sew | 1h | 1h | 1h | Cut")
     == [`line 3: there's no job named "Cut" to wait for`]
 }
 
 test "durations have to be readable and in order" {
-  expect problems(heading + "Sew | 1h | 2 | 3h")
+  expect problems(opens_friday + "Sew | 1h | 2 | 3h")
     == [`line 3: can't use "2" as a duration. Write one such as 45m, 1.5d or 2h 30m`]
-  expect problems(heading + each("Sew | 2h | 1h | 3h", "Sew | 1h | 1d | 7h"))
+  expect problems(opens_friday + each("Sew | 2h | 1h | 3h", "Sew | 1h | 1d | 7h"))
     == ["line 3: the durations have to be in the order shortest, likeliest, longest"]
 }
 
 test "there has to be work to do, and time to do it in" {
-  expect problems(heading) == ["there are no jobs"]
+  expect problems(opens_friday) == ["there are no jobs"]
   expect problems("starts: 2027-02-01\nopens: 2026-03-19 19:30\nSew | 1h | 2h | 3h")
     == ["there's no working time between the start and opening"]
 }
 
 test "today has to be a date, with working time between it and opening" {
-  expect problems(heading + "today: {each("", "Tuesday", "2027-02-02 12:00")}\nSew | 1h | 2h | 3h")
-    == [`line 3: can't read this setting. Write it as in "today: 2027-02-09"`]
-  expect problems(heading + "today: 2027-02-06\nSew | 1h | 2h | 3h")
+  expect problems(
+    opens_friday + "today: {each("", "Tuesday", "2027-02-02 12:00")}\nSew | 1h | 2h | 3h"
+  ) == [`line 3: can't read this setting. Write it as in "today: 2027-02-09"`]
+  expect problems(opens_friday + "today: 2027-02-06\nSew | 1h | 2h | 3h")
     == [`there's no working time between the start and opening, counting from "today"`]
-  expect Production.parse(heading + "today: 2027-02-05\nSew | 1h | 2h | 3h").model.deadline == 180
+  expect Production.parse(opens_friday + "today: 2027-02-05\nSew | 1h | 2h | 3h").model.deadline
+    == 180
 }
 
 test "a closed date gets no warning just for being before today" {
@@ -90,10 +88,8 @@ test "a closed date gets no warning just for being before today" {
     == ["line 4: check these closed dates, which change nothing: 2027-01-29, 2027-02-06"]
 }
 
-const midway = "{heading}today: 2027-02-02\n"
-
 fn status_of(text: Str) -> Status {
-  Production.parse("{midway}Sew | 1h | 2h | 3h | | {text}\nFit | 1h | 1h | 1h").statuses[0]
+  Production.parse("{with_today}Sew | 1h | 2h | 3h | | {text}\nFit | 1h | 1h | 1h").statuses[0]
 }
 
 test "a status may be empty, and its words may be in any case" {
@@ -105,7 +101,7 @@ test "a status may be empty, and its words may be in any case" {
 
 test "anything else in the last column is refused" {
   text = each("Cut", "done 2027-02-01", "left", "left 1h, 2h", "left 1h, 2h, 3h,", "left0, 0, 0")
-  expect problems("{midway}Sew | 1h | 2h | 3h | | {text}")
+  expect problems("{with_today}Sew | 1h | 2h | 3h | | {text}")
     == ["line 4: can't use \"{text}\" as a status. {status_examples}"]
 }
 
@@ -127,19 +123,19 @@ test "a not before is a date, with or without a time" {
     "done, not before 2027-03-01",
   )
 
-  expect problems("{midway}Sew | 1h | 2h | 3h | | {text}")
+  expect problems("{with_today}Sew | 1h | 2h | 3h | | {text}")
     == ["line 4: can't use \"{text}\" as a status. {status_examples}"]
 }
 
 test "a job with a date has to take some time, even once the date has passed" {
   job = "Steel | {each("0", "0.1m")} | 1h | 1h | | not before {each("2027-02-01", "2027-02-15")}"
-  expect problems(midway + job)
+  expect problems(with_today + job)
     == [`line 4: a job with "not before" needs a shortest duration above 0`]
 }
 
 test "a not before gets a warning if it's earlier than starts, but not just than today" {
   show = Production.parse("""
-    {midway}A | 1h | 1h | 1h | | not before 2027-01-31 23:59
+    {with_today}A | 1h | 1h | 1h | | not before 2027-01-31 23:59
     B | 1h | 1h | 1h | | not before 2027-02-01
     C | 1h | 1h | 1h | | not before 2027-03-01
     """)
@@ -154,7 +150,7 @@ test "today gets one warning just if it's earlier than starts, and some job has 
   statuses = [("", false), ("not before 2027-02-03", false), ("done", true), ("left 0, 0, 0", true)]
   (first, second) = (statuses[each(0..4)], statuses[each(0..4)])
   show = Production.parse("""
-    {heading}A | 1h | 1h | 1h | | {first.0}
+    {opens_friday}A | 1h | 1h | 1h | | {first.0}
     B | 1h | 1h | 1h
     today: {today}
     C | 1h | 1h | 1h | | {second.0}
@@ -176,7 +172,7 @@ test "a job waits for the later of its date and its waits, in working time from 
   )
 
   model =
-    Production.parse("{midway}A | 1h | 1h | 1h\nB | 5m | 5m | 5m | A | not before {date}").model
+    Production.parse("{with_today}A | 1h | 1h | 1h\nB | 5m | 5m | 5m | A | not before {date}").model
   longest = model.estimates.map(estimate => estimate.longest)
   expect plain.schedule(model.plan, longest).earliest_finish[..2] == [60, start + 5]
 }
@@ -188,7 +184,7 @@ test "the longest schedule includes waiting for dates" {
 
   text = each(
     "{last_days} 9999-12-31 16:01",
-    "{heading}A | 1m | 1m | 4294967295m | | not before 2027-02-01 09:01",
+    "{opens_friday}A | 1m | 1m | 4294967295m | | not before 2027-02-01 09:01",
     "starts: 1800-01-01\nopens: 1800-01-02 12:00\n{all_hours}A | 1m | 1m | 1m | | not before 9999-01-01",
   )
 
@@ -198,15 +194,15 @@ test "the longest schedule includes waiting for dates" {
 
 test "the time that's left has to be readable and in order, and so do a begun job's estimates" {
   expect problems(
-    midway + each("Sew | 1h | 2h | 3h | | left 1h, 2, 3h", "Sew | 1h | 2 | 3h | | done")
+    with_today + each("Sew | 1h | 2h | 3h | | left 1h, 2, 3h", "Sew | 1h | 2 | 3h | | done")
   ) == [`line 4: can't use "2" as a duration. Write one such as 45m, 1.5d or 2h 30m`]
-  expect problems("{midway}Sew | 1h | 2h | 3h | | left {each("2h, 1h, 3h", "1h, 1d, 7h")}")
+  expect problems("{with_today}Sew | 1h | 2h | 3h | | left {each("2h, 1h, 3h", "1h, 1d, 7h")}")
     == ["line 4: the durations have to be in the order shortest, likeliest, longest"]
 }
 
 test "progress needs today" {
   (status, words) = each(("done", "done"), ("left 0, 1h, 2h", "under way"))
-  expect problems("{heading}Sew | 1h | 2h | 3h | | {status}\nFit | 1h | 2h | 3h | Sew")
+  expect problems("{opens_friday}Sew | 1h | 2h | 3h | | {status}\nFit | 1h | 2h | 3h | Sew")
     == ["line 3: \"Sew\" is {words}, so \"today\" is needed, as in \"today: 2027-02-09\""]
 }
 
@@ -218,13 +214,13 @@ test "a job can't have begun before all that it waits for is done" {
     Sew | 1h | 2h | 3h | | {each("", "left 0, 0, 0", "not before 2027-02-01")}
     """
 
-  expect problems(midway + jobs)
+  expect problems(with_today + jobs)
     == ["line 5: \"Fit\" is {words}, but waits for \"Sew\" (line 6), which isn't done"]
 }
 
 test "a job that's done is off the critical path, so the shortcut needn't draw it" {
   model = Production.parse("""
-    {midway}Cut | 1h | 2h | 3h | | done
+    {with_today}Cut | 1h | 2h | 3h | | done
     Sew | 1h | 2h | 3h | Cut | done
     Fit | 1h | 2h | 3h | Sew
     """).model
@@ -234,7 +230,7 @@ test "a job that's done is off the critical path, so the shortcut needn't draw i
 }
 
 test "some job has to be left" {
-  expect problems(midway + "Sew | 1h | 2h | 3h | | done\nFit | 1h | 2h | 3h | Sew | done")
+  expect problems(with_today + "Sew | 1h | 2h | 3h | | done\nFit | 1h | 2h | 3h | Sew | done")
     == ["all the jobs are done, so there are no odds to give"]
 }
 
@@ -245,21 +241,22 @@ test "a circle is named whichever of its jobs are done" {
     {each("", "Parade | 1h | 2h | 3h | Fit")}
     """
 
-  expect problems(midway + jobs) == [
+  expect problems(with_today + jobs) == [
     `jobs wait on each other in a circle: "Sew" (line 4) waits for "Fit" (line 5), which waits for "Sew"`,
   ]
 }
 
 test "the longest schedule is of the time that's left" {
   sew = "Sew | 0 | 0 | 4294967295m"
-  expect problems("{midway}{sew} | | {each("done", "left 0, 0, 1h")}\nFit | 0 | 0 | 1m | Sew") == []
-  expect problems("{midway}Sew | 0 | 0 | 0 | | left 0, 0, 4294967295m")
+  expect problems("{with_today}{sew} | | {each("done", "left 0, 0, 1h")}\nFit | 0 | 0 | 1m | Sew")
+    == []
+  expect problems("{with_today}Sew | 0 | 0 | 0 | | left 0, 0, 4294967295m")
     == ["at their longest, the jobs would take thousands of years, or run past the year 9999"]
 }
 
 test "a schedule that could overflow a lane or the calendar is refused" {
   text = each(
-    heading + "A | 0 | 0 | 4294967295m\nB | 0 | 0 | 1m | A",
+    opens_friday + "A | 0 | 0 | 4294967295m\nB | 0 | 0 | 1m | A",
     "starts: 9999-12-01\nopens: 9999-12-02 12:00\nA | 0 | 0 | 30d",
   )
 
@@ -267,45 +264,10 @@ test "a schedule that could overflow a lane or the calendar is refused" {
     == ["at their longest, the jobs would take thousands of years, or run past the year 9999"]
 }
 
-// A job's cells, as someone might write them: in any case, and in any mix of units.
-fn job_cells(
-  edit rng: random.Rng,
-  job: Int,
-  estimate: Estimate,
-  waits: [Int],
-  day: Int,
-) -> List<Text> {
-  var cells: List<Text> = ["Job {job}"]
-  for minutes in [estimate.shortest, estimate.likeliest, estimate.longest] {
-    cells.push(match rng.below(3) {
-      0 => "{minutes}m"
-      1 => "{minutes / 60}h{minutes % 60}m"
-      else => "{Int(minutes) / day}d {Int(minutes) % day}m"
-    })
-  }
-
-  cells.push(waits.map(earlier => "{["job", "JOB", " Job"][rng.below(3)]} {earlier}").join(","))
-  cells
-}
-
-data AnyFile { waits_for: List<List<Int>>, estimates: List<Estimate>, jobs: List<List<Text>> }
-
-fn any_file(edit rng: random.Rng, day: Int) -> AnyFile {
-  waits_for = helpers.any_waits(edit rng, 2 + rng.below(12))
-  estimates = helpers.any_estimates(edit rng, waits_for.size, 3000)
-  jobs = List.filled_by(
-    waits_for.size,
-    job => job_cells(edit rng, job, estimates[job], waits_for[job], day),
-  )
-  AnyFile { waits_for, estimates, jobs }
-}
-
-fn job_lines(jobs: [List<Text>]) -> Text { jobs.map(cells => cells.join(" | ")).join("\n") }
-
 test "a file reads back as the jobs that it was written from" (seed: u32) {
   var rng = random.new(seed)
   file = any_file(edit rng, 7 * 60)
-  show = Production.parse("{heading}{job_lines(file.jobs)}\nhours: 10:00-17:00")
+  show = Production.parse("{opens_friday}{job_lines(file.jobs)}\nhours: 10:00-17:00")
   expect show.model.estimates == file.estimates
   for job, waits in file.waits_for {
     expect show.job_names[job] == "Job {job}"
@@ -333,7 +295,7 @@ test "a slip in any job's line is reported, with that line's number" (seed: u32)
     :circle => jobs[job][4] = "Job {job}"
   }
 
-  [problem] = problems(heading + job_lines(jobs)) else panic("there's one problem")
+  [problem] = problems(opens_friday + job_lines(jobs)) else panic("there's one problem")
   expect problem.starts_with("line {job + 3}: ")
     or problem.contains("circle: \"Job {job}\" (line {job + 3})")
 }
@@ -383,28 +345,6 @@ test "a trial is on time just if the wall clock says so, and the report has its 
   )
   month = time.month_names[dates[day].month - 1][..3]
   expect text.contains("50% chance by {Weekday.all[day % 7].short_name} {dates[day].day} {month}")
-}
-
-// The odds that a file gets, as its whole report, or none if it's refused.
-fn report_for(text: Str) -> Text? {
-  show = Production.parse(text) catch _ { return none }
-  report.write(show, simulation.simulate(show.model, 1, 20), 1, true)
-}
-
-// The lines of a file with every setting, and a comment above each job.
-fn any_lines(edit rng: random.Rng) -> List<Text> {
-  var lines: List<Text> = [
-    "show: Lear",
-    "starts: 2027-02-01",
-    "opens: 2027-02-19 19:30",
-    "days: Mon Tue Thu",
-    "hours: 10:00-17:00",
-    "closed: 2027-02-02",
-    "today: 2027-02-04",
-  ]
-  rng.shuffle(edit lines)
-  for job in any_file(edit rng, 7 * 60).jobs { lines.append(["// Next", job.join(" | ")]) }
-  lines
 }
 
 // These are the mandatory breaks of Unicode's line breaking algorithm (UAX #14).
@@ -479,7 +419,8 @@ test "any line that begins with # and no digit is refused, whatever blanks come 
 
 test "a job's name may begin with # and a digit, or have a # further on" {
   name = each("#{each(0..=9)} electric", "#2nd coat", "#2", "Hang the # 1 boom")
-  show = Production.parse("{heading}// # Lights\n{name} | 1d | 1d | 2d\nFocus | 0 | 0 | 0 | {name}")
+  show =
+    Production.parse("{opens_friday}// # Lights\n{name} | 1d | 1d | 2d\nFocus | 0 | 0 | 0 | {name}")
   expect show.job_names == [name, "Focus"]
   expect show.model.plan.waits_for(1) == [0]
 }
@@ -523,7 +464,7 @@ test "no unseen character turns a calendar setting into a job, wherever it is" (
   }
 
   for spelling in spellings {
-    expect problems("{heading}{spelling}: {key.example} Print posters | 1d | 1d | 2d")
+    expect problems("{opens_friday}{spelling}: {key.example} Print posters | 1d | 1d | 2d")
       == ["line 3: this has both the setting \"{key.name}\" and a job. Give each its own line"]
   }
 }
@@ -535,7 +476,7 @@ test "a name that only resembles a calendar setting is a job's, whatever blanks 
   word = each("Show", "Closed set", "Act 1: closed", "Day s", "Clösed")
   for blank in blanks_in_a_line(edit rng) {
     name = "{blank}{word}{blank}: run-through"
-    expect Production.parse("{heading}{name} | 1d | 1d | 2d").job_names == [name.trim()]
+    expect Production.parse("{opens_friday}{name} | 1d | 1d | 2d").job_names == [name.trim()]
   }
 }
 
@@ -544,9 +485,9 @@ test "any number of unseen characters is no name, until one that's seen is added
   var blanks = blanks_in_a_line(edit rng)
   rng.shuffle(edit blanks)
   for blank in blanks + [blanks.join(""), blanks[..2].join(" ")] {
-    expect problems("{heading}{blank}| 6d | 9d | 16d") == ["line 3: the job has no name"]
+    expect problems("{opens_friday}{blank}| 6d | 9d | 16d") == ["line 3: the job has no name"]
 
     seen = ["A", "7", "-", "é", "幕"][rng.below(5)]
-    expect problems("{heading}{blank}{seen}{blank}| 6d | 9d | 16d") == []
+    expect problems("{opens_friday}{blank}{seen}{blank}| 6d | 9d | 16d") == []
   }
 }

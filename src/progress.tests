@@ -2,7 +2,7 @@
 // holds, plan or calendar, and finds what's critical by trying one more minute on it.
 import random
 import ./calendar { Weekday }
-import ./helpers { clock_text }
+import ./helpers { clock_text, nth_date }
 import ./production { Production }
 import ./simulation
 import ./tally { Criticality }
@@ -15,10 +15,6 @@ When is Ordered
 
 const day_start = 9 * 60
 const day_end = day_start + 10
-
-fn nth_date(day: Int) -> Date {
-  Date.from_day_number(Date { year: 2027, month: 2, day: 1 }.day_number() + day)
-}
 
 fn When.written(self) -> Text { "{nth_date(@day)} {clock_text(@clock)}" }
 

@@ -1,6 +1,6 @@
 import random
 import ./calendar { ClockTime }
-import ./helpers { clock_text }
+import ./helpers { clock_text, nth_date }
 import ./simulation
 import ./tally { Criticality }
 
@@ -190,11 +190,6 @@ test "no row that isn't marked late has a better chance than the show's odds" (
     expect row.contains("late") or tally.finished_by(day) <= tally.on_time
     if row.contains("opening") { expect row.words().get(4) == odds_of_being_ready }
   }
-}
-
-// Days are numbered from Monday 20 Dec 2027, so that they cross into a new year.
-fn nth_date(day: Int) -> Date {
-  Date.from_day_number(Date { year: 2027, month: 12, day: 20 }.day_number() + day)
 }
 
 // This walks the real days, and uses nothing from the calendar module but the days' names.
