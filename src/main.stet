@@ -11,6 +11,7 @@ import ./questions { Question }
 import ./recount { Recount }
 import ./report
 import ./simulation { TrialCount }
+import ./status { keeps_to_statuses }
 import ./what_ifs
 
 // Estimates the odds that a production is ready by opening night, and which jobs threaten that.
@@ -51,7 +52,7 @@ fn main() -> u8 {
   // With what-ifs too, every trial has a finish date, and keeps to the file's dates and progress.
   claim before report.write(show, _, _, _) {
     has_room(show.model, show.dates.size)
-      and production.keeps_to_statuses(show.model, show.statuses, show.calendar)
+      and keeps_to_statuses(show.model, show.statuses, show.calendar)
   }
 
   // With --check, there's no report until the plain version's recount has confirmed its tally.

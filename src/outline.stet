@@ -31,6 +31,8 @@ pub data JobLine {
   status: Str,
 }
 
+pub fn JobLine.name_and_line(self) -> Text { "\"{@name}\" (line {@line})" }
+
 pub type Outline { settings: Map<Key, SettingLine>, pub readonly jobs: List<JobLine> }
 
 pub fn Outline.parse(text: Str) -> Outline {

@@ -1,15 +1,16 @@
 // Reads a production file, and checks that it can be simulated.
 import time { Date }
 import unicode
-import ./calendar { Calendar, ClockTime, Hours, weekday_of }
+import ./calendar { Calendar, ClockTime, weekday_of }
 import ./chains { finish_of }
-import ./draws { Estimate, are_within }
+import ./draws { are_within }
 import ./durations { read_estimate }
 import ./model { Model, has_room }
 import ./outline { JobLine, Outline, Refusal, mistake }
 import ./plain
 import ./plan { Circle, Plan }
-import ./progress { Hold, NotBefore, Status }
+import ./progress { Hold }
+import ./status { Status, check_dates, check_progress, keeps_to_statuses, read_status, says_done }
 import ./values
 import ./what_ifs { WhatIf }
 
@@ -127,7 +128,7 @@ pub fn Production.parse(text: Str) -> Production {
   check_progress(file.jobs, statuses, plan, today)
 
   holds = progress.find_holds(statuses, calendar) else fail too_long()
-  model = work_left(plan, planned, statuses, holds, calendar, deadline)
+  model = progress.work_left(plan, planned, statuses, holds, calendar, deadline)
   dates = possible_dates(model, calendar) else fail too_long()
 
   last_day = max(opens_on, dates[dates.size - 1])
@@ -150,45 +151,6 @@ pub fn Production.parse(text: Str) -> Production {
     closures: calendar.closures(last_day),
     dates,
     warnings,
-  }
-}
-
-fn work_left(
-  take whole: Plan,
-  planned: [Estimate],
-  statuses: [Status],
-  holds: [Hold],
-  calendar: Calendar,
-  deadline: Size,
-) -> Model {
-  proved require progress.are_holds(holds, statuses, calendar), began_in_order(whole, statuses)
-  claim result.deadline == deadline and result.hours == calendar.hours
-  claim every job in 0..statuses.size {
-    every earlier, status in statuses {
-      result.plan.needs(job, earlier) == ((old whole).needs(job, earlier) and status is not :done)
-    }
-  }
-
-  claim progress.has_holds(result.plan, result.estimates, statuses.size, holds)
-  claim keeps_to_statuses(result, statuses, calendar)
-
-  plan = progress.plan_left(whole, statuses, holds)
-  estimates = progress.estimates_left(planned, statuses, holds)
-  prove every durations: [u32] {
-    if are_within(durations, estimates) { progress.keeps_to(plan, durations, statuses, calendar) }
-  } by {
-    progress.trial_keeps_to_statuses(plan, estimates, statuses, holds, calendar, durations)
-  }
-
-  Model { plan, estimates, deadline, hours: calendar.hours }
-}
-
-pub spec fn keeps_to_statuses(model: Model, statuses: [Status], calendar: Calendar) -> Bool {
-  opaque
-  every durations: [u32] {
-    if are_within(durations, model.estimates) {
-      progress.keeps_to(model.plan, durations, statuses, calendar)
-    }
   }
 }
 
@@ -247,77 +209,6 @@ fn today_warnings(file: Outline, statuses: [Status], starts: Date, today: Date?)
   ["line {line}: check \"today\", which is earlier than \"starts\" though work has begun: {date}"]
 }
 
-spec fn says_done(job: JobLine) -> Bool { job.status.equals_no_case_ascii("done") }
-
-fn read_status(job: JobLine, hours: Hours) -> Status {
-  claim if succeeds { (result is :done) == says_done(job) }
-
-  if job.status.is_empty() { return :not_begun }
-  if job.status.equals_no_case_ascii("done") { return :done }
-
-  if values.after_word(job.status, "left") is some(rest)
-      and rest.split(',').map(text => text.trim()) is [shortest, likeliest, longest] {
-    return :left(read_estimate(job.line, [shortest, likeliest, longest], hours))
-  }
-
-  if read_not_before(job.status) is some(until) { return :not_before(until) }
-
-  fail mistake(job.line, "can't use \"{job.status}\" as a status. {status_examples}")
-}
-
-const status_examples =
-  `Write one such as "done", "left 1d, 2d 4h, 4d" or "not before 2027-03-01 14:00"`
-
-fn read_not_before(status: Str) -> NotBefore? {
-  text = try values.after_word(try values.after_word(status, "not"), "before")
-  if Date.parse(text) is some(date) { return NotBefore { date, clock: none } }
-
-  (date, clock) = try values.date_and_time(text)
-  NotBefore { date, clock }
-}
-
-// A job that starts on its date and takes no time would seem to finish on the working day before.
-fn check_dates(jobs: [JobLine], statuses: [Status], planned: [Estimate]) {
-  for job, status in statuses {
-    if status is :not_before(_) and planned[job].shortest == 0 {
-      fail mistake(jobs[job].line, "a job with \"not before\" needs a shortest duration above 0")
-    }
-  }
-}
-
-// All that a job waits for is done before it begins.
-spec fn began_in_order(plan: Plan, statuses: [Status]) -> Bool {
-  opaque
-  every job, status in statuses {
-    every earlier, other in statuses {
-      if status.has_begun() and plan.needs(job, earlier) { other is :done }
-    }
-  }
-}
-
-// Refuses progress that has no date or can't have been made, and a file with nothing left to do.
-fn check_progress(jobs: [JobLine], statuses: [Status], plan: Plan, today: Date?) {
-  claim if succeeds { began_in_order(plan, statuses) }
-
-  for job, status in statuses {
-    if not status.has_begun() { continue }
-    line = jobs[job].line
-    begun = "\"{jobs[job].name}\" is {if status is :done { "done" } else { "under way" }}"
-    if today is none {
-      fail mistake(line, "{begun}, so \"today\" is needed, {outline.as_in(:today)}")
-    }
-
-    for earlier in plan.waits_for(job) {
-      if statuses[earlier] is :done { continue }
-      fail mistake(line, "{begun}, but waits for {name_and_line(jobs[earlier])}, which isn't done")
-    }
-  }
-
-  if statuses.all(status => status is :done) {
-    fail Refusal { problems: ["all the jobs are done, so there are no odds to give"] }
-  }
-}
-
 // A job waits for just the jobs that its line names.
 spec fn follows_lines(plan: Plan, jobs: [JobLine]) -> Bool {
   every job, line in jobs {
@@ -368,17 +259,15 @@ fn make_plan(jobs: [JobLine]) -> Plan {
 
 fn describe_circle(circle: Circle, jobs: [JobLine]) -> Text {
   first = jobs[circle.ring[0]]
-  var text = "jobs wait on each other in a circle: {name_and_line(first)} waits for "
-  for job in circle.ring[1..] { text += "{name_and_line(jobs[job])}, which waits for " }
+  var text = "jobs wait on each other in a circle: {first.name_and_line()} waits for "
+  for job in circle.ring[1..] { text += "{jobs[job].name_and_line()}, which waits for " }
   text += "\"{first.name}\""
   if not circle.others.is_empty() {
-    text += ". Also caught in it: {circle.others.map(job => name_and_line(jobs[job])).join(", ")}"
+    text += ". Also caught in it: {circle.others.map(job => jobs[job].name_and_line()).join(", ")}"
   }
 
   text
 }
-
-fn name_and_line(job: JobLine) -> Text { "\"{job.name}\" (line {job.line})" }
 
 // No trial finishes later than the one in which every job takes its longest. So if that one has a
 // date, and fits in a lane, then they all do.

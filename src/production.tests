@@ -1,7 +1,7 @@
 import random
 import ./calendar { Weekday }
+import ./draws { Estimate }
 import ./helpers { clock_text }
-import ./pilot
 import ./report
 import ./sample_files {
   any_file, any_lines, job_lines, opens_friday, problems, report_for, with_today,
@@ -88,51 +88,6 @@ test "a closed date gets no warning just for being before today" {
     == ["line 4: check these closed dates, which change nothing: 2027-01-29, 2027-02-06"]
 }
 
-fn status_of(text: Str) -> Status {
-  Production.parse("{with_today}Sew | 1h | 2h | 3h | | {text}\nFit | 1h | 1h | 1h").statuses[0]
-}
-
-test "a status may be empty, and its words may be in any case" {
-  expect status_of("") == :not_begun
-  expect status_of(each("done", "DONE")) == :done
-  expect status_of(each("left 0, 1d 4h, 2d", "Left\t 0,12h ,2d"))
-    == :left(Estimate { shortest: 0, likeliest: 720, longest: 960 })
-}
-
-test "anything else in the last column is refused" {
-  text = each("Cut", "done 2027-02-01", "left", "left 1h, 2h", "left 1h, 2h, 3h,", "left0, 0, 0")
-  expect problems("{with_today}Sew | 1h | 2h | 3h | | {text}")
-    == ["line 4: can't use \"{text}\" as a status. {status_examples}"]
-}
-
-test "a not before is a date, with or without a time" {
-  date = Date { year: 2027, month: 3, day: 1 }
-  expect status_of("not before 2027-03-01") == :not_before(NotBefore { date, clock: none })
-  expect status_of("NOT  Before\t2027-03-01  00:00") == :not_before(NotBefore { date, clock: 0 })
-
-  text = each(
-    "not before",
-    "before 2027-03-01",
-    "notbefore 2027-03-01",
-    "not before2027-03-01",
-    "not after 2027-03-01",
-    "not before 2027-02-29",
-    "not before 14:00",
-    "not before 2027-03-01 2pm",
-    "not before 2027-03-01 14:00 done",
-    "done, not before 2027-03-01",
-  )
-
-  expect problems("{with_today}Sew | 1h | 2h | 3h | | {text}")
-    == ["line 4: can't use \"{text}\" as a status. {status_examples}"]
-}
-
-test "a job with a date has to take some time, even once the date has passed" {
-  job = "Steel | {each("0", "0.1m")} | 1h | 1h | | not before {each("2027-02-01", "2027-02-15")}"
-  expect problems(with_today + job)
-    == [`line 4: a job with "not before" needs a shortest duration above 0`]
-}
-
 test "a not before gets a warning if it's earlier than starts, but not just than today" {
   show = Production.parse("""
     {with_today}A | 1h | 1h | 1h | | not before 2027-01-31 23:59
@@ -161,22 +116,6 @@ test "today gets one warning just if it's earlier than starts, and some job has 
     == if is_earlier and (first.1 or second.1) { ["{warning}: {today}"] } else { List<Text>() }
 }
 
-test "a job waits for the later of its date and its waits, in working time from today" {
-  (date, start) = each(
-    ("2027-02-01", 60),
-    ("2027-02-02 10:01", 61),
-    ("2027-02-03", 480),
-    ("2027-02-05 19:00", 4 * 480),
-    ("2027-02-07 12:00", 4 * 480),
-    ("2027-02-08 09:30", 4 * 480 + 30),
-  )
-
-  model =
-    Production.parse("{with_today}A | 1h | 1h | 1h\nB | 5m | 5m | 5m | A | not before {date}").model
-  longest = model.estimates.map(estimate => estimate.longest)
-  expect plain.schedule(model.plan, longest).earliest_finish[..2] == [60, start + 5]
-}
-
 test "the longest schedule includes waiting for dates" {
   all_hours = "days: Mon Tue Wed Thu Fri Sat Sun\nhours: 00:00-24:00\n"
   last_days = "starts: 9999-12-01\nopens: 9999-12-02 12:00\nA | 1m | 1m | 1h | | not before"
@@ -190,48 +129,6 @@ test "the longest schedule includes waiting for dates" {
 
   expect problems(text)
     == ["at their longest, the jobs would take thousands of years, or run past the year 9999"]
-}
-
-test "the time that's left has to be readable and in order, and so do a begun job's estimates" {
-  expect problems(
-    with_today + each("Sew | 1h | 2h | 3h | | left 1h, 2, 3h", "Sew | 1h | 2 | 3h | | done")
-  ) == [`line 4: can't use "2" as a duration. Write one such as 45m, 1.5d or 2h 30m`]
-  expect problems("{with_today}Sew | 1h | 2h | 3h | | left {each("2h, 1h, 3h", "1h, 1d, 7h")}")
-    == ["line 4: the durations have to be in the order shortest, likeliest, longest"]
-}
-
-test "progress needs today" {
-  (status, words) = each(("done", "done"), ("left 0, 1h, 2h", "under way"))
-  expect problems("{opens_friday}Sew | 1h | 2h | 3h | | {status}\nFit | 1h | 2h | 3h | Sew")
-    == ["line 3: \"Sew\" is {words}, so \"today\" is needed, as in \"today: 2027-02-09\""]
-}
-
-test "a job can't have begun before all that it waits for is done" {
-  (status, words) = each(("done", "done"), ("left 0, 1h, 2h", "under way"))
-  jobs = """
-    Cut | 1h | 2h | 3h | | done
-    Fit | 1h | 2h | 3h | Cut, Sew | {status}
-    Sew | 1h | 2h | 3h | | {each("", "left 0, 0, 0", "not before 2027-02-01")}
-    """
-
-  expect problems(with_today + jobs)
-    == ["line 5: \"Fit\" is {words}, but waits for \"Sew\" (line 6), which isn't done"]
-}
-
-test "a job that's done is off the critical path, so the shortcut needn't draw it" {
-  model = Production.parse("""
-    {with_today}Cut | 1h | 2h | 3h | | done
-    Sew | 1h | 2h | 3h | Cut | done
-    Fit | 1h | 2h | 3h | Sew
-    """).model
-
-  sampler = draws.Sampler.new(model.estimates, 1)
-  expect pilot.choose(model.plan, model.estimates, sampler, 320) == [false, false, true]
-}
-
-test "some job has to be left" {
-  expect problems(with_today + "Sew | 1h | 2h | 3h | | done\nFit | 1h | 2h | 3h | Sew | done")
-    == ["all the jobs are done, so there are no odds to give"]
 }
 
 test "a circle is named whichever of its jobs are done" {

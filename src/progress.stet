@@ -1,40 +1,17 @@
-// How each job stands, and the work that this leaves to simulate.
+// The work that the jobs' statuses leave to simulate.
 //
 // The wait for a date is simulated as one more job, which begins at once, always takes the working
 // time before that date, and is waited for by the job that it holds. So a date is critical just as
 // a job is, and the passes need know nothing of dates. These *holds* are numbered after the file's
 // jobs, since a job's number chooses its draws.
-import time { Date }
-import ./calendar { Calendar, ClockTime }
+import ./calendar { Calendar }
 import ./chains { done_at, minutes_of }
-import ./draws { Estimate, drawn, exactly }
+import ./draws { Estimate, are_within, drawn, exactly }
+import ./model { Model }
 import ./plan { Plan }
+import ./status { NotBefore, Status, began_in_order, keeps_to_statuses, trial_keeps_to_statuses }
 
 part proofs/progress
-
-// A date as the file gives it, with or without a time.
-pub data NotBefore { date: Date, clock: ClockTime? }
-
-pub type Status =
-  | not_begun
-  | done
-  | left(Estimate)  // It's under way, with this much time remaining.
-  | not_before(NotBefore)
-
-pub fn Status.has_begun(self) -> Bool { self is :done | :left(_) }
-
-fn Status.time_left(self, planned: Estimate) -> Estimate {
-  match self {
-    :not_begun | :not_before(_) => planned
-    :done => exactly(0)
-    :left(remaining) => remaining
-  }
-}
-
-// The working minutes before the job's date, if it has one.
-pub spec fn Status.wait(self, calendar: Calendar) -> Int {
-  if self is :not_before(until) { calendar.time_until(until.date, until.clock else 0) } else { 0 }
-}
 
 // A job's `not before` that still has some working minutes before it.
 pub data Hold { job: Size, until: NotBefore, minutes: u32 }
@@ -77,8 +54,41 @@ pub fn find_holds(statuses: [Status], calendar: Calendar) -> List<Hold>? {
   holds
 }
 
+// Takes the plan and the estimates of the file's jobs, as if none had a status.
+pub fn work_left(
+  take whole: Plan,
+  planned: [Estimate],
+  statuses: [Status],
+  holds: [Hold],
+  calendar: Calendar,
+  deadline: Size,
+) -> Model {
+  proved require are_holds(holds, statuses, calendar), began_in_order(whole, statuses)
+  claim result.deadline == deadline and result.hours == calendar.hours
+  claim every job in 0..statuses.size {
+    every earlier, status in statuses {
+      result.plan.needs(job, earlier) == ((old whole).needs(job, earlier) and status is not :done)
+    }
+  }
+
+  claim has_holds(result.plan, result.estimates, statuses.size, holds)
+  claim keeps_to_statuses(result, statuses, calendar)
+
+  plan = plan_left(whole, statuses, holds)
+  estimates = estimates_left(planned, statuses, holds)
+  prove every durations: [u32] {
+    if are_within(durations, estimates) {
+      trial_keeps_to_statuses(plan, durations, statuses, calendar)
+    }
+  } by {
+    holds_keep_to_statuses(plan, estimates, statuses, holds, calendar, durations)
+  }
+
+  Model { plan, estimates, deadline, hours: calendar.hours }
+}
+
 // The time left for each of the file's jobs, and then for each hold.
-pub fn estimates_left(planned: [Estimate], statuses: [Status], holds: [Hold]) -> List<Estimate> {
+fn estimates_left(planned: [Estimate], statuses: [Status], holds: [Hold]) -> List<Estimate> {
   require planned.size == statuses.size
   claim result.size == statuses.size + holds.size
   claim every job, status in statuses { result[job] == status.time_left(planned[job]) }
@@ -90,7 +100,7 @@ pub fn estimates_left(planned: [Estimate], statuses: [Status], holds: [Hold]) ->
 
 // Takes the plan of the file's jobs, and adds the holds. Nothing waits for a job that's done any
 // more. Otherwise many such jobs would tie for the critical path, and the shortcut would draw them.
-pub fn plan_left(take whole: Plan, statuses: [Status], holds: [Hold]) -> Plan {
+fn plan_left(take whole: Plan, statuses: [Status], holds: [Hold]) -> Plan {
   require whole.job_count() == statuses.size, every hold in holds { hold.job < statuses.size }
   claim result.job_count() == statuses.size + holds.size
   claim every job in 0..statuses.size {
@@ -137,7 +147,7 @@ fn unfinished_waits(whole: Plan, statuses: [Status], job: Size) -> List<Int> {
 }
 
 // A hold waits for nothing, and just its own job waits for it.
-pub spec fn waits_for_holds(plan: Plan, first_hold: Int, holds: [Hold]) -> Bool {
+spec fn waits_for_holds(plan: Plan, first_hold: Int, holds: [Hold]) -> Bool {
   every at, hold in holds {
     every job in 0..plan.order.size {
       plan.needs(job, first_hold + at) == (job == hold.job) and not plan.needs(first_hold + at, job)
@@ -153,25 +163,6 @@ pub spec fn has_holds(plan: Plan, estimates: [Estimate], first_hold: Int, holds:
     and estimates.size == plan.order.size
     and waits_for_holds(plan, first_hold, holds)
     and every at, hold in holds { estimates[first_hold + at] == exactly(hold.minutes) }
-}
-
-// What the statuses promise of a trial with these durations.
-pub spec fn keeps_to(plan: Plan, durations: [u32], statuses: [Status], calendar: Calendar) -> Bool {
-  opaque
-  every job, status in statuses {
-    start = done_at(plan, durations, job) - minutes_of(durations, job)
-
-    // No job starts before its date, and only its waits can make it start later.
-    start >= status.wait(calendar)
-      and (start == status.wait(calendar) or any earlier in 0..statuses.size {
-        plan.needs(job, earlier) and done_at(plan, durations, earlier) == start
-      })
-      and match status {
-        :not_begun | :not_before(_) => true
-        :done => done_at(plan, durations, job) == 0
-        :left(left) => start == 0 and left.shortest <= minutes_of(durations, job) <= left.longest
-      }
-  }
 }
 
 // No status changes another job's drawn durations.

@@ -1,12 +1,45 @@
-// Compares generated files with a slow model that works through the wall clock's minutes. It has no
-// holds, plan or calendar, and finds what's critical by trying one more minute on it.
 import random
+import time { Date }
 import ./calendar { Weekday }
 import ./helpers { clock_text, nth_date }
+import ./pilot
+import ./plain
 import ./production { Production }
+import ./sample_files { with_today }
 import ./simulation
 import ./tally { Criticality }
 import ./what_ifs
+
+test "a job waits for the later of its date and its waits, in working time from today" {
+  (date, start) = each(
+    ("2027-02-01", 60),
+    ("2027-02-02 10:01", 61),
+    ("2027-02-03", 480),
+    ("2027-02-05 19:00", 4 * 480),
+    ("2027-02-07 12:00", 4 * 480),
+    ("2027-02-08 09:30", 4 * 480 + 30),
+  )
+
+  model =
+    Production.parse("{with_today}A | 1h | 1h | 1h\nB | 5m | 5m | 5m | A | not before {date}").model
+  longest = model.estimates.map(estimate => estimate.longest)
+  expect plain.schedule(model.plan, longest).earliest_finish[..2] == [60, start + 5]
+}
+
+test "a job that's done is off the critical path, so the shortcut needn't draw it" {
+  model = Production.parse("""
+    {with_today}Cut | 1h | 2h | 3h | | done
+    Sew | 1h | 2h | 3h | Cut | done
+    Fit | 1h | 2h | 3h | Sew
+    """).model
+
+  sampler = draws.Sampler.new(model.estimates, 1)
+  expect pilot.choose(model.plan, model.estimates, sampler, 320) == [false, false, true]
+}
+
+// The rest of this file compares generated files with a slow model that works through the wall
+// clock's minutes. It has no holds, plan or calendar, and finds what's critical by trying one more
+// minute on it.
 
 // Days are numbered from a Monday. They're ten minutes long, so that ties are common.
 data When { day: Int, clock: Int }

@@ -5,6 +5,7 @@ import ./draws { drawn, exactly }
 import ./durations { duration_problem, duration_text, parse_duration }
 import ./model { Model, has_room }
 import ./production { Production }
+import ./status { keeps_to_statuses }
 
 // The job takes exactly this long. If it's under way, that's the time remaining.
 pub data WhatIf { job: Size, minutes: u32 }
@@ -25,8 +26,8 @@ pub fn apply(take show: Production, texts: [Text]) -> Production {
   }
 
   claim if succeeds
-      and production.keeps_to_statuses((old show).model, (old show).statuses, (old show).calendar) {
-    production.keeps_to_statuses(result.model, result.statuses, result.calendar)
+      and keeps_to_statuses((old show).model, (old show).statuses, (old show).calendar) {
+    keeps_to_statuses(result.model, result.statuses, result.calendar)
   }
 
   // Without the option, nothing is refused.

@@ -1,7 +1,7 @@
 // Why the holds, and the estimates of the time that's left, do what the statuses promise.
 part of progress
 
-pub proof fn trial_keeps_to_statuses(
+proof fn holds_keep_to_statuses(
   plan: Plan,
   estimates: [Estimate],
   statuses: [Status],
@@ -10,8 +10,8 @@ pub proof fn trial_keeps_to_statuses(
   durations: [u32],
 ) {
   require are_holds(holds, statuses, calendar), has_holds(plan, estimates, statuses.size, holds)
-  require have_progress(plan, estimates, statuses), draws.are_within(durations, estimates)
-  claim keeps_to(plan, durations, statuses, calendar)
+  require have_progress(plan, estimates, statuses), are_within(durations, estimates)
+  claim trial_keeps_to_statuses(plan, durations, statuses, calendar)
 
   prove every at, hold in holds {
     done_at(plan, durations, statuses.size + at) == hold.minutes
@@ -36,7 +36,7 @@ pub proof fn trial_keeps_to_statuses(
 }
 
 // A job that has begun waits for no other, and takes just the time that it has left.
-pub spec fn have_progress(plan: Plan, estimates: [Estimate], statuses: [Status]) -> Bool {
+spec fn have_progress(plan: Plan, estimates: [Estimate], statuses: [Status]) -> Bool {
   opaque
   estimates.size >= statuses.size and every job, status in statuses {
     if status.has_begun() {
