@@ -12,6 +12,7 @@ import ./plan { Circle, Plan }
 import ./progress { Hold }
 import ./status { Status, check_dates, check_progress, keeps_to_statuses, read_status, says_done }
 import ./values
+import ./warnings
 import ./what_ifs { WhatIf }
 
 pub data Production {
@@ -33,7 +34,6 @@ pub data Production {
   closures: List<Date>,
   // The date of each working day, up to the last on which a trial could finish.
   dates: List<Date>,
-  // Lines for the user about what does nothing, and so may be a typo for something that would.
   warnings: List<Text>,
 } where job_names.size + holds.size == model.estimates.size, statuses.size == job_names.size
 
@@ -132,10 +132,7 @@ pub fn Production.parse(text: Str) -> Production {
   dates = possible_dates(model, calendar) else fail too_long()
 
   last_day = max(opens_on, dates[dates.size - 1])
-  warnings = closure_warnings(file, calendar.needless_closures(closed, starts, last_day))
-    + file.jobs.flat_map(wait_warnings)
-    + date_warnings(file.jobs, statuses, starts)
-    + today_warnings(file, statuses, starts, today)
+  needless_closures = calendar.needless_closures(closed, starts, last_day)
 
   Production {
     title: file.setting(:show, value => some("{value}")),
@@ -150,7 +147,7 @@ pub fn Production.parse(text: Str) -> Production {
     calendar,
     closures: calendar.closures(last_day),
     dates,
-    warnings,
+    warnings: warnings.find(file, statuses, starts, today, needless_closures),
   }
 }
 
@@ -167,46 +164,6 @@ fn too_long() -> Refusal {
       "at their longest, the jobs would take thousands of years, or run past the year 9999",
     ],
   }
-}
-
-// A company may paste in all its holidays, so these get just one line.
-fn closure_warnings(file: Outline, needless: [Date]) -> List<Text> {
-  if needless.is_empty() { return [] }
-  line = file.line_of(:closed) else panic("by default no date is closed")
-  listed = needless.map(date => "{date}").join(", ")
-  ["line {line}: check these closed dates, which change nothing: {listed}"]
-}
-
-fn wait_warnings(job: JobLine) -> List<Text> {
-  var seen = Set<Text>(), warnings = List<Text>()
-  for name in job.waits_for {
-    if not seen.add(unicode.name_key(name)) {
-      warnings.push("line {job.line}: check this job's waits, which name \"{name}\" again")
-    }
-  }
-
-  warnings
-}
-
-fn date_warnings(jobs: [JobLine], statuses: [Status], starts: Date) -> List<Text> {
-  var warnings = List<Text>()
-  for job, status in statuses {
-    if status is :not_before(until) and until.date < starts {
-      problem = "which is earlier than \"starts\": {until.date}"
-      warnings.push("line {jobs[job].line}: check this job's \"not before\", {problem}")
-    }
-  }
-
-  warnings
-}
-
-// Work may begin ahead of the start, but it's likelier that one of the two dates is wrong.
-fn today_warnings(file: Outline, statuses: [Status], starts: Date, today: Date?) -> List<Text> {
-  date = today else return []
-  if date >= starts or not statuses.any(status => status.has_begun()) { return [] }
-
-  line = file.line_of(:today) else panic("today has no default")
-  ["line {line}: check \"today\", which is earlier than \"starts\" though work has begun: {date}"]
 }
 
 // A job waits for just the jobs that its line names.
