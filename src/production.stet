@@ -1,17 +1,16 @@
 // Reads a production file, and checks that it can be simulated.
 import time { Date }
-import unicode
 import ./calendar { Calendar, ClockTime, weekday_of }
 import ./chains { finish_of }
 import ./draws { are_within }
 import ./durations { read_estimate }
 import ./model { Model, has_room }
-import ./outline { JobLine, Outline, Refusal, mistake }
+import ./outline { Outline, Refusal }
 import ./plain
-import ./plan { Circle, Plan }
 import ./progress { Hold }
 import ./status { Status, check_dates, check_progress, keeps_to_statuses, read_status, says_done }
 import ./values
+import ./waits { follows_lines, make_plan }
 import ./warnings
 import ./what_ifs { WhatIf }
 
@@ -41,11 +40,12 @@ pub fn Production.parse(text: Str) -> Production {
   // Any trial's finish fits in a lane of the full passes, and has a date.
   claim if succeeds { has_room(result.model, result.dates.size) }
 
-  // The plan and the names are those of the file's own lines, in their order.
+  // The plan and the names are those of the file's own lines, in their order, except that nothing
+  // waits for a job that's done.
   claim if succeeds {
     any Outline.parse(given) returned outline {
       given == text
-        and follows_unfinished_lines(result.model.plan, outline.jobs)
+        and follows_lines(result.model.plan, outline.jobs, says_done)
         and result.job_names.size == outline.jobs.size
         and every job, line in outline.jobs {
           result.job_names[job] == line.name and (result.statuses[job] is :done) == says_done(line)
@@ -56,7 +56,8 @@ pub fn Production.parse(text: Str) -> Production {
   // All the file's waits fit in one plan, so there's no circle even among jobs that are done.
   claim if succeeds {
     any Outline.parse(given) returned outline {
-      given == text and any make_plan(_) returned whole { follows_lines(whole, outline.jobs) }
+      given == text
+        and any make_plan(_) returned whole { follows_lines(whole, outline.jobs, _ => false) }
     }
   }
 
@@ -164,66 +165,6 @@ fn too_long() -> Refusal {
       "at their longest, the jobs would take thousands of years, or run past the year 9999",
     ],
   }
-}
-
-// A job waits for just the jobs that its line names.
-spec fn follows_lines(plan: Plan, jobs: [JobLine]) -> Bool {
-  every job, line in jobs {
-    every earlier, other in jobs {
-      plan.needs(job, earlier)
-        == any name in line.waits_for { unicode.name_key(name) == unicode.name_key(other.name) }
-    }
-  }
-}
-
-// The same, apart from those that are done.
-spec fn follows_unfinished_lines(plan: Plan, jobs: [JobLine]) -> Bool {
-  every job, line in jobs {
-    every earlier, other in jobs {
-      plan.needs(job, earlier)
-        == (not says_done(other)
-          and any name in line.waits_for { unicode.name_key(name) == unicode.name_key(other.name) })
-    }
-  }
-}
-
-fn make_plan(jobs: [JobLine]) -> Plan {
-  claim if succeeds { follows_lines(result, jobs) }
-
-  var numbers = Map<Text, Int>()
-  for number, job in jobs {
-    invariant every seen in 0..number { numbers.get(unicode.name_key(jobs[seen].name)) == seen }
-    invariant every key, seen in numbers {
-      0 <= seen < number and key == unicode.name_key(jobs[seen].name)
-    }
-
-    first = numbers.get_or_insert(unicode.name_key(job.name), number)
-    if first != number {
-      fail mistake(job.line, "\"{job.name}\" is already on line {jobs[first].line}")
-    }
-  }
-
-  waits_for = jobs.map(job => job.waits_for.map(name => {
-    numbers.get(unicode.name_key(name))
-      else fail mistake(job.line, "there's no job named \"{name}\" to wait for")
-  }))
-
-  // allow(slow-guard): the job numbers are checked once in a run.
-  Plan.new(waits_for) catch e {
-    fail Refusal { problems: e.circles.map(circle => describe_circle(circle, jobs)) }
-  }
-}
-
-fn describe_circle(circle: Circle, jobs: [JobLine]) -> Text {
-  first = jobs[circle.ring[0]]
-  var text = "jobs wait on each other in a circle: {first.name_and_line()} waits for "
-  for job in circle.ring[1..] { text += "{jobs[job].name_and_line()}, which waits for " }
-  text += "\"{first.name}\""
-  if not circle.others.is_empty() {
-    text += ". Also caught in it: {circle.others.map(job => jobs[job].name_and_line()).join(", ")}"
-  }
-
-  text
 }
 
 // No trial finishes later than the one in which every job takes its longest. So if that one has a
