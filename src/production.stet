@@ -4,6 +4,7 @@ import ./calendar { Calendar, ClockTime, weekday_of }
 import ./chains { finish_of }
 import ./draws { are_within }
 import ./durations { read_estimate }
+import ./job_names { JobNames }
 import ./model { Model, has_room }
 import ./outline { Outline, Refusal }
 import ./plain
@@ -21,7 +22,7 @@ pub data Production {
   today: Date?,
   opens_on: Date,
   opens_at: ClockTime,
-  job_names: List<Text>,
+  job_names: JobNames,
   statuses: List<Status>,
   holds: List<Hold>,
   // The work that's left. Its jobs are the file's, and then the holds.
@@ -34,7 +35,7 @@ pub data Production {
   // The date of each working day, up to the last on which a trial could finish.
   dates: List<Date>,
   warnings: List<Text>,
-} where job_names.size + holds.size == model.estimates.size, statuses.size == job_names.size
+} where statuses.size == job_names.written.size, statuses.size + holds.size == model.estimates.size
 
 pub fn Production.parse(text: Str) -> Production {
   // Any trial's finish fits in a lane of the full passes, and has a date.
@@ -46,10 +47,8 @@ pub fn Production.parse(text: Str) -> Production {
     any Outline.parse(given) returned outline {
       given == text
         and follows_lines(result.model.plan, outline.jobs, says_done)
-        and result.job_names.size == outline.jobs.size
-        and every job, line in outline.jobs {
-          result.job_names[job] == line.name and (result.statuses[job] is :done) == says_done(line)
-        }
+        and result.job_names.are_of(outline.jobs)
+        and every job, line in outline.jobs { (result.statuses[job] is :done) == says_done(line) }
     }
   }
 
@@ -57,7 +56,7 @@ pub fn Production.parse(text: Str) -> Production {
   claim if succeeds {
     any Outline.parse(given) returned outline {
       given == text
-        and any make_plan(_) returned whole { follows_lines(whole, outline.jobs, _ => false) }
+        and any make_plan(_, _) returned whole { follows_lines(whole, outline.jobs, _ => false) }
     }
   }
 
@@ -124,7 +123,8 @@ pub fn Production.parse(text: Str) -> Production {
   })
 
   statuses = file.jobs.map(job => read_status(job, calendar.hours))
-  plan = make_plan(file.jobs)
+  job_names = JobNames.new(file.jobs)
+  plan = make_plan(file.jobs, job_names)
   check_dates(file.jobs, statuses, planned)
   check_progress(file.jobs, statuses, plan, today)
 
@@ -141,7 +141,7 @@ pub fn Production.parse(text: Str) -> Production {
     today,
     opens_on,
     opens_at,
-    job_names: file.jobs.map(job => "{job.name}"),
+    job_names,
     statuses,
     holds,
     model,

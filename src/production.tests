@@ -23,7 +23,7 @@ test "a production with every setting" {
     """)
 
   expect show.title == "The Tempest"
-  expect show.job_names == ["Paint", "Build", "Buy paint"]
+  expect show.job_names.written == ["Paint", "Build", "Buy paint"]
   expect show.model.estimates[0] == Estimate { shortest: 60, likeliest: 360, longest: 390 }
   expect show.model.plan.waits_for(0) == [1, 2]
   expect show.model.deadline == 2 * 360 + 60
@@ -92,7 +92,7 @@ test "a file reads back as the jobs that it was written from" (seed: u32) {
   show = Production.parse("{opens_friday}{job_lines(file.jobs)}\nhours: 10:00-17:00")
   expect show.model.estimates == file.estimates
   for job, waits in file.waits_for {
-    expect show.job_names[job] == "Job {job}"
+    expect show.job_names.written[job] == "Job {job}"
     expect show.model.plan.waits_for(job).map(earlier => Int(earlier)) == waits
   }
 }
@@ -243,7 +243,7 @@ test "a job's name may begin with # and a digit, or have a # further on" {
   name = each("#{each(0..=9)} electric", "#2nd coat", "#2", "Hang the # 1 boom")
   show =
     Production.parse("{opens_friday}// # Lights\n{name} | 1d | 1d | 2d\nFocus | 0 | 0 | 0 | {name}")
-  expect show.job_names == [name, "Focus"]
+  expect show.job_names.written == [name, "Focus"]
   expect show.model.plan.waits_for(1) == [0]
 }
 
@@ -298,7 +298,8 @@ test "a name that only resembles a calendar setting is a job's, whatever blanks 
   word = each("Show", "Closed set", "Act 1: closed", "Day s", "Clösed")
   for blank in blanks_in_a_line(edit rng) {
     name = "{blank}{word}{blank}: run-through"
-    expect Production.parse("{opens_friday}{name} | 1d | 1d | 2d").job_names == [name.trim()]
+    expect Production.parse("{opens_friday}{name} | 1d | 1d | 2d").job_names.written
+      == [name.trim()]
   }
 }
 

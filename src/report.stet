@@ -38,7 +38,7 @@ fn heading(show: Production, tally: Tally, seed: u64) -> Text {
 }
 
 fn job_count(show: Production) -> Text {
-  jobs = counted(show.job_names.size, "job")
+  jobs = counted(show.job_names.written.size, "job")
   if show.today is none { return jobs }
 
   done = show.statuses.count(status => status is :done)
@@ -49,7 +49,7 @@ fn job_count(show: Production) -> Text {
 fn what_if_lines(show: Production) -> Text {
   var text = ""
   for what_if in show.what_ifs {
-    name = printf.replace_control_chars(show.job_names[what_if.job])
+    name = printf.replace_control_chars(show.job_names.written[what_if.job])
     text += "What if: {name} takes {duration_text(what_if.minutes, show.model.hours)}\n"
   }
 
@@ -132,7 +132,7 @@ fn threats(show: Production, tally: Tally, all_jobs: Bool) -> Text {
     ["  Job", "When late", "Range", "When on time", "Range", "May overrun"],
   ]
   for job in listed {
-    var row: List<Text> = ["  {show.job_names[job]}"]
+    var row: List<Text> = ["  {show.job_names.written[job]}"]
     row.append(critical_cells(tally, job))
     row.push(duration_text(overruns[job], show.model.hours))
     rows.push(row)
@@ -176,8 +176,11 @@ fn critical_dates(show: Production, tally: Tally) -> Text {
   ]
   for at, hold in show.holds {
     clock = if hold.until.clock is some(given) { " {clock_time(given)}" } else { "" }
-    var row: List<Text> = ["  {show.job_names[hold.job]}", "{long_date(hold.until.date)}{clock}"]
-    row.append(critical_cells(tally, show.job_names.size + at))
+    var row: List<Text> = [
+      "  {show.job_names.written[hold.job]}",
+      "{long_date(hold.until.date)}{clock}",
+    ]
+    row.append(critical_cells(tally, show.job_names.written.size + at))
     rows.push(row)
   }
 

@@ -1,5 +1,6 @@
 // Makes a plan from the names that each job's line waits for, or says why there can't be one.
 import unicode
+import ./job_names { JobNames }
 import ./outline { JobLine, Refusal, mistake }
 import ./plan { Circle, Plan }
 
@@ -14,25 +15,14 @@ pub spec fn follows_lines(plan: Plan, jobs: [JobLine], is_left_out: fn(JobLine) 
   }
 }
 
-pub fn make_plan(jobs: [JobLine]) -> Plan {
+pub fn make_plan(jobs: [JobLine], names: JobNames) -> Plan {
+  proved require names.are_of(jobs)
   claim if succeeds { follows_lines(result, jobs, _ => false) }
 
-  var numbers = Map<Text, Int>()
-  for number, job in jobs {
-    invariant every seen in 0..number { numbers.get(unicode.name_key(jobs[seen].name)) == seen }
-    invariant every key, seen in numbers {
-      0 <= seen < number and key == unicode.name_key(jobs[seen].name)
-    }
-
-    first = numbers.get_or_insert(unicode.name_key(job.name), number)
-    if first != number {
-      fail mistake(job.line, "\"{job.name}\" is already on line {jobs[first].line}")
-    }
-  }
-
   waits_for = jobs.map(job => job.waits_for.map(name => {
-    numbers.get(unicode.name_key(name))
-      else fail mistake(job.line, "there's no job named \"{name}\" to wait for")
+    earlier =
+      names.find(name) else fail mistake(job.line, "there's no job named \"{name}\" to wait for")
+    Int(earlier)
   }))
 
   // allow(slow-guard): the job numbers are checked once in a run.

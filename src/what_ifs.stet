@@ -57,9 +57,9 @@ pub spec fn are_given(what_ifs: [WhatIf], texts: [Text], show: Production) -> Bo
 }
 
 spec fn is_given(what_if: WhatIf, text: Str, show: Production) -> Bool {
-  what_if.job < show.job_names.size
+  what_if.job < show.job_names.written.size
     and text.cut_last('=') is (name, some(duration))
-    and unicode.name_key(name) == unicode.name_key(show.job_names[what_if.job])
+    and unicode.name_key(name) == unicode.name_key(show.job_names.written[what_if.job])
     and parse_duration(unicode.trim(duration), show.model.hours) == what_if.minutes
 }
 
@@ -95,23 +95,15 @@ fn read_all(show: Production, texts: [Text]) -> List<WhatIf> {
   claim if succeeds { are_usable(result, show) }
   claim succeeds or not texts.is_empty()
 
-  if texts.is_empty() { return [] }
-
-  var numbers = Map<Text, Size>()
-  for job, name in show.job_names {
-    invariant are_job_numbers(numbers, show)
-
-    numbers[unicode.name_key(name)] = job
-  }
-
   var what_ifs = List<WhatIf>(), seen = Set<Size>()
   for at, given in texts {
     invariant are_given(what_ifs, texts[..at], show) and are_usable(what_ifs, show)
     invariant every what_if in what_ifs { seen.has(what_if.job) }
 
-    what_if = read_one(show, numbers, given)
+    what_if = read_one(show, given)
     if not seen.add(what_if.job) {
-      fail Unusable { given, reason: "\"{show.job_names[what_if.job]}\" already has a what-if" }
+      name = show.job_names.written[what_if.job]
+      fail Unusable { given, reason: "\"{name}\" already has a what-if" }
     }
 
     if range_problem(show, what_if) is some(reason) { fail Unusable { given, reason } }
@@ -121,30 +113,23 @@ fn read_all(show: Production, texts: [Text]) -> List<WhatIf> {
   what_ifs
 }
 
-spec fn are_job_numbers(numbers: Map<Text, Size>, show: Production) -> Bool {
-  every key, job in numbers {
-    job < show.job_names.size and key == unicode.name_key(show.job_names[job])
-  }
-}
-
 // Each is within its job's estimate, and no two are for the same job.
 spec fn are_usable(what_ifs: [WhatIf], show: Production) -> Bool {
   every at, what_if in what_ifs {
-    what_if.job < show.job_names.size
+    what_if.job < show.job_names.written.size
       and show.model.estimates[what_if.job].shortest <= what_if.minutes
       and what_if.minutes <= show.model.estimates[what_if.job].longest
       and every earlier in 0..at { what_ifs[earlier].job != what_if.job }
   }
 }
 
-fn read_one(show: Production, numbers: Map<Text, Size>, given: Str) -> WhatIf {
-  proved require are_job_numbers(numbers, show)
+fn read_one(show: Production, given: Str) -> WhatIf {
   claim if succeeds { is_given(result, given, show) }
 
   (name, some(rest)) = given.cut_last('=')
     else fail Unusable { given, reason: `it has no "=". Write it as in "Build the revolve=7d 4h"` }
 
-  job = numbers.get(unicode.name_key(name))
+  job = show.job_names.find(name)
     else fail Unusable { given, reason: "there's no job named \"{unicode.trim(name)}\"" }
 
   duration = unicode.trim(rest)
@@ -160,7 +145,7 @@ fn range_problem(show: Production, what_if: WhatIf) -> Text? {
   (estimate, hours) = (show.model.estimates[what_if.job], show.model.hours)
   if estimate.shortest <= what_if.minutes <= estimate.longest { return none }
 
-  name = show.job_names[what_if.job]
+  name = show.job_names.written[what_if.job]
   range = "{duration_text(estimate.shortest, hours)} to {duration_text(estimate.longest, hours)}"
   match show.statuses[what_if.job] {
     :done => "\"{name}\" is done, so it takes no more time"
