@@ -13,7 +13,6 @@ import ./status { Status, check_dates, check_progress, keeps_to_statuses, read_s
 import ./values
 import ./waits { follows_lines, make_plan }
 import ./warnings
-import ./what_ifs { WhatIf }
 
 pub data Production {
   title: Text,
@@ -27,7 +26,7 @@ pub data Production {
   holds: List<Hold>,
   // The work that's left. Its jobs are the file's, and then the holds.
   model: Model,
-  // Those that the model's estimates include, in the order given.
+  // Those that the model's estimates include, in the order given. A file has none of its own.
   what_ifs: List<WhatIf> = [],
   calendar: Calendar,
   // The closed dates that take away a working day, up to the opening or the last possible finish.
@@ -36,6 +35,9 @@ pub data Production {
   dates: List<Date>,
   warnings: List<Text>,
 } where statuses.size == job_names.written.size, statuses.size + holds.size == model.estimates.size
+
+// The job takes exactly this long. If it's under way, that's the time remaining.
+pub data WhatIf { job: Size, minutes: u32 }
 
 pub fn Production.parse(text: Str) -> Production {
   // Any trial's finish fits in a lane of the full passes, and has a date.

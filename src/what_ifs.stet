@@ -4,11 +4,8 @@ import ./chains
 import ./draws { drawn, exactly }
 import ./durations { duration_problem, duration_text, parse_duration }
 import ./model { Model, has_room }
-import ./production { Production }
+import ./production { Production, WhatIf }
 import ./status { keeps_to_statuses }
-
-// The job takes exactly this long. If it's under way, that's the time remaining.
-pub data WhatIf { job: Size, minutes: u32 }
 
 // A what-if as it was given, and why it can't be used.
 pub data Unusable { given: Text, reason: Text }
