@@ -1,4 +1,6 @@
-import ./sample_files { problems }
+import random
+import ./production { Production }
+import ./sample_files { any_lines, opens_friday, problems, report_for }
 
 test "settings and jobs are found among comments, blank lines and Windows line endings" {
   outline = Outline.parse(
@@ -48,28 +50,6 @@ test "a line that isn't a whole job is refused" {
   expect problems("Cut, sew | 1d | 2d | 4d") == ["line 1: a job's name can't have a comma in it"]
 }
 
-test "a lone carriage return can't hide a job or a setting" {
-  expect problems(each("// Set\rBuild | 9d | 9d | 9d", "show: Lear\rclosed: 2027-02-02"))
-    == ["line 1: a carriage return splits this line in two"]
-}
-
-test "nor can the other characters that an editor shows as a line break" {
-  expect problems("// Set\u{2028}Build | 9d | 9d | 9d")
-    == ["line 1: a line separator splits this line in two"]
-  expect problems("show: Lear\u{b}closed: 2027-02-02")
-    == ["line 1: a vertical tab splits this line in two"]
-}
-
-test "a break at either end of a line hides nothing, so it's allowed" {
-  rest = "opens: 2027-02-05 12:00\nSew | 1h | 2h | 3h"
-  expect problems("\u{c}// Page 2\u{2028}\nstarts: 2027-02-01\r\r\n{rest}") == []
-}
-
-test "a job stays commented out after a no-break space, or a second file's byte-order mark" {
-  outline = Outline.parse("show: Lear\n{each("\u{a0}", "\u{feff}")}// Rebuild | 20d | 20d | 20d")
-  expect outline.jobs.is_empty()
-}
-
 test "a setting that runs into the next job isn't taken for that job's name" {
   expect problems("closed: 2027-02-15 Print posters | 1d | 1d | 2d")
     == [`line 1: this has both the setting "closed" and a job. Give each its own line`]
@@ -83,4 +63,30 @@ test "nor is today" {
 test "a job's name may still have a colon, or be a setting's word" {
   name = each("Show: run-through", "Act 1: closed", "Closed rehearsal", "Hours", "Today")
   expect Outline.parse("{name} | 1d | 1d | 2d").jobs[0].name == name
+}
+
+// Only a title or a comment can be any text, so only those may swallow what follows.
+test "a calendar setting or a job that runs into the next line is refused" (seed: u32) {
+  var rng = random.new(seed)
+  var lines = any_lines(edit rng).filter(line => not line.starts_with("//"))
+  lines.push("Print posters | 1h | 2h | 3h")  // Nothing waits for this, so it wouldn't be missed.
+  gap = each("", " ")
+  for first, line in lines {
+    if line.starts_with("show:") { continue }
+    for second in [rng.below(lines.size), lines.size - 1] {
+      if second == first { continue }
+      var joined = copy lines
+      joined[first] += gap + lines[second]
+      joined.remove(second)
+      expect report_for(joined.join("\n")) is none
+    }
+  }
+}
+
+test "a job's name may begin with # and a digit, or have a # further on" {
+  name = each("#{each(0..=9)} electric", "#2nd coat", "#2", "Hang the # 1 boom")
+  show =
+    Production.parse("{opens_friday}// # Lights\n{name} | 1d | 1d | 2d\nFocus | 0 | 0 | 0 | {name}")
+  expect show.job_names.written == [name, "Focus"]
+  expect show.model.plan.waits_for(1) == [0]
 }

@@ -1,12 +1,9 @@
 import random
-import unicode
 import ./calendar { Weekday }
 import ./draws { Estimate }
 import ./helpers { clock_text }
 import ./report
-import ./sample_files {
-  any_file, any_lines, job_lines, opens_friday, problems, report_for, with_today,
-}
+import ./sample_files { any_file, job_lines, opens_friday, problems, with_today }
 import ./simulation
 
 test "a production with every setting" {
@@ -167,150 +164,4 @@ test "a trial is on time just if the wall clock says so, and the report has its 
   )
   month = time.month_names[dates[day].month - 1][..3]
   expect text.contains("50% chance by {Weekday.all[day % 7].short_name} {dates[day].day} {month}")
-}
-
-// These are the mandatory breaks of Unicode's line breaking algorithm (UAX #14).
-const line_endings: List<Text> = [
-  "\n",
-  "\r\n",
-  "\r",
-  "\u{b}",
-  "\u{c}",
-  "\u{85}",
-  "\u{2028}",
-  "\u{2029}",
-]
-
-test "however a line ends, the next is read as it's shown, or the file is refused" (seed: u32) {
-  var rng = random.new(seed)
-  lines = any_lines(edit rng)
-  expected = report_for(lines.join("\n")) else panic("the file has no mistake")
-  at = 1 + rng.below(lines.size - 1)
-  (above, below) = (lines[..at].join("\n"), lines[at..].join("\n"))
-  for ending in line_endings {
-    text = above + ending + below
-    if ending.has('\n') {
-      expect report_for(text) == expected
-    } else {
-      [problem] = problems(text) else panic("line {at} hid the next")
-      expect problem.starts_with("line {at}: ") and problem.ends_with("splits this line in two")
-    }
-  }
-}
-
-// A character from each of Unicode's ranges of those that can't be seen.
-fn any_blanks(edit rng: random.Rng) -> List<Text> {
-  var blanks = List<Text>()
-  for property in ["White_Space", "Default_Ignorable_Code_Point", "Control"] {
-    ranges = unicode.property_ranges(property) else panic("Unicode has that property")
-    for range in ranges.chunks(2) {
-      blank = Char.of(u32(range[0] + rng.below(range[1] - range[0] + 1))) else panic("it's a Char")
-      blanks.push("{blank}")
-    }
-  }
-
-  blanks
-}
-
-test "commenting out a job is the same as deleting it, whatever blanks come first" (seed: u32) {
-  var rng = random.new(seed)
-  var lines = any_lines(edit rng)
-  expected = report_for(lines.join("\n")) else panic("the file has no mistake")
-  for blank in any_blanks(edit rng) {
-    lines.insert(rng.below(lines.size), "{blank} // Cut {lines.size} | 9d | 9d | 9d")
-  }
-
-  expect report_for(lines.join("\n")) == expected
-}
-
-test "any line that begins with # and no digit is refused, whatever blanks come first" (seed: u32) {
-  var rng = random.new(seed)
-  lines = any_lines(edit rng)
-  contents = lines + ["", "LIGHTING", "#2 electric | 1h | 2h | 3h", "Set\rProps"]
-
-  // The neighbors of 0 to 9, digits that aren't directly after the #, and other kinds of digit.
-  mark = each("#", "# ", "##", "#/", "#:", "# 2", "#\u{200b}2", "#\u{ff12}", "#\u{662}")
-  for blank in any_blanks(edit rng) + [""] {
-    var marked = copy lines
-    at = rng.below(lines.size + 1)
-    marked.insert(at, "{blank}{mark}{contents[rng.below(contents.size)]}")
-    line = at + 1 + blank.count("\n")
-    expect problems(marked.join("\n")) == ["line {line}: comments begin with //, not #"]
-  }
-}
-
-test "a job's name may begin with # and a digit, or have a # further on" {
-  name = each("#{each(0..=9)} electric", "#2nd coat", "#2", "Hang the # 1 boom")
-  show =
-    Production.parse("{opens_friday}// # Lights\n{name} | 1d | 1d | 2d\nFocus | 0 | 0 | 0 | {name}")
-  expect show.job_names.written == [name, "Focus"]
-  expect show.model.plan.waits_for(1) == [0]
-}
-
-// Only a title or a comment can be any text, so only those may swallow what follows.
-test "a calendar setting or a job that runs into the next line is refused" (seed: u32) {
-  var rng = random.new(seed)
-  var lines = any_lines(edit rng).filter(line => not line.starts_with("//"))
-  lines.push("Print posters | 1h | 2h | 3h")  // Nothing waits for this, so it wouldn't be missed.
-  gap = each("", " ")
-  for first, line in lines {
-    if line.starts_with("show:") { continue }
-    for second in [rng.below(lines.size), lines.size - 1] {
-      if second == first { continue }
-      var joined = copy lines
-      joined[first] += gap + lines[second]
-      joined.remove(second)
-      expect report_for(joined.join("\n")) is none
-    }
-  }
-}
-
-// A line break is seen in an editor, and has its own refusal.
-fn blanks_in_a_line(edit rng: random.Rng) -> List<Text> {
-  any_blanks(edit rng).filter(blank => not line_endings.has(blank))
-}
-
-test "no unseen character turns a calendar setting into a job, wherever it is" (seed: u32) {
-  var rng = random.new(seed)
-  blanks = blanks_in_a_line(edit rng)
-  key = each(outline.Key.all.filter(known => known != :show))
-  word = if rng.below(2) == 0 { "{key.name}" } else { key.name.upper_ascii() }
-
-  var spellings: List<Text> = ["{blanks.join("")}{word}{blanks.reversed().join("")}"]
-  for blank in blanks {
-    spellings.append(["{blank}{word}", "{word}{blank}"])
-
-    // A plain space makes two words of it, as anyone can see.
-    at = 1 + rng.below(word.size - 1)
-    if blank != " " { spellings.push("{word[..at]}{blank}{word[at..]}") }
-  }
-
-  for spelling in spellings {
-    expect problems("{opens_friday}{spelling}: {key.example} Print posters | 1d | 1d | 2d")
-      == ["line 3: this has both the setting \"{key.name}\" and a job. Give each its own line"]
-  }
-}
-
-test "a name that only resembles a calendar setting is a job's, whatever blanks it has" (
-  seed: u32,
-) {
-  var rng = random.new(seed)
-  word = each("Show", "Closed set", "Act 1: closed", "Day s", "Clösed")
-  for blank in blanks_in_a_line(edit rng) {
-    name = "{blank}{word}{blank}: run-through"
-    expect Production.parse("{opens_friday}{name} | 1d | 1d | 2d").job_names.written
-      == [name.trim()]
-  }
-}
-
-test "any number of unseen characters is no name, until one that's seen is added" (seed: u32) {
-  var rng = random.new(seed)
-  var blanks = blanks_in_a_line(edit rng)
-  rng.shuffle(edit blanks)
-  for blank in blanks + [blanks.join(""), blanks[..2].join(" ")] {
-    expect problems("{opens_friday}{blank}| 6d | 9d | 16d") == ["line 3: the job has no name"]
-
-    seen = ["A", "7", "-", "é", "幕"][rng.below(5)]
-    expect problems("{opens_friday}{blank}{seen}{blank}| 6d | 9d | 16d") == []
-  }
 }

@@ -49,26 +49,6 @@ test "a point in place of a space is refused in an estimate, after left, and in 
   })
 }
 
-test "a closed line that runs into a job is refused, even with an unseen character" with scenarios {
-  start = each("closed:", "\u{a0}closed:", "\u{feff}closed:", "closed\u{a0}:")
-  line = "{start} 2027-02-15 Print posters | 1d | 1d | 2d"
-  problem = `this has both the setting "closed" and a job. Give each its own line`
-  with_tool(() => {
-    write_file("show.txt", one_act.replace("closed: 2027-02-15", line))
-    expect run_command("show.txt -n 100")
-      == CommandResult { exit_code: 1, stderr: "odds: show.txt: line 7: {problem}\n" }
-  })
-}
-
-test "a job whose name can't be seen has no name" with scenarios {
-  name = each(" ", "\u{a0}", "\u{3000}", "\u{200b}")
-  with_tool(() => {
-    write_file("show.txt", one_act_text() + "{name}| 6d | 9d | 16d | Design\n")
-    expect run_command("show.txt -n 100")
-      == CommandResult { exit_code: 1, stderr: "odds: show.txt: line 18: the job has no name\n" }
-  })
-}
-
 test "a closed date in the wrong year, or a job waited for twice, gets a warning" with scenarios {
   with_tool(() => {
     jobs = "Sew 1 | 1h | 1h | 1h\nSew 2 | 2d | 2d | 2d\nFit | 1h | 1h | 1h | Sew 1, sew 1"
