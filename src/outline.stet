@@ -1,5 +1,8 @@
 // Divides a production file into its settings and its jobs, whose values are still text.
-import unicode
+//
+// Lines, cells and values are read as they're written, less any ASCII whitespace around them. Only
+// the rules that keep a line from being taken for the wrong thing go by how it looks (unseen.stet).
+import ./unseen { as_seen, from_first_visible, inner_line_break, is_unseen }
 
 // Why a file can't be used. Each problem is one line for the user.
 pub data Refusal { problems: List<Text> }
@@ -53,83 +56,70 @@ pub fn Outline.parse(text: Str) -> Outline {
     invariant every job in jobs { not is_hash_comment(job.name) }
 
     (line, content) = (index + 1, written.trim())
-    visible = from_first_visible(content)
-    if is_hash_comment(visible) { fail mistake(line, "comments begin with //, not #") }
+    match kind_of(line, content) {
+      :blank | :comment => {}
+      :job => jobs.push(parse_job(line, content))
+      :setting => {
+        (key, value) = parse_setting(line, content)
+        if settings.get(key) is some(first) {
+          fail mistake(line, "\"{key.name}\" is already set on line {first.line}")
+        }
 
-    // An editor may show this as two lines, of which a comment or a title would hide the second.
-    if unicode.trim(content).chars.filter_map(line_break_name).first() is some(name) {
-      fail mistake(line, "{name} splits this line in two")
+        settings[key] = SettingLine { line, value }
+      }
     }
-
-    if content.is_empty() or visible.starts_with("//") { continue }
-    if content.has('|') {
-      jobs.push(parse_job(line, content))
-      continue
-    }
-
-    (name, some(value)) = content.cut(':') else fail mistake(
-      line,
-      "expected a setting, as in \"starts: 2027-02-01\", or a job, as in \"Paint | 1d | 2d | 4d\"",
-    )
-    key = key_named(name) else fail mistake(
-      line,
-      "\"{name.trim()}\" isn't a setting. They are {Key.all.map(known => known.name).join(", ")}",
-    )
-    if settings.get(key) is some(first) {
-      fail mistake(line, "\"{key.name}\" is already set on line {first.line}")
-    }
-
-    settings[key] = SettingLine { line, value: value.trim() }
   }
 
   Outline { settings, jobs }
 }
 
-// Pasted text may have characters that nobody can see.
-fn is_unseen(char: Char) -> Bool {
-  char.is_space() or char.is_unsafe_to_print() or unicode.is_default_ignorable(char)
-}
+type LineKind = blank | comment | job | setting
 
-fn from_first_visible(content: Str) -> Str {
-  claim if content.starts_with("#") { result == content }
+// Refuses a line that could be taken for something that it isn't. Each test says why it comes ahead
+// of the rest.
+fn kind_of(line: Int, content: Str) -> LineKind {
+  claim if succeeds { not is_hash_comment(content) }
 
-  (_, visible) = unicode.split_prefix_where(content, is_unseen)
-  visible
-}
+  if content.is_empty() { return :blank }
 
-// Plain spaces stay, since they can be seen between two words.
-fn as_seen(text: Str) -> Text {
-  var seen = ""
-  for char in text.chars {
-    if char == ' ' or not is_unseen(char) { seen.push_char(char) }
+  // Its writer meant to leave this line out, so nothing else that's wrong with it matters.
+  visible = from_first_visible(content)
+  if is_hash_comment(visible) { fail mistake(line, "comments begin with //, not #") }
+
+  // A comment or a title would hide what looks like the next line.
+  if inner_line_break(content) is some(name) {
+    fail mistake(line, "{name} splits this line in two")
   }
 
-  seen
+  // A job that's commented out still has its bars.
+  if visible.starts_with("//") { return :comment }
+
+  // A job may have a colon too, in its name or its status.
+  if content.has('|') { :job } else { :setting }
 }
 
 // A comment as other formats write it. With a digit, as in "#2 electric", it's a job's name.
-fn is_hash_comment(visible: Str) -> Bool {
-  visible.starts_with("#") and visible.get(1) is not some('0'..='9')
+fn is_hash_comment(text: Str) -> Bool {
+  text.starts_with("#") and text.get(1) is not some('0'..='9')
 }
 
-// Unicode's line breaks, other than the line feed.
-table line_break_name(char: Char) -> Str? {
-  '\r'       => "a carriage return"
-  '\u{b}'    => "a vertical tab"
-  '\u{c}'    => "a form feed"
-  '\u{85}'   => "a next-line character"
-  '\u{2028}' => "a line separator"
-  '\u{2029}' => "a paragraph separator"
-  else       => none
+fn parse_setting(line: Int, content: Str) -> (Key, Str) {
+  (name, some(value)) = content.cut(':') else fail mistake(
+    line,
+    "expected a setting, as in \"starts: 2027-02-01\", or a job, as in \"Paint | 1d | 2d | 4d\"",
+  )
+  key = key_named(name) else fail mistake(
+    line,
+    "\"{name.trim()}\" isn't a setting. They are {Key.all.map(known => known.name).join(", ")}",
+  )
+  (key, value.trim())
 }
 
 fn key_named(name: Str) -> Key? { Key.from_name(name.trim().lower_ascii()) }
 
 fn parse_job(line: Int, content: Str) -> JobLine {
-  // "Show: run-through" is a fair name for a job, and a lost title doesn't change the odds.
-  if content.cut(':') is (word, some(_))
-      and key_named(as_seen(word)) is some(key)
-      and key != :show {
+  // This comes first, or the commas in a list of dates would be blamed on the job's name.
+  if leading_calendar_setting(content) is some(key) {
     fail mistake(line, "this has both the setting \"{key.name}\" and a job. Give each its own line")
   }
 
@@ -149,6 +139,14 @@ fn parse_job(line: Int, content: Str) -> JobLine {
   }
 
   JobLine { line, name, shortest, likeliest, longest, waits_for, status }
+}
+
+// The setting that a job's line seems to begin with, as it does if two lines have run together.
+// "Show: run-through" is a fair name for a job, and a lost title doesn't change the odds.
+fn leading_calendar_setting(content: Str) -> Key? {
+  (word, some(_)) = content.cut(':') else return none
+  key = try key_named(as_seen(word))
+  if key == :show { none } else { key }
 }
 
 pub fn Outline.line_of(self, key: Key) -> Int? { @settings.get(key)?.line }
