@@ -2,7 +2,7 @@
 import masks
 import ./calendar { Hours }
 import ./questions { Day, Question }
-import ./shortcut { Minutes, TrialSet, has_arc, too_long, width }
+import ./shortcut { Minutes, TrialSet, has_arc, lane_limit, width }
 
 part proofs/counts
 
@@ -59,14 +59,14 @@ spec fn finish_in(finish: Minutes, k: Int) -> u16 {
 }
 
 pub fn Counts.new(arc_count: Size, deadline: Size, hours: Hours) -> Counts {
-  claim result.deadline == min(deadline, too_long) and result.hours == hours
+  claim result.deadline == min(deadline, lane_limit) and result.hours == hours
   claim every question: Question { result.count(question) == 0 }
 
   zeros = List.filled(arc_count, Size(0))
 
-  // The shortcut is never sure of a trial that finishes after `too_long`.
+  // The shortcut is never sure of a trial that finishes after `lane_limit`.
   Counts {
-    deadline: u16.of(deadline) else too_long,
+    deadline: u16.of(deadline) else lane_limit,
     hours,
     critical: zeros,
     critical_when_late: zeros,
@@ -107,7 +107,7 @@ inline fn add_critical(trials: TrialSet, critical: [TrialSet], edit counts: [Siz
 inline fn add_finishes(trials: TrialSet, finish: Minutes, hours: Hours, edit counts: List<Size>) {
   claim are_counted(counts, old counts, trials, 0, finish, hours)
 
-  var earliest = too_long, latest: u16 = 0
+  var earliest = lane_limit, latest: u16 = 0
   for at, minutes in finish {
     invariant every k in 0..at { earliest <= finish[k] <= latest }
 

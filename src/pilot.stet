@@ -4,7 +4,7 @@ import masks
 import ./draws { Estimate, Sampler }
 import ./passes { LaneSet, Passes, Row, lanes }
 import ./plan { Plan }
-import ./shortcut { too_long }
+import ./shortcut { lane_limit }
 
 // Redoing one trial in full takes about as long as drawing one more job in this many.
 const redo_cost = 1000
@@ -19,7 +19,7 @@ pub fn choose(plan: Plan, estimates: [Estimate], sampler: Sampler, trials: Size)
   for first_trial in 0..trials by lanes {
     sampler.draw(draws.trials_from(first_trial), edit durations)
     batch.run(plan, durations)
-    if batch.finish.any(finish => finish >= too_long) { return none }
+    if batch.finish.any(finish => finish >= lane_limit) { return none }
     allowed = first_trial / redo_cost
     surprises = count_misses(plan, estimates, durations, batch, allowed, edit finishes, edit misses)
   }

@@ -130,9 +130,9 @@ pub fn Production.parse(text: Str) -> Production {
   check_dates(file.jobs, statuses, planned)
   check_progress(file.jobs, statuses, plan, today)
 
-  holds = progress.find_holds(statuses, calendar) else fail too_long()
+  holds = progress.find_holds(statuses, calendar) else fail schedule_too_long()
   model = progress.work_left(plan, planned, statuses, holds, calendar, deadline)
-  dates = possible_dates(model, calendar) else fail too_long()
+  dates = possible_dates(model, calendar) else fail schedule_too_long()
 
   last_day = max(opens_on, dates[dates.size - 1])
   needless_closures = calendar.needless_closures(closed, starts, last_day)
@@ -161,7 +161,11 @@ pub fn Production.unfinished_jobs(self) -> List<Int> {
   List.filled_by(@statuses.size, job => job).filter(job => @statuses[job] is not :done)
 }
 
-fn too_long() -> Refusal {
+// A hold is simulated as one more job, after the file's. This is its number in the model, and so in
+// a tally.
+pub fn Production.hold_number(self, at: Size) -> Size { @statuses.size + at }
+
+fn schedule_too_long() -> Refusal {
   Refusal {
     problems: [
       "at their longest, the jobs would take thousands of years, or run past the year 9999",

@@ -2,7 +2,7 @@
 import printf
 import time { Date }
 import unicode
-import ./calendar { ClockTime, Hours, Weekday, weekday_of }
+import ./calendar { ClockTime, Weekday, weekday_of }
 import ./durations { duration_text }
 import ./odds { Share }
 import ./production { Production }
@@ -29,7 +29,7 @@ const footnote: Text = """
   """
 
 fn heading(show: Production, tally: Tally, seed: u64) -> Text {
-  clock = clock_time(show.opens_at)
+  clock = clock_time_text(show.opens_at)
   """
     {printf.replace_control_chars(show.title)} opens on {long_date(show.opens_on)} at {clock}.
     {job_count(show)}, {counted(tally.trials(), "trial")}, seed {seed}
@@ -50,7 +50,7 @@ fn what_if_lines(show: Production) -> Text {
   var text = ""
   for what_if in show.what_ifs {
     name = printf.replace_control_chars(show.job_names.written[what_if.job])
-    text += "What if: {name} takes {duration_text(what_if.minutes, show.model.hours)}\n"
+    text += "What if: {name} takes {duration_text(what_if.minutes, show.calendar.hours)}\n"
   }
 
   text
@@ -65,7 +65,7 @@ fn calendar_used(show: Production) -> Text {
   """
     CALENDAR
     {today}  Work {begins}: {long_date(show.dates[0])}
-      Working week: {days.join(" ")}, {clock_time(hours.start)}-{clock_time(hours.end)}
+      Working week: {days.join(" ")}, {clock_time_text(hours.start)}-{clock_time_text(hours.end)}
       Closed: {closed}
       Working time before opening: {duration_text(show.model.deadline, hours)}
 
@@ -108,7 +108,7 @@ fn finish_chart(show: Production, tally: Tally) -> Text {
     date = show.dates[day]
 
     // The opening day is late too, if the curtain rises before that day's work ends.
-    is_late = (day + 1) * show.model.hours.minutes() > show.model.deadline
+    is_late = (day + 1) * show.calendar.hours.minutes() > show.model.deadline
     note = if is_late { "late" } else if date == show.opens_on { "opening" } else { "" }
     bar = "#".repeat((counts[row] * bar_width).ceil_div(tallest))
     rows.push(["  {long_date(date)}", done.percent(), done.range(), note, bar])
@@ -134,7 +134,7 @@ fn threats(show: Production, tally: Tally, all_jobs: Bool) -> Text {
   for job in listed {
     var row: List<Text> = ["  {show.job_names.written[job]}"]
     row.append(critical_cells(tally, job))
-    row.push(duration_text(overruns[job], show.model.hours))
+    row.push(duration_text(overruns[job], show.calendar.hours))
     rows.push(row)
   }
 
@@ -175,12 +175,12 @@ fn critical_dates(show: Production, tally: Tally) -> Text {
     ["  Job", "Not before", "When late", "Range", "When on time", "Range"],
   ]
   for at, hold in show.holds {
-    clock = if hold.until.clock is some(given) { " {clock_time(given)}" } else { "" }
+    clock = if hold.until.clock is some(given) { " {clock_time_text(given)}" } else { "" }
     var row: List<Text> = [
       "  {show.job_names.written[hold.job]}",
       "{long_date(hold.until.date)}{clock}",
     ]
-    row.append(critical_cells(tally, show.job_names.written.size + at))
+    row.append(critical_cells(tally, show.hold_number(at)))
     rows.push(row)
   }
 
@@ -206,7 +206,9 @@ fn counted(count: Int, noun: Str) -> Text {
 }
 
 // As in 09:00, or 24:00 for the end of the day.
-fn clock_time(clock: ClockTime) -> Text { "{(clock / 60).zero_pad(2)}:{(clock % 60).zero_pad(2)}" }
+fn clock_time_text(clock: ClockTime) -> Text {
+  "{(clock / 60).zero_pad(2)}:{(clock % 60).zero_pad(2)}"
+}
 
 // As in Fri 19 Mar 2027.
 fn long_date(date: Date) -> Text {

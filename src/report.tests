@@ -1,5 +1,5 @@
 import random
-import ./calendar { ClockTime }
+import ./calendar { ClockTime, Hours }
 import ./helpers { clock_text, nth_date }
 import ./simulation
 import ./tally { Criticality }

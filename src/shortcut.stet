@@ -22,7 +22,7 @@ pub const width = 64
 pub type Minutes = [u16; width]
 
 // Stands for this many minutes or more. Sums saturate, so it carries through to the finish.
-pub const too_long = u16.max_value()
+pub const lane_limit = u16.max_value()
 
 // Bit k stands for the trial in lane k.
 pub type TrialSet = u64
@@ -71,7 +71,7 @@ pub fn Shortcut.new(plan: Plan, estimates: [Estimate], is_drawn: [Bool], seed: u
 
   network = Network.new(plan, estimates, is_drawn)
   spec whole = network
-  var guessed_minutes = network.arcs.map(arc => u16.of(arc.guessed_minutes else 0) else too_long)
+  var guessed_minutes = network.arcs.map(arc => u16.of(arc.guessed_minutes else 0) else lane_limit)
   var draws = List<Draw>(), last_job = 0
   var is_begun = List.filled(network.arcs.size, false), constant_rows = Map<u16, u32>()
   for job, place in network.arc_of {
@@ -185,7 +185,7 @@ pub spec fn Shortcut.is_right(
   opaque
   durations = drawn(@estimates, @seed, first_trial + lane)
   0 <= lane < width
-    and finish[lane] < too_long
+    and finish[lane] < lane_limit
     and finish[lane] == chains.finish_of(@plan, durations)
     and every job, place in @arc_of {
       (place is some(arc) and has_arc(critical, arc, lane))
@@ -302,7 +302,7 @@ simd fn forward(
     proof trials.arrive_by_adding(time, times[sources[first]], lengths, first)
     proof trials.first_arrives_last(time, first)
     for arc in first + 1..ends[event] {
-      // Each lane has the last arrival so far, or `too_long`.
+      // Each lane has the last arrival so far, or `lane_limit`.
       invariant trials.last_arrive_at(time, first, arc)
 
       other = plus(times[sources[arc]], lengths[arc])
@@ -377,7 +377,7 @@ simd fn unsure_trials(guesses: [TrialSet], critical: [TrialSet], finish: Minutes
     has_bit(result, k) or is_sure(guesses, critical, finish, k, critical.size)
   }
 
-  var unsure = masks.bitmask_x64(k => finish[k] == too_long)
+  var unsure = masks.bitmask_x64(k => finish[k] == lane_limit)
   for arc, trials in critical { unsure |= trials & guesses[arc] }
 
   unsure

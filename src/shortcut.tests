@@ -18,7 +18,7 @@ fn expect_plain_results(plan: Plan, estimates: [Estimate], is_drawn: [Bool], see
       if is_drawn[job] { durations[job] } else { estimates[job].longest }
     }))
 
-    var is_unsure = with_guesses.finish >= too_long
+    var is_unsure = with_guesses.finish >= lane_limit
     for job in 0..durations.size {
       if not is_drawn[job] and with_guesses.is_critical(job) { is_unsure = true }
     }

@@ -57,7 +57,7 @@ spec fn is_given(what_if: WhatIf, text: Str, show: Production) -> Bool {
   what_if.job < show.job_names.written.size
     and text.cut_last('=') is (name, some(duration))
     and unicode.name_key(name) == unicode.name_key(show.job_names.written[what_if.job])
-    and parse_duration(unicode.trim(duration), show.model.hours) == what_if.minutes
+    and parse_duration(unicode.trim(duration), show.calendar.hours) == what_if.minutes
 }
 
 // The plan, the calendar, the statuses and the warnings are all the file's.
@@ -130,7 +130,7 @@ fn read_one(show: Production, given: Str) -> WhatIf {
     else fail Unusable { given, reason: "there's no job named \"{unicode.trim(name)}\"" }
 
   duration = unicode.trim(rest)
-  minutes = parse_duration(duration, show.model.hours)
+  minutes = parse_duration(duration, show.calendar.hours)
     else fail Unusable { given, reason: duration_problem(duration) }
 
   WhatIf { job, minutes }
@@ -139,7 +139,7 @@ fn read_one(show: Production, given: Str) -> WhatIf {
 // No job ever takes less than its shortest or more than its longest. The file was only checked for
 // such schedules: that each has a finish date, and that a job with a date takes some time.
 fn range_problem(show: Production, what_if: WhatIf) -> Text? {
-  (estimate, hours) = (show.model.estimates[what_if.job], show.model.hours)
+  (estimate, hours) = (show.model.estimates[what_if.job], show.calendar.hours)
   if estimate.shortest <= what_if.minutes <= estimate.longest { return none }
 
   name = show.job_names.written[what_if.job]

@@ -5,7 +5,7 @@ import ./questions { Question, count_first }
 import ./queue { Queue }
 import ./recount { Recount }
 import ./run { Run }
-import ./shortcut { Batch, Shortcut, TrialSet, every_trial, too_long, width }
+import ./shortcut { Batch, Shortcut, TrialSet, every_trial, lane_limit, width }
 import ./tally { Tally, about_arcs }
 
 part proofs/worker

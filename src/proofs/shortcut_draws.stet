@@ -3,7 +3,7 @@ part of shortcut
 
 import ../chains
 
-spec fn capped(minutes: Int) -> Int { min(minutes, too_long) }
+spec fn capped(minutes: Int) -> Int { min(minutes, lane_limit) }
 
 spec fn has_guessed_minutes(rows: [u16], net: Network) -> Bool {
   rows.size >= net.arcs.size

@@ -1,4 +1,4 @@
-// Why the 16-bit passes find each event's time, up to `too_long`, and trace the critical arcs.
+// Why the 16-bit passes find each event's time, up to `lane_limit`, and trace the critical arcs.
 part of shortcut
 
 // The trials in a batch, with each job that isn't drawn at its longest.

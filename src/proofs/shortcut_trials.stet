@@ -48,7 +48,7 @@ spec fn is_sure(
   count: Int,
 ) -> Bool {
   0 <= k < width
-    and finish[k] < too_long
+    and finish[k] < lane_limit
     and every arc in 0..count { not (has_arc(guesses, arc, k) and has_arc(critical, arc, k)) }
 }
 
@@ -154,7 +154,7 @@ proof fn Trials.mark_carries(
 
   spec finish = @network.happens(marking, @network.ends.size - 1)
 
-  require finish.minutes < too_long, 0 <= arc < @network.arcs.size, has_arc(arcs, arc, k)
+  require finish.minutes < lane_limit, 0 <= arc < @network.arcs.size, has_arc(arcs, arc, k)
   decreases max(@network.ends.size - @network.arcs[arc].to, 0)
 
   claim carries_to(@network.arrival(marking, arc), finish)
@@ -216,7 +216,7 @@ spec fn Shortcut.has_traced(
 ) -> Bool {
   0 <= k < width
     and @trials(first_trial).is_traced(events, arcs, 0, 0, k)
-    and @trials(first_trial).time(@ends.size - 1, k) < too_long
+    and @trials(first_trial).time(@ends.size - 1, k) < lane_limit
 }
 
 // Some marked job is critical in the plan just if some marked arc is in the network.

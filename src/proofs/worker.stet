@@ -14,7 +14,7 @@ proof fn divide_batch(
   unsure: TrialSet,
 ) {
   require run.has_made(shortcut), first <= first_trial, 0 <= count <= width
-  require counts.deadline == min(run.model.deadline, too_long), counts.hours == run.model.hours
+  require counts.deadline == min(run.model.deadline, lane_limit), counts.hours == run.model.hours
   require every k in 0..width {
     Int(has_bit(sure, k)) + Int(has_bit(unsure, k)) == Int(k < count)
   }
@@ -58,7 +58,7 @@ proof fn sure_trials_are_counted(
   question: Question,
 ) {
   require run.has_made(shortcut),
-    counts.deadline == min(run.model.deadline, too_long),
+    counts.deadline == min(run.model.deadline, lane_limit),
     counts.hours == run.model.hours
   require every k in 0..width {
     if has_bit(sure, k) {
