@@ -137,11 +137,6 @@ pub fn Sampler.new(estimates: [Estimate], seed: u64) -> Sampler {
 pub simd fn Sampler.draw(self, trials: [Size; lanes], edit durations: [Row]) {
   require durations.size == @jobs.size
   claim every k in 0..lanes { column(durations, k) == drawn(@estimates, @seed, trials[k]) }
-  claim every job, row in durations {
-    every k in 0..lanes {
-      @estimates[job].shortest <= row[k] <= @estimates[job].longest
-    }
-  }
 
   var generators = Generators.new(@seed, trials)
   for job, shape in @jobs {

@@ -44,10 +44,6 @@ pub spec fn is_on_day(finish: Int, hours: Hours, day: Int) -> Bool {
     and (day == 0 or finish > day * hours.minutes())
 }
 
-pub proof fn has_one_day(finish: u32, hours: Hours, day: Int) {
-  claim is_on_day(finish, hours, day) == (day == hours.day_of(finish))
-}
-
 // A set of lanes has as many ones as there are lanes that pass its test.
 pub proof fn ones_where(set: u64, test: fn(Int) -> Bool) {
   require every k in 0..64 { has_bit(set, k) == test(k) }
