@@ -71,7 +71,7 @@ test "jobs that wait for the same things share an event" {
     == 5
 }
 
-test "so do jobs that wait for them by way of guessed jobs" {
+test "jobs that wait for the same things by way of guessed jobs share an event" {
   plan = Plan.new([[], [], [0, 1], [0, 1], [3]])
   expect Network.new(plan, [up_to_ten; 5], [true, true, true, false, true]).event_count() == 5
 }

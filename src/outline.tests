@@ -55,12 +55,12 @@ test "a setting that runs into the next job isn't taken for that job's name" {
     == [`line 1: this has both the setting "closed" and a job. Give each its own line`]
 }
 
-test "nor is today" {
+test "a today line that runs into the next job isn't taken for that job's name" {
   expect problems("Today: 2027-02-09 Print posters | 1d | 1d | 2d")
     == [`line 1: this has both the setting "today" and a job. Give each its own line`]
 }
 
-test "a job's name may still have a colon, or be a setting's word" {
+test "a job's name may have a colon, or be a setting's word" {
   name = each("Show: run-through", "Act 1: closed", "Closed rehearsal", "Hours", "Today")
   expect Outline.parse("{name} | 1d | 1d | 2d").jobs[0].name == name
 }

@@ -6,7 +6,7 @@ import ./report
 import ./sample_files { any_file, job_lines, opens_friday, problems, with_today }
 import ./simulation
 
-test "a production with every setting" {
+test "a file's settings and jobs are read, in any order" {
   show = Production.parse("""
     show: The Tempest
     Paint | 1h | 1d | 1d 30m | BUILD, Buy paint

@@ -40,7 +40,7 @@ test "a tally with any one count wrong isn't confirmed" {
   expect not recount([(2, [20, 5]), (0, [0, 0]), (1, [3, 21])]).confirms(tally, 3)
 }
 
-test "nor is one that lost a trial, even if it repeated another" {
+test "a tally that lost a trial isn't confirmed, even if it repeated another" {
   expect not recount([(2, [20, 5]), (0, [0, 0]), (1, [3, 21])]).confirms(three_trials(), 4)
   expect not recount([(1, [20, 5]), (0, [0, 0]), (1, [3, 21])]).confirms(three_trials(), 3)
 }

@@ -67,7 +67,7 @@ test "jobs are ranked by late trials, and then by how far they may overrun" {
     == ["Buy", "0%", "0.0-3.7%", "100%", "99.5-100.0%", "9d"]
 }
 
-test "if no trial is late, jobs are ranked by the others" {
+test "if no trial is late, jobs are ranked by the trials that are on time" {
   tally = Tally { on_time: 100, jobs: critical_in([(0, 30), (0, 0), (0, 70), (0, 0)]) }
   expect threats(show_with(four_jobs), tally, all_jobs: false) == """
     HOW OFTEN EACH JOB IS ON THE CRITICAL PATH
@@ -84,7 +84,7 @@ fn threat_rows(show: Production, tally: Tally, all_jobs: Bool) -> List<List<Text
   threats(show, tally, all_jobs).lines()[2..].map(row => row.words().map(word => "{word}"))
 }
 
-test "the list is the top of --all's, down to the 20th job that may overrun" (seed: u32) {
+test "the threats are the top of --all's list, down to the 20th that may overrun" (seed: u32) {
   var rng = random.new(seed)
   var lines = List<Text>(), jobs = List<Criticality>()
   for job in 0..each(0, 19, 20, 21, 45) {

@@ -37,7 +37,7 @@ fn expect_plain_results(plan: Plan, estimates: [Estimate], is_drawn: [Bool], see
   batch.unsure.count_ones()
 }
 
-test "every trial that it's sure of agrees with the plain version" (seed: u32) {
+test "every trial that the shortcut is sure of agrees with the plain version" (seed: u32) {
   var rng = random.new(seed)
   job_count = rng.below(16)
   plan = Plan.new(helpers.any_waits(edit rng, job_count))
@@ -48,13 +48,13 @@ test "every trial that it's sure of agrees with the plain version" (seed: u32) {
   _ = expect_plain_results(plan, estimates, is_drawn, seed)
 }
 
-test "it's unsure if a guessed job could tie with the critical path, and not if it's a minute short" {
+test "the shortcut is unsure if a guessed job could tie for critical, but not a minute short" {
   plan = Plan.new([[], []])
   expect expect_plain_results(plan, [exactly(9), exactly(8)], [true, false], 1) == 0
   expect expect_plain_results(plan, [exactly(9), exactly(9)], [true, false], 1) == width
 }
 
-test "it's unsure from the first minute that 16 bits can't tell from more" {
+test "the shortcut is unsure from the first minute that 16 bits can't tell from more" {
   plan = Plan.new([[], [0], each([0], [1])])
   (last, unsure) = each((25_534, 0), (25_535, width), (65_535, width))
   estimates = [exactly(40_000), exactly(0), exactly(u32(last))]

@@ -12,7 +12,7 @@ test "a status may be empty, and its words may be in any case" {
     == :left(Estimate { shortest: 0, likeliest: 720, longest: 960 })
 }
 
-test "anything else in the last column is refused" {
+test "a last column that isn't a status is refused" {
   text = each("Cut", "done 2027-02-01", "left", "left 1h, 2h", "left 1h, 2h, 3h,", "left0, 0, 0")
   expect problems("{with_today}Sew | 1h | 2h | 3h | | {text}")
     == ["line 4: can't use \"{text}\" as a status. {status_examples}"]
@@ -72,7 +72,7 @@ test "a job can't have begun before all that it waits for is done" {
     == ["line 5: \"Fit\" is {words}, but waits for \"Sew\" (line 6), which isn't done"]
 }
 
-test "some job has to be left" {
+test "a file whose jobs are all done is refused" {
   expect problems(with_today + "Sew | 1h | 2h | 3h | | done\nFit | 1h | 2h | 3h | Sew | done")
     == ["all the jobs are done, so there are no odds to give"]
 }

@@ -43,7 +43,7 @@ test "a lone carriage return can't hide a job or a setting" {
     == ["line 1: a carriage return splits this line in two"]
 }
 
-test "nor can the other characters that an editor shows as a line break" {
+test "a line separator or a vertical tab can't hide a job or a setting" {
   expect problems("// Set\u{2028}Build | 9d | 9d | 9d")
     == ["line 1: a line separator splits this line in two"]
   expect problems("show: Lear\u{b}closed: 2027-02-02")
@@ -169,7 +169,7 @@ test "any number of unseen characters is no name, until one that's seen is added
   }
 }
 
-test "a setting's own line may be padded only with plain spaces and tabs" {
+test "a tab may pad a setting's line or a blank one, but a no-break space may not" {
   expect problems("{opens_friday} \t\n\tclosed : 2027-02-02 \nSew | 1h | 2h | 3h") == []
   expect problems("{opens_friday}\u{a0}closed: 2027-02-02")[0]
     .starts_with("line 3: \"\u{a0}closed\" isn't a setting")

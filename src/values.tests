@@ -10,7 +10,7 @@ test "opening needs a real date and a time" {
   expect date_and_time(each("2027-03-19", "2027-02-29 19:30", "2027-03-19 07:30 pm")) is none
 }
 
-test "lists of days and dates" {
+test "days and dates are read from a list, unless one is wrong or a day is repeated" {
   expect weekdays("Mon, tue SAT") == Set.of([Weekday.monday, :tuesday, :saturday])
   expect weekdays(each("", "Mon Funday", "Mon-Fri", "Mon Tue tue Thu")) is none
   expect dates("2027-02-15, 2027-03-26")?.size == 2

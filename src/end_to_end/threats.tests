@@ -42,7 +42,8 @@ test "milestones are listed, but use up none of the 20 places" with scenarios {
   })
 }
 
-test "nor does a job with a what-if, or one whose likeliest is its longest" with scenarios {
+test "a job with a what-if, or whose likeliest is its longest, uses up none of the 20 places"
+    with scenarios {
   with_tool(() => {
     scenes = List.filled_by(21, at => "Scene {at + 2} | 1h | 2h | 4h | Scene {at + 1}")
     write_file(
