@@ -12,7 +12,7 @@ import ./progress { Hold }
 import ./status { Status, check_dates, check_progress, keeps_to_statuses, read_status, says_done }
 import ./values
 import ./waits { follows_lines, make_plan }
-import ./warnings
+import ./warnings { find_warnings }
 
 pub data Production {
   title: Text,
@@ -136,6 +136,7 @@ pub fn Production.parse(text: Str) -> Production {
 
   last_day = max(opens_on, dates[dates.size - 1])
   needless_closures = calendar.needless_closures(closed, starts, last_day)
+  warnings = find_warnings(file, statuses, starts, today, needless_closures)
 
   Production {
     title: file.setting(:show, value => some("{value}")),
@@ -150,7 +151,7 @@ pub fn Production.parse(text: Str) -> Production {
     calendar,
     closures: calendar.closures(last_day),
     dates,
-    warnings: warnings.find(file, statuses, starts, today, needless_closures),
+    warnings,
   }
 }
 

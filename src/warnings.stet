@@ -5,7 +5,7 @@ import ./outline { JobLine, Outline }
 import ./status { Status }
 
 // They come by kind, and then in the order of the file's lines.
-pub fn find(
+pub fn find_warnings(
   file: Outline,
   statuses: [Status],
   starts: Date,
