@@ -12,7 +12,8 @@
 6. Every trial that I asked for is counted once, and is on time only if it's done by opening.
 7. A mistake in my file is reported, and never quietly changes the odds. So a line that begins with
    `#` and no digit is never counted as a job, and a character that I can't see never turns a
-   calendar setting, or a line with no name, into one.
+   calendar setting, or a line with no name, into one. README.md's Limits has the slips that can't
+   be told from a sensible file.
 8. The calendar and the what-ifs in my report are just those that its odds were worked out with.
 9. No status or what-if changes another job's drawn durations, so two reports compare fairly.
 10. Jobs that can't overrun never push a job that can off the list of threats.
@@ -50,8 +51,6 @@ Refusals and warnings:
 - A closed date gets a warning if it's repeated, on a weekday that isn't worked, before `starts`, or
   after both the opening and the longest schedule's finish. No date gets one just for being before
   `today`.
-- A slip that leaves a sensible file, such as a stray working day or a `closed` line that runs onto
-  a comment, can't be refused under rule 7. So the report shows its calendar, before the odds.
 
 The report:
 - Jobs are ranked by how often they're critical when late, or when on time if no trial is late. Ties

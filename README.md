@@ -1,19 +1,29 @@
 # Opening Night Odds
 
-Will the show be ready by opening night? This command simulates a production's schedule many times.
-It reports the odds of being ready, the likely finish dates, and how often each job is on the
-critical path when the show runs late.
+Will the show be ready by opening night? This command is for a production manager who wants to know.
+You give it a file of jobs, with what each one waits for and its shortest, likeliest and longest
+duration. It simulates the schedule many times, and reports the odds of being ready, the likely
+finish dates, and the jobs that most threaten the opening. Those are the jobs that are most often on
+the critical path, where any delay holds up the whole show.
+
+## Running it
+From the top of this project, build the command and run it on the small sample:
 
     stet build -o tmp/odds
     tmp/odds samples/one-act.txt
+
+That reads [the file below](#the-file) and prints [this report](#the-report), which gives the show
+an 81.3% chance. To try your own show, copy the sample and change its dates and jobs. There's also a
+sample that's part of the way through its production, and one of 300 jobs:
+
     tmp/odds samples/one-act-midway.txt
     tmp/odds samples/tempest.txt --trials 1000000 --seed 7 --all --check
 
 | Option | What it does |
 |-|-|
-| `-n`, `--trials N` | Simulates N schedules. The default is 200,000. |
+| `-n`, `--trials N` | Simulates N schedules, each of which is called a trial. The default is 200,000. |
 | `--seed N` | Chooses the random durations. The default is 1, and a seed always reproduces its report. |
-| `--all` | Lists every job that isn't done, and not just the 20 worst threats. |
+| `--all` | Lists every job that isn't done. Without it, the list ends with the 20th job that may overrun, and leaves out any job whose share is 0%, as [The report](#the-report) explains. |
 | `--what-if "JOB=TIME"` | Has that job take exactly that long, as in [What if](#what-if). It may be given for several jobs. |
 | `--check` | Works out and counts every trial again from the same durations, without vectors, and stops if a trial or a count differs. |
 
@@ -21,6 +31,8 @@ It exits with 0 after a report, 1 for a mistake in the file (such as a circle of
 option or a file that can't be read, and 3 if the report couldn't be written.
 
 ## The file
+A file has the show's calendar, and then a line for each job. These are the lines of
+samples/one-act.txt:
 
     show:   The Bear
     starts: 2027-02-01
@@ -56,6 +68,7 @@ option or a file that can't be read, and 3 if the report couldn't be written.
   warning on standard error, and the report is still written.
 
 ## The report
+This is the report for that file:
 
     The Bear opens on Thu 18 Feb 2027 at 19:30.
     8 jobs, 200,000 trials, seed 1
@@ -192,6 +205,21 @@ file stands, and with the revolve pinned down:
 - **The time has to be from the job's shortest to its longest,** or within its `left` if it's under
   way. To try less or more, widen the estimate in the file. A job that's done can't be given any time.
 - A what-if that can't be used is a wrong option. The message quotes it and says why.
+
+## Limits
+- **Longer `hours` lengthen every estimate that's in days,** since a day is as long as `hours` says.
+  To try overtime, write the estimates in hours first.
+- **Some slips leave a sensible file, and can't be refused.** They change the odds with no message:
+  - A job runs onto a comment, and is lost.
+  - A `closed` line runs onto a comment or the title, and its days off are lost.
+  - The file is cut short.
+  - A job is "commented out" with another mark, such as `;`, and so is still a job.
+
+  So check the report's CALENDAR and its count of jobs, though neither shows a wait that's cut off.
+- A doubled space or a zero-width space makes a different name, so it escapes the check for a
+  repeated job.
+- A direction mark, as a Hebrew name or title may have, is printed as U+FFFD in the heading and in a
+  "What if" line. The table of jobs leaves it out, so for a what-if, copy such a name from the file.
 
 ## Speed
 Each vector lane carries one trial, and all cores are used. These times are for the 300 jobs of
