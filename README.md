@@ -253,78 +253,109 @@ long.
 ## How sure it is
 The proofs run from a file's jobs, once they're read, to the counts that the report is written from.
 **Reading the file, counting working time on the calendar and printing the report are only tested,**
-so each rule below relies on those tests too. The proofs hold for every plan, seed and number of
-trials, with or without what-ifs, in any run that doesn't stop with a panic. src/chains.stet says
-what a finish and a critical job are, and src/questions.stet what is counted. The longer arguments
-are in src/proofs/.
+so each rule below relies on those tests too.
 
-**Proved:**
-- If the very first character of a job's name is `#`, a digit comes next.
-- Every job's name has a character that can be seen. Which characters count as unseen is only tested.
+The proofs hold for every plan, seed and number of trials, with or without what-ifs. They don't say
+that a run ends, or that it never stops with a panic. They rely on the claims of Stet's libraries,
+and on its fold over the cores giving a plain loop's result.
+
+### Your file is read as you meant it
+These rules are proved:
+- A file with a circle, even among jobs that are done, gets no report. Nor does any other file that's
+  refused.
 - A job waits for just the jobs that its line names and that aren't marked `done`, and for its
-  `not before`. A file with a circle, even among jobs that are done, gets no report. Nor does any other
-  file that's refused.
-- Each job starts as soon as its waits are done and its `not before` has come, and no sooner. The show
-  is ready when its last job is. A job is critical just if one more minute on it would delay the show.
+  `not before`.
+- Every job's name has a character that can be seen. If its very first character is `#`, a digit
+  comes next.
+
+The rest of the reading is only tested, in part by generating files and putting slips in them:
+- A file with no mistake is accepted, and the waits, estimates, `left` and `not before` that are
+  simulated are the ones on each job's line.
+- Comments, settings and the spellings of a name are read as this page says.
+- Each mistake and warning gets its message, and exactly the jobs in circles are named.
+- The right characters count as unseen, and none of them hides a `#` or turns a calendar setting into
+  a job.
+
+### Each schedule keeps to your waits, dates and progress
+These rules are proved:
+- Each job starts as soon as its waits are done and its `not before` has come, and no sooner. No work
+  is done before the later of `starts` and `today`. The show is ready when its last job is.
+- A job's drawn duration is within its estimate. A job that's under way carries on at once, and takes
+  a time within its `left`. One that's done takes no time, and nothing waits for it.
+- A job is critical just if one more minute on it would delay the show.
 - Just the `not before` dates that still have working time before them are simulated. Each is critical
   just when a job that filled that time would be.
-- A job that's done takes no time, and nothing waits for it. One that's under way carries on at once,
-  and takes a time within its `left`.
-- Each what-if's job takes exactly the time asked for, in every trial, and that's within its estimate.
-  Every other job takes what it would without the option, and the waits, the calendar, the statuses
-  and the warnings don't change. The report is written from just those what-ifs, in the order given.
-- No work is done before the later of `starts` and `today`.
+
+These are only tested:
+- The working minutes before opening or a `not before`, and each working day's date, are those that
+  a walk through the real days gives.
+- The random numbers are xoshiro128++'s, and the durations are triangular. The proofs only hold the
+  vector code to the plain formulas.
+- Whole files with progress, dates and what-ifs get the same counts as in a model that goes by the
+  wall clock. `--check` doesn't repeat that, since it starts from the same working minutes as the
+  vectors do.
+
+### The counts are exact, and a seed repeats them
+These rules are proved:
 - Every trial has the same finish and critical jobs as in the plain version, which works through one
   schedule at a time. That holds whether or not it takes [the shortcut](#speed).
-- A job's drawn duration is within its estimate. It depends only on that estimate, the job's place
-  among the file's jobs, the seed and the trial's number.
 - Each trial that was asked for is counted once. It's on time just if it takes no more than the
   working time before opening. The counts of finishes on each working day, and of each job and date
-  being critical when late and when on time, are exact too. So a seed always gives the same counts,
-  and the report is written from those.
+  being critical when late and when on time, are exact too. So a seed always gives the same counts.
 - If a file is accepted, no trial's finish is too late to count or to have a date.
-- The report is written from the same calendar as the odds and the finish dates. "Closed" is written
-  from just that calendar's closed dates on worked weekdays, from its first day to the later of
-  opening day and the last finish date that was allowed for.
-- Cutting the ranked jobs down to the worst threats keeps the same jobs that may overrun as it would
-  if there were no others, and every job that's ranked above the last of those. Ranking them, working
-  out which may overrun, and that there are 20 places are only tested.
 - With `--check`, no report is written until the recount has agreed with its counts.
 
-The proofs rely on the claims of Stet's libraries, and on its fold over the cores giving a plain
-loop's result. They don't say that a run ends, or never panics.
+These are only tested:
+- The recount for `--check` notices a wrong trial or count.
+- The shortcut gives up a trial only when it has to. Giving up more would only be slower.
+- The built program, with its real vectors and threads, gives the large sample the same report as a
+  version with no shortcut did, on 1, 3 and 4 cores, and passes `--check`.
 
-**Only tested:**
-- Reading the file: its lines, comments and settings, which spellings are the same name, and its
-  mistakes and warnings. Generated files read back, and slips that are put in them are reported. That
-  includes the refusal of a line that begins with `#`, even after characters that can't be seen, and
-  that no such character turns a calendar setting into a job. It also includes the refusal of a point
-  after a unit, and the warning for an early `today`.
-- That the waits, estimates, `left` and `not before` that are simulated are the ones on each job's
-  line. So the rule that no status changes another job's drawn durations is only partly proved: the
-  same estimate gives the same draws, but that the estimate stays the same is only tested.
-- The calendar: how many working minutes there are before opening or a `not before`, and each working
-  day's date. Those are compared with a walk through the real days. So is the text of the report's
-  calendar, including that it's the file's, and that "Closed" has each date once, in order, and stops
-  where it should.
-- Reading a what-if: what its duration comes to, which spellings are the same name, that a good one is
-  accepted, and the message for one that isn't.
-- That the report prints a "What if" line for each what-if, with the right job and time.
-- The whole way from a file with progress, dates and what-ifs to its counts. Generated files are
-  compared with a model that goes by the wall clock, and tries one more minute on each job and date.
-  `--check` doesn't repeat that, since it starts from the same working minutes as the vectors do.
-- That a file with no mistake is accepted, and that exactly the jobs in circles are named.
-- That the random numbers are xoshiro128++'s, and that the durations are triangular. The proofs only
-  hold the vector code to the plain formulas.
-- Turning the counts into the report: its percentages, ranges, dates, ranking and text. That
-  includes leaving out the jobs that are done, and giving each date its own row's counts.
-- That the recount for `--check` notices a wrong trial or count.
-- That the shortcut gives up a trial only when it has to. Giving up more would only be slower.
-- The built program, with its real vectors and threads. The large sample's report is that of a
-  version with no shortcut, on 1, 3 and 4 cores, and passes `--check`. slow/long-run.sh compares
-  100,000,000 trials.
+Some things are checked as the program runs. It stops if a sum overflows, if the shortcut's network
+is malformed, or if adding the dates to the plan makes a circle. Only a bug could cause those.
 
-**Checked as it runs:** the program stops if a sum overflows, or if the shortcut's network has an
-event with no arcs, an arc from a later event, or a job on two arcs, or if adding the dates to
-the plan makes a circle. Only a bug could cause those. A trial that fills a 16-bit lane is done again
-in 32 bits.
+### Two reports compare fairly
+These rules are proved:
+- A job's drawn duration depends only on its estimate, its place among the file's jobs, the seed and
+  the trial's number. So more trials extend a run, while reordering the jobs may change the draws.
+- Each what-if's job takes exactly the time asked for, in every trial, and that's within its estimate.
+  Every other job takes what it would without the option, and the waits, the calendar, the statuses
+  and the warnings don't change.
+
+These are only tested:
+- One job's status leaves every other job's estimate alone, and so changes none of their draws.
+- A good what-if is accepted, its name and its duration are read as in the file, and one that can't
+  be used gets its message.
+
+### The report shows what was simulated
+These rules are proved:
+- The report is written from the run's own counts, from the calendar that gave the odds and the finish
+  dates, and from just the what-ifs that were given, in their order.
+- "Closed" is written from just that calendar's closed dates on worked weekdays, from its first day to
+  the later of opening day and the last finish date that was allowed for.
+- Cutting the ranked jobs down to the worst threats keeps the same jobs that may overrun as it would
+  if there were no others, and every job that's ranked above the last of those.
+
+All that the report prints from those is only tested:
+- Its percentages, ranges and finish dates are right, and each `not before` has its own counts.
+- Its CALENDAR is the file's, and "Closed" has each date once, in order, and stops where it should.
+- It has a "What if" line for each what-if, with the right job and time.
+- It ranks the jobs, leaves out those that are done, knows which may overrun, and has 20 places for
+  those.
+
+## Working on it
+To check a change, run `stet prove --thorough` and then `stet test --thorough --scripts`.
+slow/long-run.sh compares 100,000,000 trials with a saved report, and is run by hand. NOTES.md has
+the rules that must always hold.
+
+| To change | Start in src/ with |
+|-|-|
+| How a file is read and checked | production.stet, which calls outline.stet, status.stet, waits.stet and warnings.stet |
+| What's simulated | model.stet, progress.stet and what_ifs.stet |
+| What counts as the right answer | chains.stet for a finish and a critical job, and questions.stet for the counts |
+| How the trials are run and counted | simulation.stet, worker.stet, queue.stet and tally.stet |
+| `--check` | recount.stet and plain.stet |
+| The report | report.stet and odds.stet |
+
+The longer arguments of the proofs are in src/proofs/. A module's tests are beside it, and those of
+the whole command are in src/end_to_end/, with their saved reports in test/reports/.
