@@ -40,11 +40,6 @@ proof fn lanes_are_trials(run: Run, batch: Passes, durations: [Row], trials: [Si
   claim every question: Question {
     count_lanes(run.model, batch, count, question) == count_waiting(run, trials, count, question)
   } by {
-    spec job = question.job()
-    if run.model.plan.has_job(job) {
-      unfold passes.marks_critical(run.model.plan, durations, batch.critical[job], job)
-    }
-
     prove every k in 0..count {
       lane_answer(run.model, batch, k, question) == run.answer(trials[k], question)
     }
